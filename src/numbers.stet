@@ -1,0 +1,158 @@
+// Exact arithmetic. A formula works in fractions, so that 0.1 + 0.2 is 0.3 and 1.005 rounds to
+// 1.01, as they do on paper. What a student sees is a Fixed, which has no hidden digits.
+import big { Integer }
+
+// Why a formula has no value.
+pub table Undefined | message: Str {
+  division_by_zero  | "it divides by zero"
+  outside_domain    | "a function or a power is undefined there"
+  too_large         | "a number is too long to work with"
+}
+
+// About 10,000 digits. Without a limit, a slip such as 10^n^n would use up the machine's memory.
+pub const max_bits = 33_220
+
+pub type Places = Int where 0 <= it <= 10_000
+
+// Always in lowest terms, so `==` compares values.
+pub type Fraction { pub readonly numerator: Integer, pub readonly denominator: Integer }
+  where denominator.sign() > 0
+
+// The decimal number `units` / 10^`places`, which is shown with exactly that many places.
+pub data Fixed { units: Integer, places: Size }
+
+pub fn ten_to(power: Size) -> Integer {
+  claim result.value() == 10.power(power)
+
+  Integer.from_int(10).pow(power)
+}
+
+fn divide_evenly(a: Integer, b: Integer) -> Integer {
+  a.div_rounded(b, :down) else panic("a common divisor isn't zero")
+}
+
+pub fn Fraction.new(numerator: Integer, denominator: Integer) -> Fraction {
+  require not denominator.is_zero()
+
+  common = numerator.magnitude.gcd(denominator.magnitude).to_integer().mul_int(denominator.sign())
+  Fraction {
+    numerator: divide_evenly(numerator, common),
+    denominator: divide_evenly(denominator, common),
+  }
+}
+
+pub fn Fraction.of_integer(take n: Integer) -> Fraction {
+  Fraction { numerator: n, denominator: Integer.from_int(1) }
+}
+
+pub fn Fraction.of_int(n: Int) -> Fraction { Fraction.of_integer(Integer.from_int(n)) }
+
+// Keeps 15 significant digits, which drops the noise in a float's last bits.
+pub fn Fraction.of_float(x: F64) -> Fraction {
+  if x.is_nan() { fail Undefined.outside_domain }
+  (digits, exponent) = x.decimal_digits() else fail Undefined.too_large
+  extra = max("{digits.abs()}".size - 15, 0)
+  kept = Integer.from_int(digits).div_rounded(ten_to(extra), :half_up) else panic("10^n isn't 0")
+  power = exponent + extra
+  if power >= 0 {
+    Fraction.of_integer(kept.mul(ten_to(power)))
+  } else {
+    Fraction(kept, ten_to(-power))
+  }
+}
+
+pub fn Fraction.to_float(self) -> F64 {
+  @numerator.divide_to_float(@denominator) else fail Undefined.too_large
+}
+
+pub fn Fraction.is_whole(self) -> Bool { @denominator == Integer.from_int(1) }
+
+pub fn Fraction.to_int(self) -> Int {
+  if not @is_whole() { fail Undefined.outside_domain }
+  @numerator.to_int() else fail Undefined.too_large
+}
+
+pub fn Fraction.bits(self) -> Int {
+  max(@numerator.magnitude.bit_length(), @denominator.magnitude.bit_length())
+}
+
+pub fn Fraction.sign(self) -> Int { @numerator.sign() }
+
+// Returns -1, 0 or 1, as this number is less than, equal to or greater than the other.
+pub fn Fraction.compare(self, other: Fraction) -> Int {
+  @numerator.mul(other.denominator).compare(other.numerator.mul(@denominator))
+}
+
+pub fn Fraction.neg(self) -> Fraction {
+  Fraction { numerator: @numerator.neg(), denominator: @denominator }
+}
+
+pub fn Fraction.abs(self) -> Fraction {
+  if @sign() < 0 { @neg() } else { self }
+}
+
+pub fn Fraction.add(self, other: Fraction) -> Fraction {
+  sum = @numerator.mul(other.denominator).add(other.numerator.mul(@denominator))
+  Fraction(sum, @denominator.mul(other.denominator))
+}
+
+pub fn Fraction.sub(self, other: Fraction) -> Fraction { @add(other.neg()) }
+
+pub fn Fraction.mul(self, other: Fraction) -> Fraction {
+  Fraction(@numerator.mul(other.numerator), @denominator.mul(other.denominator))
+}
+
+pub fn Fraction.div(self, other: Fraction) -> Fraction {
+  if other.sign() == 0 { fail Undefined.division_by_zero }
+  Fraction(@numerator.mul(other.denominator), @denominator.mul(other.numerator))
+}
+
+// A root that is a fraction is exact. Any other is cut off after at least 30 significant digits.
+pub fn Fraction.sqrt(self) -> Fraction {
+  if @sign() < 0 { fail Undefined.outside_domain }
+
+  // The root of a/b is the root of ab, over b.
+  root = @numerator.mul(@denominator).mul(ten_to(60)).magnitude.sqrt().to_integer()
+  Fraction(root, @denominator.mul(ten_to(30)))
+}
+
+pub fn Fraction.pow(self, exponent: Fraction) -> Fraction {
+  if exponent.sign() < 0 { return Fraction.of_int(1).div(@pow(exponent.neg())) }
+  if exponent.denominator == Integer.from_int(2) {
+    return @pow(Fraction.of_integer(exponent.numerator)).sqrt()
+  }
+
+  if not exponent.is_whole() {
+    return Fraction.of_float(@to_float().pow(exponent.to_float()))
+  }
+
+  power = exponent.to_int()
+  if i128(@bits() - 1) * power > max_bits { fail Undefined.too_large }
+  Fraction { numerator: @numerator.pow(power), denominator: @denominator.pow(power) }
+}
+
+pub fn Fraction.round(self, places: Size, rounding: Round = :half_up) -> Fixed {
+  units = @numerator.mul(ten_to(places)).div_rounded(@denominator, rounding)
+    else panic("a denominator isn't zero")
+  Fixed { units, places }
+}
+
+pub fn Fixed.fraction(self) -> Fraction { Fraction(@units, ten_to(@places)) }
+
+// Reads a number such as 12, 0.50, .5 or -3.25, and keeps as many places as it has.
+pub fn Fixed.read(text: Str) -> Fixed? {
+  (whole, after_point) = text.cut('.')
+  decimals = after_point else ""
+  if after_point == "" or not decimals.bytes.all(byte => byte.is_digit()) { return none }
+  Fixed { units: try Integer.parse_decimal("{whole}{decimals}"), places: decimals.size }
+}
+
+// Zero has no sign, so a small negative number never shows as -0.00.
+pub Fixed is Shown {
+  fn text(self) -> Text {
+    sign = if @units.negative { "-" } else { "" }
+    digits = @units.magnitude.decimal().pad_start(@places + 1, '0')
+    point = digits.size - @places
+    if @places == 0 { "{sign}{digits}" } else { "{sign}{digits[..point]}.{digits[point..]}" }
+  }
+}
