@@ -1,0 +1,87 @@
+// The continuous distributions of a first course in statistics. These are the one place where
+// floats are used for statistics, and they're good to about 9 decimal places or better.
+
+// The logarithms of gamma lose accuracy as this grows.
+pub const max_degrees = 1_000_000
+
+// Each of these returns the probability of a value above `x`.
+
+pub fn normal_tail(x: F64) -> F64 { (x / F64(2).sqrt()).erfc() / 2.0 }
+
+pub fn t_tail(x: F64, degrees: F64) -> F64 {
+  if x < 0.0 { return 1.0 - t_tail(-x, degrees) }
+  if x == 0.0 { return 0.5 }
+  ratio = x * x / degrees
+  incomplete_beta(degrees / 2.0, 0.5, 1.0 / (1.0 + ratio), 1.0 / (1.0 + 1.0 / ratio)) / 2.0
+}
+
+pub fn chi_square_tail(x: F64, degrees: F64) -> F64 {
+  if x <= 0.0 { 1.0 } else { upper_gamma(degrees / 2.0, x / 2.0) }
+}
+
+// Finds the x >= 0 where a tail has fallen to `probability`, by bisection.
+pub fn invert_tail(probability: F64, tail: fn(F64) -> F64) -> F64 {
+  if tail(0.0) <= probability { return 0.0 }
+
+  var low = 0.0, high = 1.0
+  while high.is_finite() and tail(high) > probability { high *= 2.0 }
+  loop {
+    middle = (low + high) / 2.0
+    if not (low < middle < high) { return high }
+    if tail(middle) > probability { low = middle } else { high = middle }
+  }
+}
+
+// Evaluates first + a(1) / (b(1) + a(2) / (b(2) + …)) by Lentz's method, where `term` gives (a, b).
+// It returns NaN if that doesn't settle.
+fn continued_fraction(first: F64, term: fn(F64) -> (F64, F64)) -> F64 {
+  var value = first, upper = first, lower = 0.0
+  for n in 1..100_000 {
+    (a, b) = term(F64(n))
+    upper = b + a / upper
+    lower = 1.0 / (b + a * lower)
+    value *= upper * lower
+    if (upper * lower - 1.0).abs() < 1e-15 { return value }
+  }
+
+  F64.nan()
+}
+
+// The regularized incomplete beta function (DLMF 8.17.22). `rest` is 1 - x, which the caller can
+// work out more accurately.
+fn incomplete_beta(a: F64, b: F64, x: F64, rest: F64) -> F64 {
+  converges_quickly = x < (a + 1.0) / (a + b + 2.0)
+  if converges_quickly {
+    beta_by_fraction(a, b, x, rest)
+  } else {
+    1.0 - beta_by_fraction(b, a, rest, x)
+  }
+}
+
+fn beta_by_fraction(a: F64, b: F64, x: F64, rest: F64) -> F64 {
+  ln_beta = a.ln_gamma() + b.ln_gamma() - (a + b).ln_gamma()
+  divisor = continued_fraction(1.0, n => {
+    m = (n / 2.0).floor()
+    top = if n == 2.0 * m { m * (b - m) } else { -(a + m) * (a + b + m) }
+    (top * x / ((a + n - 1.0) * (a + n)), 1.0)
+  })
+
+  (a * x.ln() + b * rest.ln() - ln_beta).exp() / (a * divisor)
+}
+
+// The regularized upper incomplete gamma function (DLMF 8.7.1 and 8.9.2).
+fn upper_gamma(a: F64, x: F64) -> F64 {
+  scale = (a * x.ln() - x - a.ln_gamma()).exp()
+  if x >= a + 1.0 {
+    return scale / continued_fraction(x + 1.0 - a, n => (n * (a - n), x + 2.0 * n + 1.0 - a))
+  }
+
+  var term = 1.0 / a, sum = term, n = a
+  while term > sum * 1e-17 {
+    n += 1.0
+    term *= x / n
+    sum += term
+  }
+
+  1.0 - scale * sum
+}

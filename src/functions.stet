@@ -1,0 +1,160 @@
+// The functions of numbers that a formula can call.
+import big { Integer }
+import ./distributions { chi_square_tail, invert_tail, max_degrees, normal_tail, t_tail }
+import ./numbers { Fraction, Places, Undefined, max_bits }
+
+// One with no arity takes one or more numbers or lists, as a single data set.
+pub table Function | arity: Int? {
+  abs              | 1
+  sqrt             | 1
+  exp              | 1
+  ln               | 1
+  log10            | 1
+  floor            | 1
+  ceil             | 1
+  round            | 2
+  fact             | 1
+  choose           | 2
+  count            | none
+  sum              | none
+  min              | none
+  max              | none
+  mean             | none
+  median           | none
+  variance         | none
+  sd               | none
+  popsd            | none
+  normcdf          | 1
+  invnorm          | 1
+  tcdf             | 2
+  invt             | 2
+  chi2cdf          | 2
+  binompdf         | 3
+  binomcdf         | 3
+}
+
+pub fn Function.apply(self, xs: [Fraction]) -> Fraction {
+  require xs.size > 0, xs.size == (@arity else xs.size)
+
+  x = xs[0]
+  match self {
+    :abs => x.abs()
+    :sqrt => x.sqrt()
+    :exp => Fraction.of_float(x.to_float().exp())
+    :ln => Fraction.of_float(positive_float(x).ln())
+    :log10 => Fraction.of_float(positive_float(x).log10())
+    :floor => x.round(0, :floor).fraction()
+    :ceil => x.round(0, :ceiling).fraction()
+    :round => x.round(Places.of(xs[1].to_int()) else fail Undefined.outside_domain).fraction()
+    :fact => Fraction.of_integer(factorial(natural(x)))
+    :choose => Fraction.of_integer(choose(natural(x), natural(xs[1])))
+    :count => Fraction.of_int(xs.size)
+    :sum => sum(xs)
+    :min => in_order(xs)[0]
+    :max => in_order(xs)[xs.size - 1]
+    :mean => mean(xs)
+    :median => mean(in_order(xs)[(xs.size - 1) / 2..xs.size / 2 + 1])
+    :variance => squared_deviations(xs).div(Fraction.of_int(xs.size - 1))
+    :sd => squared_deviations(xs).div(Fraction.of_int(xs.size - 1)).sqrt()
+    :popsd => squared_deviations(xs).div(Fraction.of_int(xs.size)).sqrt()
+    :normcdf => Fraction.of_float(normal_tail(-x.to_float()))
+    :invnorm => symmetric_quantile(x, z => normal_tail(z))
+    :tcdf => Fraction.of_float(t_tail(-x.to_float(), degrees_of_freedom(xs[1])))
+    :invt => {
+      degrees = degrees_of_freedom(xs[1])
+      symmetric_quantile(x, t => t_tail(t, degrees))
+    }
+    :chi2cdf => Fraction.of_float(1.0 - chi_square_tail(x.to_float(), degrees_of_freedom(xs[1])))
+    :binompdf => binomial(x.to_int(), x.to_int(), natural(xs[1]), xs[2])
+    :binomcdf => binomial(0, x.to_int(), natural(xs[1]), xs[2])
+  }
+}
+
+fn natural(x: Fraction) -> Int {
+  if x.sign() < 0 { fail Undefined.outside_domain }
+  x.to_int()
+}
+
+fn positive_float(x: Fraction) -> F64 {
+  if x.sign() <= 0 { fail Undefined.outside_domain }
+  x.to_float()
+}
+
+fn degrees_of_freedom(x: Fraction) -> F64 {
+  degrees = x.to_float()
+  if not (1.0 <= degrees <= F64(max_degrees)) { fail Undefined.outside_domain }
+  degrees
+}
+
+fn in_order(xs: [Fraction]) -> List<Fraction> {
+  var sorted = copy xs
+  sorted.sort_with((a, b) => a.compare(b) < 0)
+  sorted
+}
+
+fn sum(xs: [Fraction]) -> Fraction {
+  var total = Fraction.of_int(0)
+  for x in xs { total = total.add(x) }
+  total
+}
+
+fn mean(xs: [Fraction]) -> Fraction { sum(xs).div(Fraction.of_int(xs.size)) }
+
+fn squared_deviations(xs: [Fraction]) -> Fraction {
+  center = mean(xs)
+  sum(xs.map(x => x.sub(center)).map(deviation => deviation.mul(deviation)))
+}
+
+fn factorial(n: Int) -> Integer {
+  var product = Integer.from_int(1)
+  for i in 0..n {
+    product = product.mul_int(i + 1)
+    if product.magnitude.bit_length() > max_bits { fail Undefined.too_large }
+  }
+
+  product
+}
+
+// Turns the number of ways to choose k of n into the number of ways to choose k + 1.
+fn choose_one_more(ways: Integer, n: Int, k: Int) -> Integer {
+  ways.mul_int(n - k).div_rounded(Integer.from_int(k + 1), :down) else panic("k isn't negative")
+}
+
+fn choose(n: Int, k: Int) -> Integer {
+  if k > n { return Integer.from_int(0) }
+
+  var ways = Integer.from_int(1)
+  for i in 0..min(k, n - k) {
+    ways = choose_one_more(ways, n, i)
+    if ways.magnitude.bit_length() > max_bits { fail Undefined.too_large }
+  }
+
+  ways
+}
+
+// The exact probability of `first` to `last` successes in n trials.
+fn binomial(first: Int, last: Int, n: Int, p: Fraction) -> Fraction {
+  (success, outcomes) = (p.numerator, p.denominator)
+  failure = outcomes.sub(success)
+  if success.negative or failure.negative { fail Undefined.outside_domain }
+  if i128(n) * p.bits() > max_bits { fail Undefined.too_large }
+  if last < 0 or first > n { return Fraction.of_int(0) }
+
+  // Horner's rule: each term gains a factor of `failure` for every later k.
+  top = min(last, n)
+  var total = Integer.from_int(0), weight = Integer.from_int(1)
+  for k in 0..=top {
+    if k >= first { total = total.mul(failure).add(weight) }
+    weight = choose_one_more(weight, n, k).mul(success)
+  }
+
+  Fraction(total.mul(failure.pow(n - top)), outcomes.pow(n))
+}
+
+// The value with probability p below it, in a distribution that's symmetric about 0.
+fn symmetric_quantile(p: Fraction, tail: fn(F64) -> F64) -> Fraction {
+  above = Fraction.of_int(1).sub(p)
+  is_left = p.compare(above) < 0
+  distance = invert_tail(positive_float(if is_left { p } else { above }), tail)
+  Fraction.of_float(if is_left { -distance } else { distance })
+}

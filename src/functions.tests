@@ -1,0 +1,75 @@
+import ./helpers { number }
+
+fn exactly(function: Function, arguments: Str) -> Fraction {
+  function.apply(arguments.words().map(word => number(word)))
+}
+
+fn call(function: Function, arguments: Str, places: Size) -> Text {
+  exactly(function, arguments).round(places).text()
+}
+
+test "summaries of unsorted data" {
+  data = "5 2 9 4 4 7 4 5"
+  expect exactly(:count, data) == number("8") and exactly(:sum, data) == number("40")
+  expect exactly(:min, data) == number("2") and exactly(:max, data) == number("9")
+  expect exactly(:mean, data) == number("5") and exactly(:popsd, data) == number("2")
+  expect exactly(:median, data) == number("4.5") and exactly(:median, "9 1 3") == number("3")
+  expect call(:variance, data, 4) == "4.5714" and call(:sd, data, 4) == "2.1381"
+}
+
+test "rounding and logarithms" {
+  expect exactly(:floor, "-1.2") == number("-2") and exactly(:ceil, "96.04") == number("97")
+  expect exactly(:round, "2.675 2") == number("2.68") and exactly(:abs, "-3") == number("3")
+  expect exactly(:log10, "1000") == number("3")
+  expect call(:ln, "2", 6) == "0.693147" and call(:exp, "-1", 6) == "0.367879"
+}
+
+test "counting and the binomial distribution are exact" {
+  expect exactly(:fact, "0") == number("1") and exactly(:fact, "10") == number("3628800")
+  expect exactly(:choose, "52 5") == number("2598960") and exactly(:choose, "3 4") == number("0")
+  expect exactly(:binompdf, "2 5 0.3") == number("0.3087")
+  expect exactly(:binomcdf, "2 5 0.3") == number("0.83692")
+  expect exactly(:binompdf, each("-1 5 0.3", "6 5 0.3", "4 5 1")) == number("0")
+  expect exactly(:binomcdf, each("5 5 0.3", "9 5 0.3", "0 5 0", "5 5 1")) == number("1")
+}
+
+// The expected values are from mpmath, at 40 digits.
+test "the distributions match a reference" {
+  expect call(:normcdf, "-3.2", 8) == "0.00068714"
+  expect call(:normcdf, "1.96", 8) == "0.97500210"
+  expect call(:invnorm, "0.000001", 8) == "-4.75342431"
+  expect call(:invnorm, "0.975", 8) == "1.95996398"
+  expect call(:tcdf, "-12 1", 8) == "0.02646468"
+  expect call(:tcdf, "0.3 2.5", 8) == "0.60632881"
+  expect call(:tcdf, "2.1 14", 8) == "0.97283343"
+  expect call(:tcdf, "-1.7 400", 8) == "0.04495414"
+  expect call(:tcdf, "1.8 1000000", 8) == "0.96406953"
+  expect call(:invt, "0.995 1", 8) == "63.65674116"
+  expect call(:invt, "0.025 9", 8) == "-2.26215716"
+  expect call(:invt, "0.6 120", 8) == "0.25390952"
+  expect call(:chi2cdf, "0.01 1", 8) == "0.07965567"
+  expect call(:chi2cdf, "3.84 1", 8) == "0.94995648"
+  expect call(:chi2cdf, "4 2", 8) == "0.86466472"
+  expect call(:chi2cdf, "7.5 10", 8) == "0.32245236"
+  expect call(:chi2cdf, "1100 1000", 8) == "0.98538559"
+  expect call(:binomcdf, "340 1000 0.35", 8) == "0.26506407"
+  expect exactly(:invnorm, "0.5") == number("0") and exactly(:tcdf, "0 7") == number("0.5")
+}
+
+test "arguments outside a function's domain fail" {
+  expect exactly(:sd, "4") fails :division_by_zero
+  expect exactly(:invnorm, each("0", "1", "95")) fails :outside_domain
+  expect exactly(:tcdf, "1 0") fails :outside_domain
+  expect exactly(:ln, "0") fails :outside_domain
+  expect exactly(:fact, each("-1", "2.5")) fails :outside_domain
+  expect exactly(:binompdf, "1 5 1.2") fails :outside_domain
+  expect exactly(:fact, "1000000000000") fails :too_large
+  expect exactly(:choose, "1000000000000 500000000000") fails :too_large
+}
+
+test "no arguments make a function panic or hang" (function: Function, drawn: [(Int, u8); 3]) {
+  xs = drawn.map(
+    ((units, places)) => numbers.Fixed { units: Integer.from_int(units), places }.fraction()
+  )
+  _ = function.apply(xs[..function.arity else 3]) catch Undefined(_) { return }
+}
