@@ -1,0 +1,115 @@
+// The values of one version, and the sentences that show them.
+import scan
+import unicode
+import ./numbers { Fixed, Fraction }
+
+pub type Value =
+  | number(Fraction)  // unrounded working, which is never shown
+  | decimal(Fixed)
+  | list(List<Fixed>)
+  | words(Text)
+  | truth(Bool)
+
+pub table Kind | description: Str | can_be_shown: Bool {
+  number       | "a number"       | false
+  decimal      | "a number"       | true
+  list         | "a list"         | true
+  words        | "words"          | true
+  truth        | "a comparison"   | false
+}
+
+pub type Values = Map<Text, Value>
+
+// The names that a template has defined so far.
+pub type Scope = Map<Text, Kind>
+
+// Something wrong in the text of a bank. The bank's reader adds the line number.
+pub data Invalid { message: Text }
+
+pub fn invalid(message: Str) -> Invalid { Invalid { message } }
+
+// Returns "" if no name comes next.
+pub fn eat_name(edit input: scan.Scanner) -> Text {
+  _ = input.skip_to_token()
+  if input.peek() is some(first) and first.is_digit() { return "" }
+  input.eat_chars_while(c => unicode.is_letter(c) or c.is_digit() or c == '_')
+}
+
+pub fn kind_of(name: Str, scope: Scope) -> Kind {
+  scope.get(name) else fail invalid("'{name}' isn't defined above this line")
+}
+
+// Text with places for values, such as "The mean is {mu}."
+pub type Wording { pieces: List<Piece> }
+
+type Piece = literal(Text) | value(Text)
+
+pub fn Wording.parse(text: Str, scope: Scope) -> Wording {
+  var input = scan.new(text), pieces = List<Piece>()
+  while not input.is_at_end() {
+    if input.eat(`{{`) {
+      pieces.push(:literal(`{`))
+    } else if input.eat(`}}`) {
+      pieces.push(:literal(`}`))
+    } else if input.eat(`{`) {
+      name = eat_name(edit input)
+      if name.is_empty() or not input.eat_token(`}`) { fail invalid(brace_advice) }
+      check_can_be_shown(name, kind_of(name, scope))
+      pieces.push(:value(name))
+    } else if input.eat(`}`) {
+      fail invalid(brace_advice)
+    } else {
+      pieces.push(:literal(input.eat_until_one_of(braces)))
+    }
+  }
+
+  Wording { pieces }
+}
+
+const braces = ascii_set(`{}`)
+const brace_advice = `write {name} to show a value, and {{ or }} for a brace`
+
+fn check_can_be_shown(name: Str, kind: Kind) {
+  if kind is :number {
+    fail invalid("'{name}' is shown, so end its definition with 'to 2 places' or the like")
+  }
+
+  if not kind.can_be_shown {
+    fail invalid("'{name}' is {kind.description}, which can't be shown")
+  }
+}
+
+pub fn Wording.names(self) -> List<Text> {
+  @pieces.filter_map(piece => if piece is :value(name) { name } else { none })
+}
+
+pub fn Wording.fill(self, values: Values) -> Text {
+  @pieces
+    .map(piece => match piece {
+      :literal(text) => text
+      :value(name) => show(values.get(name) else panic("the name was in scope"))
+    })
+    .join("")
+}
+
+fn show(value: Value) -> Text {
+  match value {
+    :decimal(number) => number.text()
+    :list(items) => items.map(item => item.text()).join(", ")
+    :words(text) => text
+    :number(_) | :truth(_) => panic("parsing refuses a value that can't be shown")
+  }
+}
+
+// Two texts read the same if their looks are equal. A look ignores spacing, invisible characters
+// and the different ways to encode one symbol. It keeps case, since n and N aren't the same thing.
+pub fn look(text: Str) -> Text {
+  var visible = ""
+  for c in text.chars {
+    if not unicode.is_default_ignorable(c) {
+      visible.push_char(if c == '−' { '-' } else { c })
+    }
+  }
+
+  unicode.nfkc(visible).words().list().join(" ")
+}
