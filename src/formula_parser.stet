@@ -1,0 +1,204 @@
+// Reads a formula, and checks its names and kinds, so that a slip is reported once with its line
+// and not as thousands of rejected versions.
+import scan { Scanner }
+import ./formulas { Arithmetic, Comparison, Formula }
+import ./functions { Function }
+import ./numbers { Fixed }
+import ./values { Invalid, Kind, Scope, Wording, eat_name, invalid, kind_of }
+
+// A formula's kind is never :decimal, since only a definition can say how a number is shown.
+pub data Parsed { formula: Formula, kind: Kind }
+
+pub const keywords: List<Text> = ["and", "or", "not", "to"]
+
+const number_characters = ascii_set("0123456789.")
+
+// Reads as much of the input as makes a formula.
+pub fn parse_formula(edit input: Scanner, scope: Scope) -> Parsed {
+  parse_or(edit input, scope) catch TooDeep {} { fail invalid("the formula is nested too deeply") }
+}
+
+pub fn Parsed.of_kind(take self, kind: Kind) -> Formula {
+  if @kind != kind {
+    fail invalid("expected {kind.description}, but found {@kind.description}")
+  }
+
+  @formula
+}
+
+pub fn unexpected(input: Scanner, wanted: Str) -> Invalid {
+  rest = input.rest.trim()
+  invalid(
+    if rest.is_empty() { "expected {wanted} at the end" } else { "expected {wanted} at '{rest}'" }
+  )
+}
+
+pub fn eat_keyword(edit input: Scanner, keyword: Str) -> Bool {
+  var ahead = input
+  if eat_name(edit ahead) != keyword { return false }
+  input = ahead
+  true
+}
+
+// Reads a number such as 12 or -0.50.
+pub fn parse_number(edit input: Scanner) -> Fixed {
+  start = input
+  sign = if input.eat_token("-") { "-" } else { "" }
+  Fixed.read("{sign}{input.eat_word(number_characters)}") else fail unexpected(start, "a number")
+}
+
+// Reads the rest of some words in quotes, after the opening quote.
+pub fn parse_quoted(edit input: Scanner) -> Text {
+  text: Text = input.eat_until('"')
+  if not input.eat("\"") { fail unexpected(input, "a closing quote") }
+  text
+}
+
+fn parse_or(edit input: Scanner, scope: Scope) -> Parsed fails Invalid | TooDeep {
+  var left = parse_and(edit input, scope)
+  while eat_keyword(edit input, "or") {
+    right = parse_and(edit input, scope)
+    left = Parsed { formula: :either(left.of_kind(:truth), right.of_kind(:truth)), kind: :truth }
+  }
+
+  left
+}
+
+fn parse_and(edit input: Scanner, scope: Scope) -> Parsed fails Invalid | TooDeep {
+  var left = parse_not(edit input, scope)
+  while eat_keyword(edit input, "and") {
+    right = parse_not(edit input, scope)
+    left = Parsed { formula: :both(left.of_kind(:truth), right.of_kind(:truth)), kind: :truth }
+  }
+
+  left
+}
+
+fn parse_not(edit input: Scanner, scope: Scope) -> Parsed fails Invalid | TooDeep {
+  max_depth 200
+
+  if not eat_keyword(edit input, "not") { return parse_comparison(edit input, scope) }
+  Parsed { formula: :opposite(parse_not(edit input, scope).of_kind(:truth)), kind: :truth }
+}
+
+fn eat_comparison(edit input: Scanner) -> Comparison? {
+  for comparison in Comparison.all {
+    if input.eat_token(comparison.symbol) { return comparison }
+  }
+
+  none
+}
+
+// Comparisons chain, so a < b < c means a < b and b < c.
+fn parse_comparison(edit input: Scanner, scope: Scope) -> Parsed fails Invalid | TooDeep {
+  var left = parse_sum(edit input, scope), chain: Formula? = none
+  while eat_comparison(edit input) is some(comparison) {
+    right = parse_sum(edit input, scope)
+    kind: Kind = if left.kind is :words and comparison is :equal | :unequal {
+      :words
+    } else {
+      :number
+    }
+
+    link = Formula.comparison(comparison, left.of_kind(kind), right.of_kind(kind))
+    chain = if chain is some(earlier) { :both(earlier, link) } else { link }
+    left = right
+  }
+
+  if chain is some(formula) { Parsed { formula, kind: :truth } } else { left }
+}
+
+fn combine(operation: Arithmetic, take left: Parsed, take right: Parsed) -> Parsed {
+  formula = Formula.arithmetic(operation, left.of_kind(:number), right.of_kind(:number))
+  Parsed { formula, kind: :number }
+}
+
+fn parse_sum(edit input: Scanner, scope: Scope) -> Parsed fails Invalid | TooDeep {
+  var left = parse_product(edit input, scope)
+  loop {
+    if input.eat_token("+") {
+      left = combine(:add, left, parse_product(edit input, scope))
+    } else if input.eat_token("-") {
+      left = combine(:subtract, left, parse_product(edit input, scope))
+    } else {
+      return left
+    }
+  }
+}
+
+fn parse_product(edit input: Scanner, scope: Scope) -> Parsed fails Invalid | TooDeep {
+  var left = parse_power(edit input, scope)
+  loop {
+    if input.eat_token("*") {
+      left = combine(:multiply, left, parse_power(edit input, scope))
+    } else if input.eat_token("/") {
+      left = combine(:divide, left, parse_power(edit input, scope))
+    } else {
+      return left
+    }
+  }
+}
+
+// As in a textbook, -2^2 is -4, and 2^3^2 is 2^9.
+fn parse_power(edit input: Scanner, scope: Scope) -> Parsed fails Invalid | TooDeep {
+  max_depth 200
+
+  if input.eat_token("-") {
+    formula = Formula.negative(parse_power(edit input, scope).of_kind(:number))
+    return Parsed { formula, kind: :number }
+  }
+
+  base = parse_operand(edit input, scope)
+  if input.eat_token("^") { combine(:power, base, parse_power(edit input, scope)) } else { base }
+}
+
+fn parse_operand(edit input: Scanner, scope: Scope) -> Parsed fails Invalid | TooDeep {
+  if input.eat_token("(") {
+    inner = parse_or(edit input, scope)
+    if not input.eat_token(")") { fail unexpected(input, "')'") }
+    return inner
+  }
+
+  if input.eat_token("\"") {
+    return Parsed { formula: :words(Wording.parse(parse_quoted(edit input), scope)), kind: :words }
+  }
+
+  if input.skip_to_token() is some(next) and number_characters.has(next) {
+    return Parsed { formula: :constant(parse_number(edit input).fraction()), kind: :number }
+  }
+
+  start = input
+  name = eat_name(edit input)
+  if name.is_empty() or keywords.has(name) { fail unexpected(start, "a number, a name or '('") }
+  if input.eat_token("(") { return call(name, parse_arguments(edit input, scope)) }
+
+  kind = kind_of(name, scope)
+  Parsed { formula: :name(name), kind: if kind is :decimal { :number } else { kind } }
+}
+
+fn parse_arguments(edit input: Scanner, scope: Scope) -> List<Parsed> fails Invalid | TooDeep {
+  var arguments: List<Parsed> = [parse_or(edit input, scope)]
+  while input.eat_token(",") { arguments.push(parse_or(edit input, scope)) }
+  if not input.eat_token(")") { fail unexpected(input, "',' or ')'") }
+  arguments
+}
+
+fn call(name: Str, arguments: [Parsed]) -> Parsed {
+  if name == "if" {
+    [condition, a, b] = arguments else fail invalid("if takes a comparison and two results")
+    formula = Formula.conditional(condition.of_kind(:truth), a.formula, b.of_kind(a.kind))
+    return Parsed { formula, kind: a.kind }
+  }
+
+  function = Function.from_name(name) else fail invalid("there's no function named '{name}'")
+  if function.arity is some(arity) and arguments.size != arity {
+    fail invalid("{name} takes {arity.with_noun("number", "numbers")}")
+  }
+
+  formulas = arguments.map(argument => {
+    is_data = argument.kind is :list and function.arity is none
+    if is_data { argument.formula } else { argument.of_kind(:number) }
+  })
+
+  Parsed { formula: :call(function, formulas), kind: :number }
+}

@@ -1,0 +1,115 @@
+// Formulas and how they're worked out. The parser has checked their names and kinds, so the only
+// way for one to fail is to have no value, as when it divides by zero.
+import ./functions { Function }
+import ./numbers { Fraction, Undefined, max_bits }
+import ./values { Value, Values, Wording, look }
+
+pub type Formula =
+  | constant(Fraction)
+  | words(Wording)
+  | name(Text)
+  | negative(Formula)
+  | arithmetic(Arithmetic, Formula, Formula)
+  | comparison(Comparison, Formula, Formula)
+  | opposite(Formula)
+  | both(Formula, Formula)
+  | either(Formula, Formula)
+  | conditional(Formula, Formula, Formula)
+  | call(Function, List<Formula>)
+
+pub type Arithmetic = add | subtract | multiply | divide | power
+
+// The longer symbols are first, since the parser tries them in order.
+pub table Comparison | symbol: Str | if_less: Bool | if_equal: Bool | if_greater: Bool {
+  at_most            | "<="        | true          | true           | false
+  at_least           | ">="        | false         | true           | true
+  unequal            | "!="        | true          | false          | true
+  less               | "<"         | true          | false          | false
+  greater            | ">"         | false         | false          | true
+  equal              | "="         | false         | true           | false
+}
+
+// The names that this formula reads, in any branch.
+pub fn Formula.names(self) -> List<Text> {
+  match self {
+    :constant(_) => []
+    :words(wording) => wording.names()
+    :name(name) => [name]
+    :negative(a) | :opposite(a) => a.names()
+    :arithmetic(_, a, b) | :comparison(_, a, b) | :both(a, b) | :either(a, b) =>
+      a.names() + b.names()
+    :conditional(condition, a, b) => condition.names() + a.names() + b.names()
+    :call(_, arguments) => arguments.flat_map(argument => argument.names())
+  }
+}
+
+pub fn Formula.evaluate(self, values: Values) -> Value fails Undefined {
+  match self {
+    :constant(number) => :number(number)
+    :words(wording) => :words(wording.fill(values))
+    :name(name) => values.get(name) else panic("the name was in scope")
+    :negative(a) => :number(a.number(values).neg())
+    :arithmetic(operation, a, b) => bounded(operation.apply(a.number(values), b.number(values)))
+    :comparison(comparison, a, b) =>
+      :truth(comparison.holds(a.evaluate(values), b.evaluate(values)))
+    :opposite(a) => :truth(not a.is_true(values))
+    :both(a, b) => :truth(a.is_true(values) and b.is_true(values))
+    :either(a, b) => :truth(a.is_true(values) or b.is_true(values))
+    :conditional(condition, a, b) => {
+      if condition.is_true(values) { a.evaluate(values) } else { b.evaluate(values) }
+    }
+    :call(function, arguments) => {
+      bounded(function.apply(arguments.flat_map(argument => as_numbers(argument.evaluate(values)))))
+    }
+  }
+}
+
+pub fn Formula.number(self, values: Values) -> Fraction fails Undefined {
+  as_number(@evaluate(values))
+}
+
+pub fn Formula.is_true(self, values: Values) -> Bool fails Undefined {
+  :truth(truth) = @evaluate(values) else panic("the parser checked for a comparison")
+  truth
+}
+
+pub fn Formula.text(self, values: Values) -> Text {
+  :words(text) = @evaluate(values) else panic("the parser checked for words")
+  text
+}
+
+fn as_number(value: Value) -> Fraction {
+  match value {
+    :number(number) => number
+    :decimal(shown) => shown.fraction()
+    :list(_) | :words(_) | :truth(_) => panic("the parser checked for a number")
+  }
+}
+
+fn as_numbers(value: Value) -> List<Fraction> {
+  if value is :list(items) { items.map(item => item.fraction()) } else { [as_number(value)] }
+}
+
+fn bounded(take number: Fraction) -> Value {
+  if number.bits() > max_bits { fail Undefined.too_large }
+  :number(number)
+}
+
+fn Arithmetic.apply(self, a: Fraction, b: Fraction) -> Fraction {
+  match self {
+    :add => a.add(b)
+    :subtract => a.sub(b)
+    :multiply => a.mul(b)
+    :divide => a.div(b)
+    :power => a.pow(b)
+  }
+}
+
+fn Comparison.holds(self, a: Value, b: Value) -> Bool {
+  if a is :words(left) and b is :words(right) {
+    return if look(left) == look(right) { @if_equal } else { self == :unequal }
+  }
+
+  order = as_number(a).compare(as_number(b))
+  if order < 0 { @if_less } else if order == 0 { @if_equal } else { @if_greater }
+}
