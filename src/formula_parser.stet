@@ -18,7 +18,7 @@ pub fn parse_formula(edit input: Scanner, scope: Scope) -> Parsed {
   parse_or(edit input, scope) catch TooDeep {} { fail invalid("the formula is nested too deeply") }
 }
 
-pub fn Parsed.of_kind(take self, kind: Kind) -> Formula {
+pub fn Parsed.of_kind(self, kind: Kind) -> Formula {
   if @kind != kind {
     fail invalid("expected {kind.description}, but found {@kind.description}")
   }
@@ -108,7 +108,7 @@ fn parse_comparison(edit input: Scanner, scope: Scope) -> Parsed fails Invalid |
   if chain is some(formula) { Parsed { formula, kind: :truth } } else { left }
 }
 
-fn combine(operation: Arithmetic, take left: Parsed, take right: Parsed) -> Parsed {
+fn combine(operation: Arithmetic, left: Parsed, right: Parsed) -> Parsed {
   formula = Formula.arithmetic(operation, left.of_kind(:number), right.of_kind(:number))
   Parsed { formula, kind: :number }
 }

@@ -24,7 +24,14 @@ pub data Fixed { units: Integer, places: Size }
 pub fn ten_to(power: Size) -> Integer {
   claim result.value() == 10.power(power)
 
+  proof powers_agree(power)
   Integer.from_int(10).pow(power)
+}
+
+proof fn powers_agree(n: Int) {
+  claim big.power(10, n) == 10.power(n)
+
+  if n > 0 { powers_agree(n - 1) }
 }
 
 fn divide_evenly(a: Integer, b: Integer) -> Integer {
@@ -119,7 +126,7 @@ pub fn Fraction.sqrt(self) -> Fraction {
 pub fn Fraction.pow(self, exponent: Fraction) -> Fraction {
   if exponent.sign() < 0 { return Fraction.of_int(1).div(@pow(exponent.neg())) }
   if exponent.denominator == Integer.from_int(2) {
-    return @pow(Fraction.of_integer(exponent.numerator)).sqrt()
+    return @pow(Fraction.of_integer(copy exponent.numerator)).sqrt()
   }
 
   if not exponent.is_whole() {
@@ -131,7 +138,19 @@ pub fn Fraction.pow(self, exponent: Fraction) -> Fraction {
   Fraction { numerator: @numerator.pow(power), denominator: @denominator.pow(power) }
 }
 
+// This number in units of 10^-places, to the nearest one, with halves going away from zero.
+pub spec fn Fraction.rounded_units(self, places: Int) -> Int {
+  scaled = @numerator.value() * 10.power(places)
+  divisor = @denominator.value()
+  if divisor <= 0 { return 0 }
+  nearest = (2 * scaled.abs() + divisor) / (2 * divisor)
+  if scaled < 0 { -nearest } else { nearest }
+}
+
 pub fn Fraction.round(self, places: Size, rounding: Round = :half_up) -> Fixed {
+  claim result.places == places
+  claim if rounding == :half_up { result.units.value() == @rounded_units(places) }
+
   units = @numerator.mul(ten_to(places)).div_rounded(@denominator, rounding)
     else panic("a denominator isn't zero")
   Fixed { units, places }

@@ -1,0 +1,122 @@
+// Decides which responses to a numeric question earn full marks.
+import big { Integer }
+import ./numbers { Fixed, Fraction, Places, ten_to }
+
+pub type Percent = Fixed where not it.units.negative
+
+// The responses from `low` to `high`, including both.
+pub data Range { low: Fixed, high: Fixed }
+
+// Whether the range accepts the response n / d.
+pub spec fn covers(range: Range, n: Int, d: Int) -> Bool {
+  range.low.units.value() * d <= n * 10.power(range.low.places)
+    and n * 10.power(range.high.places) <= range.high.units.value() * d
+}
+
+pub spec fn covers_exactly(range: Range, x: Fraction) -> Bool {
+  covers(range, x.numerator.value(), x.denominator.value())
+}
+
+// Whether the range accepts x once it's rounded as on paper, with halves going away from zero.
+pub spec fn covers_rounded(range: Range, x: Fraction, places: Int) -> Bool {
+  covers(range, x.rounded_units(places), 10.power(places))
+}
+
+pub spec fn shuts_out(range: Range, x: Fraction, places: Int) -> Bool {
+  not covers_exactly(range, x)
+    and not covers_rounded(range, x, places)
+    and not covers_rounded(range, x, places + 1)
+    and not covers_rounded(range, x, places + 2)
+}
+
+fn Range.has(self, n: Integer, d: Integer) -> Bool {
+  claim result == covers(self, n.value(), d.value())
+
+  @low.units.mul(d).compare(n.mul(ten_to(@low.places))) <= 0
+    and n.mul(ten_to(@high.places)).compare(@high.units.mul(d)) <= 0
+}
+
+fn Range.has_rounded(self, x: Fraction, places: Size) -> Bool {
+  claim result == covers_rounded(self, x, places)
+
+  @has(x.round(places).units, ten_to(places))
+}
+
+// A student may round as asked, keep a digit or two more, or not round at all. Rounding to still
+// more places can't cross an end of the range unless rounding to the end's own places does.
+fn Range.could_accept(self, x: Fraction, places: Places) -> Bool {
+  claim result == not shuts_out(self, x, places)
+
+  @has(x.numerator, x.denominator)
+    or @has_rounded(x, places)
+    or @has_rounded(x, places + 1)
+    or @has_rounded(x, places + 2)
+}
+
+// Returns answer + change% of its size, in units of 10^-places.
+fn shifted(answer: Fraction, change: Fixed, places: Size, rounding: Round) -> Integer {
+  require rounding is :floor | :ceiling
+
+  spec n = answer.numerator.value()
+  spec d = answer.denominator.value()
+  spec scale = 10.power(places)
+  spec whole = 100 * 10.power(change.places)
+  spec target = (n * whole + n.abs() * change.units.value()) * scale
+  claim big.is_rounded_quotient(result.value(), target, d * whole, rounding)
+  claim if rounding == :floor and change.units.value() <= 0 { result.value() * d <= n * scale }
+  claim if rounding == :ceiling and change.units.value() >= 0 { n * scale <= result.value() * d }
+
+  hundred = ten_to(change.places).mul_int(100)
+  moved = answer.numerator.mul(hundred).add(answer.numerator.abs().mul(change.units))
+  moved.mul(ten_to(places)).div_rounded(answer.denominator.mul(hundred), rounding)
+    else panic("a denominator isn't zero")
+}
+
+// The tolerance on each side of the unrounded answer. The ends are rounded outward to two more
+// places than the answer has, and stretched if need be to take in the answer as the student is
+// asked to round it.
+fn accepted_range(answer: Fraction, places: Places, tolerance: Percent) -> Range {
+  claim covers_exactly(result, answer)
+  claim covers_rounded(result, answer, places)
+
+  fine = places + 2
+  low = shifted(answer, Fixed { ..tolerance, units: tolerance.units.neg() }, fine, :floor)
+  high = shifted(answer, tolerance, fine, :ceiling)
+  rounded = answer.round(places).units.mul_int(100)
+  prove 10.power(fine) == 100 * 10.power(places) by { unfold 10.power(fine) 3 }
+  Range {
+    low: Fixed { units: if rounded.compare(low) < 0 { rounded } else { low }, places: fine },
+    high: Fixed { units: if rounded.compare(high) > 0 { rounded } else { high }, places: fine },
+  }
+}
+
+// What a student gets by making one of the listed mistakes.
+pub data Mistake { label: Text, value: Fraction }
+
+pub data MistakeAccepted { label: Text }
+
+// The marking of one numeric question.
+pub type Key {
+  pub readonly answer: Fraction,
+  pub readonly places: Places,
+  pub readonly range: Range,
+  pub readonly mistakes: List<Mistake>,
+}
+  // The right answer gets full marks, whether or not it's rounded.
+  claim covers_exactly(@range, @answer) and covers_rounded(@range, @answer, @places)
+  // No listed mistake does.
+  claim every mistake in @mistakes { shuts_out(@range, mistake.value, @places) }
+
+pub fn Key.new(answer: Fraction, places: Places, tolerance: Percent, mistakes: [Mistake]) -> Key {
+  // No mistake is left off the list to make it pass.
+  claim if succeeds {
+    result.answer == answer and result.places == places and result.mistakes == mistakes
+  }
+
+  range = accepted_range(answer, places, tolerance)
+  if mistakes.first_where(mistake => range.could_accept(mistake.value, places)) is some(accepted) {
+    fail MistakeAccepted { label: accepted.label }
+  }
+
+  Key { answer, places, range, mistakes: copy mistakes }
+}

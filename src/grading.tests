@@ -1,0 +1,56 @@
+import ./helpers { fixed, number }
+
+fn key(answer: Str, places: Places, percent: Str, mistakes: [Str] = []) -> Key {
+  listed = mistakes.map(text => Mistake { label: text, value: number(text) })
+  Key(number(answer), places, fixed(percent), listed)
+}
+
+fn range(answer: Str, places: Places, percent: Str) -> Text {
+  accepted = key(answer, places, percent).range
+  "{accepted.low} to {accepted.high}"
+}
+
+test "a percentage becomes a range" {
+  expect range("50", 1, "2") == "49.000 to 51.000"
+  expect range("-50", 1, "0.5") == "-50.250 to -49.750"
+  expect range("1.23456", 2, "1") == "1.2222 to 1.2470"
+  expect range("0", 0, "5") == "0.00 to 0.00"
+}
+
+test "the range stretches to the rounded answer" {
+  expect range("0.0251", 2, "2") == "0.0245 to 0.0300"
+  expect range("-0.004", 2, "0") == "-0.0040 to 0.0000"
+}
+
+test "a mistake on an end of the range is accepted, and one just past it isn't" {
+  expect key("50", 1, "2", ["60", "51"]) fails MistakeAccepted { label: "51" }
+  expect key("50", 1, "2", ["49"]) fails MistakeAccepted { label: "49" }
+  expect key("50", 1, "2", ["48.9", "51.05", "-50"]).mistakes.size == 3
+}
+
+test "a mistake that rounds into the range is accepted" {
+  expect key("50", 1, "2", ["51.04"]) fails MistakeAccepted { .. }
+
+  // The range ends at 1.2562. This is 1.26 to two places, but 1.256 to three.
+  expect key("1.142", 2, "10", ["1.2564"]) fails MistakeAccepted { .. }
+}
+
+type Small = Int where -3000 <= it <= 3000
+type Few = Int where 0 <= it <= 3
+
+test "no rounding of a usable mistake is in the range" (
+  answer: Small,
+  gap: i8,
+  places: Few,
+  percent: Few,
+) {
+  right = Fraction.of_int(answer).div(number("700"))
+  wrong = right.add(Fraction.of_int(gap).div(number("1300")))
+  made = Key(right, places, fixed("{percent}"), [Mistake { label: "", value: wrong }]) catch _ {
+    return
+  }
+
+  typed = wrong.round(each(places..12)).fraction()
+  expect typed.compare(made.range.low.fraction()) < 0
+    or typed.compare(made.range.high.fraction()) > 0
+}
