@@ -47,6 +47,11 @@ pub fn parse_number(edit input: Scanner) -> Fixed {
   Fixed.read("{sign}{input.eat_word(number_characters)}") else fail unexpected(start, "a number")
 }
 
+pub fn parse_whole(edit input: Scanner) -> Int {
+  start = input
+  input.eat_word(number_characters).to_int() else fail unexpected(start, "a whole number")
+}
+
 // Reads the rest of some words in quotes, after the opening quote.
 pub fn parse_quoted(edit input: Scanner) -> Text {
   text: Text = input.eat_until('"')
