@@ -1,0 +1,54 @@
+import ./helpers { fixed }
+
+const doubling = `
+  # The blank line at the end lets a test add line 6.
+  template: doubling
+  draw: x from 1 to 9
+  ask: What is twice {x}?
+  answer: 2 * x to 0 places
+
+  `
+
+fn problem(text: Str) -> Text {
+  _ = parse_bank(text) catch e { return "{e.line}: {e.message}" }
+  "none"
+}
+
+test "a bank is read" {
+  second = doubling.replace("doubling", "with more").replace("\n", "\r\n  ")
+  extras = "# a comment\nversions: 3\ntolerance: 2.5%\nstyle: choice\nmistake: squared = x^2"
+  [plain, full] = parse_bank("\u{feff}{doubling}{second}{extras}") else panic("there are two")
+  expect plain.versions == 10 and plain.option_counts() == [9]
+  expect plain.parts[0].tolerance == fixed("0") and not plain.parts[0].has_choices
+  expect full.name == "with more" and full.versions == 3
+  expect full.parts[0].tolerance == fixed("2.5") and full.parts[0].has_choices
+  expect full.parts[0].mistakes.map(mistake => mistake.label) == ["squared"]
+}
+
+test "a slip in a line is reported with its number" {
+  expect problem("{doubling}tolerence: 1%").starts_with("6: a line has to start with one of")
+  expect problem("{doubling}given:") == "6: nothing follows 'given:'"
+  expect problem("{doubling}given: a\rb") == "6: the line has a control character"
+  expect problem("{doubling}tolerance: 2") == "6: expected '%' at the end"
+  expect problem("{doubling}tolerance: -2%") == "6: a tolerance can't be negative"
+  expect problem("{doubling}versions: 0") == "6: ask for at least 1"
+  expect problem("{doubling}ask: Again?") == "6: there's already a line for 'ask:'"
+  expect problem("{doubling}let: x = 1") == "6: 'x' is already defined"
+  expect problem("{doubling}let: y = 2 x") == "6: expected the end of the line at 'x'"
+  expect problem("{doubling}let: y = x > 1 to 1 place")
+    == "6: expected a number, but found a comparison"
+  expect problem("{doubling}require: x") == "6: expected a comparison, but found a number"
+  expect problem("{doubling}mistake: x + 2") == "6: write 'mistake: LABEL = FORMULA'"
+  expect problem("{doubling}mistake: a = \"b\"") == "6: expected a number, but found words"
+  expect problem(doubling.replace(" to 0 places", "")).starts_with("5: an answer is words, or")
+}
+
+test "a slip in a whole template is reported at its heading" {
+  expect problem("# nothing") == "1: the bank has no templates"
+  expect problem("draw: x from 1 to 2") == "1: expected 'template:' first"
+  expect problem("template: a/b").starts_with("1: a template's name can have")
+  expect problem("template: a") == "1: this has no 'ask:' line"
+  expect problem("template: a\nask: Why?") == "1: this has no 'answer:' line"
+  expect problem("{doubling}style: choice") == "2: choices need at least one 'mistake:'"
+  expect problem("{doubling}{doubling}") == "7: there's already a template named 'doubling'"
+}
