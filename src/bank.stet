@@ -99,6 +99,7 @@ type PartDraft {
   givens: List<Wording> = [],
   ask: Wording? = none,
   answer: Definition? = none,
+  answer_line: Int = 0,
   tolerance: Percent? = none,
   has_choices: Bool = false,
   mistakes: List<MistakeFormula> = [],
@@ -162,6 +163,7 @@ fn Draft.read_line(edit self, edit part: PartDraft, line: Line) {
     }
     :answer => {
       part.answer = @define(part.name, edit input, line.number)
+      part.answer_line = line.number
       if @scope.get(part.name) is not some(:decimal | :words) {
         fail invalid("an answer is words, or a number followed by 'to 2 places' or the like")
       }
@@ -240,5 +242,12 @@ fn PartDraft.finish(self) -> Part {
   if is_in_words and @tolerance is not none { fail invalid("an answer in words has no tolerance") }
 
   tolerance = @tolerance else Fraction.of_int(0).round(0)
-  Part { prompt: @givens + [ask], answer, tolerance, has_choices, mistakes: @mistakes }
+  Part {
+    line: @answer_line,
+    prompt: @givens + [ask],
+    answer,
+    tolerance,
+    has_choices,
+    mistakes: @mistakes,
+  }
 }

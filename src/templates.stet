@@ -19,6 +19,7 @@ pub data Definition { name: Text, formula: Formula, places: Places? }
 
 // One fixed question of each version. An answer with no places is in words.
 pub data Part {
+  line: Int,  // of its answer
   prompt: List<Wording>,
   answer: Definition,
   tolerance: Percent,

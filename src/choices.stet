@@ -1,0 +1,42 @@
+// The choices of a multiple-choice question.
+import random
+import ./values { look }
+
+// `mistake` is the label of the mistake that leads to this choice. The right choice has none.
+pub data Choice { text: Text, mistake: Text? }
+
+pub data WrongChoice { text: Text, mistake: Text }
+
+pub type Unusable = blank(Choice) | same(Choice, Choice)
+
+pub type Choices { pub readonly items: List<Choice> }
+  // No two choices read the same.
+  claim every j in 0..@items.size {
+    every i in 0..j { look(@items[i].text) != look(@items[j].text) }
+  }
+  // Exactly one is marked right.
+  claim @items.count(choice => choice.mistake is none) == 1
+
+// Puts the choices in an order that depends only on the seed.
+pub fn Choices.new(right: Text, wrong: [WrongChoice], seed: u64) -> Choices {
+  // The one that's marked right is the answer, and there's one more for each mistake.
+  claim if succeeds { result.items.has(Choice { text: right, mistake: none }) }
+  claim if succeeds { result.items.size == wrong.size + 1 }
+
+  var rng = random.new(seed), shuffled = copy wrong
+  rng.shuffle(edit shuffled)
+  var items = shuffled.map(choice => Choice { text: choice.text, mistake: choice.mistake })
+  items.insert(rng.below(items.size + 1), Choice { text: right, mistake: none })
+
+  looks = items.map(choice => look(choice.text))
+  for j, text in looks {
+    invariant every b in 0..j {
+      every a in 0..b { looks[a] != looks[b] }
+    }
+
+    if text.is_empty() { fail Unusable.blank(items[j]) }
+    if looks[..j].find(text) is some(i) { fail Unusable.same(items[i], items[j]) }
+  }
+
+  Choices { items }
+}

@@ -1,0 +1,130 @@
+// Turns one draw of a template's values into fixed questions, or says why it can't be used.
+import ./choices { Choice, Choices, WrongChoice }
+import ./grading { Key, Mistake, MistakeAccepted }
+import ./numbers { Places, Undefined }
+import ./templates { Definition, Part, Template }
+import ./values { Value, Values }
+
+pub data Question { prompt: Text, response: Response }
+
+pub type Response = number(Key) | choice(Choices)
+
+// Why a version can't be used, and the line of the bank that's to blame.
+pub data Rejection { line: Int, reason: Text }
+
+// `questions` has one for each of the template's parts.
+pub type Version { pub readonly values: Values, pub readonly questions: List<Question> }
+
+// `seed` decides the order of any choices.
+pub fn Version.new(template: Template, picks: [Int], seed: u64) -> Version {
+  // Every part is made from the same values.
+  claim if succeeds {
+    result.questions.size == template.parts.size and every i, part in template.parts {
+      result.questions[i] == question(part, result.values, seed +% u64(i))
+    }
+  }
+
+  values = work_out(template, picks)
+  var questions = List<Question>()
+  for i, part in template.parts { questions.push(question(part, values, seed +% u64(i))) }
+  Version { values, questions }
+}
+
+fn no_value(line: Int, why: Undefined) -> Rejection {
+  Rejection { line, reason: "the formula has no value, as {why.message}" }
+}
+
+fn work_out(template: Template, picks: [Int]) -> Values {
+  var values: Values = Map(), unused = picks
+  for step in template.steps {
+    match step.action {
+      :draw(name, draw) => {
+        values[name] = draw.value(unused[..draw.pick_count()])
+        unused = unused[draw.pick_count()..]
+      }
+      :define(definition) => {
+        value = value_of(definition, values) catch why { fail no_value(step.line, why) }
+        values[definition.name] = value
+      }
+      :condition(condition) => {
+        is_met = condition.is_true(values) catch why { fail no_value(step.line, why) }
+        if not is_met {
+          fail Rejection { line: step.line, reason: "the condition isn't met" }
+        }
+      }
+    }
+  }
+
+  values
+}
+
+fn value_of(definition: Definition, values: Values) -> Value {
+  places = definition.places else return definition.formula.evaluate(values)
+  :decimal(definition.formula.number(values).round(places))
+}
+
+fn question(part: Part, values: Values, seed: u64) -> Question {
+  prompt = part.prompt.map(wording => wording.fill(values)).join("\n")
+  places = part.answer.places
+    else return Question { prompt, response: :choice(worded_choices(part, values, seed)) }
+
+  key = numeric_key(part, places, values)
+  if part.has_choices {
+    return Question { prompt, response: :choice(numeric_choices(part, key, seed)) }
+  }
+
+  Question { prompt: "{prompt}\n{rounding_instruction(places)}", response: :number(key) }
+}
+
+fn rounding_instruction(places: Places) -> Text {
+  if places == 0 { return "Give your answer as a whole number." }
+  "Round your answer to {places.with_noun("decimal place", "decimal places")}."
+}
+
+fn numeric_key(part: Part, places: Places, values: Values) -> Key {
+  answer = part.answer.formula.number(values) catch why { fail no_value(part.line, why) }
+  var mistakes = List<Mistake>()
+  for mistake in part.mistakes {
+    value = mistake.formula.number(values) catch why { fail no_value(mistake.line, why) }
+    mistakes.push(Mistake { label: mistake.label, value })
+  }
+
+  Key(answer, places, part.tolerance, mistakes) catch MistakeAccepted { label } {
+    fail Rejection { line: part.line, reason: "the mistake '{label}' would earn full marks" }
+  }
+}
+
+// All the choices have the same places, so that the right one doesn't stand out.
+fn numeric_choices(part: Part, key: Key, seed: u64) -> Choices {
+  wrong = key.mistakes.map(mistake => {
+    WrongChoice { text: mistake.value.round(key.places).text(), mistake: mistake.label }
+  })
+
+  arrange(part, key.answer.round(key.places).text(), wrong, seed)
+}
+
+fn worded_choices(part: Part, values: Values, seed: u64) -> Choices {
+  right = part.answer.formula.text(values) catch why { fail no_value(part.line, why) }
+  var wrong = List<WrongChoice>()
+  for mistake in part.mistakes {
+    text = mistake.formula.text(values) catch why { fail no_value(mistake.line, why) }
+    wrong.push(WrongChoice { text, mistake: mistake.label })
+  }
+
+  arrange(part, right, wrong, seed)
+}
+
+fn arrange(part: Part, right: Text, wrong: [WrongChoice], seed: u64) -> Choices {
+  Choices(right, wrong, seed) catch unusable {
+    reason = match unusable {
+      :blank(choice) => "{describe(choice)} is blank"
+      :same(a, b) => "{[describe(a), describe(b)].sorted().join(" and ")} read the same"
+    }
+
+    fail Rejection { line: part.line, reason }
+  }
+}
+
+fn describe(choice: Choice) -> Text {
+  if choice.mistake is some(label) { "the mistake '{label}'" } else { "the answer" }
+}
