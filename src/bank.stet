@@ -7,6 +7,7 @@ import ./formula_parser {
 }
 import ./grading { Percent }
 import ./numbers { Fraction, Places }
+import ./prompts
 import ./templates { Count, Definition, MistakeFormula, Part, Step, Template }
 import ./values { Invalid, Kind, Scope, Wording, eat_name, invalid }
 
@@ -117,6 +118,10 @@ fn parse_template(lines: [Line]) -> Template {
   var draft = Draft {}
   part = draft.read_section(lines, "answer").finish() catch Invalid(e) {
     fail heading.error(e.message)
+  }
+
+  prompts.check_prompt(part.prompt, part.answer, draft.steps) catch Invalid(e) {
+    fail BankError { line: part.line, message: e.message }
   }
 
   Template { name: heading.rest, versions: draft.versions, steps: draft.steps, parts: [part] }

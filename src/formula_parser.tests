@@ -49,7 +49,9 @@ test "a branch that isn't taken isn't worked out" {
 }
 
 test "a formula lists the names that it reads" {
-  expect parse(`if(not sum(xs) > 1, "{x}", side)`).formula.names() == ["xs", "x", "side"]
+  readings = parse(`if(not sum(xs) > 1, "{x}", side)`).formula.readings()
+  expect readings.map(reading => reading.name) == ["xs", "x", "side"]
+  expect readings.map(reading => reading.is_quoted) == [false, true, false]
 }
 
 test "slips are explained" {

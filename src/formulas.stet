@@ -29,17 +29,20 @@ pub table Comparison | symbol: Str | if_less: Bool | if_equal: Bool | if_greater
   equal              | "="         | false         | true           | false
 }
 
+// One use of a name. A quoted one is shown among words, and not calculated with.
+pub data Reading { name: Text, is_quoted: Bool }
+
 // The names that this formula reads, in any branch.
-pub fn Formula.names(self) -> List<Text> {
+pub fn Formula.readings(self) -> List<Reading> {
   match self {
     :constant(_) => []
-    :words(wording) => wording.names()
-    :name(name) => [name]
-    :negative(a) | :opposite(a) => a.names()
+    :words(wording) => wording.names().map(name => Reading { name, is_quoted: true })
+    :name(name) => [Reading { name, is_quoted: false }]
+    :negative(a) | :opposite(a) => a.readings()
     :arithmetic(_, a, b) | :comparison(_, a, b) | :both(a, b) | :either(a, b) =>
-      a.names() + b.names()
-    :conditional(condition, a, b) => condition.names() + a.names() + b.names()
-    :call(_, arguments) => arguments.flat_map(argument => argument.names())
+      a.readings() + b.readings()
+    :conditional(condition, a, b) => condition.readings() + a.readings() + b.readings()
+    :call(_, arguments) => arguments.flat_map(argument => argument.readings())
   }
 }
 
