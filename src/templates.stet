@@ -33,3 +33,9 @@ pub data MistakeFormula { line: Int, label: Text, formula: Formula }
 pub fn Template.option_counts(self) -> List<Int> {
   @steps.flat_map(step => if step.action is :draw(_, draw) { draw.option_counts() } else { [] })
 }
+
+pub fn Template.drawn_names(self) -> List<Text> {
+  @steps.filter_map(step => if step.action is :draw(name, _) { name } else { none })
+}
+
+pub fn Template.answer_names(self) -> List<Text> { @parts.map(part => part.answer.name) }

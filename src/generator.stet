@@ -1,0 +1,110 @@
+// Fills a template's pool with versions that are usable and unlike each other.
+import fnv
+import random { Rng }
+import ./decks { Deck }
+import ./pools { Pool }
+import ./templates { Count, Template }
+import ./values { Value }
+import ./versions { Rejection, Version }
+
+// Each place in the pool goes to the least repetitive of this many usable versions.
+const candidates_per_place = 5
+
+pub data Outcome {
+  name: Text,
+  wanted: Count,
+  pool: Pool,
+  tried: Int,
+  tried_all: Bool,  // every combination of the draws
+  rejections: Map<Rejection, Int>,
+}
+
+pub fn Outcome.is_short(self) -> Bool { @pool.versions.size < @wanted }
+
+// `tries` is the most draws to spend for each version that's wanted. The random numbers come from
+// the seed and the template's name, so editing one template doesn't change another's pool.
+pub fn generate(template: Template, seed: u64, tries: Count) -> Outcome uses nothing {
+  budget = template.versions.checked_mul(tries) else Int.max_value()  // more than any run can spend
+  var search = Search {
+    rng: random.new(fnv.hash_64(template.name, earlier: fnv.hash_64(seed.le_bytes()))),
+    deck: Deck(template.option_counts(), budget),
+  }
+
+  var pool = Pool.new(), history = History {}
+  while pool.versions.size < template.versions {
+    var candidates = search.candidates(template, pool)
+    best = candidates.find_min_by(version => history.repeats(template, version)) else break
+    chosen = candidates.remove(best)
+    history.record(template, chosen)
+    pool.add(chosen)
+    for version in take candidates { search.spares.push_back(version) }
+  }
+
+  Outcome {
+    name: template.name,
+    wanted: template.versions,
+    pool,
+    tried: search.deck.dealt,
+    tried_all: search.deck.has_dealt_all(),
+    rejections: search.rejections,
+  }
+}
+
+type Search {
+  rng: Rng,
+  deck: Deck,
+
+  // Usable versions that lost to a better one. They get another turn once the deck has run out.
+  spares: Deque<Version> = Deque(),
+  rejections: Map<Rejection, Int> = Map(),
+}
+
+// Returns versions that the pool could take next, or no versions if there are none left.
+fn Search.candidates(edit self, template: Template, pool: Pool) -> List<Version> {
+  var found = List<Version>()
+  while found.size < candidates_per_place {
+    version = @next_usable(template) else break
+    if pool.find_duplicate(version) is some(part) {
+      @rejections.increment(Rejection { line: template.parts[part].line, reason: duplicate })
+    } else {
+      found.push(version)
+    }
+  }
+
+  found
+}
+
+const duplicate = "the question would be a duplicate"
+
+fn Search.next_usable(edit self, template: Template) -> Version? {
+  while @deck.deal(edit @rng) is some(picks) {
+    return Version(template, picks, @rng.next()) catch rejection {
+      @rejections.increment(rejection)
+      continue
+    }
+  }
+
+  @spares.pop_front()
+}
+
+// How often each name has had each value in the pool.
+type History { counts: Map<(Text, Value), Int> = Map() }
+
+fn History.record(edit self, template: Template, version: Version) {
+  for name in template.answer_names() + template.drawn_names() {
+    @counts.increment(entry(name, version))
+  }
+}
+
+// Answers count first, since a repeated answer is what a student can copy from a neighbor.
+fn History.repeats(self, template: Template, version: Version) -> (Int, Int) {
+  (@count(template.answer_names(), version), @count(template.drawn_names(), version))
+}
+
+fn History.count(self, names: [Text], version: Version) -> Int {
+  names.sum(name => @counts.get(entry(name, version)) else 0)
+}
+
+fn entry(name: Text, version: Version) -> (Text, Value) {
+  (name, version.values.get(name) else panic("a version has all its template's names"))
+}
