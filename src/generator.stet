@@ -21,6 +21,13 @@ pub data Outcome {
 
 pub fn Outcome.is_short(self) -> Bool { @pool.versions.size < @wanted }
 
+// A template's name has no slash, so these are unique in a bank.
+pub fn Outcome.version_id(self, version: Int) -> Text { "{@name}/{version + 1}" }
+
+pub fn Outcome.question_id(self, version: Int, part: Int) -> Text {
+  "{@version_id(version)}/{part + 1}"
+}
+
 // `tries` is the most draws to spend for each version that's wanted. The random numbers come from
 // the seed and the template's name, so editing one template doesn't change another's pool.
 pub fn generate(template: Template, seed: u64, tries: Count) -> Outcome uses nothing {
