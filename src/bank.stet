@@ -7,7 +7,7 @@ import ./formula_parser {
 }
 import ./grading { Percent }
 import ./numbers { Fraction, Places }
-import ./prompts
+import ./prompts { PartText, build_prompt }
 import ./templates { Count, Definition, MistakeFormula, Part, Step, Template }
 import ./values { Invalid, Kind, Scope, Wording, eat_name, invalid }
 
@@ -15,18 +15,21 @@ pub data BankError { line: Int, message: Text }
 
 const default_versions = 10
 
-table Keyword | may_repeat: Bool {
-  template    | false
-  versions    | false
-  draw        | true
-  let         | true
-  require     | true
-  given       | true
-  ask         | false
-  answer      | false
-  tolerance   | false
-  style       | false
-  mistake     | true
+// In a template with parts, the stem is the lines before the first one.
+table Keyword | may_repeat: Bool | in_stem: Bool | in_part: Bool {
+  template    | false            | true          | false
+  versions    | false            | true          | false
+  draw        | true             | true          | true
+  let         | true             | true          | true
+  require     | true             | true          | true
+  given       | true             | true          | true
+  part        | false            | false         | true
+  ask         | false            | false         | true
+  answer      | false            | false         | true
+  tolerance   | false            | false         | true
+  style       | false            | false         | true
+  mistake     | true             | false         | true
+  restate     | false            | false         | true
 }
 
 data Line { number: Int, keyword: Keyword, rest: Text }
@@ -92,11 +95,18 @@ fn sections(lines: [Line], heading: Keyword) -> List<List<Line>> {
 }
 
 // What has been read of a template.
-type Draft { versions: Count = default_versions, scope: Scope = Map(), steps: List<Step> = [] }
+type Draft {
+  versions: Count = default_versions,
+  scope: Scope = Map(),
+  steps: List<Step> = [],
+  stem: List<Wording> = [],
+  texts: List<PartText> = [],
+  parts: List<Part> = [],
+}
 
 // What has been read of one of its questions.
 type PartDraft {
-  name: Text,
+  name: Text = "answer",
   givens: List<Wording> = [],
   ask: Wording? = none,
   answer: Definition? = none,
@@ -104,6 +114,7 @@ type PartDraft {
   tolerance: Percent? = none,
   has_choices: Bool = false,
   mistakes: List<MistakeFormula> = [],
+  restatement: Wording? = none,
 }
 
 fn parse_template(lines: [Line]) -> Template {
@@ -116,19 +127,47 @@ fn parse_template(lines: [Line]) -> Template {
   }
 
   var draft = Draft {}
-  part = draft.read_section(lines, "answer").finish() catch Invalid(e) {
-    fail heading.error(e.message)
-  }
-
-  prompts.check_prompt(part.prompt, part.answer, draft.steps) catch Invalid(e) {
-    fail BankError { line: part.line, message: e.message }
-  }
-
-  Template { name: heading.rest, versions: draft.versions, steps: draft.steps, parts: [part] }
+  pieces = sections(lines, :part)
+  if pieces.size == 1 { draft.read_part(lines) } else { draft.read_stem_and_parts(pieces) }
+  Template { name: heading.rest, versions: draft.versions, steps: draft.steps, parts: draft.parts }
 }
 
-fn Draft.read_section(edit self, lines: [Line], name: Str) -> PartDraft {
-  var part = PartDraft { name }, seen = Set<Keyword>()
+fn Draft.read_stem_and_parts(edit self, pieces: [List<Line>]) {
+  if pieces[0].first_where(line => not line.keyword.in_stem) is some(line) {
+    fail line.error("'{line.keyword.name}:' belongs in a part")
+  }
+
+  @stem = @read_section(pieces[0]).givens
+  for lines in pieces[1..] {
+    if lines.first_where(line => not line.keyword.in_part) is some(line) {
+      fail line.error("'{line.keyword.name}:' belongs before the first part")
+    }
+
+    @read_part(lines)
+  }
+}
+
+fn Draft.read_part(edit self, lines: [Line]) {
+  part = @read_section(lines)
+  text = part.text() catch Invalid(e) { fail lines[0].error(e.message) }
+  prompt = build_prompt(@stem, @texts, text, @steps) catch Invalid(e) {
+    fail BankError { line: part.answer_line, message: e.message }
+  }
+
+  @parts.push(Part {
+    line: part.answer_line,
+    prompt,
+    answer: text.answer,
+    tolerance: part.tolerance else Fraction.of_int(0).round(0),
+    has_choices: part.has_choices,
+    mistakes: part.mistakes,
+  })
+
+  @texts.push(text)
+}
+
+fn Draft.read_section(edit self, lines: [Line]) -> PartDraft {
+  var part = PartDraft {}, seen = Set<Keyword>()
   for line in lines {
     if not seen.add(line.keyword) and not line.keyword.may_repeat {
       fail line.error("there's already a line for '{line.keyword.name}:'")
@@ -149,6 +188,13 @@ fn Draft.read_line(edit self, edit part: PartDraft, line: Line) {
       part.ask = Wording.parse(line.rest, @scope)
       return
     }
+    :restate => {
+      restatement = Wording.parse(line.rest, @scope)
+      if not restatement.names().has(part.name) { fail invalid("this has to show \{{part.name}\}") }
+      part.restatement = restatement
+      return
+    }
+    :part => part.name = parse_name(edit input)
     :versions =>
       @versions = Count.of(parse_whole(edit input)) else fail invalid("ask for at least 1")
     :draw => {
@@ -169,6 +215,7 @@ fn Draft.read_line(edit self, edit part: PartDraft, line: Line) {
     :answer => {
       part.answer = @define(part.name, edit input, line.number)
       part.answer_line = line.number
+      if @scope.get(part.name) == :words { part.has_choices = true }
       if @scope.get(part.name) is not some(:decimal | :words) {
         fail invalid("an answer is words, or a number followed by 'to 2 places' or the like")
       }
@@ -238,21 +285,14 @@ fn Draft.define(edit self, name: Str, edit input: Scanner, line: Int) -> Definit
   definition
 }
 
-fn PartDraft.finish(self) -> Part {
+// Fails if the part is incomplete.
+fn PartDraft.text(self) -> PartText {
   ask = @ask else fail invalid("this has no 'ask:' line")
   answer = @answer else fail invalid("this has no 'answer:' line")
-  is_in_words = answer.places is none
-  has_choices = @has_choices or is_in_words
-  if has_choices and @mistakes.is_empty() { fail invalid("choices need at least one 'mistake:'") }
-  if is_in_words and @tolerance is not none { fail invalid("an answer in words has no tolerance") }
-
-  tolerance = @tolerance else Fraction.of_int(0).round(0)
-  Part {
-    line: @answer_line,
-    prompt: @givens + [ask],
-    answer,
-    tolerance,
-    has_choices,
-    mistakes: @mistakes,
+  if @has_choices and @mistakes.is_empty() { fail invalid("choices need at least one 'mistake:'") }
+  if answer.places is none and @tolerance is not none {
+    fail invalid("an answer in words has no tolerance")
   }
+
+  PartText { givens: @givens, ask, answer, restatement: @restatement else ask.with_answer(@name) }
 }

@@ -52,3 +52,13 @@ test "a slip in a whole template is reported at its heading" {
   expect problem("{doubling}style: choice") == "2: choices need at least one 'mistake:'"
   expect problem("{doubling}{doubling}") == "7: there's already a template named 'doubling'"
 }
+
+test "lines have to be in the right section" {
+  in_parts = doubling.replace("ask:", "part: twice\nask:")
+  expect problem(in_parts) == "none"
+  expect problem("{doubling}part: more") == "4: 'ask:' belongs in a part"
+  expect problem("{in_parts}versions: 2") == "7: 'versions:' belongs before the first part"
+  expect problem("{in_parts}restate: It's big.") == `7: this has to show {twice}`
+  expect problem("{in_parts}part: more") == "7: this has no 'ask:' line"
+  expect problem(in_parts.replace("part: twice", "part: x")) == "6: 'x' is already defined"
+}

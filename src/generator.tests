@@ -77,3 +77,22 @@ test "drawn values are spread out" {
   // Twenty plain draws would have about 13 different values.
   expect distinct(generate(template(body), u64(each(0..5)), 100), "a") >= 16
 }
+
+test "a set is refused if any one of its parts would be a duplicate" (seed: u64) {
+  body = `
+    draw: a from 1 to 3
+    draw: b from 1 to 50
+    part: first
+      ask: Twice {b}?
+      answer: 2 * b to 0 places
+    part: second
+      ask: Three times {a}?
+      answer: 3 * a to 0 places
+    `
+  outcome = generate(template(body), seed, 100)
+  expect outcome.pool.versions.size == 3 and distinct(outcome, "a") == 3
+
+  twins =
+    generate(template(body.replace(`Three times {a}`, `Twice  {b}`).replace("3 * a", "b")), seed, 5)
+  expect twins.pool.versions.is_empty()
+}

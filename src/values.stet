@@ -79,6 +79,14 @@ fn check_can_be_shown(name: Str, kind: Kind) {
   }
 }
 
+// Repeats a question, followed by the value that answers it.
+pub fn Wording.with_answer(self, name: Text) -> Wording {
+  var pieces: List<Piece> = [:literal("Earlier question: ")]
+  pieces.extend(@pieces)
+  pieces.append([:literal(" Answer: "), :value(name)])
+  Wording { pieces }
+}
+
 pub fn Wording.names(self) -> List<Text> {
   @pieces.filter_map(piece => if piece is :value(name) { name } else { none })
 }
