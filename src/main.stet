@@ -1,9 +1,10 @@
-// quizpool BANK [--seed N] [--out FILE]
+// quizpool BANK [--seed N] [--format json|gift] [--out FILE]
 import cli
 import io
 import system
 import ./bank { BankError }
 import ./generator
+import ./gift_output
 import ./json_output
 import ./report { report }
 import ./templates { Count }
@@ -12,13 +13,20 @@ import ./templates { Count }
 // template gave too few usable versions, after writing those that it did give.
 data Options {
   bank: cli.File,
-  out: cli.File?,       // write the pools here, and not to standard output
-  seed: u64 = 1,        // the same seed gives the same pools
-  tries: Count = 1000,  // the most draws to spend for each version that's wanted
+  out: cli.File?,          // write the pools here, and not to standard output
+  format: Format = :json,  // how to write the pools
+  seed: u64 = 1,           // the same seed gives the same pools
+  tries: Count = 1000,     // the most draws to spend for each version that's wanted
 }
 
+type Format = json | gift
+
 Options is cli.Cli {
-  bank as "BANK", out as "-o --out FILE", seed as "--seed N", tries as "--tries N"
+  bank as "BANK",
+  out as "-o --out FILE",
+  format as "--format",
+  seed as "--seed N",
+  tries as "--tries N"
 }
 
 type Failure = bad_input(Text) | write_failed(Text)
@@ -31,7 +39,11 @@ fn run(options: Options) -> Bool {
   }
 
   outcomes = templates.map(template => generator.generate(template, options.seed, options.tries))
-  output = json_output.write(outcomes, options.seed)
+  output = match options.format {
+    :json => json_output.write(outcomes, options.seed)
+    :gift => gift_output.write(outcomes, options.seed)
+  }
+
   io.save_or_print(options.out?.path(), add => add(output)) catch e {
     fail Failure.write_failed("the pools weren't written: {e}")
   }

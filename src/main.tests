@@ -51,6 +51,60 @@ test "the pools are printed as JSON" with scenarios {
   })
 }
 
+test "in GIFT, each linked set has its own category" with scenarios {
+  text = `
+    template: pair
+    versions: 2
+    draw: x from -4, 6
+    given: x = {x}
+    part: half
+      ask: Halve it.
+      answer: x / 2 to 0 places
+      tolerance: 10%
+    part: back
+      ask: Double that.
+      answer: 2 * half to 0 places
+      style: choice
+      mistake: did nothing = half
+
+    template: single
+    versions: 2
+    draw: x from 1, 2
+    ask: Type {x}.
+    answer: x to 0 places
+    `
+  with_bank(text, () => {
+    expect run_command("bank --format gift").stdout == `
+      // Made by quizpool with seed 1.
+
+      $CATEGORY: pair/1
+
+      ::pair/1/1::[plain]x \= 6\nHalve it.\nGive your answer as a whole number. {#2.70..3.30}
+
+      ::pair/1/2::[plain]x \= 6\nEarlier question\: Halve it. Answer\: 3\nDouble that. {
+        =[plain]6
+        ~[plain]3
+      }
+
+      $CATEGORY: pair/2
+
+      ::pair/2/1::[plain]x \= -4\nHalve it.\nGive your answer as a whole number. {#-2.20..-1.80}
+
+      ::pair/2/2::[plain]x \= -4\nEarlier question\: Halve it. Answer\: -2\nDouble that. {
+        =[plain]-4
+        ~[plain]-2
+      }
+
+      $CATEGORY: single
+
+      ::single/1/1::[plain]Type 2.\nGive your answer as a whole number. {#2.00..2.00}
+
+      ::single/2/1::[plain]Type 1.\nGive your answer as a whole number. {#1.00..1.00}
+
+      `
+  })
+}
+
 test "a short pool is written and reported" with scenarios {
   with_bank(squares.replace("versions: 3", "versions: 5"), () => {
     expect run_command("bank -o pools") == CommandResult {
