@@ -22,6 +22,15 @@ pub spec fn covers_rounded(range: Range, x: Fraction, places: Int) -> Bool {
   covers(range, x.rounded_units(places), 10.power(places))
 }
 
+// A student may round as asked, keep a digit or two more, or not round at all. Rounding to still
+// more places can't cross an end of the range unless rounding to the end's own places does.
+pub spec fn lets_in(range: Range, x: Fraction, places: Int) -> Bool {
+  covers_exactly(range, x)
+    and covers_rounded(range, x, places)
+    and covers_rounded(range, x, places + 1)
+    and covers_rounded(range, x, places + 2)
+}
+
 pub spec fn shuts_out(range: Range, x: Fraction, places: Int) -> Bool {
   not covers_exactly(range, x)
     and not covers_rounded(range, x, places)
@@ -42,8 +51,6 @@ fn Range.has_rounded(self, x: Fraction, places: Size) -> Bool {
   @has(x.round(places).units, ten_to(places))
 }
 
-// A student may round as asked, keep a digit or two more, or not round at all. Rounding to still
-// more places can't cross an end of the range unless rounding to the end's own places does.
 fn Range.could_accept(self, x: Fraction, places: Places) -> Bool {
   claim result == not shuts_out(self, x, places)
 
@@ -72,22 +79,49 @@ fn shifted(answer: Fraction, change: Fixed, places: Size, rounding: Round) -> In
     else panic("a denominator isn't zero")
 }
 
+// Stretches the range, if need be, to take in a number that has as many places as its ends.
+fn Range.stretch(edit self, units: Integer) {
+  if units.compare(@low.units) < 0 { @low.units = units }
+  if units.compare(@high.units) > 0 { @high.units = units }
+}
+
 // The tolerance on each side of the unrounded answer. The ends are rounded outward to two more
-// places than the answer has, and stretched if need be to take in the answer as the student is
-// asked to round it.
+// places than the answer has, and stretched if need be to take in each rounding of the answer.
 fn accepted_range(answer: Fraction, places: Places, tolerance: Percent) -> Range {
-  claim covers_exactly(result, answer)
-  claim covers_rounded(result, answer, places)
+  claim lets_in(result, answer, places)
 
   fine = places + 2
   low = shifted(answer, Fixed { ..tolerance, units: tolerance.units.neg() }, fine, :floor)
   high = shifted(answer, tolerance, fine, :ceiling)
-  rounded = answer.round(places).units.mul_int(100)
-  prove 10.power(fine) == 100 * 10.power(places) by { unfold 10.power(fine) 3 }
-  Range {
-    low: Fixed { units: if rounded.compare(low) < 0 { rounded } else { low }, places: fine },
-    high: Fixed { units: if rounded.compare(high) > 0 { rounded } else { high }, places: fine },
+  var range = Range {
+    low: Fixed { units: low, places: fine },
+    high: Fixed { units: high, places: fine },
   }
+
+  spec narrow = range
+  range.stretch(answer.round(places).units.mul_int(100))
+  range.stretch(answer.round(places + 1).units.mul_int(10))
+  range.stretch(answer.round(fine).units)
+  prove 10.power(fine) == 100 * 10.power(places) by { unfold 10.power(fine) 3 }
+  prove 10.power(fine) == 10 * 10.power(places + 1)
+  proof covers_between(range, answer.rounded_units(places), 10.power(places), 100)
+  proof covers_between(range, answer.rounded_units(places + 1), 10.power(places + 1), 10)
+  proof covers_between(range, answer.rounded_units(fine), 10.power(fine), 1)
+  proof mul_monotonic(range.low.units.value(), narrow.low.units.value(), answer.denominator.value())
+  proof mul_monotonic(
+    narrow.high.units.value(),
+    range.high.units.value(),
+    answer.denominator.value(),
+  )
+  range
+}
+
+// n / d is in a range if, in the units of the range's ends, it lies between them.
+proof fn covers_between(range: Range, n: Int, d: Int, factor: Int) {
+  require d > 0, range.low.places == range.high.places, 10.power(range.low.places) == factor * d
+  require range.low.units.value() <= n * factor <= range.high.units.value()
+
+  claim covers(range, n, d)
 }
 
 // What a student gets by making one of the listed mistakes.
@@ -103,7 +137,7 @@ pub type Key {
   pub readonly mistakes: List<Mistake>,
 }
   // The right answer gets full marks, whether or not it's rounded.
-  claim covers_exactly(@range, @answer) and covers_rounded(@range, @answer, @places)
+  claim lets_in(@range, @answer, @places)
   // No listed mistake does.
   claim every mistake in @mistakes { shuts_out(@range, mistake.value, @places) }
 

@@ -20,6 +20,9 @@ test "a percentage becomes a range" {
 test "the range stretches to the rounded answer" {
   expect range("0.0251", 2, "2") == "0.0245 to 0.0300"
   expect range("-0.004", 2, "0") == "-0.0040 to 0.0000"
+
+  // A student who keeps a third place types 1.256.
+  expect range("1.2564", 2, "0") == "1.2560 to 1.2600"
 }
 
 test "a mistake on an end of the range is accepted, and one just past it isn't" {
@@ -53,4 +56,12 @@ test "no rounding of a usable mistake is in the range" (
   typed = wrong.round(each(places..12)).fraction()
   expect typed.compare(made.range.low.fraction()) < 0
     or typed.compare(made.range.high.fraction()) > 0
+}
+
+test "every rounding of the answer is in the range" (answer: Small, places: Few, percent: Few) {
+  right = Fraction.of_int(answer).div(number("700"))
+  accepted = Key(right, places, fixed("{percent}"), []).range
+  typed = right.round(each(places..12)).fraction()
+  expect typed.compare(accepted.low.fraction()) >= 0
+    and typed.compare(accepted.high.fraction()) <= 0
 }
