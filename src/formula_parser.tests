@@ -40,6 +40,13 @@ test "comparisons are exact, and chain" {
   expect value(`side = "left" and side != "right" and not side = "up"`) == :truth(true)
 }
 
+test "a root that's undone leaves no error to tip a rounding" {
+  expect value("round(sqrt(2.35)^2, 1)") == :number(number("2.4"))
+  expect value("ceil(6 / sqrt(3) / sqrt(3))") == :number(number("2"))
+  expect value("sd(xs)^2 = variance(xs)") == :truth(true)
+  expect value("0.1^50 * 10^50") == :number(number("1"))
+}
+
 test "a branch that isn't taken isn't worked out" {
   expect value(`if(x > 2, "above {x}", "below")`) == :words("above 2.50")
   expect value("if(x > 2, 1, 1 / 0)") == :number(number("1"))

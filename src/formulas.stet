@@ -52,7 +52,7 @@ pub fn Formula.evaluate(self, values: Values) -> Value fails Undefined {
     :words(wording) => :words(wording.fill(values))
     :name(name) => values.get(name) else panic("the name was in scope")
     :negative(a) => :number(a.number(values).neg())
-    :arithmetic(operation, a, b) => bounded(operation.apply(a.number(values), b.number(values)))
+    :arithmetic(operation, a, b) => computed(operation.apply(a.number(values), b.number(values)))
     :comparison(comparison, a, b) =>
       :truth(comparison.holds(a.evaluate(values), b.evaluate(values)))
     :opposite(a) => :truth(not a.is_true(values))
@@ -62,7 +62,9 @@ pub fn Formula.evaluate(self, values: Values) -> Value fails Undefined {
       if condition.is_true(values) { a.evaluate(values) } else { b.evaluate(values) }
     }
     :call(function, arguments) => {
-      bounded(function.apply(arguments.flat_map(argument => as_numbers(argument.evaluate(values)))))
+      computed(
+        function.apply(arguments.flat_map(argument => as_numbers(argument.evaluate(values))))
+      )
     }
   }
 }
@@ -93,9 +95,9 @@ fn as_numbers(value: Value) -> List<Fraction> {
   if value is :list(items) { items.map(item => item.fraction()) } else { [as_number(value)] }
 }
 
-fn bounded(take number: Fraction) -> Value {
+fn computed(take number: Fraction) -> Value {
   if number.bits() > max_bits { fail Undefined.too_large }
-  :number(number)
+  :number(number.without_root_error())
 }
 
 fn Arithmetic.apply(self, a: Fraction, b: Fraction) -> Fraction {

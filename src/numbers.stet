@@ -114,13 +114,24 @@ pub fn Fraction.div(self, other: Fraction) -> Fraction {
   Fraction(@numerator.mul(other.denominator), @denominator.mul(other.numerator))
 }
 
-// A root that is a fraction is exact. Any other is cut off after at least 30 significant digits.
+// A root that is a fraction is exact. Any other is cut off after at least 60 significant digits.
 pub fn Fraction.sqrt(self) -> Fraction {
   if @sign() < 0 { fail Undefined.outside_domain }
 
   // The root of a/b is the root of ab, over b.
-  root = @numerator.mul(@denominator).mul(ten_to(60)).magnitude.sqrt().to_integer()
-  Fraction(root, @denominator.mul(ten_to(30)))
+  root = @numerator.mul(@denominator).mul(ten_to(120)).magnitude.sqrt().to_integer()
+  Fraction(root, @denominator.mul(ten_to(60)))
+}
+
+// A number within 10^-40 of a short decimal other than zero is taken to be that decimal. Without
+// this, sqrt(2.35)^2 would fall just short of 2.35, and round the wrong way.
+pub fn Fraction.without_root_error(take self) -> Fraction {
+  // A fraction with a small denominator can't come that close without being equal.
+  if @denominator.magnitude.bit_length() <= 64 { return self }
+
+  short = @round(20)
+  is_close = not short.units.is_zero() and @round(40).units == short.units.mul(ten_to(20))
+  if is_close { short.fraction() } else { self }
 }
 
 pub fn Fraction.pow(self, exponent: Fraction) -> Fraction {
