@@ -1,6 +1,7 @@
 // These tests run the real main on a simulated machine.
 import json
 import server/scenarios { CommandResult, check_all_or_nothing, read_file, run_command, write_file }
+import ./templates { Template }
 
 const squares = `
   template: squares
@@ -167,4 +168,24 @@ test "whatever fails, the output is the old pools or the new ones" with scenario
     write_file("pools", "old")
     check_all_or_nothing("bank -o pools")
   })
+}
+
+const sample: [u8] = embed "../examples/statistics.bank"
+
+type Damage = cut | remove_line | replace(u8)
+
+test "a damaged bank is refused or used, and never causes a panic" (position: u16, damage: Damage) {
+  var input = copy sample
+  at = Int(position) * 7919 % input.size  // Small positions would all be in the first comment.
+  match damage {
+    :cut => input.truncate(at)
+    :remove_line =>
+      input.remove_range(input[..at].find_last('\n') else 0, at + input[at..].find_or_end('\n'))
+    :replace(byte) => input[at] = byte
+  }
+
+  templates = bank.parse_bank(input.utf8_lossy()) catch BankError(_) { return }
+  outcomes =
+    templates.map(template => generator.generate(Template { ..template, versions: 1 }, 1, 2))
+  expect json.parse(json_output.write(outcomes, 1)).at("pools").items().count() == templates.size
 }
