@@ -13,12 +13,16 @@ pub const keywords: List<Text> = ["and", "or", "not", "to"]
 
 const number_characters = ascii_set("0123456789.")
 
+// A chain such as 1 + 1 + … is worked out by recursion, so a far longer one would run out of stack.
+const max_formula_bytes = 10_000
+
 // Reads as much of the input as makes a formula.
 pub fn parse_formula(edit input: Scanner, scope: Scope) -> Parsed {
+  if input.remaining() > max_formula_bytes { fail invalid("the formula is over 10,000 bytes long") }
   parse_or(edit input, scope) catch TooDeep {} { fail invalid("the formula is nested too deeply") }
 }
 
-pub fn Parsed.of_kind(self, kind: Kind) -> Formula {
+pub fn Parsed.of_kind(take self, kind: Kind) -> Formula {
   if @kind != kind {
     fail invalid("expected {kind.description}, but found {@kind.description}")
   }
@@ -105,7 +109,7 @@ fn parse_comparison(edit input: Scanner, scope: Scope) -> Parsed fails Invalid |
       :number
     }
 
-    link = Formula.comparison(comparison, left.of_kind(kind), right.of_kind(kind))
+    link = Formula.comparison(comparison, left.of_kind(kind), (copy right).of_kind(kind))
     chain = if chain is some(earlier) { :both(earlier, link) } else { link }
     left = right
   }
@@ -113,7 +117,7 @@ fn parse_comparison(edit input: Scanner, scope: Scope) -> Parsed fails Invalid |
   if chain is some(formula) { Parsed { formula, kind: :truth } } else { left }
 }
 
-fn combine(operation: Arithmetic, left: Parsed, right: Parsed) -> Parsed {
+fn combine(operation: Arithmetic, take left: Parsed, take right: Parsed) -> Parsed {
   formula = Formula.arithmetic(operation, left.of_kind(:number), right.of_kind(:number))
   Parsed { formula, kind: :number }
 }
@@ -191,7 +195,8 @@ fn parse_arguments(edit input: Scanner, scope: Scope) -> List<Parsed> fails Inva
 fn call(name: Str, arguments: [Parsed]) -> Parsed {
   if name == "if" {
     [condition, a, b] = arguments else fail invalid("if takes a comparison and two results")
-    formula = Formula.conditional(condition.of_kind(:truth), a.formula, b.of_kind(a.kind))
+    formula =
+      Formula.conditional((copy condition).of_kind(:truth), a.formula, (copy b).of_kind(a.kind))
     return Parsed { formula, kind: a.kind }
   }
 
@@ -202,7 +207,7 @@ fn call(name: Str, arguments: [Parsed]) -> Parsed {
 
   formulas = arguments.map(argument => {
     is_data = argument.kind is :list and function.arity is none
-    if is_data { argument.formula } else { argument.of_kind(:number) }
+    if is_data { argument.formula } else { (copy argument).of_kind(:number) }
   })
 
   Parsed { formula: :call(function, formulas), kind: :number }

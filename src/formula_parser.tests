@@ -72,3 +72,8 @@ test "slips are explained" {
   expect problem("1.2.3") == "expected a number at '1.2.3'"
   expect problem(each("(", "-", "not ").repeat(500)) == "the formula is nested too deeply"
 }
+
+test "the longest formula is worked out, and a longer one is refused" {
+  expect value("1+".repeat(4999) + "10") == :number(number("5009"))
+  expect problem("1+".repeat(200_000) + "1") == "the formula is over 10,000 bytes long"
+}
