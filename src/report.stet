@@ -12,7 +12,9 @@ fn describe(outcome: Outcome) -> List<Text> {
   wanted = outcome.wanted.with_noun("version", "versions")
   draws = outcome.tried.with_noun("draw", "draws")
   if not outcome.is_short() {
-    return ["{outcome.name}: {wanted} ({outcome.rejections.values().sum()} of {draws} rejected)"]
+    return [
+      "{outcome.name}: {wanted} ({outcome.rejections.values().sum().with_commas()} of {draws} rejected)",
+    ]
   }
 
   effort = if outcome.tried_all {
@@ -21,8 +23,9 @@ fn describe(outcome: Outcome) -> List<Text> {
     "and a higher --tries may find more"
   }
 
-  heading = "{outcome.name}: only {outcome.pool.versions.size} of {wanted} from {draws}, {effort}"
+  heading = "{outcome.name}: only {outcome.pool.versions.size.with_commas()} of {wanted} from {draws}, {effort}"
   reasons = outcome.rejections.entry_list().sorted_by(entry => (-entry.value, entry.key.line))
-  [heading]
-    + reasons.map(entry => "  {entry.value} rejected at line {entry.key.line}: {entry.key.reason}")
+  [heading] + reasons.map(
+    entry => "  {entry.value.with_commas()} rejected at line {entry.key.line}: {entry.key.reason}"
+  )
 }
