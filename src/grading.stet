@@ -102,12 +102,16 @@ fn accepted_range(answer: Fraction, places: Places, tolerance: Percent) -> Range
   range.stretch(answer.round(places).units.mul_int(100))
   range.stretch(answer.round(places + 1).units.mul_int(10))
   range.stretch(answer.round(fine).units)
-  prove 10.power(fine) == 100 * 10.power(places) by { unfold 10.power(fine) 3 }
-  prove 10.power(fine) == 10 * 10.power(places + 1)
+
+  // Each rounding is now between the ends.
   proof covers_between(range, answer.rounded_units(places), 10.power(places), 100)
   proof covers_between(range, answer.rounded_units(places + 1), 10.power(places + 1), 10)
   proof covers_between(range, answer.rounded_units(fine), 10.power(fine), 1)
+
+  // The unrounded answer was in the narrow range, and the low end has only moved down.
   proof mul_monotonic(range.low.units.value(), narrow.low.units.value(), answer.denominator.value())
+
+  // The high end has only moved up.
   proof mul_monotonic(
     narrow.high.units.value(),
     range.high.units.value(),

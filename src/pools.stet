@@ -40,10 +40,6 @@ pub fn Pool.find_duplicate(self, version: Version) -> Int? {
 
   looks = version.questions.map(question => look(question.prompt))
   for p, text in looks {
-    invariant every i in 0..p {
-      not @places.has(looks[i]) and every j in 0..i { looks[j] != looks[i] }
-    }
-
     if @places.has(text) or looks[..p].has(text) { return p }
   }
 
@@ -55,7 +51,6 @@ pub fn Pool.add(edit self, take version: Version) {
 
   v = @versions.size
   for p, question in version.questions {
-    invariant every text, place in old @places { @places.get(text) == place }
     invariant every q in 0..p {
       @places.get(look(version.questions[q].prompt)) == Place { version: v, part: q }
     }
