@@ -71,3 +71,102 @@ test "an answer in words makes choices" {
   expect outcome(body, [1, 0]) == "Which is larger, 2 or 1? [It's 1 | It's 2*]"
   expect outcome(body, [1, 1]) == "5: the answer and the mistake 'backward' read the same"
 }
+
+// The last part's range or choices, or why the version is rejected. Each draw has one option.
+fn marking(body: Str) -> Text {
+  text = outcome(body, List.filled(template(body).option_counts().size, 0))
+  text.cut_last('[').1?.trim_suffix("]") else text
+}
+
+// The last line is line 13.
+fn z_test(sd: Int, size: Int, difference: Str) -> Text {
+  """
+    draw: s from {sd}
+    draw: n from {size}
+    draw: d from {difference}
+    given: The SD is \{s\}, the sample size is \{n\}, and the difference is \{d\}.
+    part: se
+      ask: What is the standard error?
+      answer: s / sqrt(n) to 2 places
+      restate: The standard error is \{se\}.
+    part: z
+      ask: What is the z statistic?
+      answer: d / se to 2 places
+      restate: The z statistic is \{z\}.
+
+    """
+}
+
+// The last line is line 5.
+const third = `
+  draw: yes from 1
+  draw: asked from 3
+  let: p = yes / asked to 2 places
+  given: {yes} of {asked} people agree, a share of {p}.
+
+  `
+
+const of_300 = "ask: How many of 300 would agree?\nanswer: p * 300 to 0 places\n"
+
+test "the range stretches to an answer that's worked the long way" {
+  expect marking(z_test(15, 30, "1.0") + "tolerance: 1%\nmistake: divided by the SD = d / s")
+    == "0.3600, 0.3700"
+  expect marking(z_test(7, 51, "-3.2")) == "-3.2700, -3.2600"
+  expect marking(third + of_300) == "99.00, 100.00"
+}
+
+test "a range that already has the long way's answer doesn't change" {
+  expect marking(z_test(15, 30, "9.0") + "tolerance: 2%") == "3.2189, 3.3504"
+}
+
+test "a value is used as displayed if its sources aren't all shown" {
+  expect marking(third.replace(each(`{yes}`, `{asked}`, `{yes} of {asked}`), "Some") + of_300)
+    == "99.00, 99.00"
+}
+
+test "round still rounds the long way" {
+  expect marking(third.replace("yes / asked", "round(yes / asked, 2)") + of_300) == "99.00, 99.00"
+}
+
+test "the long way doesn't round the steps between" {
+  area = "part: area\nask: What's above z?\nanswer: 1 - normcdf(z) to 4 places\ntolerance: 1%"
+  expect marking(z_test(4, 75, "1.0")) == "2.1650, 2.1740"
+  expect marking(z_test(4, 75, "1.0") + area) == "0.014853, 0.015200"
+}
+
+test "a mistake is kept out of the stretched range, whichever way it's worked" {
+  style = each("", "style: choice\n")
+  expect marking(
+    z_test(15, 30, "1.0") + "{style}tolerance: 1%\nmistake: used n + 1 = d / (s / sqrt(n + 1))"
+  ) == "12: the mistake 'used n + 1' would earn full marks"
+  expect marking("{third}{of_300}{style}mistake: left one out = p * 300 - 1")
+    == "7: the mistake 'left one out' would earn full marks"
+}
+
+test "a formula with no value the long way counts only as displayed" {
+  body = `
+    draw: n from 7
+    draw: p from 0.4
+    given: Each of {n} seeds sprouts with probability {p}.
+    part: k
+      ask: How many would you expect to sprout?
+      answer: n * p to 0 places
+    part: chance
+      ask: What is the probability that exactly that many do?
+      answer: binompdf(k, n, p) to 3 places
+    `
+  expect marking(body) == "0.29000, 0.29031"
+}
+
+const verdict = `
+  part: verdict
+    ask: Is z at least 1.96?
+    answer: if(z >= 1.96, "Yes", "No")
+    mistake: reversed = if(z >= 1.96, "No", "Yes")
+  `
+
+test "an answer in words is rejected if the long way leads it to a wrong choice" {
+  // z is shown as 1.96, and is 1.9486 the long way.
+  expect marking(z_test(4, 75, "0.9") + verdict) == "16: the long way leads to a different answer"
+  expect marking(z_test(4, 75, "1.0") + verdict) == "No | Yes*"
+}
