@@ -44,13 +44,14 @@ def numbers_in(question):
     return [Fraction(number) for number in re.findall(r"-?\d+(?:\.\d+)?", text)]
 
 
-def check_number(question, places, percent, answer, mistakes):
+def check_number(question, places, percent, answer, mistakes, long_way=None):
     low, high = Fraction(question["low"]), Fraction(question["high"])
     assert Fraction(question["answer"]) == rounded(answer, places), question
-    right = [rounded(answer, digits) for digits in range(places, places + 6)]
+    ways = [answer] if long_way is None else [answer, long_way]
+    right = [rounded(way, digits) for way in ways for digits in range(places, places + 6)]
     assert all(low <= typed <= high for typed in right), question
 
-    # The range is the tolerance, and no wider than it takes to round its ends.
+    # The range is the tolerance and the right responses, and no wider than rounding makes it.
     margin, step = abs(answer) * percent / 100, 1.0001 * 10 ** -(places + 2)
     assert 0 <= min(answer - margin, *right) - low + 1e-9 <= step, question
     assert 0 <= high - max(answer + margin, *right) + 1e-9 <= step, question
@@ -86,18 +87,20 @@ def binomial(question):
     assert len(question["choices"]) == 4, question
 
 
-def z_test(first, second, third):
+def z_test(first, second, third, z_percent=2):
     claimed, sigma, n = stem = numbers_in(first)
     check_number(first, 2, 1, sigma / math.sqrt(n), [sigma / n, sigma])
 
     *second_stem, se, mean = numbers_in(second)
     assert second_stem == stem and se == Fraction(first["answer"]), second
     gap = mean - claimed
-    check_number(second, 2, 2, gap / se, [gap / sigma, -gap / se])
+    long_z = gap / (sigma / math.sqrt(n))
+    check_number(second, 2, z_percent, gap / se, [gap / sigma, -gap / se, -long_z], long_z)
 
     *third_stem, same_mean, z, alpha = numbers_in(third)
     assert third_stem == stem and same_mean == mean and z == Fraction(second["answer"]), third
-    assert right_choice(third).startswith("Yes" if NORMAL.cdf(z) < alpha else "No"), third
+    for way in z, long_z:
+        assert right_choice(third).startswith("Yes" if NORMAL.cdf(way) < alpha else "No"), third
 
 
 def t_interval(question):
@@ -135,3 +138,10 @@ assert len(json.loads(course.stdout)["pools"]) == 200
 large = text.replace("versions: 20", "versions: 1000").replace("0.80 step 0.05", "0.80")
 Path("large.bank").write_text(large.replace("n from 4 to 10", "n from 4 to 20"))
 sit("large.bank", 1, 1000)
+
+# With no tolerance for z, only the range's stretch lets in a student who works the long way.
+strict = text.replace("tolerance: 2%", "").replace("z-test\nversions: 20", "z-test\nversions: 200")
+Path("strict.bank").write_text(strict)
+output = subprocess.run([os.environ["PROGRAM"], "strict.bank"], check=True, capture_output=True)
+for version in json.loads(output.stdout)["pools"][3]["versions"]:
+    z_test(*version["questions"], z_percent=0)
