@@ -5,8 +5,8 @@ import ./draws { Draw }
 import ./formula_parser {
   eat_keyword, keywords, parse_formula, parse_number, parse_whole, unexpected,
 }
-import ./grading { Percent }
-import ./numbers { Fraction, Places }
+import ./grading { Percent, no_tolerance }
+import ./numbers { Places }
 import ./prompts { PartText, build_prompt }
 import ./templates { Count, Definition, MistakeFormula, Part, Step, Template }
 import ./values { Invalid, Kind, Scope, Wording, eat_name, invalid }
@@ -158,7 +158,7 @@ fn Draft.read_part(edit self, lines: [Line]) {
     line: part.answer_line,
     prompt,
     answer: text.answer,
-    tolerance: part.tolerance else Fraction.of_int(0).round(0),
+    tolerance: part.tolerance else no_tolerance(),
     has_choices: part.has_choices,
     mistakes: part.mistakes,
   })

@@ -4,6 +4,8 @@ import ./numbers { Fixed, Fraction, Places, ten_to }
 
 pub type Percent = Fixed where not it.units.negative
 
+pub fn no_tolerance() -> Percent { Fixed { units: Integer.from_int(0), places: 0 } }
+
 // The responses from `low` to `high`, including both.
 pub data Range { low: Fixed, high: Fixed }
 
@@ -89,6 +91,7 @@ fn Range.stretch(edit self, units: Integer) {
 // places than the answer has, and stretched if need be to take in each rounding of the answer.
 fn accepted_range(answer: Fraction, places: Places, tolerance: Percent) -> Range {
   claim lets_in(result, answer, places)
+  claim result.low.places == places + 2 and result.high.places == places + 2
 
   fine = places + 2
   low = shifted(answer, Fixed { ..tolerance, units: tolerance.units.neg() }, fine, :floor)
@@ -128,31 +131,92 @@ proof fn covers_between(range: Range, n: Int, d: Int, factor: Int) {
   claim covers(range, n, d)
 }
 
+// What a formula comes to from the displayed values, and the long way if it has a value that way.
+pub data Worked { displayed: Fraction, long_way: Fraction? }
+
+pub spec fn lets_in_both(range: Range, x: Worked, places: Int) -> Bool {
+  lets_in(range, x.displayed, places)
+    and if x.long_way is some(long) { lets_in(range, long, places) }
+}
+
+pub spec fn shuts_out_both(range: Range, x: Worked, places: Int) -> Bool {
+  shuts_out(range, x.displayed, places)
+    and if x.long_way is some(long) { shuts_out(range, long, places) }
+}
+
+fn Range.could_accept_either(self, x: Worked, places: Places) -> Bool {
+  claim result == not shuts_out_both(self, x, places)
+
+  @could_accept(x.displayed, places) or (x.long_way is some(long) and @could_accept(long, places))
+}
+
+// The long way's answer stretches the range, but gets no tolerance of its own.
+fn range_for_both(answer: Worked, places: Places, tolerance: Percent) -> Range {
+  claim lets_in_both(result, answer, places)
+
+  var range = accepted_range(answer.displayed, places, tolerance)
+  if answer.long_way is some(long) {
+    needed = accepted_range(long, places, no_tolerance())
+    spec narrow = range
+    range.stretch(needed.low.units)
+    range.stretch(needed.high.units)
+    proof wider_lets_in(narrow, range, answer.displayed, places)
+    proof wider_lets_in(needed, range, long, places)
+  }
+
+  range
+}
+
+spec fn is_within(narrow: Range, wide: Range) -> Bool {
+  narrow.low.places == wide.low.places
+    and narrow.high.places == wide.high.places
+    and wide.low.units.value() <= narrow.low.units.value()
+    and narrow.high.units.value() <= wide.high.units.value()
+}
+
+proof fn wider_lets_in(narrow: Range, wide: Range, x: Fraction, places: Places) {
+  require is_within(narrow, wide), lets_in(narrow, x, places)
+
+  claim lets_in(wide, x, places)
+
+  wider_covers(narrow, wide, x.numerator.value(), x.denominator.value())
+  wider_covers(narrow, wide, x.rounded_units(places), 10.power(places))
+  wider_covers(narrow, wide, x.rounded_units(places + 1), 10.power(places + 1))
+  wider_covers(narrow, wide, x.rounded_units(places + 2), 10.power(places + 2))
+}
+
+proof fn wider_covers(narrow: Range, wide: Range, n: Int, d: Int) {
+  require is_within(narrow, wide), d > 0, covers(narrow, n, d)
+
+  claim covers(wide, n, d)
+}
+
 // What a student gets by making one of the listed mistakes.
-pub data Mistake { label: Text, value: Fraction }
+pub data Mistake { label: Text, value: Worked }
 
 pub data MistakeAccepted { label: Text }
 
 // The marking of one numeric question.
 pub type Key {
-  pub readonly answer: Fraction,
+  pub readonly answer: Worked,
   pub readonly places: Places,
   pub readonly range: Range,
   pub readonly mistakes: List<Mistake>,
 }
-  // The right answer gets full marks, whether or not it's rounded.
-  claim lets_in(@range, @answer, @places)
+  // The right answer gets full marks, whichever way it's worked and whether or not it's rounded.
+  claim lets_in_both(@range, @answer, @places)
   // No listed mistake does.
-  claim every mistake in @mistakes { shuts_out(@range, mistake.value, @places) }
+  claim every mistake in @mistakes { shuts_out_both(@range, mistake.value, @places) }
 
-pub fn Key.new(answer: Fraction, places: Places, tolerance: Percent, mistakes: [Mistake]) -> Key {
+pub fn Key.new(answer: Worked, places: Places, tolerance: Percent, mistakes: [Mistake]) -> Key {
   // No mistake is left off the list to make it pass.
   claim if succeeds {
     result.answer == answer and result.places == places and result.mistakes == mistakes
   }
 
-  range = accepted_range(answer, places, tolerance)
-  if mistakes.first_where(mistake => range.could_accept(mistake.value, places)) is some(accepted) {
+  range = range_for_both(answer, places, tolerance)
+  if mistakes.first_where(mistake => range.could_accept_either(mistake.value, places))
+      is some(accepted) {
     fail MistakeAccepted { label: accepted.label }
   }
 

@@ -1,8 +1,10 @@
 import ./helpers { fixed, number }
 
+fn one_way(displayed: Fraction) -> Worked { Worked { displayed, long_way: none } }
+
 fn key(answer: Str, places: Places, percent: Str, mistakes: [Str] = []) -> Key {
-  listed = mistakes.map(text => Mistake { label: text, value: number(text) })
-  Key(number(answer), places, fixed(percent), listed)
+  listed = mistakes.map(text => Mistake { label: text, value: one_way(number(text)) })
+  Key(one_way(number(answer)), places, fixed(percent), listed)
 }
 
 fn range(answer: Str, places: Places, percent: Str) -> Text {
@@ -38,6 +40,36 @@ test "a mistake that rounds into the range is accepted" {
   expect key("1.142", 2, "10", ["1.2564"]) fails MistakeAccepted { .. }
 }
 
+fn both_ways(displayed: Str, long_way: Str) -> Worked {
+  Worked { displayed: number(displayed), long_way: number(long_way) }
+}
+
+fn stretched(long_way: Str) -> Text {
+  accepted = Key(both_ways("50", long_way), 1, fixed("2"), []).range
+  "{accepted.low} to {accepted.high}"
+}
+
+test stretched {
+  "50.9"     => "49.000 to 51.000"
+  "51.02"    => "49.000 to 51.020"
+  "51.0201"  => "49.000 to 51.021"
+  "51.0251"  => "49.000 to 51.030"
+  "51.06"    => "49.000 to 51.100"
+  "48.97009" => "48.970 to 51.000"
+  "-0.04"    => "-0.040 to 51.000"
+}
+
+test "a mistake is accepted if either way of working it is in the stretched range" {
+  answer = both_ways("50", "53")
+  inside = each(both_ways("52", "60"), both_ways("60", "52"), both_ways("60", "53.04"))
+  expect Key(answer, 1, fixed("2"), [Mistake { label: "", value: inside }]) fails MistakeAccepted {
+    ..,
+  }
+
+  outside = both_ways("48.9", "53.05")
+  expect Key(answer, 1, fixed("2"), [Mistake { label: "", value: outside }]) succeeds
+}
+
 type Small = Int where -3000 <= it <= 3000
 type Few = Int where 0 <= it <= 3
 
@@ -49,7 +81,9 @@ test "no rounding of a usable mistake is in the range" (
 ) {
   right = Fraction.of_int(answer).div(number("700"))
   wrong = right.add(Fraction.of_int(gap).div(number("1300")))
-  made = Key(right, places, fixed("{percent}"), [Mistake { label: "", value: wrong }]) catch _ {
+  made = Key(one_way(right), places, fixed("{percent}"), [
+    Mistake { label: "", value: one_way(wrong) },
+  ]) catch _ {
     return
   }
 
@@ -60,7 +94,7 @@ test "no rounding of a usable mistake is in the range" (
 
 test "every rounding of the answer is in the range" (answer: Small, places: Few, percent: Few) {
   right = Fraction.of_int(answer).div(number("700"))
-  accepted = Key(right, places, fixed("{percent}"), []).range
+  accepted = Key(one_way(right), places, fixed("{percent}"), []).range
   typed = right.round(each(places..12)).fraction()
   expect typed.compare(accepted.low.fraction()) >= 0
     and typed.compare(accepted.high.fraction()) <= 0

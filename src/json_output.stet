@@ -47,11 +47,14 @@ fn question_entry(id: Text, question: Question) -> QuestionEntry {
     :number(key) => :number(NumberEntry {
       id,
       prompt: question.prompt,
-      answer: key.answer.round(key.places).text(),
+      answer: key.answer.displayed.round(key.places).text(),
       low: key.range.low.text(),
       high: key.range.high.text(),
       mistakes: key.mistakes.map(mistake => {
-        MistakeEntry { mistake: mistake.label, value: mistake.value.round(key.places).text() }
+        MistakeEntry {
+          mistake: mistake.label,
+          value: mistake.value.displayed.round(key.places).text(),
+        }
       }),
     })
     :choice(choices) => :choice(ChoiceEntry {

@@ -66,7 +66,7 @@ fn recap(formula: Str, body: Str = marks) -> Text {
   :number(key) = question.response else panic("it's numeric")
   lines = question.prompt.lines()
   expect lines[0] == "The mean is 60." and lines[lines.size - 2] == "Now what?"
-  "{lines[1..lines.size - 2].join(" ")} = {key.answer.round(1)}"
+  "{lines[1..lines.size - 2].join(" ")} = {key.answer.displayed.round(1)}"
 }
 
 test "a part restates only what it needs" {

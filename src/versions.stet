@@ -1,6 +1,6 @@
 // Turns one draw of a template's values into fixed questions, or says why it can't be used.
 import ./choices { Choice, Choices, WrongChoice }
-import ./grading { Key, Mistake, MistakeAccepted }
+import ./grading { Key, Mistake, MistakeAccepted, Worked }
 import ./numbers { Places, Undefined }
 import ./templates { Definition, Part, Template }
 import ./values { Value, Values }
@@ -86,10 +86,18 @@ fn numeric_key(part: Part, places: Places, values: Values) -> Key {
   var mistakes = List<Mistake>()
   for mistake in part.mistakes {
     value = mistake.formula.number(values) catch why { fail no_value(mistake.line, why) }
-    mistakes.push(Mistake { label: mistake.label, value })
+    mistakes.push(Mistake {
+      label: mistake.label,
+      value: Worked { displayed: value, long_way: none },
+    })
   }
 
-  Key(answer, places, part.tolerance, mistakes) catch MistakeAccepted { label } {
+  Key(
+    Worked { displayed: answer, long_way: none },
+    places,
+    part.tolerance,
+    mistakes,
+  ) catch MistakeAccepted { label } {
     fail Rejection { line: part.line, reason: "the mistake '{label}' would earn full marks" }
   }
 }
@@ -97,10 +105,10 @@ fn numeric_key(part: Part, places: Places, values: Values) -> Key {
 // All the choices have the same places, so that the right one doesn't stand out.
 fn numeric_choices(part: Part, key: Key, seed: u64) -> Choices {
   wrong = key.mistakes.map(mistake => {
-    WrongChoice { text: mistake.value.round(key.places).text(), mistake: mistake.label }
+    WrongChoice { text: mistake.value.displayed.round(key.places).text(), mistake: mistake.label }
   })
 
-  arrange(part, key.answer.round(key.places).text(), wrong, seed)
+  arrange(part, key.answer.displayed.round(key.places).text(), wrong, seed)
 }
 
 fn worded_choices(part: Part, values: Values, seed: u64) -> Choices {
