@@ -6,6 +6,7 @@ import ./formula_parser {
   eat_keyword, keywords, parse_formula, parse_number, parse_whole, unexpected,
 }
 import ./grading { Percent, no_tolerance }
+import ./long_way { LongWay }
 import ./numbers { Places }
 import ./prompts { PartText, build_prompt }
 import ./templates { Count, Definition, MistakeFormula, Part, Step, Template }
@@ -154,6 +155,8 @@ fn Draft.read_part(edit self, lines: [Line]) {
     fail BankError { line: part.answer_line, message: e.message }
   }
 
+  formulas = [text.answer.formula] + part.mistakes.map(mistake => mistake.formula)
+  long_way = LongWay(prompt, formulas, @steps)
   @parts.push(Part {
     line: part.answer_line,
     prompt,
@@ -161,6 +164,7 @@ fn Draft.read_part(edit self, lines: [Line]) {
     tolerance: part.tolerance else no_tolerance(),
     has_choices: part.has_choices,
     mistakes: part.mistakes,
+    long_way,
   })
 
   @texts.push(text)

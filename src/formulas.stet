@@ -46,6 +46,16 @@ pub fn Formula.readings(self) -> List<Reading> {
   }
 }
 
+// The names that a student may get to see, in any branch, if this formula's value is shown.
+pub fn Formula.shown_names(self) -> List<Text> {
+  match self {
+    :words(wording) => wording.names()
+    :name(name) => [name]
+    :conditional(_, a, b) => a.shown_names() + b.shown_names()
+    else => []
+  }
+}
+
 pub fn Formula.evaluate(self, values: Values) -> Value fails Undefined {
   match self {
     :constant(number) => :number(number)
@@ -85,7 +95,7 @@ pub fn Formula.text(self, values: Values) -> Text {
 
 fn as_number(value: Value) -> Fraction {
   match value {
-    :number(number) => number
+    :number(number) | :reworked(number, _) => number
     :decimal(shown) => shown.fraction()
     :list(_) | :words(_) | :truth(_) => panic("the parser checked for a number")
   }

@@ -2,6 +2,7 @@
 import ./draws { Draw }
 import ./formulas { Formula }
 import ./grading { Percent }
+import ./long_way { LongWay }
 import ./numbers { Places }
 import ./values { Wording }
 
@@ -25,6 +26,7 @@ pub data Part {
   tolerance: Percent,
   has_choices: Bool,
   mistakes: List<MistakeFormula>,
+  long_way: LongWay,
 }
 
 pub data MistakeFormula { line: Int, label: Text, formula: Formula }

@@ -6,6 +6,7 @@ import ./numbers { Fixed, Fraction }
 pub type Value =
   | number(Fraction)  // unrounded working, which is never shown
   | decimal(Fixed)
+  | reworked(Fraction, Fixed)  // a decimal that's calculated with unrounded, and quoted rounded
   | list(List<Fixed>)
   | words(Text)
   | truth(Bool)
@@ -102,7 +103,7 @@ pub fn Wording.fill(self, values: Values) -> Text {
 
 fn show(value: Value) -> Text {
   match value {
-    :decimal(number) => number.text()
+    :decimal(number) | :reworked(_, number) => number.text()
     :list(items) => items.map(item => item.text()).join(", ")
     :words(text) => text
     :number(_) | :truth(_) => panic("parsing refuses a value that can't be shown")

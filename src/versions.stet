@@ -1,5 +1,6 @@
 // Turns one draw of a template's values into fixed questions, or says why it can't be used.
 import ./choices { Choice, Choices, WrongChoice }
+import ./formulas { Formula }
 import ./grading { Key, Mistake, MistakeAccepted, Worked }
 import ./numbers { Places, Undefined }
 import ./templates { Definition, Part, Template }
@@ -81,23 +82,29 @@ fn rounding_instruction(places: Places) -> Text {
   "Round your answer to {places.with_noun("decimal place", "decimal places")}."
 }
 
+fn both_ways(formula: Formula, values: Values, reworked: Values?) -> Worked {
+  displayed = formula.number(values)
+  long_values = reworked else return Worked { displayed, long_way: none }
+  long_way = formula.number(long_values) catch _ { return Worked { displayed, long_way: none } }
+  Worked { displayed, long_way }
+}
+
 fn numeric_key(part: Part, places: Places, values: Values) -> Key {
-  answer = part.answer.formula.number(values) catch why { fail no_value(part.line, why) }
-  var mistakes = List<Mistake>()
-  for mistake in part.mistakes {
-    value = mistake.formula.number(values) catch why { fail no_value(mistake.line, why) }
-    mistakes.push(Mistake {
-      label: mistake.label,
-      value: Worked { displayed: value, long_way: none },
-    })
+  reworked = part.long_way.values(values)
+  answer = both_ways(part.answer.formula, values, reworked) catch why {
+    fail no_value(part.line, why)
   }
 
-  Key(
-    Worked { displayed: answer, long_way: none },
-    places,
-    part.tolerance,
-    mistakes,
-  ) catch MistakeAccepted { label } {
+  var mistakes = List<Mistake>()
+  for mistake in part.mistakes {
+    value = both_ways(mistake.formula, values, reworked) catch why {
+      fail no_value(mistake.line, why)
+    }
+
+    mistakes.push(Mistake { label: mistake.label, value })
+  }
+
+  Key(answer, places, part.tolerance, mistakes) catch MistakeAccepted { label } {
     fail Rejection { line: part.line, reason: "the mistake '{label}' would earn full marks" }
   }
 }

@@ -158,6 +158,59 @@ test "a formula with no value the long way counts only as displayed" {
   expect marking(body) == "0.29000, 0.29031"
 }
 
+test "a step with no value the long way stays as displayed, and the others are still reworked" {
+  body = `
+    let: k = yes * 2.8 to 0 places
+    let: ways = fact(k) to 0 places
+    given: There are {ways} ways.
+    ask: How many?
+    answer: p * 300 + ways to 0 places
+    `
+  expect marking(third + body) == "105.00, 106.00"
+}
+
+test "a mistake is worked the long way even if the answer can't be, and the other way around" {
+  expect marking(
+    "{third}ask: How many?\nanswer: fact(p * 100 - 30) to 0 places\nmistake: odd = p * 300 - 94"
+  ) == "7: the mistake 'odd' would earn full marks"
+  expect marking("{third}{of_300}mistake: odd = fact(p * 100 - 30)") == "99.00, 100.00"
+}
+
+test "the long way goes back only as far as the question shows" {
+  // The standard error stays at 0.46, so z is 2.17391 and not 2.16506.
+  body = z_test(4, 75, "1.0").replace(`The SD is {s}`, `The error is small`)
+  twice = `part: twice` + "\nask: Given \{se\}, what is 100 z?\nanswer: 100 * z to 0 places"
+  expect marking(body.replace("the standard error?", `{s} over root n?`) + twice)
+    == "217.00, 217.40"
+}
+
+test "a source is shown if it's quoted in words that are" {
+  counts = each(`"{yes} of {asked}"`, `if(yes = 1, "{yes} in {asked}", "Several")`)
+  given = "let: counts = {counts}\nlet: start = counts\ngiven: \{start\}"
+  expect marking(third.replace(`given: {yes} of {asked}`, given) + of_300) == "99.00, 100.00"
+}
+
+test "words that are shown are taken as they stand" {
+  body = `
+    let: size = if(p > 0.33, "large", "small")
+    ask: That's {size}. How many?
+    answer: if(size = "large", 2, 1) to 0 places
+    `
+  expect marking(third + body) == "1.00, 1.00"
+}
+
+test "a mistake's hidden steps are reworked if they follow from a reworked value" {
+  steps =
+    each("mistake: slip = answer - 1", "let: w = p * 300 - 0.8 to 0 places\nmistake: slip = w")
+  expect marking(third + of_300 + steps) == "7: the mistake 'slip' would earn full marks"
+}
+
+test "a rounding that isn't shown makes no long way" {
+  body =
+    third.replace(`, a share of {p}`, "") + "ask: How many?\nanswer: 300 * yes / asked to 0 places"
+  expect marking("{body}\nmistake: rounded early = p * 300") == "100.00, 100.00"
+}
+
 const verdict = `
   part: verdict
     ask: Is z at least 1.96?

@@ -1,0 +1,92 @@
+// A question may show a rounded value, and also all that it's worked out from. A student who takes
+// the long way reworks every such value unrounded, including the steps between.
+import ./formulas { Formula }
+import ./templates { Definition, Step }
+import ./values { Value, Values, Wording }
+
+// The definitions that a student works out afresh, in order, on the way to one question's answer
+// or mistakes. It's empty if the long way makes no difference to them.
+pub type LongWay { reworked: List<Definition> }
+
+pub fn LongWay.new(prompt: [Wording], formulas: [Formula], steps: [Step]) -> LongWay {
+  definitions = steps.filter_map(step => {
+    if step.action is :define(definition) { definition } else { none }
+  })
+
+  changed = changed_names(definitions, shown_names(prompt, definitions))
+  var needed = Set.of(formulas.flat_map(formula => sources(formula)))
+  var reworked = List<Definition>()
+  for definition in reverse definitions {
+    if needed.has(definition.name) and changed.has(definition.name) {
+      needed.extend(sources(definition.formula))
+      reworked.push(definition)
+    }
+  }
+
+  LongWay { reworked: reworked.reversed() }
+}
+
+fn sources(formula: Formula) -> List<Text> { formula.readings().map(reading => reading.name) }
+
+// Words that the prompt shows may quote other values, which shows those too.
+fn shown_names(prompt: [Wording], definitions: [Definition]) -> Set<Text> {
+  var shown = Set.of(prompt.flat_map(wording => wording.names()))
+  for definition in reverse definitions {
+    if shown.has(definition.name) and definition.places is none {
+      shown.extend(definition.formula.shown_names())
+    }
+  }
+
+  shown
+}
+
+// The names whose values may differ the long way.
+fn changed_names(definitions: [Definition], shown: Set<Text>) -> Set<Text> {
+  var workable = Set<Text>()
+  for definition in definitions {
+    if sources(definition.formula).all(name => shown.has(name) or workable.has(name)) {
+      workable.add(definition.name)
+    }
+  }
+
+  // The rounded values that are shown with their sources, and the hidden steps that lead to them.
+  var redone = shown.intersection(workable)
+  for definition in reverse definitions {
+    is_given = shown.has(definition.name) and definition.places is none
+    if redone.has(definition.name) and not is_given {
+      redone.extend(sources(definition.formula).filter(name => not shown.has(name)))
+    }
+  }
+
+  // Those lose their rounding, and so do the hidden steps that follow from them.
+  var changed = Set<Text>()
+  for definition in definitions {
+    name = definition.name
+    is_rounded = definition.places is not none
+    follows = not shown.has(name) and sources(definition.formula).any(source => changed.has(source))
+    if (is_rounded and redone.has(name)) or (follows and (workable.has(name) or not is_rounded)) {
+      changed.add(name)
+    }
+  }
+
+  changed
+}
+
+// A version's values as the long way has them, or none if they're just the displayed ones.
+pub fn LongWay.values(self, displayed: Values) -> Values? {
+  if @reworked.is_empty() { return none }
+
+  var values = copy displayed
+  for definition in @reworked {
+    // A step with no value this way stays as it's displayed.
+    values[definition.name] = rework(definition, values) catch _ { continue }
+  }
+
+  values
+}
+
+fn rework(definition: Definition, values: Values) -> Value {
+  places = definition.places else return definition.formula.evaluate(values)
+  exact = definition.formula.number(values)
+  :reworked(exact, exact.round(places))
+}
