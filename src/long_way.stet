@@ -72,21 +72,27 @@ fn changed_names(definitions: [Definition], shown: Set<Text>) -> Set<Text> {
   changed
 }
 
+// How words quote a reworked number: as the version displays it, or as the student would round it.
+pub type Quoting = as_displayed | rounded_afresh
+
 // A version's values as the long way has them, or none if they're just the displayed ones.
-pub fn LongWay.values(self, displayed: Values) -> Values? {
+pub fn LongWay.values(self, displayed: Values, quoting: Quoting = :as_displayed) -> Values? {
   if @reworked.is_empty() { return none }
 
   var values = copy displayed
   for definition in @reworked {
     // A step with no value this way stays as it's displayed.
-    values[definition.name] = rework(definition, values) catch _ { continue }
+    values[definition.name] = rework(definition, values, quoting) catch _ { continue }
   }
 
   values
 }
 
-fn rework(definition: Definition, values: Values) -> Value {
+fn rework(definition: Definition, values: Values, quoting: Quoting) -> Value {
   places = definition.places else return definition.formula.evaluate(values)
   exact = definition.formula.number(values)
-  :reworked(exact, exact.round(places))
+  if quoting is :rounded_afresh { return :reworked(exact, exact.round(places)) }
+
+  some(:decimal(shown)) = values.get(definition.name) else panic("it hasn't been reworked yet")
+  :reworked(exact, shown)
 }

@@ -122,6 +122,29 @@ test "a short pool is written and reported" with scenarios {
   })
 }
 
+test "a version that's unfair the long way is reported like any other" with scenarios {
+  text = `
+    template: share
+    versions: 2
+    draw: asked from 3, 7
+    let: p = 1 / asked to 2 places
+    given: 1 of {asked} people agree, a share of {p}.
+    ask: How many of 300 would agree?
+    answer: p * 300 to 0 places
+    mistake: guessed = 100
+    `
+  with_bank(text, () => {
+    result = run_command("bank --format gift")
+    expect result.exit_code == 1 and result.stdout.ends_with(`{#42.00..43.00}` + "\n")
+    expect result.stderr == """
+      share: only 1 of 2 versions from 2 draws, which is every combination
+        1 rejected at line 7: the mistake 'guessed' would earn full marks
+      Too few versions: share
+
+      """
+  })
+}
+
 test "a search that was cut short says so" with scenarios {
   with_bank(squares.replace("to 4", "to 400\nrequire: x < 0"), () => {
     expect run_command("bank --tries 2").stderr.lines()[0]

@@ -2,9 +2,10 @@
 import ./choices { Choice, Choices, WrongChoice }
 import ./formulas { Formula }
 import ./grading { Key, Mistake, MistakeAccepted, Worked }
+import ./long_way { Quoting }
 import ./numbers { Places, Undefined }
 import ./templates { Definition, Part, Template }
-import ./values { Value, Values }
+import ./values { Value, Values, look }
 
 pub data Question { prompt: Text, response: Response }
 
@@ -105,8 +106,12 @@ fn numeric_key(part: Part, places: Places, values: Values) -> Key {
   }
 
   Key(answer, places, part.tolerance, mistakes) catch MistakeAccepted { label } {
-    fail Rejection { line: part.line, reason: "the mistake '{label}' would earn full marks" }
+    fail earns_marks(part, label)
   }
+}
+
+fn earns_marks(part: Part, label: Str) -> Rejection {
+  Rejection { line: part.line, reason: "the mistake '{label}' would earn full marks" }
 }
 
 // All the choices have the same places, so that the right one doesn't stand out.
@@ -126,7 +131,38 @@ fn worded_choices(part: Part, values: Values, seed: u64) -> Choices {
     wrong.push(WrongChoice { text, mistake: mistake.label })
   }
 
-  arrange(part, right, wrong, seed)
+  choices = arrange(part, right, wrong, seed)
+  for quoting in Quoting.all {
+    check_words_the_long_way(part, right, wrong, values, quoting)
+  }
+
+  choices
+}
+
+// Quoting numbers as displayed finds the choice that a student's reasoning leads to, which has to
+// be the right one. Their own digits may be a little off, so long as they aren't a wrong choice's.
+fn check_words_the_long_way(
+  part: Part,
+  right: Text,
+  wrong: [WrongChoice],
+  values: Values,
+  quoting: Quoting,
+) {
+  reworked = part.long_way.values(values, quoting) else return
+  answer = look(part.answer.formula.text(reworked) catch _ { right })
+  is_misled = match quoting {
+    :as_displayed => answer != look(right)
+    :rounded_afresh => wrong.any(choice => look(choice.text) == answer)
+  }
+
+  if is_misled {
+    fail Rejection { line: part.line, reason: "the long way leads to a different answer" }
+  }
+
+  for mistake in part.mistakes {
+    text = look(mistake.formula.text(reworked) catch _ { continue })
+    if text == look(right) or text == answer { fail earns_marks(part, mistake.label) }
+  }
 }
 
 fn arrange(part: Part, right: Text, wrong: [WrongChoice], seed: u64) -> Choices {
