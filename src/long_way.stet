@@ -1,6 +1,7 @@
 // A question may show a rounded value, and also all that it's worked out from. A student who takes
 // the long way reworks every such value unrounded, including the steps between.
 import ./formulas { Formula }
+import ./numbers { Undefined }
 import ./templates { Definition, Step }
 import ./values { Value, Values, Wording }
 
@@ -72,6 +73,17 @@ fn changed_names(definitions: [Definition], shown: Set<Text>) -> Set<Text> {
   changed
 }
 
+pub data TooLong {}
+
+// Returns none if a formula has no value the long way, so that it counts only as displayed. One
+// that's just too long for this program still has a value for a student, and can't be ignored.
+pub fn attempt<T>(work: fn() -> T fails Undefined) -> T? {
+  work() catch why {
+    if why is :too_large { fail TooLong {} }
+    return none
+  }
+}
+
 // How words quote a reworked number: as the version displays it, or as the student would round it.
 pub type Quoting = as_displayed | rounded_afresh
 
@@ -81,8 +93,9 @@ pub fn LongWay.values(self, displayed: Values, quoting: Quoting = :as_displayed)
 
   var values = copy displayed
   for definition in @reworked {
-    // A step with no value this way stays as it's displayed.
-    values[definition.name] = rework(definition, values, quoting) catch _ { continue }
+    if attempt(() => rework(definition, values, quoting)) is some(value) {
+      values[definition.name] = value
+    }
   }
 
   values

@@ -2,7 +2,7 @@
 import ./choices { Choice, Choices, WrongChoice }
 import ./formulas { Formula }
 import ./grading { Key, Mistake, MistakeAccepted, Worked }
-import ./long_way { Quoting }
+import ./long_way { Quoting, TooLong, attempt }
 import ./numbers { Places, Undefined }
 import ./templates { Definition, Part, Template }
 import ./values { Value, Values, look }
@@ -36,6 +36,10 @@ fn no_value(line: Int, why: Undefined) -> Rejection {
   Rejection { line, reason: "the formula has no value, as {why.message}" }
 }
 
+fn too_long(part: Part) -> Rejection {
+  Rejection { line: part.line, reason: "the long way needs a number that's too long to work with" }
+}
+
 fn work_out(template: Template, picks: [Int]) -> Values {
   var values: Values = Map(), unused = picks
   for step in template.steps {
@@ -67,10 +71,12 @@ fn value_of(definition: Definition, values: Values) -> Value {
 
 fn question(part: Part, values: Values, seed: u64) -> Question {
   prompt = part.prompt.map(wording => wording.fill(values)).join("\n")
-  places = part.answer.places
-    else return Question { prompt, response: :choice(worded_choices(part, values, seed)) }
+  places = part.answer.places else {
+    choices = worded_choices(part, values, seed) catch TooLong {} { fail too_long(part) }
+    return Question { prompt, response: :choice(choices) }
+  }
 
-  key = numeric_key(part, places, values)
+  key = numeric_key(part, places, values) catch TooLong {} { fail too_long(part) }
   if part.has_choices {
     return Question { prompt, response: :choice(numeric_choices(part, key, seed)) }
   }
@@ -86,19 +92,18 @@ fn rounding_instruction(places: Places) -> Text {
 fn both_ways(formula: Formula, values: Values, reworked: Values?) -> Worked {
   displayed = formula.number(values)
   long_values = reworked else return Worked { displayed, long_way: none }
-  long_way = formula.number(long_values) catch _ { return Worked { displayed, long_way: none } }
-  Worked { displayed, long_way }
+  Worked { displayed, long_way: attempt(() => formula.number(long_values)) }
 }
 
 fn numeric_key(part: Part, places: Places, values: Values) -> Key {
   reworked = part.long_way.values(values)
-  answer = both_ways(part.answer.formula, values, reworked) catch why {
+  answer = both_ways(part.answer.formula, values, reworked) catch Undefined(why) {
     fail no_value(part.line, why)
   }
 
   var mistakes = List<Mistake>()
   for mistake in part.mistakes {
-    value = both_ways(mistake.formula, values, reworked) catch why {
+    value = both_ways(mistake.formula, values, reworked) catch Undefined(why) {
       fail no_value(mistake.line, why)
     }
 
@@ -149,7 +154,7 @@ fn check_words_the_long_way(
   quoting: Quoting,
 ) {
   reworked = part.long_way.values(values, quoting) else return
-  answer = look(part.answer.formula.text(reworked) catch _ { right })
+  answer = look(attempt(() => part.answer.formula.text(reworked)) else right)
   is_misled = match quoting {
     :as_displayed => answer != look(right)
     :rounded_afresh => wrong.any(choice => look(choice.text) == answer)
@@ -160,7 +165,7 @@ fn check_words_the_long_way(
   }
 
   for mistake in part.mistakes {
-    text = look(mistake.formula.text(reworked) catch _ { continue })
+    text = look(attempt(() => mistake.formula.text(reworked)) else continue)
     if text == look(right) or text == answer { fail earns_marks(part, mistake.label) }
   }
 }

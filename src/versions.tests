@@ -263,3 +263,21 @@ test "words with no value the long way count only as displayed" {
     `
   expect marking(third + body) == "No* | Yes"
 }
+
+test "a version is rejected if the long way has a value that's too long to work out" {
+  // The chance is 0.445 from the displayed 0.006, and about 0.412 the long way.
+  start = `
+    draw: z from 2.5
+    let: p = 1 - normcdf(z) to 3 places
+    let: chance = binomcdf(5, 1000, p)
+    ask: A share {p} lies above {z}. How likely is it that at most 5 of 1000 do?
+
+    `
+  ending = each(
+    "answer: chance to 3 places",
+    "answer: binomcdf(5, 1000, p) to 3 places",
+    "answer: p to 3 places\nmistake: other = binomcdf(5, 1000, p)",
+    `answer: if(binomcdf(5, 1000, p) > 0.43, "Often", "Seldom")` + "\nmistake: other = \"Never\"",
+  )
+  expect marking(start + ending) == "6: the long way needs a number that's too long to work with"
+}
