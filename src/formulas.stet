@@ -95,7 +95,8 @@ pub fn Formula.text(self, values: Values) -> Text {
 
 fn as_number(value: Value) -> Fraction {
   match value {
-    :number(number) | :reworked(number, _) => number
+    :number(number) => number
+    :reworked(exact, _) => exact
     :decimal(shown) => shown.fraction()
     :list(_) | :words(_) | :truth(_) => panic("the parser checked for a number")
   }

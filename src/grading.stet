@@ -132,7 +132,8 @@ proof fn covers_between(range: Range, n: Int, d: Int, factor: Int) {
 }
 
 // What a formula comes to from the displayed values, and the long way if it has a value that way.
-pub data Worked { displayed: Fraction, long_way: Fraction? }
+// Most have no long way, so it's behind a pointer to keep a large pool small.
+pub data Worked { displayed: Fraction, long_way: Frozen<Fraction>? }
 
 pub spec fn lets_in_both(range: Range, x: Worked, places: Int) -> Bool {
   lets_in(range, x.displayed, places)

@@ -41,7 +41,7 @@ test "a mistake that rounds into the range is accepted" {
 }
 
 fn both_ways(displayed: Str, long_way: Str) -> Worked {
-  Worked { displayed: number(displayed), long_way: number(long_way) }
+  Worked { displayed: number(displayed), long_way: Frozen.of(number(long_way)) }
 }
 
 fn stretched(long_way: Str) -> Text {

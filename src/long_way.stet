@@ -10,11 +10,17 @@ import ./values { Value, Values, Wording }
 pub type LongWay { reworked: List<Definition> }
 
 pub fn LongWay.new(prompt: [Wording], formulas: [Formula], steps: [Step]) -> LongWay {
-  definitions = steps.filter_map(step => {
-    if step.action is :define(definition) { definition } else { none }
-  })
+  var definitions = List<read Definition>()
+  for step in steps {
+    if step.action is :define(definition) { definitions.push(definition) }
+  }
 
-  changed = changed_names(definitions, shown_names(prompt, definitions))
+  shown = shown_names(prompt, definitions)
+  if not definitions.any(definition => is_shown_rounded(definition, shown)) {
+    return LongWay { reworked: [] }
+  }
+
+  changed = changed_names(definitions, shown)
   var needed = Set.of(formulas.flat_map(formula => sources(formula)))
   var reworked = List<Definition>()
   for definition in reverse definitions {
@@ -30,7 +36,7 @@ pub fn LongWay.new(prompt: [Wording], formulas: [Formula], steps: [Step]) -> Lon
 fn sources(formula: Formula) -> List<Text> { formula.readings().map(reading => reading.name) }
 
 // Words that the prompt shows may quote other values, which shows those too.
-fn shown_names(prompt: [Wording], definitions: [Definition]) -> Set<Text> {
+fn shown_names(prompt: [Wording], definitions: [read Definition]) -> Set<Text> {
   var shown = Set.of(prompt.flat_map(wording => wording.names()))
   for definition in reverse definitions {
     if shown.has(definition.name) and definition.places is none {
@@ -41,8 +47,12 @@ fn shown_names(prompt: [Wording], definitions: [Definition]) -> Set<Text> {
   shown
 }
 
+fn is_shown_rounded(definition: Definition, shown: Set<Text>) -> Bool {
+  definition.places is not none and shown.has(definition.name)
+}
+
 // The names whose values may differ the long way.
-fn changed_names(definitions: [Definition], shown: Set<Text>) -> Set<Text> {
+fn changed_names(definitions: [read Definition], shown: Set<Text>) -> Set<Text> {
   var workable = Set<Text>()
   for definition in definitions {
     if sources(definition.formula).all(name => shown.has(name) or workable.has(name)) {
@@ -51,11 +61,12 @@ fn changed_names(definitions: [Definition], shown: Set<Text>) -> Set<Text> {
   }
 
   // The rounded values that are shown with their sources, and the hidden steps that lead to them.
-  var redone = shown.intersection(workable)
+  var redone = Set<Text>()
   for definition in reverse definitions {
-    is_given = shown.has(definition.name) and definition.places is none
-    if redone.has(definition.name) and not is_given {
-      redone.extend(sources(definition.formula).filter(name => not shown.has(name)))
+    name = definition.name
+    if is_shown_rounded(definition, shown) and workable.has(name) { redone.add(name) }
+    if redone.has(name) {
+      redone.extend(sources(definition.formula).filter(source => not shown.has(source)))
     }
   }
 
@@ -104,8 +115,8 @@ pub fn LongWay.values(self, displayed: Values, quoting: Quoting = :as_displayed)
 fn rework(definition: Definition, values: Values, quoting: Quoting) -> Value {
   places = definition.places else return definition.formula.evaluate(values)
   exact = definition.formula.number(values)
-  if quoting is :rounded_afresh { return :reworked(exact, exact.round(places)) }
+  if quoting is :rounded_afresh { return :reworked(Frozen.of(exact), exact.round(places)) }
 
   some(:decimal(shown)) = values.get(definition.name) else panic("it hasn't been reworked yet")
-  :reworked(exact, shown)
+  :reworked(Frozen.of(exact), shown)
 }

@@ -6,7 +6,7 @@ import ./numbers { Fixed, Fraction }
 pub type Value =
   | number(Fraction)  // unrounded working, which is never shown
   | decimal(Fixed)
-  | reworked(Fraction, Fixed)  // a decimal that's calculated with unrounded, and quoted rounded
+  | reworked(Frozen<Fraction>, Fixed)  // calculated with unrounded, and quoted as a decimal
   | list(List<Fixed>)
   | words(Text)
   | truth(Bool)

@@ -92,7 +92,7 @@ fn rounding_instruction(places: Places) -> Text {
 fn both_ways(formula: Formula, values: Values, reworked: Values?) -> Worked {
   displayed = formula.number(values)
   long_values = reworked else return Worked { displayed, long_way: none }
-  Worked { displayed, long_way: attempt(() => formula.number(long_values)) }
+  Worked { displayed, long_way: attempt(() => Frozen.of(formula.number(long_values))) }
 }
 
 fn numeric_key(part: Part, places: Places, values: Values) -> Key {
