@@ -82,12 +82,30 @@ rounded `let` that the student can't see. To round on purpose, as for a z table,
 
 **Each part becomes a question that stands alone.** It starts with the `given:` lines from above the
 first part, so put the story there. If its answer needs a value from an earlier part, it also
-repeats that part's `given:` lines, and if need be its answer.
+repeats that part's `given:` lines, and if need be its answer. That gives the answer away, so set the
+quiz system to stop students from going back to an earlier part.
 
 **The accepted range** is the tolerance on each side of the unrounded answer. Its ends are rounded
 outward to two more places than the answer has, and stretched if need be to take in the rounded
 answer. A version is rejected if a mistake falls in it, either unrounded or rounded to the answer's
 places or more.
+
+**A student may work the long way.** A question can show a rounded value (an earlier answer or a
+rounded `let`) and also all that it's worked out from. The long way is to rework every such value
+unrounded, including the steps between. A value whose sources aren't all shown is used as displayed,
+and `round` still rounds.
+
+- The stated answer, the tolerance and the choices come from the displayed values.
+- The range stretches just enough to accept the long way's answer too, whether that's unrounded,
+  rounded as asked, or given to one or two more places.
+- Mistakes are worked both ways, and a version is rejected if either falls in the stretched range.
+  That includes numeric choices.
+- With an answer in words, a version is rejected if the long way leads the answer to a wrong choice,
+  or a mistake to the right one.
+- A formula with no value the long way, such as `fact(k)` once k is 2.8, counts only as displayed.
+
+**A mix of the two ways isn't covered.** A student who reworks some values and takes others as
+displayed may be marked wrong, or get full marks for a mistake.
 
 ## The output
 
@@ -99,20 +117,23 @@ and `correct`. In GIFT, each pool is a category, and each linked set is a catego
 ## What's proved, and what's tested
 
 Proved:
-- A question's range accepts its answer, whether that's unrounded, rounded as asked, or given to one
-  or two more places.
+- A question's range accepts the answers that were worked out for it, from the displayed values and
+  the long way, whether they're unrounded, rounded as asked, or given to one or two more places.
 - Exactly one choice is marked right.
 - All the parts of a version are made from one set of values.
 
 Checked for every version, by checks that are proved to be enough:
-- The range accepts none of the question's mistakes, in any of those four forms.
+- The range accepts none of the results that were worked out for the question's mistakes, either
+  way, in any of those four forms.
 - No two choices of a question read the same.
 - No two questions in a pool read the same.
 
 The compiler checks that making a pool uses no clock, file or outside randomness, so it depends only
 on the template, the seed and `--tries`.
 
-Only tested: reading the bank, working out answers and mistakes from their formulas, meeting the
-conditions, the width of a range, which texts count as reading the same, finding what a part has to
-show or restate, variety, the report, and writing JSON and GIFT. One test solves the sample bank's
-questions from their text alone, with separate code. The GIFT hasn't been tried in a real importer.
+Only tested: reading the bank, working out answers and mistakes from their formulas, finding which
+values the long way reworks, checking answers in words the long way, meeting the conditions, the
+width of a range, which texts count as reading the same, finding what a part has to show or restate,
+variety, the report, and writing JSON and GIFT. One test solves the sample bank's questions from
+their text alone, with separate code. Two more draw templates, and have a model student work them
+both ways. The GIFT hasn't been tried in a real importer.
