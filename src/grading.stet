@@ -181,9 +181,6 @@ proof fn wider_lets_in(narrow: Range, wide: Range, x: Fraction, places: Places) 
   claim lets_in(wide, x, places)
 
   wider_covers(narrow, wide, x.numerator.value(), x.denominator.value())
-  wider_covers(narrow, wide, x.rounded_units(places), 10.power(places))
-  wider_covers(narrow, wide, x.rounded_units(places + 1), 10.power(places + 1))
-  wider_covers(narrow, wide, x.rounded_units(places + 2), 10.power(places + 2))
 }
 
 proof fn wider_covers(narrow: Range, wide: Range, n: Int, d: Int) {
