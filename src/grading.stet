@@ -1,4 +1,6 @@
 // Decides which responses to a numeric question earn full marks.
+part proofs/grading
+
 import big { Integer }
 import ./numbers { Fixed, Fraction, Places, ten_to }
 
@@ -40,6 +42,33 @@ pub spec fn shuts_out(range: Range, x: Fraction, places: Int) -> Bool {
     and not covers_rounded(range, x, places + 2)
 }
 
+// Whether the range accepts x + percent% of its size.
+pub spec fn covers_shifted(range: Range, x: Fraction, percent: Int, places: Int) -> Bool {
+  whole = 100 * 10.power(places)
+  n = x.numerator.value()
+  covers(range, n * whole + n.abs() * percent, x.denominator.value() * whole)
+}
+
+pub spec fn covers_tolerance(range: Range, x: Fraction, tolerance: Percent) -> Bool {
+  covers_shifted(range, x, -tolerance.units.value(), tolerance.places)
+    and covers_shifted(range, x, tolerance.units.value(), tolerance.places)
+}
+
+pub spec fn has_fine_ends(range: Range, places: Int) -> Bool {
+  range.low.places == places + 2 and range.high.places == places + 2
+}
+
+// Whether both ends are less than 10^-places beyond the tolerance.
+pub spec fn stays_near(range: Range, x: Fraction, places: Int, tolerance: Percent) -> Bool {
+  whole = 100 * 10.power(tolerance.places)
+  n = x.numerator.value()
+  d = x.denominator.value() * whole
+  margin = n.abs() * tolerance.units.value()
+  has_fine_ends(range, places)
+    and (n * whole - margin) * 10.power(places + 2) < (range.low.units.value() + 100) * d
+    and (range.high.units.value() - 100) * d < (n * whole + margin) * 10.power(places + 2)
+}
+
 fn Range.has(self, n: Integer, d: Integer) -> Bool {
   claim result == covers(self, n.value(), d.value())
 
@@ -72,8 +101,6 @@ fn shifted(answer: Fraction, change: Fixed, places: Size, rounding: Round) -> In
   spec whole = 100 * 10.power(change.places)
   spec target = (n * whole + n.abs() * change.units.value()) * scale
   claim big.is_rounded_quotient(result.value(), target, d * whole, rounding)
-  claim if rounding == :floor and change.units.value() <= 0 { result.value() * d <= n * scale }
-  claim if rounding == :ceiling and change.units.value() >= 0 { n * scale <= result.value() * d }
 
   hundred = ten_to(change.places).mul_int(100)
   moved = answer.numerator.mul(hundred).add(answer.numerator.abs().mul(change.units))
@@ -90,8 +117,8 @@ fn Range.stretch(edit self, units: Integer) {
 // The tolerance on each side of the unrounded answer. The ends are rounded outward to two more
 // places than the answer has, and stretched if need be to take in each rounding of the answer.
 fn accepted_range(answer: Fraction, places: Places, tolerance: Percent) -> Range {
-  claim lets_in(result, answer, places)
-  claim result.low.places == places + 2 and result.high.places == places + 2
+  claim is_least_for(result, answer, places, tolerance)
+  claim stays_near(result, answer, places, tolerance)
 
   fine = places + 2
   low = shifted(answer, Fixed { ..tolerance, units: tolerance.units.neg() }, fine, :floor)
@@ -101,34 +128,20 @@ fn accepted_range(answer: Fraction, places: Places, tolerance: Percent) -> Range
     high: Fixed { units: high, places: fine },
   }
 
-  spec narrow = range
+  spec edges = range
   range.stretch(answer.round(places).units.mul_int(100))
   range.stretch(answer.round(places + 1).units.mul_int(10))
   range.stretch(answer.round(fine).units)
-
-  // Each rounding is now between the ends.
-  proof covers_between(range, answer.rounded_units(places), 10.power(places), 100)
-  proof covers_between(range, answer.rounded_units(places + 1), 10.power(places + 1), 10)
-  proof covers_between(range, answer.rounded_units(fine), 10.power(fine), 1)
-
-  // The unrounded answer was in the narrow range, and the low end has only moved down.
-  proof mul_monotonic(range.low.units.value(), narrow.low.units.value(), answer.denominator.value())
-
-  // The high end has only moved up.
-  proof mul_monotonic(
-    narrow.high.units.value(),
-    range.high.units.value(),
-    answer.denominator.value(),
+  proof is_least(
+    range,
+    edges.low.units.value(),
+    edges.high.units.value(),
+    answer,
+    tolerance,
+    places,
   )
+  proof is_near(range, edges.low.units.value(), edges.high.units.value(), answer, tolerance, places)
   range
-}
-
-// n / d is in a range if, in the units of the range's ends, it lies between them.
-proof fn covers_between(range: Range, n: Int, d: Int, factor: Int) {
-  require d > 0, range.low.places == range.high.places, 10.power(range.low.places) == factor * d
-  require range.low.units.value() <= n * factor <= range.high.units.value()
-
-  claim covers(range, n, d)
 }
 
 // What a formula comes to from the displayed values, and the long way if it has a value that way.
@@ -151,18 +164,35 @@ fn Range.could_accept_either(self, x: Worked, places: Places) -> Bool {
   @could_accept(x.displayed, places) or (x.long_way is some(long) and @could_accept(long, places))
 }
 
+// Whether the range accepts all that it has to: the tolerance, and the answer worked either way.
+pub spec fn is_wide_enough(range: Range, answer: Worked, places: Int, tolerance: Percent) -> Bool {
+  has_fine_ends(range, places)
+    and covers_tolerance(range, answer.displayed, tolerance)
+    and lets_in_both(range, answer, places)
+}
+
+// Whether it accepts that and no more, so that neither end could move in by one in its last place.
+pub spec fn is_narrowest(range: Range, answer: Worked, places: Int, tolerance: Percent) -> Bool {
+  is_wide_enough(range, answer, places, tolerance) and every other: Range {
+    if is_wide_enough(other, answer, places, tolerance) { is_within(range, other) }
+  }
+}
+
 // The long way's answer stretches the range, but gets no tolerance of its own.
 fn range_for_both(answer: Worked, places: Places, tolerance: Percent) -> Range {
-  claim lets_in_both(result, answer, places)
+  claim is_narrowest(result, answer, places, tolerance)
+  claim if answer.long_way is none { stays_near(result, answer.displayed, places, tolerance) }
 
   var range = accepted_range(answer.displayed, places, tolerance)
   if answer.long_way is some(long) {
     needed = accepted_range(long, places, no_tolerance())
-    spec narrow = range
     range.stretch(needed.low.units)
     range.stretch(needed.high.units)
-    proof wider_lets_in(narrow, range, answer.displayed, places)
-    proof wider_lets_in(needed, range, long, places)
+    prove every other: Range {
+      covers_tolerance(other, long, no_tolerance()) == covers_exactly(other, long)
+    } by {
+      zero_tolerance_adds_nothing(other, long, no_tolerance())
+    }
   }
 
   range
@@ -173,20 +203,6 @@ spec fn is_within(narrow: Range, wide: Range) -> Bool {
     and narrow.high.places == wide.high.places
     and wide.low.units.value() <= narrow.low.units.value()
     and narrow.high.units.value() <= wide.high.units.value()
-}
-
-proof fn wider_lets_in(narrow: Range, wide: Range, x: Fraction, places: Places) {
-  require is_within(narrow, wide), lets_in(narrow, x, places)
-
-  claim lets_in(wide, x, places)
-
-  wider_covers(narrow, wide, x.numerator.value(), x.denominator.value())
-}
-
-proof fn wider_covers(narrow: Range, wide: Range, n: Int, d: Int) {
-  require is_within(narrow, wide), d > 0, covers(narrow, n, d)
-
-  claim covers(wide, n, d)
 }
 
 // What a student gets by making one of the listed mistakes.
@@ -210,6 +226,18 @@ pub fn Key.new(answer: Worked, places: Places, tolerance: Percent, mistakes: [Mi
   // No mistake is left off the list to make it pass.
   claim if succeeds {
     result.answer == answer and result.places == places and result.mistakes == mistakes
+  }
+
+  claim if succeeds { is_narrowest(result.range, answer, places, tolerance) }
+
+  // With no long way, a response that misses the tolerance by one in the last place gets no marks.
+  claim if succeeds and answer.long_way is none {
+    stays_near(result.range, answer.displayed, places, tolerance)
+  }
+
+  // A key is only refused for a mistake that would earn marks.
+  claim fails == any mistake in mistakes {
+    not shuts_out_both(range_for_both(answer, places, tolerance), mistake.value, places)
   }
 
   range = range_for_both(answer, places, tolerance)
