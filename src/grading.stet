@@ -26,8 +26,8 @@ pub spec fn covers_rounded(range: Range, x: Fraction, places: Int) -> Bool {
   covers(range, x.rounded_units(places), 10.power(places))
 }
 
-// A student may round as asked, keep a digit or two more, or not round at all. Rounding to still
-// more places can't cross an end of the range unless rounding to the end's own places does.
+// A student may round as asked, keep a digit or two more, or not round at all. These four forms
+// settle all the others, as `extra_digits_change_nothing` proves.
 pub spec fn lets_in(range: Range, x: Fraction, places: Int) -> Bool {
   covers_exactly(range, x)
     and covers_rounded(range, x, places)
@@ -148,6 +148,10 @@ fn accepted_range(answer: Fraction, places: Places, tolerance: Percent) -> Range
 // Most have no long way, so it's behind a pointer to keep a large pool small.
 pub data Worked { displayed: Fraction, long_way: Frozen<Fraction>? }
 
+spec fn Worked.is_result(self, x: Fraction) -> Bool {
+  x == @displayed or (@long_way is some(long) and x == long)
+}
+
 pub spec fn lets_in_both(range: Range, x: Worked, places: Int) -> Bool {
   lets_in(range, x.displayed, places)
     and if x.long_way is some(long) { lets_in(range, long, places) }
@@ -217,10 +221,23 @@ pub type Key {
   pub readonly range: Range,
   pub readonly mistakes: List<Mistake>,
 }
+  claim has_fine_ends(@range, @places)
   // The right answer gets full marks, whichever way it's worked and whether or not it's rounded.
   claim lets_in_both(@range, @answer, @places)
   // No listed mistake does.
   claim every mistake in @mistakes { shuts_out_both(@range, mistake.value, @places) }
+
+// However many more digits a student keeps, a right answer gets full marks and a mistake doesn't.
+pub proof fn extra_digits_change_nothing(key: Key, x: Fraction, kept: Size) {
+  require kept >= key.places
+
+  claim if key.answer.is_result(x) { covers_rounded(key.range, x, kept) }
+  claim every mistake in key.mistakes {
+    if mistake.value.is_result(x) { not covers_rounded(key.range, x, kept) }
+  }
+
+  if kept > key.places + 2 { finer_rounding(key.range, x, key.places + 2, kept) }
+}
 
 pub fn Key.new(answer: Worked, places: Places, tolerance: Percent, mistakes: [Mistake]) -> Key {
   // No mistake is left off the list to make it pass.

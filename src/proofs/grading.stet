@@ -181,3 +181,43 @@ proof fn rounding_is_between(x: Fraction, places: Int, factor: Int, low: Int, hi
   prove (2 * low - factor) * d <= 2 * factor * x.rounded_units(places) * d
   prove 2 * factor * x.rounded_units(places) * d <= (2 * high + factor) * d
 }
+
+// Rounding to more places than the ends have can't take x out of a range. It can bring x onto an
+// end, but then so does rounding to the end's own places.
+proof fn finer_rounding(range: Range, x: Fraction, fine: Int, kept: Int) {
+  require range.low.places == fine, range.high.places == fine, kept > fine
+
+  claim if covers_exactly(range, x) { covers_rounded(range, x, kept) }
+  claim if covers_rounded(range, x, kept) { covers_rounded(range, x, fine) }
+
+  factor = 10.power(kept - fine)
+  power_of_sum(10, fine, kept - fine)
+  (low, high) = (range.low.units.value(), range.high.units.value())
+  d = x.denominator.value()
+  scaled = x.numerator.value() * 10.power(fine)
+  finer = x.rounded_units(kept)
+  prove factor >= 10
+  prove covers_rounded(range, x, kept) == (low * factor <= finer <= high * factor)
+  covers_between(range, x.rounded_units(fine), 10.power(fine), 1)
+  rounding_is_nearest(x, fine)
+  rounding_is_nearest(x, kept)
+  stays_above(low, x.rounded_units(fine), finer, scaled, d, factor)
+  stays_above(-high, -x.rounded_units(fine), -finer, -scaled, d, factor)
+}
+
+// `coarse` is n / d rounded, and `finer` is n / d rounded in units that are `factor` times smaller.
+proof fn stays_above(end: Int, coarse: Int, finer: Int, n: Int, d: Int, factor: Int) {
+  require d > 0, factor >= 10
+  require -d <= 2 * (coarse * d - n) <= d, -d <= 2 * (finer * d - n * factor) <= d
+
+  claim if end * d <= n { end * factor <= finer }
+  claim if end * factor <= finer { end <= coarse }
+
+  if end * d <= n { mul_monotonic(end * d, n, factor) }
+  if end * factor <= finer and coarse < end {
+    mul_monotonic(end * factor, finer, d)
+    mul_monotonic(coarse, end - 1, d)
+    mul_monotonic(2 * n, (2 * end - 1) * d, factor)
+    mul_monotonic(10, factor, d)
+  }
+}
