@@ -6,6 +6,7 @@ import ./long_way { Quoting, TooLong, attempt }
 import ./numbers { Places, Undefined }
 import ./templates { Definition, Part, Template }
 import ./values { Value, Values, look }
+import ./version_rules as rules
 
 pub data Question { prompt: Text, response: Response }
 
@@ -19,6 +20,8 @@ pub type Version { pub readonly values: Values, pub readonly questions: List<Que
 
 // `seed` decides the order of any choices.
 pub fn Version.new(template: Template, picks: [Int], seed: u64) -> Version {
+  claim if succeeds { rules.follows_steps(result.values, template.steps) }
+
   // Every part is made from the same values.
   claim if succeeds {
     result.questions.size == template.parts.size and every i, part in template.parts {
@@ -41,16 +44,21 @@ fn too_long(part: Part) -> Rejection {
 }
 
 fn work_out(template: Template, picks: [Int]) -> Values {
+  claim if succeeds { rules.follows_steps(result, template.steps) }
+
   var values: Values = Map(), unused = picks
-  for step in template.steps {
+  for at, step in template.steps {
+    invariant rules.follows_steps(values, template.steps[..at])
+
+    spec earlier = values
     match step.action {
       :draw(name, draw) => {
-        values[name] = draw.value(unused[..draw.pick_count()])
+        add_value(edit values, name, draw.value(unused[..draw.pick_count()]))
         unused = unused[draw.pick_count()..]
       }
       :define(definition) => {
         value = value_of(definition, values) catch why { fail no_value(step.line, why) }
-        values[definition.name] = value
+        add_value(edit values, definition.name, value)
       }
       :condition(condition) => {
         is_met = condition.is_true(values) catch why { fail no_value(step.line, why) }
@@ -59,9 +67,17 @@ fn work_out(template: Template, picks: [Int]) -> Values {
         }
       }
     }
+
+    prove rules.is_part_of(earlier, values) and rules.holds(step.action, earlier, values)
+    proof rules.later_values_keep_steps(earlier, values, template.steps[..at])
   }
 
   values
+}
+
+// A value is never replaced, or a condition that it had met might no longer hold.
+fn add_value(edit values: Values, name: Str, take value: Value) {
+  if values.put(name, value) is not none { panic("the bank's reader refuses a name that's taken") }
 }
 
 fn value_of(definition: Definition, values: Values) -> Value {
