@@ -177,12 +177,47 @@ pub fn Fixed.read(text: Str) -> Fixed? {
   Fixed { units: try Integer.parse_decimal("{whole}{decimals}"), places: decimals.size }
 }
 
+// Whether a reader takes this text for units / 10^places, written with just that many places.
+pub spec fn is_numeral(text: [u8], units: Int, places: Int) -> Bool {
+  is_negative = text.first() == '-'
+  unsigned = if is_negative { text[1..] } else { text }
+  if is_negative != (units < 0) or places < 0 { return false }
+  if places == 0 { return are_digits_of(unsigned, units.abs()) }
+
+  point = unsigned.size - places - 1
+  point > 0
+    and unsigned[point] == '.'
+    and are_digits_of(unsigned[..point] + unsigned[point + 1..], units.abs())
+}
+
+spec fn are_digits_of(digits: [u8], n: Int) -> Bool {
+  digits.size > 0 and value_of_digits(digits, 10) == n and every c in digits { '0' <= c <= '9' }
+}
+
+proof fn zeros_change_nothing(zeros: Int, digits: [u8]) {
+  decreases (digits.size, max(zeros, 0))
+  claim value_of_digits(repeated_byte('0', zeros) + digits, 10) == value_of_digits(digits, 10)
+
+  if digits.size > 0 {
+    zeros_change_nothing(zeros, digits[..digits.size - 1])
+  } else if zeros > 0 {
+    zeros_change_nothing(zeros - 1, digits)
+  }
+}
+
 // Zero has no sign, so a small negative number never shows as -0.00.
 pub Fixed is Shown {
   fn text(self) -> Text {
+    claim is_numeral(result, @units.value(), @places)
+
     sign = if @units.negative { "-" } else { "" }
     digits = @units.magnitude.decimal().pad_start(@places + 1, '0')
     point = digits.size - @places
+    spec plain = decimal(@units.magnitude.value())
+    proof decimal_back(@units.magnitude.value())
+    proof zeros_change_nothing(@places + 1 - plain.char_count(), plain)
+    prove are_digits_of(digits, @units.magnitude.value())
+    prove point > 0 and digits.bytes[..point] + digits.bytes[point..] == digits.bytes
     if @places == 0 { "{sign}{digits}" } else { "{sign}{digits[..point]}.{digits[point..]}" }
   }
 }
