@@ -17,11 +17,18 @@ pub type Choices { pub readonly items: List<Choice> }
   // Exactly one is marked right.
   claim @items.count(choice => choice.mistake is none) == 1
 
+// Whether these are the right choice, marked right, and all the wrong ones, marked wrong.
+pub spec fn Choices.offers(self, right: Text, wrong: [WrongChoice]) -> Bool {
+  @items.size == wrong.size + 1
+    and @items.has(Choice { text: right, mistake: none })
+    and every choice in wrong {
+      @items.has(Choice { text: choice.text, mistake: choice.mistake })
+    }
+}
+
 // Puts the choices in an order that depends only on the seed.
 pub fn Choices.new(right: Text, wrong: [WrongChoice], seed: u64) -> Choices {
-  // The one that's marked right is the answer, and there's one more for each mistake.
-  claim if succeeds { result.items.has(Choice { text: right, mistake: none }) }
-  claim if succeeds { result.items.size == wrong.size + 1 }
+  claim if succeeds { result.offers(right, wrong) }
 
   var rng = random.new(seed), shuffled = copy wrong
   rng.shuffle(edit shuffled)

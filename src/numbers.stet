@@ -190,6 +190,11 @@ pub spec fn is_numeral(text: [u8], units: Int, places: Int) -> Bool {
     and are_digits_of(unsigned[..point] + unsigned[point + 1..], units.abs())
 }
 
+// Whether the text is x, rounded to that many places.
+pub spec fn is_rounding_of(text: [u8], x: Fraction, places: Int) -> Bool {
+  is_numeral(text, x.rounded_units(places), places)
+}
+
 spec fn are_digits_of(digits: [u8], n: Int) -> Bool {
   digits.size > 0 and value_of_digits(digits, 10) == n and every c in digits { '0' <= c <= '9' }
 }

@@ -1,7 +1,19 @@
 // What a version owes to its template. These definitions are only for claims, and use none of the
 // code that makes a version.
-import ./templates { Action, Step }
-import ./values { Values }
+import ./choices { Choice, Choices }
+import ./formulas { Formula }
+import ./grading { Key, Worked, is_narrowest }
+import ./numbers { is_rounding_of }
+import ./templates { Action, Part, Step, Template }
+import ./values { Values, look }
+import ./versions { Question, Version }
+
+// Every part is made from the same values.
+pub spec fn is_version_of(version: Version, template: Template) -> Bool {
+  follows_steps(version.values, template.steps)
+    and version.questions.size == template.parts.size
+    and every i, part in template.parts { is_marked_by(version.questions[i], part, version.values) }
+}
 
 // Whether each step holds of these values. A step is worked out before the later ones, so it's
 // given only some of the values. It has all that it reads, since a missing name is a panic.
@@ -35,4 +47,69 @@ pub proof fn later_values_keep_steps(values: Values, later: Values, steps: [Step
   require follows_steps(values, steps), is_part_of(values, later)
 
   claim follows_steps(later, steps)
+}
+
+// Whether the question is marked by this part's answer and mistakes, with these values.
+pub spec fn is_marked_by(question: Question, part: Part, values: Values) -> Bool {
+  opaque
+
+  match question.response {
+    :number(key) => not part.has_choices and is_key_of(key, part, values)
+    :choice(choices) => if part.answer.places is none {
+      offers_words(choices, part, values)
+    } else {
+      part.has_choices and any key: Key {
+        is_key_of(key, part, values) and offers_numbers(choices, key)
+      }
+    }
+  }
+}
+
+// Whether the key has the part's own answer, places and tolerance, and all of its mistakes.
+pub spec fn is_key_of(key: Key, part: Part, values: Values) -> Bool {
+  part.answer.places == key.places
+    and is_narrowest(key.range, key.answer, key.places, part.tolerance)
+    and key.mistakes.size == part.mistakes.size
+    and part.long_way.values(values) returns reworked
+    and comes_to(part.answer.formula, key.answer, values, reworked)
+    and every i, mistake in part.mistakes {
+      key.mistakes[i].label == mistake.label
+        and comes_to(mistake.formula, key.mistakes[i].value, values, reworked)
+    }
+}
+
+// The long way is only left out if there's none, or the formula really has no value that way.
+pub spec fn comes_to(formula: Formula, worked: Worked, values: Values, reworked: Values?) -> Bool {
+  formula.number(values) returns displayed and worked.displayed == displayed and match reworked {
+    none => worked.long_way is none
+    some(long_values) => match worked.long_way {
+      some(long) => formula.number(long_values) returns exact and long == exact
+      none => formula.number(long_values) fails why and why != :too_large
+    }
+  }
+}
+
+// Whether the choices are just the key's answer, marked right, and each of its mistakes.
+pub spec fn offers_numbers(choices: Choices, key: Key) -> Bool {
+  choices.items.size == key.mistakes.size + 1
+    and any choice in choices.items {
+      choice.mistake is none and is_rounding_of(choice.text, key.answer.displayed, key.places)
+    }
+    and every mistake in key.mistakes {
+      any choice in choices.items {
+        choice.mistake == mistake.label
+          and is_rounding_of(choice.text, mistake.value.displayed, key.places)
+      }
+    }
+}
+
+// Whether the choices are just the part's answer, marked right, and each of its mistakes.
+pub spec fn offers_words(choices: Choices, part: Part, values: Values) -> Bool {
+  choices.items.size == part.mistakes.size + 1
+    and part.answer.formula.text(values) returns right
+    and choices.items.has(Choice { text: right, mistake: none })
+    and every mistake in part.mistakes {
+      mistake.formula.text(values) returns text
+        and choices.items.has(Choice { text, mistake: mistake.label })
+    }
 }

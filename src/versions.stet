@@ -20,7 +20,7 @@ pub type Version { pub readonly values: Values, pub readonly questions: List<Que
 
 // `seed` decides the order of any choices.
 pub fn Version.new(template: Template, picks: [Int], seed: u64) -> Version {
-  claim if succeeds { rules.follows_steps(result.values, template.steps) }
+  claim if succeeds { rules.is_version_of(result, template) }
 
   // Every part is made from the same values.
   claim if succeeds {
@@ -31,7 +31,13 @@ pub fn Version.new(template: Template, picks: [Int], seed: u64) -> Version {
 
   values = work_out(template, picks)
   var questions = List<Question>()
-  for i, part in template.parts { questions.push(question(part, values, seed +% u64(i))) }
+  for i, part in template.parts {
+    invariant questions.size == i
+    invariant every j in 0..i { rules.is_marked_by(questions[j], template.parts[j], values) }
+
+    questions.push(question(part, values, seed +% u64(i)))
+  }
+
   Version { values, questions }
 }
 
@@ -86,6 +92,8 @@ fn value_of(definition: Definition, values: Values) -> Value {
 }
 
 fn question(part: Part, values: Values, seed: u64) -> Question {
+  claim if succeeds { rules.is_marked_by(result, part, values) }
+
   prompt = part.prompt.map(wording => wording.fill(values)).join("\n")
   places = part.answer.places else {
     choices = worded_choices(part, values, seed) catch TooLong {} { fail too_long(part) }
@@ -106,12 +114,16 @@ fn rounding_instruction(places: Places) -> Text {
 }
 
 fn both_ways(formula: Formula, values: Values, reworked: Values?) -> Worked {
+  claim if succeeds { rules.comes_to(formula, result, values, reworked) }
+
   displayed = formula.number(values)
   long_values = reworked else return Worked { displayed, long_way: none }
   Worked { displayed, long_way: attempt(() => Frozen.of(formula.number(long_values))) }
 }
 
 fn numeric_key(part: Part, places: Places, values: Values) -> Key {
+  claim if succeeds and part.answer.places == places { rules.is_key_of(result, part, values) }
+
   reworked = part.long_way.values(values)
   answer = both_ways(part.answer.formula, values, reworked) catch Undefined(why) {
     fail no_value(part.line, why)
@@ -137,6 +149,8 @@ fn earns_marks(part: Part, label: Str) -> Rejection {
 
 // All the choices have the same places, so that the right one doesn't stand out.
 fn numeric_choices(part: Part, key: Key, seed: u64) -> Choices {
+  claim if succeeds { rules.offers_numbers(result, key) }
+
   wrong = key.mistakes.map(mistake => {
     WrongChoice { text: mistake.value.displayed.round(key.places).text(), mistake: mistake.label }
   })
@@ -145,14 +159,26 @@ fn numeric_choices(part: Part, key: Key, seed: u64) -> Choices {
 }
 
 fn worded_choices(part: Part, values: Values, seed: u64) -> Choices {
+  claim if succeeds { rules.offers_words(result, part, values) }
+
   right = part.answer.formula.text(values) catch why { fail no_value(part.line, why) }
   var wrong = List<WrongChoice>()
-  for mistake in part.mistakes {
+  for at, mistake in part.mistakes {
+    invariant wrong.size == at
+    invariant every i in 0..at {
+      part.mistakes[i].formula.text(values) returns words
+        and wrong[i] == WrongChoice { text: words, mistake: part.mistakes[i].label }
+    }
+
     text = mistake.formula.text(values) catch why { fail no_value(mistake.line, why) }
     wrong.push(WrongChoice { text, mistake: mistake.label })
   }
 
   choices = arrange(part, right, wrong, seed)
+  prove every i in 0..wrong.size {
+    choices.items.has(Choice { text: wrong[i].text, mistake: wrong[i].mistake })
+  }
+
   for quoting in Quoting.all {
     check_words_the_long_way(part, right, wrong, values, quoting)
   }
@@ -187,6 +213,8 @@ fn check_words_the_long_way(
 }
 
 fn arrange(part: Part, right: Text, wrong: [WrongChoice], seed: u64) -> Choices {
+  claim if succeeds { result.offers(right, wrong) }
+
   Choices(right, wrong, seed) catch unusable {
     reason = match unusable {
       :blank(choice) => "{describe(choice)} is blank"
