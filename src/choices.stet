@@ -24,6 +24,13 @@ pub spec fn Choices.offers(self, right: Text, wrong: [WrongChoice]) -> Bool {
     and every choice in wrong {
       @items.has(Choice { text: choice.text, mistake: choice.mistake })
     }
+    and every item in @items {
+      if item.mistake is none {
+        item.text == right
+      } else {
+        any choice in wrong { choice.text == item.text }
+      }
+    }
 }
 
 // Puts the choices in an order that depends only on the seed.

@@ -3,6 +3,7 @@
 import ./choices { Choice, Choices }
 import ./formulas { Formula }
 import ./grading { Key, Worked, is_narrowest }
+import ./long_way { Quoting }
 import ./numbers { is_rounding_of }
 import ./templates { Action, Part, Step, Template }
 import ./values { Values, look }
@@ -56,7 +57,7 @@ pub spec fn is_marked_by(question: Question, part: Part, values: Values) -> Bool
   match question.response {
     :number(key) => not part.has_choices and is_key_of(key, part, values)
     :choice(choices) => if part.answer.places is none {
-      offers_words(choices, part, values)
+      offers_words(choices, part, values) and are_fair_words(choices, part, values)
     } else {
       part.has_choices and any key: Key {
         is_key_of(key, part, values) and offers_numbers(choices, key)
@@ -112,4 +113,48 @@ pub spec fn offers_words(choices: Choices, part: Part, values: Values) -> Bool {
       mistake.formula.text(values) returns text
         and choices.items.has(Choice { text, mistake: mistake.label })
     }
+}
+
+// Whether the choices are fair to a student who works the long way, however numbers are quoted.
+pub spec fn are_fair_words(choices: Choices, part: Part, values: Values) -> Bool {
+  every quoting: Quoting { are_fair_quoting(choices, part, values, quoting) }
+}
+
+pub spec fn are_fair_quoting(
+  choices: Choices,
+  part: Part,
+  values: Values,
+  quoting: Quoting,
+) -> Bool {
+  opaque
+
+  part.long_way.values(values, quoting) returns reworked
+    and if reworked is some(long_values) {
+      every choice in choices.items { is_fair_choice(choice, part, long_values, quoting) }
+    }
+}
+
+// The answer never leads to a wrong choice, and no mistake leads to the right one. With numbers
+// quoted as displayed, the answer does lead to the right one.
+pub spec fn is_fair_choice(
+  choice: Choice,
+  part: Part,
+  long_values: Values,
+  quoting: Quoting,
+) -> Bool {
+  if choice.mistake is not none { return misses(part.answer.formula, long_values, choice.text) }
+
+  if quoting is :as_displayed
+      and part.answer.formula.text(long_values) returns words
+      and look(words) != look(choice.text) {
+    return false
+  }
+
+  every mistake in part.mistakes { misses(mistake.formula, long_values, choice.text) }
+}
+
+// Whether the formula comes to words that don't read as these do, or else really has no value.
+pub spec fn misses(formula: Formula, values: Values, text: Text) -> Bool {
+  (formula.text(values) returns words and look(words) != look(text))
+    or (formula.text(values) fails why and why != :too_large)
 }

@@ -159,7 +159,9 @@ fn numeric_choices(part: Part, key: Key, seed: u64) -> Choices {
 }
 
 fn worded_choices(part: Part, values: Values, seed: u64) -> Choices {
-  claim if succeeds { rules.offers_words(result, part, values) }
+  claim if succeeds {
+    rules.offers_words(result, part, values) and rules.are_fair_words(result, part, values)
+  }
 
   right = part.answer.formula.text(values) catch why { fail no_value(part.line, why) }
   var wrong = List<WrongChoice>()
@@ -195,6 +197,13 @@ fn check_words_the_long_way(
   values: Values,
   quoting: Quoting,
 ) {
+  proved require every choice in wrong { look(choice.text) != look(right) }
+  claim every choices: Choices {
+    if succeeds and choices.offers(right, wrong) {
+      rules.are_fair_quoting(choices, part, values, quoting)
+    }
+  }
+
   reworked = part.long_way.values(values, quoting) else return
   answer = look(attempt(() => part.answer.formula.text(reworked)) else right)
   is_misled = match quoting {
@@ -206,7 +215,10 @@ fn check_words_the_long_way(
     fail Rejection { line: part.line, reason: "the long way leads to a different answer" }
   }
 
-  for mistake in part.mistakes {
+  prove every choice in wrong { rules.misses(part.answer.formula, reworked, choice.text) }
+  for at, mistake in part.mistakes {
+    invariant every i in 0..at { rules.misses(part.mistakes[i].formula, reworked, right) }
+
     text = look(attempt(() => mistake.formula.text(reworked)) else continue)
     if text == look(right) or text == answer { fail earns_marks(part, mistake.label) }
   }
