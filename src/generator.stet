@@ -5,6 +5,7 @@ import ./decks { Deck }
 import ./pools { Pool }
 import ./templates { Count, Template }
 import ./values { Value }
+import ./version_rules { is_version_of }
 import ./versions { Rejection, Version }
 
 // Each place in the pool goes to the least repetitive of this many usable versions.
@@ -28,9 +29,19 @@ pub fn Outcome.question_id(self, version: Int, part: Int) -> Text {
   "{@version_id(version)}/{part + 1}"
 }
 
+// Whether the pool holds only this template's versions, and no more than it asks for.
+pub spec fn Outcome.is_from(self, template: Template) -> Bool {
+  @name == template.name
+    and @wanted == template.versions
+    and @pool.versions.size <= @wanted
+    and every version in @pool.versions { is_version_of(version, template) }
+}
+
 // `tries` is the most draws to spend for each version that's wanted. The random numbers come from
 // the seed and the template's name, so editing one template doesn't change another's pool.
 pub fn generate(template: Template, seed: u64, tries: Count) -> Outcome uses nothing {
+  claim result.is_from(template)
+
   budget = template.versions.checked_mul(tries) else Int.max_value()  // more than any run can spend
   var search = Search {
     rng: random.new(fnv.hash_64(template.name, earlier: fnv.hash_64(seed.le_bytes()))),
@@ -39,12 +50,20 @@ pub fn generate(template: Template, seed: u64, tries: Count) -> Outcome uses not
 
   var pool = Pool.new(), history = History {}
   while pool.versions.size < template.versions {
+    invariant pool.versions.size <= template.versions
+    invariant every version in pool.versions { is_version_of(version, template) }
+    invariant search.keeps_to(template)
+
     var candidates = search.candidates(template, pool)
     best = candidates.find_min_by(version => history.repeats(template, version)) else break
     chosen = candidates.remove(best)
     history.record(template, chosen)
     pool.add(chosen)
-    for version in take candidates { search.spares.push_back(version) }
+    for version in take candidates {
+      invariant search.keeps_to(template)
+
+      search.spares.push_back(version)
+    }
   }
 
   Outcome {
@@ -66,8 +85,15 @@ type Search {
   rejections: Map<Rejection, Int> = Map(),
 }
 
+spec fn Search.keeps_to(self, template: Template) -> Bool {
+  every version in @spares { is_version_of(version, template) }
+}
+
 // Returns versions that the pool could take next, or no versions if there are none left.
 fn Search.candidates(edit self, template: Template, pool: Pool) -> List<Version> {
+  proved require @keeps_to(template)
+  claim @keeps_to(template) and every version in result { is_version_of(version, template) }
+
   var found = List<Version>()
   while found.size < candidates_per_place {
     version = @next_usable(template) else break
@@ -84,6 +110,10 @@ fn Search.candidates(edit self, template: Template, pool: Pool) -> List<Version>
 const duplicate = "the question would be a duplicate"
 
 fn Search.next_usable(edit self, template: Template) -> Version? {
+  proved require @keeps_to(template)
+  claim @keeps_to(template)
+  claim if result is some(version) { is_version_of(version, template) }
+
   while @deck.deal(edit @rng) is some(picks) {
     return Version(template, picks, @rng.next()) catch rejection {
       @rejections.increment(rejection)

@@ -48,6 +48,7 @@ pub fn Pool.find_duplicate(self, version: Version) -> Int? {
 
 pub fn Pool.add(edit self, take version: Version) {
   require @find_duplicate(version) is none
+  claim identical(@versions, old @versions + [old version])
 
   v = @versions.size
   for p, question in version.questions {

@@ -11,6 +11,8 @@ import ./versions { Question, Version }
 
 // Every part is made from the same values.
 pub spec fn is_version_of(version: Version, template: Template) -> Bool {
+  opaque
+
   follows_steps(version.values, template.steps)
     and version.questions.size == template.parts.size
     and every i, part in template.parts { is_marked_by(version.questions[i], part, version.values) }
