@@ -1,23 +1,46 @@
 // Writes pools in GIFT, the text format that Moodle and some other quiz systems import.
+import ./choices { Choice }
 import ./generator { Outcome }
-import ./versions { Response }
+import ./gift_rules as rules
+import ./versions { Question, Response }
 
 // A pool is a category. Each linked set has its own category inside that, so that a quiz which
 // picks at random from a category never mixes the parts of different versions.
 pub fn write(outcomes: [Outcome], seed: u64) -> Text {
+  claim rules.lists(result, outcomes)
+
   var output = "// Made by quizpool with seed {seed}.\n"
-  for outcome in outcomes {
+  for o, outcome in outcomes {
+    invariant rules.lists(output, outcomes[..o])
+
     for v, version in outcome.pool.versions {
+      invariant rules.lists(output, outcomes[..o])
+      invariant every w in 0..v {
+        every p, question in outcome.pool.versions[w].questions {
+          rules.has_question(output, outcome.name, w, p, question)
+        }
+      }
+
       if version.questions.size > 1 {
-        output.add("\n$CATEGORY: {outcome.version_id(v)}\n")
+        add(edit output, "\n$CATEGORY: {outcome.version_id(v)}\n")
       } else if v == 0 {
-        output.add("\n$CATEGORY: {outcome.name}\n")
+        add(edit output, "\n$CATEGORY: {outcome.name}\n")
       }
 
       for p, question in version.questions {
-        output.add(
-          "\n::{outcome.question_id(v, p)}::{plain(question.prompt)} {answers(question.response)}\n"
-        )
+        invariant rules.lists(output, outcomes[..o])
+        invariant every w in 0..v {
+          every q, earlier in outcome.pool.versions[w].questions {
+            rules.has_question(output, outcome.name, w, q, earlier)
+          }
+        }
+
+        invariant every q in 0..p {
+          rules.has_question(output, outcome.name, v, q, version.questions[q])
+        }
+
+        add(edit output, paragraph(outcome.question_id(v, p), question))
+        prove rules.has_question(output, outcome.name, v, p, question)
       }
     }
   }
@@ -25,29 +48,60 @@ pub fn write(outcomes: [Outcome], seed: u64) -> Text {
   output
 }
 
-fn answers(response: Response) -> Text {
-  match response {
-    :number(key) => "\{#{key.range.low}..{key.range.high}\}"
-    :choice(choices) => {
-      lines = choices.items.map(choice => {
-        mark = if choice.mistake is none { "=" } else { "~" }
-        "  {mark}{plain(choice.text)}\n"
-      })
+fn add(edit output: Text, more: Str) {
+  claim output.contains(more)
+  claim every name: Text, v: Int, p: Int, question: Question {
+    if rules.has_question(old output, name, v, p, question) {
+      rules.has_question(output, name, v, p, question)
+    }
+  }
 
+  proof rules.more_text_keeps_questions(output, more)
+  output.add(more)
+}
+
+fn paragraph(id: Text, question: Question) -> Text {
+  claim rules.states(result, id, question)
+
+  "\n::{id}::{plain(question.prompt)} {answers(question.response)}\n"
+}
+
+fn answers(response: Response) -> Text {
+  claim rules.marks(result, response)
+
+  match response {
+    :number(key) => "\{#{key.range.low.text()}..{key.range.high.text()}\}"
+    :choice(choices) => {
+      lines = choices.items.map(choice => choice_line(choice))
       "\{\n{lines.join("")}\}"
     }
   }
 }
 
+fn choice_line(choice: Choice) -> Text {
+  claim rules.offers(result, choice)
+
+  mark = if choice.mistake is none { "=" } else { "~" }
+  "  {mark}{plain(choice.text)}\n"
+}
+
 // The label stops "p < 0.05" from being read as HTML, and a choice such as "%50%" as a weight.
 fn plain(text: Str) -> Text {
-  var escaped = "[plain]"
-  for c in text.chars {
-    if c is '~' | '=' | '#' | '{' | '}' | ':' | '\\' | '\n' { escaped.push('\\') }
-    escaped.push_char(if c == '\n' { 'n' } else { c })
+  claim rules.reads_as(result, text)
+
+  var escaped = copy "[plain]".bytes
+  for at, byte in text.bytes {
+    invariant rules.reads_as(escaped, text.bytes[..at])
+
+    spec done = escaped
+    if byte is '~' | '=' | '#' | '{' | '}' | ':' | '\\' | '\n' { escaped.push('\\') }
+    escaped.push(if byte == '\n' { 'n' } else { byte })
+    prove rules.unescaped(escaped[done.size..]) == some([byte])
+    proof rules.unescapes_in_pieces(done[7..], escaped[done.size..])
+    prove escaped[7..] == done[7..] + escaped[done.size..]
   }
 
-  escaped
+  escaped.into_text() else panic("only ASCII was added")
 }
 
 expect plain(`H0: μ = {5} ~ #1 \n` + "\nnext") == `[plain]H0\: μ \= \{5\} \~ \#1 \\n\nnext`
