@@ -122,6 +122,24 @@ test "a short pool is written and reported" with scenarios {
   })
 }
 
+test "each short pool is named, wherever it is among full ones" with scenarios {
+  short = squares.replace("versions: 3", "versions: 4")
+  wanted = [each(squares, short), each(squares, short), each(squares, short)]
+  var text = "", names = List<Text>()
+  for i, template in wanted {
+    text.add(template.replace("squares", "t{i}"))
+    if template == short { names.push("t{i}") }
+  }
+
+  with_bank(text, () => {
+    result = run_command("bank")
+    expect result.exit_code == if names.is_empty() { 0 } else { 1 }
+    expect result.stderr.count("only 3 of 4 versions") == names.size
+    expect result.stderr.cut_text("Too few versions: ").1
+      == if names.is_empty() { none } else { some("{names.join(", ")}\n") }
+  })
+}
+
 test "a version that's unfair the long way is reported like any other" with scenarios {
   text = `
     template: share
