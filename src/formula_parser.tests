@@ -56,9 +56,11 @@ test "a branch that isn't taken isn't worked out" {
 }
 
 test "a formula lists the names that it reads" {
-  readings = parse(`if(not sum(xs) > 1, "{x}", side)`).formula.readings()
+  formula = parse(`if(not sum(xs) > 1, "{x}", side)`).formula
+  readings = formula.readings(is_seen: true)
   expect readings.map(reading => reading.name) == ["xs", "x", "side"]
-  expect readings.map(reading => reading.is_quoted) == [false, true, false]
+  expect readings.map(reading => reading.is_quoted) == [false, true, true]
+  expect not formula.readings().any(reading => reading.is_quoted)
 }
 
 test "slips are explained" {

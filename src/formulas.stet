@@ -29,19 +29,21 @@ pub table Comparison | symbol: Str | if_less: Bool | if_equal: Bool | if_greater
   equal              | "="         | false         | true           | false
 }
 
-// One use of a name. A quoted one is shown among words, and not calculated with.
+// One use of a name. A quoted one is there to be seen among words, and isn't calculated with.
 pub data Reading { name: Text, is_quoted: Bool }
 
-// The names that this formula reads, in any branch.
-pub fn Formula.readings(self) -> List<Reading> {
+// The names that this formula reads, in any branch. They're only quoted if its value `is_seen`, so
+// words that are just compared quote nothing.
+pub fn Formula.readings(self, is_seen: Bool = false) -> List<Reading> {
   match self {
     :constant(_) => []
-    :words(wording) => wording.names().map(name => Reading { name, is_quoted: true })
-    :name(name) => [Reading { name, is_quoted: false }]
+    :words(wording) => wording.names().map(name => Reading { name, is_quoted: is_seen })
+    :name(name) => [Reading { name, is_quoted: is_seen }]
     :negative(a) | :opposite(a) => a.readings()
     :arithmetic(_, a, b) | :comparison(_, a, b) | :both(a, b) | :either(a, b) =>
       a.readings() + b.readings()
-    :conditional(condition, a, b) => condition.readings() + a.readings() + b.readings()
+    :conditional(condition, a, b) =>
+      condition.readings() + a.readings(is_seen) + b.readings(is_seen)
     :call(_, arguments) => arguments.flat_map(argument => argument.readings())
   }
 }

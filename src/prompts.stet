@@ -30,7 +30,8 @@ pub fn build_prompt(
   if shown.has(part.answer.name) { fail invalid("the question shows its own answer") }
 
   var recaps = List.filled(earlier.size, Recap.nothing)
-  var needs = part.answer.formula.readings(), done = Set<Reading>()
+  var needs = part.answer.formula.readings(is_seen: part.answer.places is none)
+  var done = Set<Reading>()
   while needs.pop() is some(need) {
     if shown.has(need.name) or not done.add(need) { continue }
     if find_source(need.name, earlier) is some((at, recap)) {
@@ -69,7 +70,7 @@ fn inputs(need: Reading, steps: [Step]) -> List<Reading> {
     fail invalid("the answer depends on '{need.name}', which is rounded but isn't shown")
   }
 
-  definition.formula.readings()
+  definition.formula.readings(is_seen: need.is_quoted and definition.places is none)
 }
 
 // Returns none for a name that's drawn.

@@ -1,5 +1,7 @@
 import ./bank
 import ./helpers { template }
+import ./sketches { Sketch, Sort, Term, tag }
+import ./templates { Template }
 import ./versions
 
 const start = `
@@ -34,6 +36,17 @@ test "a rounding has to be seen, in the question or in a choice" {
   expect problem(`{a} over {b}?`, "rounded * 2 to 1 place")
     == "the answer depends on 'rounded', which is rounded but isn't shown"
   expect problem(`{a} over {b}?`, `"about {rounded}"` + "\nmistake: vague = \"a lot\"") == "none"
+}
+
+test "a rounding isn't seen in words that are only compared" {
+  // With a = 1 and b = 3, this would mark "Yes" as right for "Is 1 over 3 equal to 0.3?"
+  words = each(`"{rounded}"`, "quoted")
+  answer = each(`"Yes", "No")` + "\nmistake: other = \"Maybe\"", "1, 0) to 0 places")
+  body = `let: quoted = "{rounded}"` + "\n" + `ask: Is {a} over {b} equal to 0.3?`
+  expect template("{start}{body}\nanswer: if({words} = \"0.3\", {answer}") fails bank.BankError {
+    line: 8,
+    message: "the answer depends on 'rounded', which is rounded but isn't shown",
+  }
 }
 
 test "a question can't show its answer" {
@@ -88,4 +101,61 @@ test "a value that no earlier sentence shows can't be restated" {
     line: 16,
     message: "the answer depends on 'y', which the question doesn't show",
   }
+}
+
+// Whether a student who has these values can work out the term. A rounding that they don't have is
+// fair only if they get to see it in a choice.
+fn can_work_out(sketch: Sketch, has: Set<Int>, term: Term, is_in_choice: Bool) -> Bool {
+  match term {
+    :constant(_) => true
+    :quote(_, quoted) => quoted.all(i => can_work_out(sketch, has, :name(i), is_in_choice))
+    :apply(_, a, b) => [a, b].all(operand => can_work_out(sketch, has, operand, false))
+    :branch(condition, a, b) => can_work_out(sketch, has, condition, false)
+      and [a, b].all(result => can_work_out(sketch, has, result, is_in_choice))
+    :name(i) => {
+      entry = sketch.entries[i]
+      is_exact = entry.places is none
+      has.has(i)
+        or (entry.term is some(definition)
+          and (is_exact or is_in_choice)
+          and can_work_out(sketch, has, definition, is_in_choice and is_exact))
+    }
+  }
+}
+
+// Returns whether the bank was accepted.
+fn check_prompt(seed: u64, sort: Sort) -> Bool {
+  var sketch = Sketch(seed)
+  answer = sketch.term(sort)
+  is_fair = can_work_out(sketch, sketch.on_offer, answer, sort is :words)
+  rest = if sort is :words { "\nmistake: other = \"Other\"" } else { " to 2 places" }
+  ending = "answer: {answer.formula()}{rest}"
+  parsed = template(sketch.text + ending) catch e {
+    expect not is_fair and e.message.starts_with("the answer depends on")
+    return false
+  }
+
+  // With no parts, no version is rejected.
+  values = versions.Version(Template { ..parsed, parts: [] }, sketch.picks, 0).values
+  prompt =
+    parsed.parts[parsed.parts.size - 1].prompt.map(wording => wording.fill(values)).join("\n")
+  var shown = Set<Int>()
+  for i, value in sketch.displayed {
+    expect prompt.count("<v{i}:") == prompt.count(tag(i, value.text))
+    if prompt.contains("<v{i}:") { shown.add(i) }
+  }
+
+  expect can_work_out(sketch, shown, answer, sort is :words)
+  true
+}
+
+test "a question shows all that its answer needs, or else its bank is refused" (seed: u64) {
+  _ = check_prompt(seed, each(Sort.number, Sort.words))
+}
+
+test "the drawn banks include plenty that are accepted, and plenty that are refused" {
+  sort = each(Sort.number, Sort.words)
+  expect 100
+    < List.filled_by(500, seed => check_prompt(u64(seed), sort)).count(is_ok => is_ok)
+    < 450
 }

@@ -1,0 +1,263 @@
+// Draws templates that have data sets, branches and quoted values, with each value shown in one of
+// the places that it can be, or nowhere. Formulas are worked out here, with none of the program's
+// code but its fractions.
+import random { Rng }
+import ./helpers { fixed, template }
+import ./numbers { Fixed, Fraction, Undefined }
+import ./templates { Template }
+import ./versions { Question, Version }
+
+pub type Sort = number | data_set | words | truth
+
+// Value i is named v{i}.
+pub type Term =
+  | name(Int)
+  | constant(Fixed)
+  | quote(Text, List<Int>)
+  | branch(Term, Term, Term)
+  | apply(Operation, Term, Term)
+
+pub table Operation | pattern: Str   | sort: Sort | left: Sort | right: Sort {
+  plus              | "(A + B)"      | :number    | :number    | :number
+  minus             | "(-B + A)"     | :number    | :number    | :number
+  times             | "(A * B)"      | :number    | :number    | :number
+  over              | "(A / B)"      | :number    | :number    | :number
+  mean              | "mean(A, B)"   | :number    | :data_set  | :number
+  largest           | "max(B, A)"    | :number    | :data_set  | :number
+  above             | "(A > B)"      | :truth     | :number    | :number
+  same              | "(A = B)"      | :truth     | :words     | :words
+  both              | "(A and B)"    | :truth     | :truth     | :truth
+  implies           | "(not A or B)" | :truth     | :truth     | :truth
+}
+
+// `text` is how it's shown, and `numbers` is what's calculated with.
+pub data Result { text: Text = "", numbers: List<Fraction> = [], is_true: Bool = false }
+
+pub fn Term.formula(self) -> Text {
+  match self {
+    :name(i) => "v{i}"
+    :constant(number) => "({number})"
+    :quote(start, quoted) => "\"{start}{quoted.map(i => " (\{v{i}\})").join("")}\""
+    :branch(condition, a, b) => "if({condition.formula()}, {a.formula()}, {b.formula()})"
+    :apply(operation, a, b) => operation.pattern.replace("A", a.formula()).replace("B", b.formula())
+  }
+}
+
+pub fn Term.sources(self) -> List<Int> {
+  match self {
+    :name(i) => [i]
+    :constant(_) => []
+    :quote(_, quoted) => quoted
+    :branch(condition, a, b) => condition.sources() + a.sources() + b.sources()
+    :apply(_, a, b) => a.sources() + b.sources()
+  }
+}
+
+pub fn Term.work(self, values: [Result]) -> Result fails Undefined {
+  match self {
+    :name(i) => values[i]
+    :constant(number) => Result { numbers: [number.fraction()] }
+    :quote(start, quoted) => Result {
+      text: start + quoted.map(i => " ({values[i].text})").join(""),
+    }
+    :branch(condition, a, b) => if condition.work(values).is_true {
+      a.work(values)
+    } else {
+      b.work(values)
+    }
+    :apply(:both, a, b) => Result { is_true: a.work(values).is_true and b.work(values).is_true }
+    :apply(:implies, a, b) => Result {
+      is_true: not a.work(values).is_true or b.work(values).is_true,
+    }
+    :apply(:same, a, b) => Result { is_true: a.work(values).text == b.work(values).text }
+    :apply(operation, a, b) =>
+      operation.calculate(a.work(values).numbers, b.work(values).numbers[0])
+  }
+}
+
+fn Operation.calculate(self, xs: [Fraction], y: Fraction) -> Result {
+  if self is :above { return Result { is_true: xs[0].compare(y) > 0 } }
+
+  var result = y
+  for x in xs {
+    result = match self {
+      :minus => x.sub(result)
+      :times => x.mul(result)
+      :over => x.div(result)
+      :largest => if x.compare(result) > 0 { x } else { result }
+      else => x.add(result)
+    }
+  }
+
+  Result {
+    numbers: [if self is :mean { result.div(Fraction.of_int(xs.size + 1)) } else { result }],
+  }
+}
+
+// A value with no term is drawn.
+pub data Entry { sort: Sort, term: Term? = none, places: Size? = none }
+
+fn Entry.can_be_shown(self) -> Bool {
+  @sort is :data_set | :words or @term is none or @places is not none
+}
+
+pub data Sketch {
+  rng: Rng,
+  entries: List<Entry> = [],
+  displayed: List<Result> = [],
+  picks: List<Int> = [],
+  text: Text = "",             // the template, as far as its last part's answer
+  on_offer: Set<Int> = Set(),  // what the last part shows, or may restate
+}
+
+pub fn Sketch.new(seed: u64) -> Sketch {
+  var sketch = Sketch { rng: random.new(seed) }
+  for sort in [Sort.words, :data_set, :data_set, :number, :number, :number] {
+    sketch.add_draw(sort)
+  }
+
+  in_stem = sketch.one_of([0, 4, 8])
+  sketch.show("given", in_stem)
+  sketch.text.add("part: opening\nanswer: 0 to 0 places\nrestate: \{opening\}\nask: Ready?\n")
+  sketch.show("given", 3)
+  for _ in 0..sketch.rng.between(2, 8) { sketch.add_definition() }
+  sketch.text.add("part: last\n")
+  in_ask = sketch.one_of([3, 6, 8])
+  sketch.show("ask", in_ask)
+  sketch
+}
+
+// How a prompt shows value i.
+pub fn tag(i: Int, text: Str) -> Text { "<v{i}: {text}>" }
+
+fn tags(shown: [Int]) -> Text { shown.map(i => tag(i, "\{v{i}\}")).join(" ") }
+
+fn Sketch.show(edit self, keyword: Str, tenths: Int) {
+  var shown = List<Int>()
+  for i, entry in @entries {
+    if entry.can_be_shown() and @rng.below(10) < tenths { shown.push(i) }
+  }
+
+  @on_offer.extend(shown)
+  @text.add("{keyword}: Take {tags(shown)}\n")
+}
+
+fn Sketch.add_draw(edit self, sort: Sort) {
+  var options = List<Text>()
+  for pick in 0..if sort is :data_set { 2 } else { 1 } {
+    options.push(if sort is :words { "Yes" } else { "{@rng.between(1, 40)}" })
+    @picks.push(pick)
+  }
+
+  text = options.join(", ")
+  source = match sort {
+    :words => "from \"{text}\""
+    :data_set => "2 values from {text}"
+    else => "from {text}"
+  }
+
+  @text.add("draw: v{@entries.size} {source}\n")
+  @entries.push(Entry { sort })
+  numbers = if sort is :words { [] } else { options.map(option => fixed(option).fraction()) }
+  @displayed.push(Result { text, numbers })
+}
+
+fn Sketch.add_definition(edit self) {
+  i = @entries.size
+  sort = @one_of([Sort.number, :number, :number, :number, :words, :words, :data_set, :truth])
+  places: Size? = if sort is :number and @rng.below(4) > 0 { @rng.below(3) } else { none }
+  entry = Entry { sort, term: @term(sort), places }
+  term = entry.term else panic("it was just set")
+  definition = term.formula() + if places is some(kept) { " to {kept} places" } else { "" }
+  sources = term.sources()
+  is_part = (sort is :words or places is not none)
+    and sources.all(source => @entries[source].can_be_shown())
+    and @rng.below(2) == 0
+  if is_part {
+    // Only a part's givens and its restatement are ever repeated.
+    @text.add("part: v{i}\n")
+    @show("given", 2)
+    @text.add("ask: {tags(sources)}?\nanswer: {definition}\nrestate: {tags([i])}\n")
+    @text.add("mistake: other = {if sort is :words { `"Other"` } else { "0" }}\n")
+    @on_offer.add(i)
+  } else {
+    @text.add("let: v{i} = {definition}\n")
+  }
+
+  result = term.work(@displayed)
+  @displayed.push(if places is some(kept) { rounded(result, kept) } else { result })
+  @entries.push(entry)
+}
+
+pub fn rounded(result: Result, places: Size) -> Result {
+  number = result.numbers[0].round(places)
+  Result { text: number.text(), numbers: [number.fraction()] }
+}
+
+fn Sketch.one_of<T: Copy>(edit self, options: [T]) -> T { options[@rng.below(options.size)] }
+
+// Later values are likelier, so that they make chains.
+fn Sketch.pick(edit self, is_wanted: fn(Entry) -> Bool) -> Int? {
+  wanted = List.filled_by(@entries.size, i => i).filter(i => is_wanted(@entries[i]))
+  if wanted.is_empty() { return none }
+  wanted[max(@rng.below(wanted.size), @rng.below(wanted.size))]
+}
+
+// Returns a formula that has a value from the displayed ones.
+pub fn Sketch.term(edit self, sort: Sort) -> Term {
+  loop {
+    term = @any_term(sort, 2)
+    _ = term.work(@displayed) catch _ { continue }
+    return term
+  }
+}
+
+fn Sketch.any_term(edit self, sort: Sort, depth: Int) -> Term {
+  // A formula is seldom just a name, but most of its operands are.
+  name_tenths = if sort is :words | :truth { 4 } else { [10, 8, 1][max(depth, 0)] }
+  is_name = @rng.below(10) < name_tenths
+  if is_name and @pick(entry => entry.sort == sort) is some(i) { return :name(i) }
+  if depth > 0 and @rng.below(4) == 0 {
+    condition = @any_term(:truth, depth - 1)
+    a = @any_term(sort, depth - 1)
+    return :branch(condition, a, @any_term(sort, depth - 1))
+  }
+
+  if sort is :data_set { return @any_term(sort, 0) }
+  if sort is :words {
+    var quoted = List<Int>()
+    for _ in 0..@rng.below(3) {
+      if @pick(entry => entry.can_be_shown()) is some(i) { quoted.push(i) }
+    }
+
+    return :quote(@one_of(["Yes", "No"]), quoted)
+  }
+
+  if sort is :truth and (depth < 0 or @rng.below(2) == 0) { return @close_call() }
+  operation = if sort is :number and @rng.below(3) == 0 {
+    Operation.over
+  } else {
+    @one_of(Operation.all.filter(each => each.sort == sort))
+  }
+
+  left = @any_term(operation.left, depth - 1)
+  :apply(operation, left, @any_term(operation.right, depth - 1))
+}
+
+// A comparison that the smallest change in a number may tip.
+fn Sketch.close_call(edit self) -> Term {
+  i = @pick(entry => entry.sort is :number) else panic("some are drawn")
+  if @entries[i].can_be_shown() and @rng.below(3) == 0 {
+    return :apply(:same, :quote("Yes", [i]), :quote("Yes ({@displayed[i].text})", []))
+  }
+
+  line = Term.constant(@displayed[i].numbers[0].round(2))
+  if @rng.below(2) == 0 { :apply(:above, :name(i), line) } else { :apply(:above, line, :name(i)) }
+}
+
+// Returns the last part's question. The others are left out, so that they can't reject the version.
+pub fn Sketch.question(self, ending: Str) -> Question {
+  whole = template(@text + ending)
+  last = Template { ..whole, parts: [whole.parts[whole.parts.size - 1]] }
+  Version(last, @picks, 0).questions[0]
+}
