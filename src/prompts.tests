@@ -1,7 +1,6 @@
 import ./bank
 import ./helpers { template }
 import ./sketches { Sketch, Sort, Term, tag }
-import ./templates { Template }
 import ./versions
 
 const start = `
@@ -130,15 +129,11 @@ fn check_prompt(seed: u64, sort: Sort) -> Bool {
   is_fair = can_work_out(sketch, sketch.on_offer, answer, sort is :words)
   rest = if sort is :words { "\nmistake: other = \"Other\"" } else { " to 2 places" }
   ending = "answer: {answer.formula()}{rest}"
-  parsed = template(sketch.text + ending) catch e {
+  prompt = sketch.prompt(ending) catch bank.BankError(e) {
     expect not is_fair and e.message.starts_with("the answer depends on")
     return false
   }
 
-  // With no parts, no version is rejected.
-  values = versions.Version(Template { ..parsed, parts: [] }, sketch.picks, 0).values
-  prompt =
-    parsed.parts[parsed.parts.size - 1].prompt.map(wording => wording.fill(values)).join("\n")
   var shown = Set<Int>()
   for i, value in sketch.displayed {
     expect prompt.count("<v{i}:") == prompt.count(tag(i, value.text))
@@ -155,7 +150,7 @@ test "a question shows all that its answer needs, or else its bank is refused" (
 
 test "the drawn banks include plenty that are accepted, and plenty that are refused" {
   sort = each(Sort.number, Sort.words)
-  expect 100
-    < List.filled_by(500, seed => check_prompt(u64(seed), sort)).count(is_ok => is_ok)
-    < 450
+  expect 1000
+    < List.filled_by(5000, seed => check_prompt(u64(seed), sort)).count(is_ok => is_ok)
+    < 4500
 }

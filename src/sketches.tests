@@ -120,7 +120,15 @@ pub fn Sketch.new(seed: u64) -> Sketch {
   sketch.show("given", in_stem)
   sketch.text.add("part: opening\nanswer: 0 to 0 places\nrestate: \{opening\}\nask: Ready?\n")
   sketch.show("given", 3)
-  for _ in 0..sketch.rng.between(2, 8) { sketch.add_definition() }
+
+  // It starts with numbers, so that there's a rounding for the rest to work from or quote.
+  for _ in 0..sketch.rng.between(1, 3) { sketch.add_definition(:number) }
+  favorite = sketch.one_of([Sort.number, :words])
+  for _ in 0..sketch.rng.below(6) {
+    sort = if sketch.rng.below(3) == 0 { sketch.one_of(Sort.all) } else { favorite }
+    sketch.add_definition(sort)
+  }
+
   sketch.text.add("part: last\n")
   in_ask = sketch.one_of([3, 6, 8])
   sketch.show("ask", in_ask)
@@ -162,9 +170,8 @@ fn Sketch.add_draw(edit self, sort: Sort) {
   @displayed.push(Result { text, numbers })
 }
 
-fn Sketch.add_definition(edit self) {
+fn Sketch.add_definition(edit self, sort: Sort) {
   i = @entries.size
-  sort = @one_of([Sort.number, :number, :number, :number, :words, :words, :data_set, :truth])
   places: Size? = if sort is :number and @rng.below(4) > 0 { @rng.below(3) } else { none }
   entry = Entry { sort, term: @term(sort), places }
   term = entry.term else panic("it was just set")
@@ -172,7 +179,7 @@ fn Sketch.add_definition(edit self) {
   sources = term.sources()
   is_part = (sort is :words or places is not none)
     and sources.all(source => @entries[source].can_be_shown())
-    and @rng.below(2) == 0
+    and @rng.below(3) == 0
   if is_part {
     // Only a part's givens and its restatement are ever repeated.
     @text.add("part: v{i}\n")
@@ -200,7 +207,8 @@ fn Sketch.one_of<T: Copy>(edit self, options: [T]) -> T { options[@rng.below(opt
 fn Sketch.pick(edit self, is_wanted: fn(Entry) -> Bool) -> Int? {
   wanted = List.filled_by(@entries.size, i => i).filter(i => is_wanted(@entries[i]))
   if wanted.is_empty() { return none }
-  wanted[max(@rng.below(wanted.size), @rng.below(wanted.size))]
+  recent = wanted.last_items(@one_of([2, 4, wanted.size]))
+  recent[@rng.below(recent.size)]
 }
 
 // Returns a formula that has a value from the displayed ones.
@@ -227,14 +235,18 @@ fn Sketch.any_term(edit self, sort: Sort, depth: Int) -> Term {
   if sort is :words {
     var quoted = List<Int>()
     for _ in 0..@rng.below(3) {
-      if @pick(entry => entry.can_be_shown()) is some(i) { quoted.push(i) }
+      is_rounded = @rng.below(2) == 0
+      if @pick(entry => entry.can_be_shown() and is_rounded == (entry.places is not none))
+          is some(i) {
+        quoted.push(i)
+      }
     }
 
     return :quote(@one_of(["Yes", "No"]), quoted)
   }
 
   if sort is :truth and (depth < 0 or @rng.below(2) == 0) { return @close_call() }
-  operation = if sort is :number and @rng.below(3) == 0 {
+  operation = if sort is :number and @rng.below(5) < 2 {
     Operation.over
   } else {
     @one_of(Operation.all.filter(each => each.sort == sort))
@@ -253,6 +265,13 @@ fn Sketch.close_call(edit self) -> Term {
 
   line = Term.constant(@displayed[i].numbers[0].round(2))
   if @rng.below(2) == 0 { :apply(:above, :name(i), line) } else { :apply(:above, line, :name(i)) }
+}
+
+// Returns the last part's prompt, even if its version would be rejected.
+pub fn Sketch.prompt(self, ending: Str) -> Text {
+  whole = template(@text + ending)
+  values = Version(Template { ..whole, parts: [] }, @picks, 0).values
+  whole.parts[whole.parts.size - 1].prompt.map(wording => wording.fill(values)).join("\n")
 }
 
 // Returns the last part's question. The others are left out, so that they can't reject the version.

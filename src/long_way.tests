@@ -1,0 +1,171 @@
+// Sits drawn questions as a student who goes the long way. The student follows the rules in
+// README.md and NOTES.md one value at a time, and learns what's shown from the question's text.
+import ./bank { BankError }
+import ./helpers { number }
+import ./sketches { Result, Sketch, Sort, Term, rounded }
+import ./versions { Rejection }
+
+data Student { sketch: Sketch, prompt: Text }
+
+// Whether showing the term's value may show value i.
+fn may_show(term: Term, i: Int) -> Bool {
+  match term {
+    :name(_) | :quote(_, _) => term.sources().has(i)
+    :branch(_, a, b) => may_show(a, i) or may_show(b, i)
+    :constant(_) | :apply(_, _, _) => false
+  }
+}
+
+fn Student.is_rounded(self, i: Int) -> Bool { @sketch.entries[i].places is not none }
+
+fn Student.sources(self, i: Int) -> List<Int> { @sketch.entries[i].term?.sources() else [] }
+
+fn Student.users(self, i: Int) -> List<Int> {
+  List.filled_by(@sketch.entries.size, user => user).filter(user => @sources(user).has(i))
+}
+
+fn Student.sees(self, i: Int) -> Bool {
+  @prompt.contains("<v{i}:") or @users(i).any(user => {
+    not @is_rounded(user)
+      and @sees(user)
+      and @sketch.entries[user].term is some(term)
+      and may_show(term, i)
+  })
+}
+
+fn Student.can_rework(self, i: Int) -> Bool {
+  @sketch.entries[i].term is not none
+    and @sources(i).all(source => @sees(source) or @can_rework(source))
+}
+
+// Whether it's a rounded value that's shown with its sources, or a hidden step on the way to one.
+fn Student.leads_to_reworked(self, i: Int) -> Bool {
+  if @sees(i) {
+    @is_rounded(i) and @can_rework(i)
+  } else {
+    @users(i).any(user => @leads_to_reworked(user))
+  }
+}
+
+// Whether it's a hidden step that follows from a value which has lost its rounding.
+fn Student.follows_reworked(self, i: Int) -> Bool {
+  not @sees(i) and @sources(i).any(source => {
+    if @is_rounded(source) { @drops_rounding(source) } else { @follows_reworked(source) }
+  })
+}
+
+fn Student.drops_rounding(self, i: Int) -> Bool {
+  @can_rework(i) and (@leads_to_reworked(i) or @follows_reworked(i))
+}
+
+fn Student.values(self, quoting: Quoting) -> List<Result> {
+  var values = copy @sketch.displayed
+  for i, entry in @sketch.entries {
+    is_reworked = if @is_rounded(i) { @drops_rounding(i) } else { not @sees(i) }
+    if is_reworked and entry.term is some(term) {
+      var result = term.work(values) catch _ { continue }
+      if entry.places is some(places) {
+        result.text = if quoting is :as_displayed {
+          values[i].text
+        } else {
+          rounded(result, places).text
+        }
+      }
+
+      values[i] = result
+    }
+  }
+
+  values
+}
+
+// Returns none if the term has no value the long way.
+fn Student.work(self, term: Term, quoting: Quoting = :as_displayed) -> Result? {
+  term.work(@values(quoting)) catch _ { return none }
+}
+
+// Returns none if the bank is refused, as it is when the answer needs a value that can't be shown.
+fn student(sketch: Sketch, ending: Str) -> Student? {
+  Student { sketch, prompt: sketch.prompt(ending) catch BankError(_) { return none } }
+}
+
+// Returns whether the long way made a difference.
+fn check_numbers(seed: u64) -> Bool {
+  var sketch = Sketch(seed)
+  answer = sketch.term(:number)
+  mistake = sketch.term(:number)
+
+  // The mistake is moved far enough away that it never rejects the version.
+  far = "1{"0".repeat(400)}"
+  ending = "answer: {answer.formula()} to 2 places\nmistake: slip = {mistake.formula()} + {far}"
+  sitter = student(sketch, ending) else return false
+  :number(key) = sketch.question(ending).response else panic("it's numeric")
+
+  var differs = false
+  for (term, worked, offset) in [(answer, key.answer, "0"), (mistake, key.mistakes[0].value, far)] {
+    displayed = term.work(sketch.displayed).numbers[0].add(number(offset))
+    long = sitter.work(term).map(result => result.numbers[0].add(number(offset))) else displayed
+    expect worked.displayed == displayed
+    expect (worked.long_way else Frozen.of(displayed)) == Frozen.of(long)
+    if long != displayed { differs = true }
+  }
+
+  differs
+}
+
+// Returns whether the long way rejected a version.
+fn check_words(seed: u64) -> Bool {
+  var sketch = Sketch(seed)
+  answer = sketch.term(:words)
+  mistake = sketch.term(:words)
+  sitter = student(sketch, "answer: {answer.formula()}\nmistake: slip = {mistake.formula()}")
+    else return false
+
+  // Besides the drawn mistake, try the very words that the student ends with, in either role.
+  var pairs: List<(Term, Term)> = [(answer, mistake), (answer, :quote("Other", []))]
+  if sitter.work(answer, :rounded_afresh) is some(reached) {
+    trap = Term.quote(reached.text, [])
+    pairs.append([(answer, trap), (trap, answer)])
+  }
+
+  pairs.map(((right, wrong)) => check_choices(sketch, right, wrong)).has(true)
+}
+
+fn check_choices(sketch: Sketch, answer: Term, mistake: Term) -> Bool {
+  ending = "answer: {answer.formula()}\nmistake: slip = {mistake.formula()}"
+  sitter = student(sketch, ending) else return false
+  (right, wrong) = (answer.work(sketch.displayed).text, mistake.work(sketch.displayed).text)
+
+  is_fair = right != wrong and Quoting.all.all(quoting => {
+    reached = sitter.work(answer, quoting)?.text else right
+    slip = sitter.work(mistake, quoting)?.text
+    reached != wrong
+      and (reached == right or quoting is :rounded_afresh)
+      and slip != right
+      and slip != reached
+  })
+
+  question = sketch.question(ending) catch Rejection(_) {
+    expect not is_fair
+    return right != wrong
+  }
+
+  :choice(choices) = question.response else panic("it's in words")
+  marked = choices.items.map(choice => (choice.mistake is none, choice.text))
+  expect is_fair and marked.sorted() == [(false, wrong), (true, right)]
+  false
+}
+
+test "a number is reworked just as a student would rework it" (seed: u64) {
+  _ = check_numbers(seed)
+}
+
+test "words are kept just if they're fair to a student who goes the long way" (seed: u64) {
+  _ = check_words(seed)
+}
+
+test "the long way matters in plenty of the drawn questions" {
+  seeds = List.filled_by(5000, seed => u64(seed))
+  expect seeds.count(seed => check_numbers(seed)) > 400
+  expect seeds.count(seed => check_words(seed)) > 20
+}
