@@ -34,12 +34,23 @@ proof fn powers_agree(n: Int) {
   if n > 0 { powers_agree(n - 1) }
 }
 
+// The library's gcd isn't proved, so the remainder is checked.
 fn divide_evenly(a: Integer, b: Integer) -> Integer {
-  a.div_rounded(b, :down) else panic("a common divisor isn't zero")
+  claim b.value() != 0 and result.value() * b.value() == a.value()
+
+  division = a.div_rem_truncated(b) else panic("a common divisor isn't zero")
+  if not division.remainder.is_zero() { panic("a common divisor leaves no remainder") }
+  division.quotient
+}
+
+// Whether this number is exactly n / d.
+pub spec fn Fraction.equals(self, n: Int, d: Int) -> Bool {
+  d != 0 and @numerator.value() * d == n * @denominator.value()
 }
 
 pub fn Fraction.new(numerator: Integer, denominator: Integer) -> Fraction {
   require not denominator.is_zero()
+  claim result.equals(numerator.value(), denominator.value())
 
   common = numerator.magnitude.gcd(denominator.magnitude).to_integer().mul_int(denominator.sign())
   Fraction {
@@ -72,6 +83,11 @@ pub fn Fraction.to_float(self) -> F64 {
   @numerator.divide_to_float(@denominator) else fail Undefined.too_large
 }
 
+// With `bottom`, a shorthand for claims.
+spec fn Fraction.top(self) -> Int { @numerator.value() }
+
+spec fn Fraction.bottom(self) -> Int { @denominator.value() }
+
 pub fn Fraction.is_whole(self) -> Bool { @denominator == Integer.from_int(1) }
 
 pub fn Fraction.to_int(self) -> Int {
@@ -87,6 +103,8 @@ pub fn Fraction.sign(self) -> Int { @numerator.sign() }
 
 // Returns -1, 0 or 1, as this number is less than, equal to or greater than the other.
 pub fn Fraction.compare(self, other: Fraction) -> Int {
+  claim result == (@top() * other.bottom() - other.top() * @bottom()).sign()
+
   @numerator.mul(other.denominator).compare(other.numerator.mul(@denominator))
 }
 
@@ -99,17 +117,30 @@ pub fn Fraction.abs(self) -> Fraction {
 }
 
 pub fn Fraction.add(self, other: Fraction) -> Fraction {
+  claim result.equals(@top() * other.bottom() + other.top() * @bottom(), @bottom() * other.bottom())
+
   sum = @numerator.mul(other.denominator).add(other.numerator.mul(@denominator))
   Fraction(sum, @denominator.mul(other.denominator))
 }
 
-pub fn Fraction.sub(self, other: Fraction) -> Fraction { @add(other.neg()) }
+pub fn Fraction.sub(self, other: Fraction) -> Fraction {
+  claim result.equals(@top() * other.bottom() - other.top() * @bottom(), @bottom() * other.bottom())
+
+  @add(other.neg())
+}
 
 pub fn Fraction.mul(self, other: Fraction) -> Fraction {
+  claim result.equals(@top() * other.top(), @bottom() * other.bottom())
+
   Fraction(@numerator.mul(other.numerator), @denominator.mul(other.denominator))
 }
 
 pub fn Fraction.div(self, other: Fraction) -> Fraction {
+  claim fails == (other.top() == 0)
+  claim if succeeds {
+    result.equals(@top() * other.bottom(), @bottom() * other.top())
+  }
+
   if other.sign() == 0 { fail Undefined.division_by_zero }
   Fraction(@numerator.mul(other.denominator), @denominator.mul(other.numerator))
 }
@@ -167,7 +198,12 @@ pub fn Fraction.round(self, places: Size, rounding: Round = :half_up) -> Fixed {
   Fixed { units, places }
 }
 
-pub fn Fixed.fraction(self) -> Fraction { Fraction(@units, ten_to(@places)) }
+pub fn Fixed.fraction(self) -> Fraction {
+  // A formula gets just the digits that are shown.
+  claim result.equals(@units.value(), 10.power(@places))
+
+  Fraction(@units, ten_to(@places))
+}
 
 // Reads a number such as 12, 0.50, .5 or -3.25, and keeps as many places as it has.
 pub fn Fixed.read(text: Str) -> Fixed? {
