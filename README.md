@@ -74,8 +74,9 @@ quotes such as `"({low}, {high})"`, and these functions:
 - `normcdf(z)`, `invnorm(p)`, `tcdf(t, df)`, `invt(p, df)`, `chi2cdf(x, df)`, `binompdf(k, n, p)`
   and `binomcdf(k, n, p)`. The cumulative ones and their inverses use the area to the left.
 
-Arithmetic is exact, and halves round away from zero. Square roots have 60 digits. Other roots,
-`exp`, logarithms and the continuous distributions are approximate, to about 9 digits or better.
+Arithmetic is exact, and halves round away from zero. Square roots have 60 digits, and logarithms
+60 places. Other roots, `exp` and the continuous distributions are approximate, to about 9 digits or
+better.
 
 **An answer can only use what its question shows.** It's an error for it to depend on a draw or a
 rounded `let` that the student can't see. To round on purpose, as for a z table, use `round`.

@@ -47,6 +47,13 @@ test "a root that's undone leaves no error to tip a rounding" {
   expect value("0.1^50 * 10^50") == :number(number("1"))
 }
 
+test "nor does a logarithm that's undone" {
+  expect value(each("ceil(ln(0.125) / ln(0.5))", "ceil(log10(0.008) / log10(0.2))"))
+    == :number(number("3"))
+  expect value("floor(ln(0.01) / ln(0.1))") == :number(number("2"))
+  expect value("round(exp(ln(4.5)), 0)") == :number(number("5"))
+}
+
 test "a branch that isn't taken isn't worked out" {
   expect value(`if(x > 2, "above {x}", "below")`) == :words("above 2.50")
   expect value("if(x > 2, 1, 1 / 0)") == :number(number("1"))

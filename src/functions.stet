@@ -1,6 +1,7 @@
 // The functions of numbers that a formula can call.
 import big { Integer }
 import ./distributions { chi_square_tail, invert_tail, max_degrees, normal_tail, t_tail }
+import ./logarithms
 import ./numbers { Fraction, Places, Undefined, max_bits }
 
 // One with no arity takes one or more numbers or lists, as a single data set.
@@ -41,8 +42,8 @@ pub fn Function.apply(self, xs: [Fraction]) -> Fraction {
     :abs => x.abs()
     :sqrt => x.sqrt()
     :exp => Fraction.of_float(x.to_float().exp())
-    :ln => Fraction.of_float(positive_float(x).ln())
-    :log10 => Fraction.of_float(positive_float(x).log10())
+    :ln => logarithms.ln(x)
+    :log10 => logarithms.log10(x)
     :floor => x.round(0, :floor).fraction()
     :ceil => x.round(0, :ceiling).fraction()
     :round => x.round(Places.of(xs[1].to_int()) else fail Undefined.outside_domain).fraction()
