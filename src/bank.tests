@@ -51,6 +51,44 @@ test "a slip in a whole template is reported at its heading" {
   expect problem("template: a\nask: Why?") == "1: this has no 'answer:' line"
   expect problem("{doubling}style: choice") == "2: choices need at least one 'mistake:'"
   expect problem("{doubling}{doubling}") == "7: there's already a template named 'doubling'"
+  expect problem(doubling + doubling.replace("doubling", "Doubling"))
+    == "7: there's already a template named 'Doubling'"
+  expect problem(doubling.replace("2 * x to 0 places", "\"a\"\nmistake: b = \"b\"\ntolerance: 1%"))
+    == "2: an answer in words has no tolerance"
+}
+
+type Extra = condition | mistake | part(u8)
+
+// The proofs start from a template, so they can't notice a line that never reaches it.
+test "every condition is kept, and every mistake and tolerance stays with its part" (
+  extras: List<Extra>,
+) {
+  var text = "template: t\ndraw: x from 1\n"
+  var conditions = List<Int>(), parts = List<(Text, List<Int>)>()
+  for extra in [Extra.condition, :part(0)] + extras {
+    line = text.count("\n") + 1
+    match extra {
+      :condition => {
+        text.add("require: x > 0\n")
+        conditions.push(line)
+      }
+      :mistake => {
+        text.add("mistake: slip = 2\n")
+        parts[parts.size - 1].1.push(line)
+      }
+      :part(percent) => {
+        text.add("part: p{line}\ntolerance: {percent}%\nask: Why?\nanswer: 1 to 0 places\n")
+        parts.push(("{percent}", []))
+      }
+    }
+  }
+
+  parsed = parse_bank(text)[0]
+  expect parsed.steps.filter(step => step.action is :condition(_)).map(step => step.line)
+    == conditions
+  expect parsed.parts.map(
+    part => (part.tolerance.text(), part.mistakes.map(mistake => mistake.line))
+  ) == parts
 }
 
 test "lines have to be in the right section" {

@@ -38,6 +38,7 @@ test "comparisons are exact, and chain" {
   expect value(each("x < 2.5", "x > 2.5", "1 < x < 2", "3 < x < 4", "x != 2.5")) == :truth(false)
   expect value("not x = 1 and x = 2 or x = 2.5") == :truth(true)
   expect value(`side = "left" and side != "right" and not side = "up"`) == :truth(true)
+  expect value(`side = " left " and side != "Left"`) == :truth(true)
 }
 
 test "a root that's undone leaves no error to tip a rounding" {

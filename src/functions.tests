@@ -19,6 +19,7 @@ test "summaries of unsorted data" {
 
 test "rounding and logarithms" {
   expect exactly(:floor, "-1.2") == number("-2") and exactly(:ceil, "96.04") == number("97")
+  expect exactly(:floor, "1.8") == number("1") and exactly(:ceil, "-1.8") == number("-1")
   expect exactly(:round, "2.675 2") == number("2.68") and exactly(:abs, "-3") == number("3")
   expect exactly(:log10, "1000") == number("3")
   expect call(:ln, "2", 6) == "0.693147" and call(:exp, "-1", 6) == "0.367879"
@@ -59,7 +60,7 @@ test "the distributions match a reference" {
 test "arguments outside a function's domain fail" {
   expect exactly(:sd, "4") fails :division_by_zero
   expect exactly(:invnorm, each("0", "1", "95")) fails :outside_domain
-  expect exactly(:tcdf, "1 0") fails :outside_domain
+  expect exactly(:tcdf, each("1 0", "1 0.9", "1 1000001")) fails :outside_domain
   expect exactly(:ln, "0") fails :outside_domain
   expect exactly(:fact, each("-1", "2.5")) fails :outside_domain
   expect exactly(:binompdf, "1 5 1.2") fails :outside_domain

@@ -65,6 +65,18 @@ test "answers are spread out, even if most draws give the same one" {
   expect 45 <= pool.versions.count(version => version.values.get("answer") == :words("high")) <= 55
 }
 
+test "a fresh answer counts for more than fresh values" (seed: u64) {
+  // There are only four combinations, so each of them is a candidate for both places.
+  body = `
+    versions: 2
+    draw: a from 0, 1
+    draw: b from 0, 1
+    ask: How far apart are {a} and {b}?
+    answer: abs(a - b) to 0 places
+    `
+  expect distinct(generate(template(body), seed, 100), "answer") == 2
+}
+
 test "drawn values are spread out" {
   body = `
     versions: 20

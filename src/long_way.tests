@@ -93,16 +93,18 @@ fn student(sketch: Sketch, ending: Str) -> Student? {
 fn check_numbers(seed: u64) -> Bool {
   var sketch = Sketch(seed)
   answer = sketch.term(:number)
-  mistake = sketch.term(:number)
+  mistakes: List<Term> = [sketch.term(:number), sketch.term(:number)]
 
-  // The mistake is moved far enough away that it never rejects the version.
+  // The mistakes are moved far enough away that they never reject the version.
   far = "1{"0".repeat(400)}"
-  ending = "answer: {answer.formula()} to 2 places\nmistake: slip = {mistake.formula()} + {far}"
+  ending = "answer: {answer.formula()} to 2 places\n"
+    + mistakes.map(mistake => "mistake: slip = {mistake.formula()} + {far}\n").join("")
   sitter = student(sketch, ending) else return false
   :number(key) = sketch.question(ending).response else panic("it's numeric")
 
   var differs = false
-  for (term, worked, offset) in [(answer, key.answer, "0"), (mistake, key.mistakes[0].value, far)] {
+  for i, term in [answer] + mistakes {
+    (worked, offset) = if i == 0 { (key.answer, "0") } else { (key.mistakes[i - 1].value, far) }
     displayed = term.work(sketch.displayed).numbers[0].add(number(offset))
     long = sitter.work(term).map(result => result.numbers[0].add(number(offset))) else displayed
     expect worked.displayed == displayed

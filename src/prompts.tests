@@ -51,6 +51,10 @@ test "a rounding isn't seen in words that are only compared" {
 test "a question can't show its answer" {
   expect problem("Why?", "1 to 0 places\n" + `given: It's {answer}.`)
     == "the question shows its own answer"
+  expect template("answer: 1 to 0 places\n" + `ask: Is it {answer}?`) fails bank.BankError {
+    line: 2,
+    message: "the question shows its own answer",
+  }
 }
 
 const marks = `

@@ -44,6 +44,12 @@ test "a usable version has a range" {
     == "The variance is 2. What is the SD?\nRound your answer to 1 decimal place. [1.343, 1.485]"
 }
 
+test rounding_instruction {
+  0 => "Give your answer as a whole number."
+  1 => "Round your answer to 1 decimal place."
+  9 => "Round your answer to 9 decimal places."
+}
+
 test "each rejection names its line" {
   expect outcome(spread, [0])
     == "5: the formula has no value, as a function or a power is undefined there"
@@ -167,6 +173,11 @@ test "a step with no value the long way stays as displayed, and the others are s
     answer: p * 300 + ways to 0 places
     `
   expect marking(third + body) == "105.00, 106.00"
+
+  // The share is reworked even if it comes after the step that has no value.
+  later = "let: q = yes / asked to 2 places\n" + `given: The share is {q}.`
+  expect marking(third + body.replace("ask:", "{later}\nask:").replace("p * 300", "q * 300"))
+    == "105.00, 106.00"
 }
 
 test "a mistake is worked the long way even if the answer can't be, and the other way around" {
