@@ -50,8 +50,6 @@ pub fn generate(template: Template, seed: u64, tries: Count) -> Outcome uses not
 
   var pool = Pool.new(), history = History {}
   while pool.versions.size < template.versions {
-    invariant pool.versions.size <= template.versions
-    invariant every version in pool.versions { is_version_of(version, template) }
     invariant search.keeps_to(template)
 
     var candidates = search.candidates(template, pool)
@@ -59,11 +57,7 @@ pub fn generate(template: Template, seed: u64, tries: Count) -> Outcome uses not
     chosen = candidates.remove(best)
     history.record(template, chosen)
     pool.add(chosen)
-    for version in take candidates {
-      invariant search.keeps_to(template)
-
-      search.spares.push_back(version)
-    }
+    for version in take candidates { search.spares.push_back(version) }
   }
 
   Outcome {

@@ -11,8 +11,6 @@ pub fn write(outcomes: [Outcome], seed: u64) -> Text {
 
   var output = "// Made by quizpool with seed {seed}.\n"
   for o, outcome in outcomes {
-    invariant rules.lists(output, outcomes[..o])
-
     for v, version in outcome.pool.versions {
       invariant rules.lists(output, outcomes[..o])
       invariant every w in 0..v {
@@ -35,10 +33,6 @@ pub fn write(outcomes: [Outcome], seed: u64) -> Text {
           }
         }
 
-        invariant every q in 0..p {
-          rules.has_question(output, outcome.name, v, q, version.questions[q])
-        }
-
         add(edit output, paragraph(outcome.question_id(v, p), question))
         prove rules.has_question(output, outcome.name, v, p, question)
       }
@@ -48,6 +42,7 @@ pub fn write(outcomes: [Outcome], seed: u64) -> Text {
   output
 }
 
+// Text that's added leaves every earlier question as it was.
 fn add(edit output: Text, more: Str) {
   claim output.contains(more)
   claim every name: Text, v: Int, p: Int, question: Question {
@@ -56,7 +51,6 @@ fn add(edit output: Text, more: Str) {
     }
   }
 
-  proof rules.more_text_keeps_questions(output, more)
   output.add(more)
 }
 
@@ -96,9 +90,7 @@ fn plain(text: Str) -> Text {
     spec done = escaped
     if byte is '~' | '=' | '#' | '{' | '}' | ':' | '\\' | '\n' { escaped.push('\\') }
     escaped.push(if byte == '\n' { 'n' } else { byte })
-    prove rules.unescaped(escaped[done.size..]) == some([byte])
     proof rules.unescapes_in_pieces(done[7..], escaped[done.size..])
-    prove escaped[7..] == done[7..] + escaped[done.size..]
   }
 
   escaped.into_text() else panic("only ASCII was added")

@@ -22,12 +22,6 @@ pub spec fn has_question(text: [u8], name: Text, v: Int, p: Int, question: Quest
   }
 }
 
-pub proof fn more_text_keeps_questions(text: [u8], more: [u8]) {
-  claim every name: Text, v: Int, p: Int, question: Question {
-    if has_question(text, name, v, p, question) { has_question(text + more, name, v, p, question) }
-  }
-}
-
 pub spec fn states(paragraph: [u8], id: [u8], question: Question) -> Bool {
   opaque
 

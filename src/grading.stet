@@ -192,11 +192,6 @@ fn range_for_both(answer: Worked, places: Places, tolerance: Percent) -> Range {
     needed = accepted_range(long, places, no_tolerance())
     range.stretch(needed.low.units)
     range.stretch(needed.high.units)
-    prove every other: Range {
-      covers_tolerance(other, long, no_tolerance()) == covers_exactly(other, long)
-    } by {
-      zero_tolerance_adds_nothing(other, long, no_tolerance())
-    }
   }
 
   range

@@ -255,10 +255,8 @@ pub Fixed is Shown {
     digits = @units.magnitude.decimal().pad_start(@places + 1, '0')
     point = digits.size - @places
     spec plain = decimal(@units.magnitude.value())
-    proof decimal_back(@units.magnitude.value())
     proof zeros_change_nothing(@places + 1 - plain.char_count(), plain)
     prove are_digits_of(digits, @units.magnitude.value())
-    prove point > 0 and digits.bytes[..point] + digits.bytes[point..] == digits.bytes
     if @places == 0 { "{sign}{digits}" } else { "{sign}{digits[..point]}.{digits[point..]}" }
   }
 }

@@ -32,29 +32,13 @@ proof fn covers_from_edges(
   margin = n.abs() * tolerance.units.value()
   scale = 10.power(places + 2)
   mul_nonnegative(n.abs(), tolerance.units.value())
-  mul_nonnegative(margin, scale)
   floor_is_highest(range.low.units.value(), low, (n * whole - margin) * scale, d)
-  ceiling_is_lowest(range.high.units.value(), high, (n * whole + margin) * scale, d)
-  prove if reaches_edges { covers(range, n * whole, d) }
-  covers_expanded(range, n, x.denominator.value(), whole)
 }
 
 proof fn floor_is_highest(end: Int, floor: Int, n: Int, d: Int) {
   require d > 0, big.is_rounded_quotient(floor, n, d, :floor)
 
   claim (end * d <= n) == (end <= floor)
-}
-
-proof fn ceiling_is_lowest(end: Int, ceiling: Int, n: Int, d: Int) {
-  require d > 0, big.is_rounded_quotient(ceiling, n, d, :ceiling)
-
-  claim (n <= end * d) == (ceiling <= end)
-}
-
-proof fn covers_expanded(range: Range, n: Int, d: Int, factor: Int) {
-  require factor > 0
-
-  claim covers(range, n * factor, d * factor) == covers(range, n, d)
 }
 
 // n / d is in a range if, in the units of the range's ends, it lies between them.
@@ -115,19 +99,6 @@ spec fn is_least_for(range: Range, x: Fraction, places: Int, tolerance: Percent)
   }
 }
 
-proof fn zero_tolerance_adds_nothing(range: Range, x: Fraction, tolerance: Percent) {
-  require tolerance.units.value() == 0
-
-  claim covers_tolerance(range, x, tolerance) == covers_exactly(range, x)
-
-  covers_expanded(
-    range,
-    x.numerator.value(),
-    x.denominator.value(),
-    100 * 10.power(tolerance.places),
-  )
-}
-
 proof fn is_near(
   range: Range,
   low: Int,
@@ -142,26 +113,10 @@ proof fn is_near(
 
   claim stays_near(range, x, places, tolerance)
 
-  whole = 100 * 10.power(tolerance.places)
-  n = x.numerator.value()
-  d = x.denominator.value()
-  margin = n.abs() * tolerance.units.value()
-  scale = 10.power(places + 2)
-  mul_nonnegative(n.abs(), tolerance.units.value())
-  mul_nonnegative(margin, scale)
-  prove low * d * whole <= n * scale * whole and n * scale * whole <= high * d * whole
-  prove low * d <= n * scale <= high * d
   rounding_is_between(x, places, 100, low, high)
   rounding_is_between(x, places + 1, 10, low, high)
   rounding_is_between(x, places + 2, 1, low, high)
   prove range.low.units.value() + 100 > low and range.high.units.value() - 100 < high
-  floor_is_highest(range.low.units.value() + 100, low, (n * whole - margin) * scale, d * whole)
-  ceiling_is_lowest(range.high.units.value() - 100, high, (n * whole + margin) * scale, d * whole)
-}
-
-proof fn rounding_is_nearest(x: Fraction, places: Int) {
-  spec d = x.denominator.value()
-  claim -d <= 2 * (x.rounded_units(places) * d - x.numerator.value() * 10.power(places)) <= d
 }
 
 // If x is between two numbers, its rounding is at most half a unit outside them. Here a unit is
@@ -174,12 +129,8 @@ proof fn rounding_is_between(x: Fraction, places: Int, factor: Int, low: Int, hi
 
   claim 2 * low - factor <= 2 * factor * x.rounded_units(places) <= 2 * high + factor
 
-  rounding_is_nearest(x, places)
   error = 2 * (x.rounded_units(places) * d - x.numerator.value() * 10.power(places))
   mul_monotonic(-d, error, factor)
-  mul_monotonic(error, d, factor)
-  prove (2 * low - factor) * d <= 2 * factor * x.rounded_units(places) * d
-  prove 2 * factor * x.rounded_units(places) * d <= (2 * high + factor) * d
 }
 
 // Rounding to more places than the ends have can't take x out of a range. It can bring x onto an
@@ -196,11 +147,6 @@ proof fn finer_rounding(range: Range, x: Fraction, fine: Int, kept: Int) {
   d = x.denominator.value()
   scaled = x.numerator.value() * 10.power(fine)
   finer = x.rounded_units(kept)
-  prove factor >= 10
-  prove covers_rounded(range, x, kept) == (low * factor <= finer <= high * factor)
-  covers_between(range, x.rounded_units(fine), 10.power(fine), 1)
-  rounding_is_nearest(x, fine)
-  rounding_is_nearest(x, kept)
   stays_above(low, x.rounded_units(fine), finer, scaled, d, factor)
   stays_above(-high, -x.rounded_units(fine), -finer, -scaled, d, factor)
 }
@@ -212,12 +158,4 @@ proof fn stays_above(end: Int, coarse: Int, finer: Int, n: Int, d: Int, factor: 
 
   claim if end * d <= n { end * factor <= finer }
   claim if end * factor <= finer { end <= coarse }
-
-  if end * d <= n { mul_monotonic(end * d, n, factor) }
-  if end * factor <= finer and coarse < end {
-    mul_monotonic(end * factor, finer, d)
-    mul_monotonic(coarse, end - 1, d)
-    mul_monotonic(2 * n, (2 * end - 1) * d, factor)
-    mul_monotonic(10, factor, d)
-  }
 }
