@@ -8,6 +8,14 @@
 - **Should a version be kept if the long way ends in words that aren't on offer?** Say the answer
   turns from "Yes" to "Nearly", and the other choice is "No". We reject it, as that student has no
   right choice to pick.
+- **Should a version be rejected when an approximate value sits on a boundary?** `exp`, roots other
+  than square ones and the continuous distributions have at most 15 digits. So a formula whose true
+  value is just on a boundary, such as `exp(4)^2 >= exp(8)`, may fall on the wrong side of a
+  comparison, `floor`, `ceil` or a rounding. We keep such a version. Square roots and logarithms
+  are safe where the true value is a short decimal other than 0.
+- **Should a value count as shown if it's only quoted in a branch that isn't taken?** For the long
+  way it does. If that value is words which the answer also uses, they aren't reworked, though a
+  student who can't see them might.
 
 ## Rules that must always hold
 

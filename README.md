@@ -79,7 +79,9 @@ Arithmetic is exact, and halves round away from zero. Square roots have 60 digit
 better.
 
 **An answer can only use what its question shows.** It's an error for it to depend on a draw or a
-rounded `let` that the student can't see. To round on purpose, as for a z table, use `round`.
+rounded `let` that the student can't see. Quoting a rounded `let` in the choices shows it, but
+quoting it in words that are only compared doesn't. To round on purpose, as for a z table, use
+`round`.
 
 **Each part becomes a question that stands alone.** It starts with the `given:` lines from above the
 first part, so put the story there. If its answer needs a value from an earlier part, it also
@@ -117,24 +119,49 @@ and `correct`. In GIFT, each pool is a category, and each linked set is a catego
 
 ## What's proved, and what's tested
 
-Proved:
-- A question's range accepts the answers that were worked out for it, from the displayed values and
-  the long way, whether they're unrounded, rounded as asked, or given to one or two more places.
-- Exactly one choice is marked right.
-- All the parts of a version are made from one set of values.
+The proofs start from the templates that the bank's reader returns, and end at the text that's
+handed over to be saved. They take as given what each formula comes to, and which values the long
+way reworks. They say nothing about a run that crashes.
 
-Checked for every version, by checks that are proved to be enough:
-- The range accepts none of the results that were worked out for the question's mistakes, either
-  way, in any of those four forms.
-- No two choices of a question read the same.
-- No two questions in a pool read the same.
+Proved:
+- A question is marked by its own part's answer, places and tolerance, and all of its mistakes.
+  Every part of a version is marked from the same values.
+- A range accepts the whole tolerance. It also accepts the answer from the displayed values and the
+  long way, whether that's unrounded or rounded to the places asked for or any more.
+- A range is no wider than that takes: neither end could move in by one in its last place.
+- A question's choices are just its answer and its mistakes, and only the answer is marked right.
+- A rounded `let` or answer is its formula's value to the nearest, with halves away from zero, and
+  it becomes a fraction for later formulas with just those digits.
+- The output has a pool for each template, made only of that template's versions. A run that writes
+  its pools exits with 1 if any is short, and otherwise with 0.
+- The JSON has just those questions. Each has its prompt, and its range, answer and mistakes with the
+  right digits and signs, or its choices with the right one marked.
+- The GIFT has each of them too, with its prompt and its range or marked choices, and no text in
+  them can be taken for GIFT's markup. That's by our own description of GIFT, which hasn't been
+  tried against a real importer.
+
+Checked on every version, by checks that are proved to be enough:
+- Its values meet all of its template's conditions, and no value changes once it's set.
+- A range accepts none of its question's mistakes, worked either way, whether unrounded or rounded
+  to the answer's places or any more.
+- With an answer in words, the long way never leads the answer to a wrong choice, or a mistake to
+  the right one.
+- No two choices of a question read the same, and no two questions in a pool do.
+- Adding, subtracting, multiplying, dividing or comparing two fractions is exact. Each reduction to
+  lowest terms is checked for a remainder.
 
 The compiler checks that making a pool uses no clock, file or outside randomness, so it depends only
 on the template, the seed and `--tries`.
 
-Only tested: reading the bank, working out answers and mistakes from their formulas, finding which
-values the long way reworks, checking answers in words the long way, meeting the conditions, the
-width of a range, which texts count as reading the same, finding what a part has to show or restate,
-variety, the report, and writing JSON and GIFT. One test solves the sample bank's questions from
-their text alone, with separate code. Two more draw templates, and have a model student work them
-both ways. The GIFT hasn't been tried in a real importer.
+Only tested:
+- Reading the bank, and drawing values from their ranges.
+- Working out formulas, including their functions, powers and roots.
+- Finding what a part has to show or restate, and filling in its prompt.
+- Finding which values the long way reworks, and reworking them.
+- Which texts count as reading the same.
+- That usable versions are found and kept, their variety, and the report.
+- JSON's field names and ids, GIFT's categories, that the GIFT has nothing extra, and saving the file.
+
+One script solves the sample bank's questions from their text alone, and another reads the GIFT back
+and compares it with the JSON, each with separate code. Other tests draw templates, with data sets,
+branches and values quoted in words, and have a model student work them both ways.
