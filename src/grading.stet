@@ -192,6 +192,13 @@ fn range_for_both(answer: Worked, places: Places, tolerance: Percent) -> Range {
     needed = accepted_range(long, places, no_tolerance())
     range.stretch(needed.low.units)
     range.stretch(needed.high.units)
+
+    // Accepting the long way's answer with no tolerance is just accepting that answer.
+    prove every other: Range {
+      covers_tolerance(other, long, no_tolerance()) == covers_exactly(other, long)
+    } by {
+      zero_tolerance_adds_nothing(other, long, no_tolerance())
+    }
   }
 
   range

@@ -99,6 +99,12 @@ spec fn is_least_for(range: Range, x: Fraction, places: Int, tolerance: Percent)
   }
 }
 
+proof fn zero_tolerance_adds_nothing(range: Range, x: Fraction, tolerance: Percent) {
+  require tolerance.units.value() == 0
+
+  claim covers_tolerance(range, x, tolerance) == covers_exactly(range, x)
+}
+
 proof fn is_near(
   range: Range,
   low: Int,
