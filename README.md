@@ -134,8 +134,8 @@ Proved:
   it becomes a fraction for later formulas with just those digits.
 - The output has a pool for each template, made only of that template's versions. A run that writes
   its pools exits with 1 if any is short, and otherwise with 0.
-- The JSON has just those questions. Each has its prompt, and its range, answer and mistakes with the
-  right digits and signs, or its choices with the right one marked.
+- The JSON has just those questions. Each has its prompt, and its range, answer and mistakes with
+  the right digits and signs, or its choices with the right one marked.
 - The GIFT has each of them too, with its prompt and its range or marked choices, and no text in
   them can be taken for GIFT's markup. That's by our own description of GIFT, which hasn't been
   tried against a real importer.
@@ -160,7 +160,7 @@ Only tested:
 - Finding which values the long way reworks, and reworking them.
 - Which texts count as reading the same.
 - That usable versions are found and kept, their variety, and the report.
-- JSON's field names and ids, GIFT's categories, that the GIFT has nothing extra, and saving the file.
+- JSON's field names and ids, GIFT's categories, that the GIFT has nothing extra, and saving.
 
 One script solves the sample bank's questions from their text alone, and another reads the GIFT back
 and compares it with the JSON, each with separate code. Other tests draw templates, with data sets,
