@@ -292,3 +292,14 @@ test "a version is rejected if the long way has a value that's too long to work 
   )
   expect marking(start + ending) == "6: the long way needs a number that's too long to work with"
 }
+
+test "two standard errors that are the same are marked as the same" {
+  body = `
+    let: first = 2 / sqrt(8)
+    let: second = 3 / sqrt(18)
+    ask: Which has the smaller standard error, s = 2 with n = 8, or s = 3 with n = 18?
+    answer: if(first < second, "First", if(first > second, "Second", "Neither"))
+    mistake: went by s = "First"
+    `
+  expect marking(body) == "First | Neither*"
+}
