@@ -1,0 +1,54 @@
+// Draws values for pairs of formulas that are equal on paper, and checks that no way of telling two
+// numbers apart can tell these apart.
+import ./helpers { template }
+import ./versions { Version }
+
+type Small = Int where 1 <= it <= 60
+
+table Identity   | left: Str               | right: Str {
+  scaled_sample  | "a / sqrt(b)"           | "a * c / sqrt(b * c^2)"
+  one_root       | "a / sqrt(b)"           | "sqrt(a^2 / b)"
+  half_power     | "(a / b)^1.5"           | "a / b * sqrt(a) / sqrt(b)"
+  root_undone    | "sqrt(a / b)^2"         | "a / b"
+  squared_sd     | "sd(a, b, c)^2"         | "variance(a, b, c)"
+  scaled_data    | "c * sd(a, b, 0)"       | "sd(c * a, c * b, 0)"
+  log_of_product | "ln(a * b * c)"         | "ln(a) + ln(b) + ln(c)"
+  change_of_base | "log10(a / b) * ln(10)" | "ln(a) - ln(b)"
+}
+
+fn holds(condition: Str, x: Str, y: Str, draws: [Small; 3]) -> Bool {
+  body = """
+    draw: a from {draws[0]}
+    draw: b from {draws[1]}
+    draw: c from {draws[2]}
+    let: x = {x}
+    let: y = {y}
+    let: holds = {condition}
+    ask: Ready?
+    answer: 0 to 0 places
+    """
+  Version(template(body), [0, 0, 0], 0).values.get("holds") == :truth(true)
+}
+
+const signs_of_a_tie: List<Text> = [
+  "x = y and x <= y and x >= y",
+  "not (x != y or x < y or x > y)",
+  "floor(x - y) = 0 and ceil(-y + x) = 0",
+  "sum(x, -y) = 0 and median(x, -y) = 0",
+  "sd(x, y) = 0",
+]
+
+test "what's equal on paper is a tie" (identity: Identity, draws: [Small; 3]) {
+  expect signs_of_a_tie.all(sign => holds(sign, identity.left, identity.right, draws))
+}
+
+test "what differs on paper isn't, however close, small or large" (
+  identity: Identity,
+  draws: [Small; 3],
+) {
+  (x, y) = (identity.left, identity.right)
+  is_less = "x < y and ceil(y - x) = 1 and sd(x, y) > 0"
+  expect holds(is_less, x, "{y} + 0.1^15", draws)
+  expect holds(is_less, "({x}) / 10^90", "({y} + 1) / 10^90", draws)
+  expect holds(is_less, "{x} + 10^90", "{y} + 10^90 + 0.5", draws)
+}
