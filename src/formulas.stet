@@ -115,8 +115,8 @@ fn computed(take number: Fraction) -> Value {
 
 fn Arithmetic.apply(self, a: Fraction, b: Fraction) -> Fraction {
   match self {
-    :add => a.add(b)
-    :subtract => a.sub(b)
+    :add => a.add_canceling(b)
+    :subtract => a.sub_canceling(b)
     :multiply => a.mul(b)
     :divide => a.div(b)
     :power => a.pow(b)
@@ -128,6 +128,6 @@ fn Comparison.holds(self, a: Value, b: Value) -> Bool {
     return if look(left) == look(right) { @if_equal } else { self == :unequal }
   }
 
-  order = as_number(a).compare(as_number(b))
+  order = as_number(a).sub_canceling(as_number(b)).sign()
   if order < 0 { @if_less } else if order == 0 { @if_equal } else { @if_greater }
 }

@@ -95,7 +95,7 @@ fn in_order(xs: [Fraction]) -> List<Fraction> {
 
 fn sum(xs: [Fraction]) -> Fraction {
   var total = Fraction.of_int(0)
-  for x in xs { total = total.add(x) }
+  for x in xs { total = total.add_canceling(x) }
   total
 }
 
@@ -103,7 +103,7 @@ fn mean(xs: [Fraction]) -> Fraction { sum(xs).div(Fraction.of_int(xs.size)) }
 
 fn squared_deviations(xs: [Fraction]) -> Fraction {
   center = mean(xs)
-  sum(xs.map(x => x.sub(center)).map(deviation => deviation.mul(deviation)))
+  sum(xs.map(x => x.sub_canceling(center)).map(deviation => deviation.mul(deviation)))
 }
 
 fn factorial(n: Int) -> Integer {
