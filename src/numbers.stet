@@ -165,8 +165,8 @@ pub fn Fraction.without_root_error(take self) -> Fraction {
   if is_close { short.fraction() } else { self }
 }
 
-// Adds two numbers that may have a root's error. If they cancel to 40 places and to 40 digits, what's
-// left is that error, and the sum is 0. Without this, 2 / sqrt(8) would exceed 3 / sqrt(18).
+// Adds two numbers that may have a root's error. If they cancel to 40 places and to 40 digits,
+// what's left is that error, and the sum is 0. Without this, 2 / sqrt(8) would exceed 3 / sqrt(18).
 pub fn Fraction.add_canceling(self, other: Fraction) -> Fraction {
   sum = @add(other)
   if sum.denominator.magnitude.bit_length() <= 128 { return sum }

@@ -47,3 +47,7 @@ test "what has no value fails" {
   expect number("-8").pow(number("0.3")) fails :outside_domain
   expect number("10").pow(number("1000000000000")) fails :too_large
 }
+
+test "an enormous exponent is too large, even if the base is 0, 1 or -1" {
+  expect number(each("0", "1", "-1")).pow(number("93372036854775807")) fails :too_large
+}
