@@ -1,10 +1,11 @@
-// Draws values for pairs of formulas that are equal on paper, and checks that no way of telling two
-// numbers apart can tell these apart.
+import big
 import ./helpers { template }
+import ./numbers { Fraction, Undefined }
 import ./versions { Version }
 
 type Small = Int where 1 <= it <= 60
 
+// Pairs of formulas that are equal on paper.
 table Identity   | left: Str               | right: Str {
   scaled_sample  | "a / sqrt(b)"           | "a * c / sqrt(b * c^2)"
   one_root       | "a / sqrt(b)"           | "sqrt(a^2 / b)"
@@ -51,4 +52,18 @@ test "what differs on paper isn't, however close, small or large" (
   expect holds(is_less, x, "{y} + 0.1^15", draws)
   expect holds(is_less, "({x}) / 10^90", "({y} + 1) / 10^90", draws)
   expect holds(is_less, "{x} + 10^90", "{y} + 10^90 + 0.5", draws)
+}
+
+test "no operands make an operator panic or hang" (operation: Arithmetic, drawn: [(Int, u8); 2]) {
+  var operands = [-1, 0, 1].map(n => Fraction.of_int(n))
+  for (units, places) in drawn {
+    operands.push(Fraction.of_int(units))
+    operands.push(numbers.Fixed { units: big.Integer.from_int(units), places }.fraction())
+  }
+
+  for a in operands {
+    for b in operands {
+      _ = operation.apply(a, b) catch Undefined(_) { continue }
+    }
+  }
 }
