@@ -188,7 +188,7 @@ pub fn Fraction.pow(self, exponent: Fraction) -> Fraction {
     return Fraction.of_float(@to_float().pow(exponent.to_float()))
   }
 
-  power = exponent.to_int()
+  power = Size.of(exponent.to_int()) else fail Undefined.too_large
   if i128(@bits() - 1) * power > max_bits { fail Undefined.too_large }
   Fraction { numerator: @numerator.pow(power), denominator: @denominator.pow(power) }
 }
