@@ -303,3 +303,13 @@ test "two standard errors that are the same are marked as the same" {
     `
   expect marking(body) == "First | Neither*"
 }
+
+test "a Poisson probability is right when its rate is large" {
+  // The probability is 0.0141033.
+  body = `
+    draw: rate from 800
+    ask: Calls average {rate} a day. What is the probability of just that many?
+    answer: exp(-rate) * rate^rate / fact(rate) to 4 places
+    `
+  expect marking(body) == "0.014100, 0.014104"
+}
