@@ -67,3 +67,17 @@ test "no operands make an operator panic or hang" (operation: Arithmetic, drawn:
     }
   }
 }
+
+type Thousandths = Int where -3_000_000 <= it <= 3_000_000
+type Exponent = Int where -1500 <= it <= 1500
+
+test "exp keeps its digits, however large or small it comes out" (thousandths: Thousandths) {
+  power = "{thousandths} / 1000"
+  expect holds("abs(x - y) < 0.1^12", "ln(exp({power}))", power, [1, 1, 1])
+}
+
+test "so does a root" (exponent: Exponent, draws: [Small; 3]) {
+  base = "(a / b * 2^{exponent})"
+  degree = 3 + draws[2] % 5
+  expect holds("abs(x / y - 1) < 0.1^12", "({base}^(-2 / {degree}))^{degree}", "{base}^-2", draws)
+}
