@@ -41,7 +41,7 @@ pub fn Function.apply(self, xs: [Fraction]) -> Fraction {
   match self {
     :abs => x.abs()
     :sqrt => x.sqrt()
-    :exp => Fraction.of_float(x.to_float().exp())
+    :exp => logarithms.exp(x)
     :ln => logarithms.ln(x)
     :log10 => logarithms.log10(x)
     :floor => x.round(0, :floor).fraction()

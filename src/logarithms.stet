@@ -1,5 +1,6 @@
-// Logarithms to 60 places. With only a float's digits, ln(0.125) / ln(0.5) would be just over 3,
-// and its ceiling would be 4. At 60, `Fraction.without_root_error` brings it back to 3.
+// Logarithms to 60 places, and exp to undo them. With only a float's digits, ln(0.125) / ln(0.5)
+// would be just over 3, and its ceiling would be 4. At 60, `Fraction.without_root_error` brings it
+// back to 3.
 import big { Integer }
 import ./numbers { Fixed, Fraction, Undefined, ten_to }
 
@@ -15,6 +16,14 @@ const ln_10: Integer = ln_in_units(Fraction.of_int(10))
 pub fn ln(x: Fraction) -> Fraction { logarithm(x, one) }
 
 pub fn log10(x: Fraction) -> Fraction { logarithm(x, ln_10) }
+
+// This has 15 digits. Its power of ten is taken out first, since a float would turn exp(-800) to 0.
+pub fn exp(x: Fraction) -> Fraction {
+  step = Fraction(ln_10, one)
+  tens = x.div(step).round(0).fraction()
+  scale = Fraction.of_int(10).pow(tens)
+  Fraction.of_float(x.sub(tens.mul(step)).to_float().exp()).mul(scale)
+}
 
 fn logarithm(x: Fraction, ln_of_base: Integer) -> Fraction {
   if x.sign() <= 0 { fail Undefined.outside_domain }

@@ -1,6 +1,7 @@
 // Exact arithmetic. A formula works in fractions, so that 0.1 + 0.2 is 0.3 and 1.005 rounds to
 // 1.01, as they do on paper. What a student sees is a Fixed, which has no hidden digits.
 import big { Integer }
+import ./logarithms { exp, ln }
 
 // Why a formula has no value.
 pub table Undefined | message: Str {
@@ -185,7 +186,7 @@ pub fn Fraction.pow(self, exponent: Fraction) -> Fraction {
   }
 
   if not exponent.is_whole() {
-    return Fraction.of_float(@to_float().pow(exponent.to_float()))
+    return if @sign() == 0 { Fraction.of_int(0) } else { exp(ln(self).mul(exponent)) }
   }
 
   power = Size.of(exponent.to_int()) else fail Undefined.too_large

@@ -33,6 +33,7 @@ test "roots and powers" {
   expect number("-0.5").pow(number("-3")) == number("-8")
   expect number("2.25").pow(number("1.5")) == number("3.375")
   expect number("32").pow(number("0.2")) == number("2")
+  expect number("0").pow(number("0.2")) == number("0")
 }
 
 test "a float loses its noise" {
