@@ -313,3 +313,14 @@ test "a Poisson probability is right when its rate is large" {
     `
   expect marking(body) == "0.014100, 0.014104"
 }
+
+test "two tails that mirror each other are marked as equally likely" {
+  body = `
+    let: below = normcdf(-1.5)
+    let: above = 1 - normcdf(1.5)
+    ask: Which is likelier, Z below -1.5 or Z above 1.5?
+    answer: if(below > above, "Below", if(below < above, "Above", "Neither"))
+    mistake: went by the sign = "Above"
+    `
+  expect marking(body) == "Above | Neither*"
+}
