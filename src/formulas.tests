@@ -6,15 +6,19 @@ import ./versions { Version }
 type Small = Int where 1 <= it <= 60
 
 // Pairs of formulas that are equal on paper.
-table Identity   | left: Str               | right: Str {
-  scaled_sample  | "a / sqrt(b)"           | "a * c / sqrt(b * c^2)"
-  one_root       | "a / sqrt(b)"           | "sqrt(a^2 / b)"
-  half_power     | "(a / b)^1.5"           | "a / b * sqrt(a) / sqrt(b)"
-  root_undone    | "sqrt(a / b)^2"         | "a / b"
-  squared_sd     | "sd(a, b, c)^2"         | "variance(a, b, c)"
-  scaled_data    | "c * sd(a, b, 0)"       | "sd(c * a, c * b, 0)"
-  log_of_product | "ln(a * b * c)"         | "ln(a) + ln(b) + ln(c)"
-  change_of_base | "log10(a / b) * ln(10)" | "ln(a) - ln(b)"
+table Identity   | left: Str                          | right: Str {
+  scaled_sample  | "a / sqrt(b)"                      | "a * c / sqrt(b * c^2)"
+  one_root       | "a / sqrt(b)"                      | "sqrt(a^2 / b)"
+  half_power     | "(a / b)^1.5"                      | "a / b * sqrt(a) / sqrt(b)"
+  root_undone    | "sqrt(a / b)^2"                    | "a / b"
+  squared_sd     | "sd(a, b, c)^2"                    | "variance(a, b, c)"
+  scaled_data    | "c * sd(a, b, 0)"                  | "sd(c * a, c * b, 0)"
+  log_of_product | "ln(a * b * c)"                    | "ln(a) + ln(b) + ln(c)"
+  change_of_base | "log10(a / b) * ln(10)"            | "ln(a) - ln(b)"
+  normal_tails   | "normcdf(-a / b)"                  | "1 - normcdf(a / b)"
+  t_tails        | "tcdf(-a / b, c)"                  | "1 - tcdf(a / b, c)"
+  normal_middle  | "normcdf(a / c) - normcdf(-b / c)" | "normcdf(b / c) - normcdf(-a / c)"
+  t_quantiles    | "invt(a / (a + b), c)"             | "-invt(b / (a + b), c)"
 }
 
 fn holds(condition: Str, x: Str, y: Str, draws: [Small; 3]) -> Bool {
@@ -80,4 +84,13 @@ test "so does a root" (exponent: Exponent, draws: [Small; 3]) {
   base = "(a / b * 2^{exponent})"
   degree = 3 + draws[2] % 5
   expect holds("abs(x / y - 1) < 0.1^12", "({base}^(-2 / {degree}))^{degree}", "{base}^-2", draws)
+}
+
+// With 2c degrees of freedom, the area above 2r is the chance of under c events at the rate r.
+test "a small chi-square tail keeps its digits, on either side" (draws: [Small; 3]) {
+  terms = List.filled_by(250, k => "a^{k} / fact({k})")
+  is_close = "abs(x / y - 1) < 0.1^9"
+  (below, above) = (terms[draws[2]..].join(" + "), terms[..draws[2]].join(" + "))
+  expect holds(is_close, "chi2cdf(2 * a, 2 * c)", "exp(-a) * ({below})", draws)
+  expect holds(is_close, "1 - chi2cdf(2 * a, 2 * c)", "exp(-a) * ({above})", draws)
 }
