@@ -4,19 +4,27 @@
 // The logarithms of gamma lose accuracy as this grows.
 pub const max_degrees = 1_000_000
 
-// Each of these returns the probability of a value above `x`.
+// The area on one side of a value. It's never a side that's close to 1, since a float would then
+// have too few digits left for the other side.
+pub type Tail = below(F64) | above(F64)
+
+// `tail` gives the area above a value, in a distribution that's symmetric about 0.
+pub fn outer_tail(x: F64, tail: fn(F64) -> F64) -> Tail {
+  if x < 0.0 { :below(tail(-x)) } else { :above(tail(x)) }
+}
+
+// These two return the probability of a value above `x`, which isn't negative.
 
 pub fn normal_tail(x: F64) -> F64 { (x / F64(2).sqrt()).erfc() / 2.0 }
 
 pub fn t_tail(x: F64, degrees: F64) -> F64 {
-  if x < 0.0 { return 1.0 - t_tail(-x, degrees) }
   if x == 0.0 { return 0.5 }
   ratio = x * x / degrees
   incomplete_beta(degrees / 2.0, 0.5, 1.0 / (1.0 + ratio), 1.0 / (1.0 + 1.0 / ratio)) / 2.0
 }
 
-pub fn chi_square_tail(x: F64, degrees: F64) -> F64 {
-  if x <= 0.0 { 1.0 } else { upper_gamma(degrees / 2.0, x / 2.0) }
+pub fn chi_square_tail(x: F64, degrees: F64) -> Tail {
+  if x <= 0.0 { :below(0.0) } else { incomplete_gamma(degrees / 2.0, x / 2.0) }
 }
 
 // Finds the x >= 0 where a tail has fallen to `probability`, by bisection.
@@ -69,11 +77,12 @@ fn beta_by_fraction(a: F64, b: F64, x: F64, rest: F64) -> F64 {
   (a * x.ln() + b * rest.ln() - ln_beta).exp() / (a * divisor)
 }
 
-// The regularized upper incomplete gamma function (DLMF 8.7.1 and 8.9.2).
-fn upper_gamma(a: F64, x: F64) -> F64 {
+// The regularized incomplete gamma function, lower or upper (DLMF 8.7.1 and 8.9.2).
+fn incomplete_gamma(a: F64, x: F64) -> Tail {
   scale = (a * x.ln() - x - a.ln_gamma()).exp()
   if x >= a + 1.0 {
-    return scale / continued_fraction(x + 1.0 - a, n => (n * (a - n), x + 2.0 * n + 1.0 - a))
+    divisor = continued_fraction(x + 1.0 - a, n => (n * (a - n), x + 2.0 * n + 1.0 - a))
+    return :above(scale / divisor)
   }
 
   var term = 1.0 / a, sum = term, n = a
@@ -83,5 +92,5 @@ fn upper_gamma(a: F64, x: F64) -> F64 {
     sum += term
   }
 
-  1.0 - scale * sum
+  :below(scale * sum)
 }

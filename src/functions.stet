@@ -1,6 +1,8 @@
 // The functions of numbers that a formula can call.
 import big { Integer }
-import ./distributions { chi_square_tail, invert_tail, max_degrees, normal_tail, t_tail }
+import ./distributions {
+  Tail, chi_square_tail, invert_tail, max_degrees, normal_tail, outer_tail, t_tail,
+}
 import ./logarithms
 import ./numbers { Fraction, Places, Undefined, max_bits }
 
@@ -58,14 +60,17 @@ pub fn Function.apply(self, xs: [Fraction]) -> Fraction {
     :variance => squared_deviations(xs).div(Fraction.of_int(xs.size - 1))
     :sd => squared_deviations(xs).div(Fraction.of_int(xs.size - 1)).sqrt()
     :popsd => squared_deviations(xs).div(Fraction.of_int(xs.size)).sqrt()
-    :normcdf => Fraction.of_float(normal_tail(-x.to_float()))
+    :normcdf => area_below(outer_tail(x.to_float(), z => normal_tail(z)))
     :invnorm => symmetric_quantile(x, z => normal_tail(z))
-    :tcdf => Fraction.of_float(t_tail(-x.to_float(), degrees_of_freedom(xs[1])))
+    :tcdf => {
+      degrees = degrees_of_freedom(xs[1])
+      area_below(outer_tail(x.to_float(), t => t_tail(t, degrees)))
+    }
     :invt => {
       degrees = degrees_of_freedom(xs[1])
       symmetric_quantile(x, t => t_tail(t, degrees))
     }
-    :chi2cdf => Fraction.of_float(1.0 - chi_square_tail(x.to_float(), degrees_of_freedom(xs[1])))
+    :chi2cdf => area_below(chi_square_tail(x.to_float(), degrees_of_freedom(xs[1])))
     :binompdf => binomial(x.to_int(), x.to_int(), natural(xs[1]), xs[2])
     :binomcdf => binomial(0, x.to_int(), natural(xs[1]), xs[2])
   }
@@ -150,6 +155,14 @@ fn binomial(first: Int, last: Int, n: Int, p: Fraction) -> Fraction {
   }
 
   Fraction(total.mul(failure.pow(n - top)), outcomes.pow(n))
+}
+
+// The subtraction is exact, so a formula that takes this from 1 gets the tail back whole.
+fn area_below(tail: Tail) -> Fraction {
+  match tail {
+    :below(area) => Fraction.of_float(area)
+    :above(area) => Fraction.of_int(1).sub(Fraction.of_float(area))
+  }
 }
 
 // The value with probability p below it, in a distribution that's symmetric about 0.
