@@ -324,3 +324,12 @@ test "two tails that mirror each other are marked as equally likely" {
     `
   expect marking(body) == "Above | Neither*"
 }
+
+test "a probability that's very nearly 1 isn't marked as a certainty" {
+  body = `
+    ask: Are 200 tosses of a coin certain to give a head?
+    answer: if(1 - 0.5^200 < 1, "No", "Yes")
+    mistake: hedged = "It depends"
+    `
+  expect marking(body) == "It depends | No*"
+}
