@@ -94,3 +94,13 @@ test "a small chi-square tail keeps its digits, on either side" (draws: [Small; 
   expect holds(is_close, "chi2cdf(2 * a, 2 * c)", "exp(-a) * ({below})", draws)
   expect holds(is_close, "1 - chi2cdf(2 * a, 2 * c)", "exp(-a) * ({above})", draws)
 }
+
+test "without roots or logarithms, no difference is too small to count" (
+  draws: [Small; 3],
+  zeros: u8,
+) {
+  start = each("a", "a / b", "round(sqrt(a), 3)", "normcdf(a / sqrt(b) / 60)")
+  tiny = "c / 10^{zeros}"
+  is_exact = "x < y and y - x = {tiny} and sum(y, -x) = {tiny} and variance(x, y) > 0"
+  expect holds(is_exact, start, "x + {tiny}", draws)
+}
