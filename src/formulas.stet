@@ -1,7 +1,7 @@
 // Formulas and how they're worked out. The parser has checked their names and kinds, so the only
 // way for one to fail is to have no value, as when it divides by zero.
 import ./functions { Function }
-import ./numbers { Fraction, Undefined, max_bits }
+import ./numbers { Fraction, Precision, Undefined, max_bits }
 import ./values { Value, Values, Wording, look }
 
 pub type Formula =
@@ -63,8 +63,11 @@ pub fn Formula.evaluate(self, values: Values) -> Value fails Undefined {
     :constant(number) => :number(number)
     :words(wording) => :words(wording.fill(values))
     :name(name) => values.get(name) else panic("the name was in scope")
-    :negative(a) => :number(a.number(values).neg())
-    :arithmetic(operation, a, b) => computed(operation.apply(a.number(values), b.number(values)))
+    :negative(a) => {
+      value = a.evaluate(values)
+      computed(as_number(value).neg(), precision_of(value))
+    }
+    :arithmetic(operation, a, b) => operation.apply(a.evaluate(values), b.evaluate(values))
     :comparison(comparison, a, b) =>
       :truth(comparison.holds(a.evaluate(values), b.evaluate(values)))
     :opposite(a) => :truth(not a.is_true(values))
@@ -73,11 +76,8 @@ pub fn Formula.evaluate(self, values: Values) -> Value fails Undefined {
     :conditional(condition, a, b) => {
       if condition.is_true(values) { a.evaluate(values) } else { b.evaluate(values) }
     }
-    :call(function, arguments) => {
-      computed(
-        function.apply(arguments.flat_map(argument => as_numbers(argument.evaluate(values))))
-      )
-    }
+    :call(function, arguments) =>
+      call(function, arguments.map(argument => argument.evaluate(values)))
   }
 }
 
@@ -95,10 +95,10 @@ pub fn Formula.text(self, values: Values) -> Text {
   text
 }
 
-fn as_number(value: Value) -> Fraction {
+pub fn as_number(value: Value) -> Fraction {
   match value {
-    :number(number) => number
-    :reworked(exact, _) => exact
+    :number(number) | :rooted(number) => number
+    :reworked(unrounded, _) => as_number(unrounded)
     :decimal(shown) => shown.fraction()
     :list(_) | :words(_) | :truth(_) => panic("the parser checked for a number")
   }
@@ -108,19 +108,42 @@ fn as_numbers(value: Value) -> List<Fraction> {
   if value is :list(items) { items.map(item => item.fraction()) } else { [as_number(value)] }
 }
 
-fn computed(take number: Fraction) -> Value {
-  if number.bits() > max_bits { fail Undefined.too_large }
-  :number(number.without_root_error())
+fn precision_of(value: Value) -> Precision {
+  match value {
+    :rooted(_) => :rooted
+    :reworked(unrounded, _) => precision_of(unrounded)
+    else => :exact
+  }
 }
 
-fn Arithmetic.apply(self, a: Fraction, b: Fraction) -> Fraction {
-  match self {
-    :add => a.add_canceling(b)
-    :subtract => a.sub_canceling(b)
-    :multiply => a.mul(b)
-    :divide => a.div(b)
-    :power => a.pow(b)
+fn computed(take number: Fraction, precision: Precision) -> Value {
+  if number.bits() > max_bits { fail Undefined.too_large }
+  match precision {
+    :exact => :number(number)
+    :rooted => :rooted(number.without_root_error())
   }
+}
+
+fn call(function: Function, arguments: [Value]) -> Value {
+  is_rooted = arguments.any(argument => precision_of(argument) is :rooted)
+  precision: Precision = if is_rooted { :rooted } else { :exact }
+  number = function.apply(arguments.flat_map(argument => as_numbers(argument)), precision)
+  computed(number, function.precision else precision)
+}
+
+fn Arithmetic.apply(self, a: Value, b: Value) -> Value {
+  (x, y) = (as_number(a), as_number(b))
+  is_root = self is :power and not y.is_whole()
+  precision: Precision = if is_root { :rooted } else { precision_of(a).along_with(precision_of(b)) }
+  number = match self {
+    :add => precision.add(x, y)
+    :subtract => precision.sub(x, y)
+    :multiply => x.mul(y)
+    :divide => x.div(y)
+    :power => x.pow(y)
+  }
+
+  computed(number, precision)
 }
 
 fn Comparison.holds(self, a: Value, b: Value) -> Bool {
@@ -128,6 +151,6 @@ fn Comparison.holds(self, a: Value, b: Value) -> Bool {
     return if look(left) == look(right) { @if_equal } else { self == :unequal }
   }
 
-  order = as_number(a).sub_canceling(as_number(b)).sign()
+  order = precision_of(a).along_with(precision_of(b)).sub(as_number(a), as_number(b)).sign()
   if order < 0 { @if_less } else if order == 0 { @if_equal } else { @if_greater }
 }

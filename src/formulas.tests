@@ -67,7 +67,7 @@ test "no operands make an operator panic or hang" (operation: Arithmetic, drawn:
 
   for a in operands {
     for b in operands {
-      _ = operation.apply(a, b) catch Undefined(_) { continue }
+      _ = operation.apply(:number(a), :rooted(b)) catch Undefined(_) { continue }
     }
   }
 }

@@ -4,39 +4,41 @@ import ./distributions {
   Tail, chi_square_tail, invert_tail, max_degrees, normal_tail, outer_tail, t_tail,
 }
 import ./logarithms
-import ./numbers { Fraction, Places, Undefined, max_bits }
+import ./numbers { Fraction, Places, Precision, Undefined, max_bits }
 
-// One with no arity takes one or more numbers or lists, as a single data set.
-pub table Function | arity: Int? {
-  abs              | 1
-  sqrt             | 1
-  exp              | 1
-  ln               | 1
-  log10            | 1
-  floor            | 1
-  ceil             | 1
-  round            | 2
-  fact             | 1
-  choose           | 2
-  count            | none
-  sum              | none
-  min              | none
-  max              | none
-  mean             | none
-  median           | none
-  variance         | none
-  sd               | none
-  popsd            | none
-  normcdf          | 1
-  invnorm          | 1
-  tcdf             | 2
-  invt             | 2
-  chi2cdf          | 2
-  binompdf         | 3
-  binomcdf         | 3
+// One with no arity takes one or more numbers or lists, as a single data set. One with no precision
+// has that of its arguments. A float's 15 digits are too few to settle, so they count as exact.
+pub table Function | arity: Int? | precision: Precision? {
+  abs              | 1           | none
+  sqrt             | 1           | :rooted
+  exp              | 1           | :exact
+  ln               | 1           | :rooted
+  log10            | 1           | :rooted
+  floor            | 1           | :exact
+  ceil             | 1           | :exact
+  round            | 2           | :exact
+  fact             | 1           | :exact
+  choose           | 2           | :exact
+  count            | none        | :exact
+  sum              | none        | none
+  min              | none        | none
+  max              | none        | none
+  mean             | none        | none
+  median           | none        | none
+  variance         | none        | none
+  sd               | none        | :rooted
+  popsd            | none        | :rooted
+  normcdf          | 1           | :exact
+  invnorm          | 1           | :exact
+  tcdf             | 2           | :exact
+  invt             | 2           | :exact
+  chi2cdf          | 2           | :exact
+  binompdf         | 3           | none
+  binomcdf         | 3           | none
 }
 
-pub fn Function.apply(self, xs: [Fraction]) -> Fraction {
+// `precision` is that of the arguments.
+pub fn Function.apply(self, xs: [Fraction], precision: Precision = :exact) -> Fraction {
   require xs.size > 0, xs.size == (@arity else xs.size)
 
   x = xs[0]
@@ -52,14 +54,14 @@ pub fn Function.apply(self, xs: [Fraction]) -> Fraction {
     :fact => Fraction.of_integer(factorial(natural(x)))
     :choose => Fraction.of_integer(choose(natural(x), natural(xs[1])))
     :count => Fraction.of_int(xs.size)
-    :sum => sum(xs)
+    :sum => sum(xs, precision)
     :min => in_order(xs)[0]
     :max => in_order(xs)[xs.size - 1]
-    :mean => mean(xs)
-    :median => mean(in_order(xs)[(xs.size - 1) / 2..xs.size / 2 + 1])
-    :variance => squared_deviations(xs).div(Fraction.of_int(xs.size - 1))
-    :sd => squared_deviations(xs).div(Fraction.of_int(xs.size - 1)).sqrt()
-    :popsd => squared_deviations(xs).div(Fraction.of_int(xs.size)).sqrt()
+    :mean => mean(xs, precision)
+    :median => mean(in_order(xs)[(xs.size - 1) / 2..xs.size / 2 + 1], precision)
+    :variance => squared_deviations(xs, precision).div(Fraction.of_int(xs.size - 1))
+    :sd => squared_deviations(xs, precision).div(Fraction.of_int(xs.size - 1)).sqrt()
+    :popsd => squared_deviations(xs, precision).div(Fraction.of_int(xs.size)).sqrt()
     :normcdf => area_below(outer_tail(x.to_float(), z => normal_tail(z)))
     :invnorm => symmetric_quantile(x, z => normal_tail(z))
     :tcdf => {
@@ -98,17 +100,20 @@ fn in_order(xs: [Fraction]) -> List<Fraction> {
   sorted
 }
 
-fn sum(xs: [Fraction]) -> Fraction {
+fn sum(xs: [Fraction], precision: Precision) -> Fraction {
   var total = Fraction.of_int(0)
-  for x in xs { total = total.add_canceling(x) }
+  for x in xs { total = precision.add(total, x) }
   total
 }
 
-fn mean(xs: [Fraction]) -> Fraction { sum(xs).div(Fraction.of_int(xs.size)) }
+fn mean(xs: [Fraction], precision: Precision) -> Fraction {
+  sum(xs, precision).div(Fraction.of_int(xs.size))
+}
 
-fn squared_deviations(xs: [Fraction]) -> Fraction {
-  center = mean(xs)
-  sum(xs.map(x => x.sub_canceling(center)).map(deviation => deviation.mul(deviation)))
+fn squared_deviations(xs: [Fraction], precision: Precision) -> Fraction {
+  center = mean(xs, precision)
+  deviations = xs.map(x => precision.sub(x, center))
+  sum(deviations.map(deviation => deviation.mul(deviation)), precision)
 }
 
 fn factorial(n: Int) -> Integer {

@@ -1,6 +1,6 @@
 // A question may show a rounded value, and also all that it's worked out from. A student who takes
 // the long way reworks every such value unrounded, including the steps between.
-import ./formulas { Formula }
+import ./formulas { Formula, as_number }
 import ./numbers { Undefined }
 import ./templates { Definition, Step }
 import ./values { Value, Values, Wording }
@@ -113,9 +113,11 @@ pub fn LongWay.values(self, displayed: Values, quoting: Quoting = :as_displayed)
 }
 
 fn rework(definition: Definition, values: Values, quoting: Quoting) -> Value {
-  places = definition.places else return definition.formula.evaluate(values)
-  exact = definition.formula.number(values)
-  if quoting is :rounded_afresh { return :reworked(Frozen.of(exact), exact.round(places)) }
+  exact = definition.formula.evaluate(values)
+  places = definition.places else return exact
+  if quoting is :rounded_afresh {
+    return :reworked(Frozen.of(exact), as_number(exact).round(places))
+  }
 
   some(:decimal(shown)) = values.get(definition.name) else panic("it hasn't been reworked yet")
   :reworked(Frozen.of(exact), shown)

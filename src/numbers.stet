@@ -166,18 +166,25 @@ pub fn Fraction.without_root_error(take self) -> Fraction {
   if is_close { short.fraction() } else { self }
 }
 
-// Adds two numbers that may have a root's error. If they cancel to 40 places and to 40 digits,
-// what's left is that error, and the sum is 0. Without this, 2 / sqrt(8) would exceed 3 / sqrt(18).
-pub fn Fraction.add_canceling(self, other: Fraction) -> Fraction {
-  sum = @add(other)
-  if sum.denominator.magnitude.bit_length() <= 128 { return sum }
+// A rooted number comes from a root or a logarithm, so it may be off in about its 60th digit.
+pub type Precision = exact | rooted
+
+pub fn Precision.along_with(self, other: Precision) -> Precision {
+  if self is :rooted { self } else { other }
+}
+
+// If rooted numbers cancel to 40 places and to 40 digits, what's left is their error, and the sum
+// is 0. Without this, 2 / sqrt(8) would exceed 3 / sqrt(18).
+pub fn Precision.add(self, a: Fraction, b: Fraction) -> Fraction {
+  sum = a.add(b)
+  if self is :exact { return sum }
 
   magnified = sum.abs().mul(Fraction.of_integer(ten_to(40)))
-  is_error = magnified.compare(Fraction.of_int(1)) < 0 and magnified.compare(@abs()) < 0
+  is_error = magnified.compare(Fraction.of_int(1)) < 0 and magnified.compare(a.abs()) < 0
   if is_error { Fraction.of_int(0) } else { sum }
 }
 
-pub fn Fraction.sub_canceling(self, other: Fraction) -> Fraction { @add_canceling(other.neg()) }
+pub fn Precision.sub(self, a: Fraction, b: Fraction) -> Fraction { @add(a, b.neg()) }
 
 pub fn Fraction.pow(self, exponent: Fraction) -> Fraction {
   if exponent.sign() < 0 { return Fraction.of_int(1).div(@pow(exponent.neg())) }

@@ -5,8 +5,9 @@ import ./numbers { Fixed, Fraction }
 
 pub type Value =
   | number(Fraction)  // unrounded working, which is never shown
+  | rooted(Fraction)  // the same, but it may have the error of a root or a logarithm
   | decimal(Fixed)
-  | reworked(Frozen<Fraction>, Fixed)  // calculated with unrounded, and quoted as a decimal
+  | reworked(Frozen<Value>, Fixed)  // calculated with unrounded, and quoted as a decimal
   | list(List<Fixed>)
   | words(Text)
   | truth(Bool)
@@ -106,7 +107,7 @@ fn show(value: Value) -> Text {
     :decimal(number) | :reworked(_, number) => number.text()
     :list(items) => items.map(item => item.text()).join(", ")
     :words(text) => text
-    :number(_) | :truth(_) => panic("parsing refuses a value that can't be shown")
+    :number(_) | :rooted(_) | :truth(_) => panic("parsing refuses a value that can't be shown")
   }
 }
 

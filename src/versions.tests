@@ -333,3 +333,14 @@ test "a probability that's very nearly 1 isn't marked as a certainty" {
     `
   expect marking(body) == "It depends | No*"
 }
+
+test "a root that's reworked the long way has its error removed too" {
+  // The long way comes to just 2.35, which rounds up.
+  body = `
+    draw: v from 2.35
+    let: s = sqrt(v) to 2 places
+    ask: The root of {v} is {s}. What is its square?
+    answer: s^2 to 1 place
+    `
+  expect marking(body) == "2.300, 2.400"
+}
