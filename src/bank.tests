@@ -100,3 +100,9 @@ test "lines have to be in the right section" {
   expect problem("{in_parts}part: more") == "7: this has no 'ask:' line"
   expect problem(in_parts.replace("part: twice", "part: x")) == "6: 'x' is already defined"
 }
+
+test "drawn words that quote a value are refused" {
+  claims = `draw: claim from "more than {x}", "less than {x}"`
+  expect problem(doubling + claims)
+    == `6: drawn words can't quote {x}, so put it in the question or in a 'let:'`
+}
