@@ -1,4 +1,5 @@
-import ./helpers { fixed }
+import ./helpers { fixed, template }
+import ./versions
 
 const doubling = `
   # The blank line at the end lets a test add line 6.
@@ -105,4 +106,22 @@ test "drawn words that quote a value are refused" {
   claims = `draw: claim from "more than {x}", "less than {x}"`
   expect problem(doubling + claims)
     == `6: drawn words can't quote {x}, so put it in the question or in a 'let:'`
+}
+
+test "wherever a value is quoted, students see that value or else the bank is refused" {
+  quote = each(`{x}`, `{ x }`, `{H, T} or {x}`, `{later}`)
+  lines = each(
+    "draw: w from \"a\"\ngiven: {quote}",
+    "let: w = \"{quote}\"",
+    "draw: w from \"{quote}\"",
+    "draw: w from \"a\", \"b {quote}\"",
+  )
+  body = "draw: x from 7\n{lines}\ndraw: later from 7\nask: Is it \{w\}?\nanswer: 0 to 0 places"
+  parsed = template(body) catch BankError(_) { return }
+  last_picks = parsed.option_counts().map(count => count - 1)
+  expect versions.Version(parsed, last_picks, 0).questions[0].prompt.contains("7")
+}
+
+test "drawn words may have braces that quote nothing" {
+  expect problem(doubling + `draw: set from "{H, T}", "{H}", "{", "x}"`) == "none"
 }
