@@ -51,7 +51,7 @@ more.
 | `template: NAME` | Starts a template |
 | `versions: 20` | How many versions to make. The default is 10 |
 | `draw: x from 1 to 2 step 0.25` | Draws a number. With no `step`, it goes up by one in the last place written |
-| `draw: x from 90, 95, 99` | Draws one of these numbers, or of words in quotes, as in `"red", "blue"` |
+| `draw: x from 90, 95, 99` | Draws one of these numbers, or of words in quotes, as in `"red", "blue"`. These words can't show a value |
 | `draw: xs 5 values from 1 to 9` | Draws a data set, which may repeat a value |
 | `let: p = x / n to 2 places` | Names a rounded number. Formulas get the same digits that `{p}` shows |
 | `let: p = x / n` | Names unrounded working, which can't be shown. It can also name words or a comparison |

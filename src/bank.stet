@@ -130,7 +130,19 @@ fn parse_template(lines: [Line]) -> Template {
   var draft = Draft {}
   pieces = sections(lines, :part)
   if pieces.size == 1 { draft.read_part(lines) } else { draft.read_stem_and_parts(pieces) }
+  draft.check_drawn_words()
   Template { name: heading.rest, versions: draft.versions, steps: draft.steps, parts: draft.parts }
+}
+
+// Drawn words are shown just as they're written, so a student would see the braces and the name.
+fn Draft.check_drawn_words(self) {
+  for step in @steps {
+    :draw(_, draw) = step.action else continue
+    if draw.braced_texts().first_where(text => @scope.has(text)) is some(name) {
+      message = "drawn words can't quote \{{name}\}, so put it in the question or in a 'let:'"
+      fail BankError { line: step.line, message }
+    }
+  }
 }
 
 fn Draft.read_stem_and_parts(edit self, pieces: [List<Line>]) {

@@ -88,6 +88,19 @@ pub fn Draw.kind(self) -> Kind {
   if @length is not none { :list } else if @options is :words(_) { :words } else { :decimal }
 }
 
+// Whatever its words have between braces, such as x in "over {x}".
+pub fn Draw.braced_texts(self) -> List<Text> {
+  :words(options) = @options else return []
+  var found = List<Text>()
+  for words in options {
+    for piece in words.split('{').list()[1..] {
+      if piece.cut('}') is (inside, some(_)) { found.push(inside.trim()) }
+    }
+  }
+
+  found
+}
+
 // The number of options for each of this draw's picks.
 pub fn Draw.option_counts(self) -> List<Int> {
   count = match @options {
