@@ -344,3 +344,16 @@ test "a root that's reworked the long way has its error removed too" {
     `
   expect marking(body) == "2.300, 2.400"
 }
+
+test "a value isn't shown if it's only quoted in a branch that isn't taken" {
+  body = `
+    let: size = if(p > 0.33, "large", "small")
+    let: hint = if(asked > 5, "That's {size}.", "There's no hint.")
+    ask: {hint} Score 2 if the share is over 0.33, or else 1.
+    answer: if(size = "large", 2, 1) to 0 places
+    `
+  expect marking(third + body) == "1.00, 2.00"
+
+  counts = `let: counts = if(asked > 5, "{yes} of {asked}", "Several")` + "\ngiven: \{counts\}"
+  expect marking(third.replace(`given: {yes} of {asked}`, counts) + of_300) == "99.00, 99.00"
+}
