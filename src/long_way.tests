@@ -7,11 +7,17 @@ import ./versions { Rejection }
 
 data Student { sketch: Sketch, prompt: Text }
 
-// Whether showing the term's value may show value i.
-fn may_show(term: Term, i: Int) -> Bool {
+// Whether showing the term's value shows value i.
+fn Student.sees_in(self, term: Term, i: Int) -> Bool {
   match term {
     :name(_) | :quote(_, _) => term.sources().has(i)
-    :branch(_, a, b) => may_show(a, i) or may_show(b, i)
+    :branch(condition, a, b) => {
+      truth = condition.work(@sketch.displayed) catch _ {
+        panic("a shown value has been worked out")
+      }
+
+      @sees_in(if truth.is_true { a } else { b }, i)
+    }
     :constant(_) | :apply(_, _, _) => false
   }
 }
@@ -29,7 +35,7 @@ fn Student.sees(self, i: Int) -> Bool {
     not @is_rounded(user)
       and @sees(user)
       and @sketch.entries[user].term is some(term)
-      and may_show(term, i)
+      and @sees_in(term, i)
   })
 }
 
