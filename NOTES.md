@@ -13,9 +13,6 @@
   value is just on a boundary, such as `exp(4)^2 >= exp(8)`, may fall on the wrong side of a
   comparison, `floor`, `ceil` or a rounding. We keep such a version. Square roots and logarithms
   are safe where the true value is a short decimal other than 0.
-- **Should a value count as shown if it's only quoted in a branch that isn't taken?** For the long
-  way it does. If that value is words which the answer also uses, they aren't reworked, though a
-  student who can't see them might.
 
 ## Rules that must always hold
 
@@ -38,8 +35,8 @@
   mistake's, or a choice is blank.
 - A step with no value the long way stays as displayed, and the other steps are still reworked.
 - For the long way, a value's sources are the names in every branch of its formula, so a constant
-  has all of them shown. A value is shown if the prompt has it, or has words that quote it in any
-  branch. Choices don't count.
+  has all of them shown. A value is shown if the prompt has it, or has words that quote it in the
+  branch that's taken. Choices don't count.
 - Words that a prompt shows, such as an earlier verdict, are never reworked.
 - A rounded value that the prompt doesn't show loses its rounding only if it's a step to or from
   one that's reworked.

@@ -48,12 +48,15 @@ pub fn Formula.readings(self, is_seen: Bool = false) -> List<Reading> {
   }
 }
 
-// The names that a student may get to see, in any branch, if this formula's value is shown.
-pub fn Formula.shown_names(self) -> List<Text> {
+// The names that a student gets to see if this formula's value is shown. It has to have a value.
+pub fn Formula.shown_names(self, values: Values) -> List<Text> {
   match self {
     :words(wording) => wording.names()
     :name(name) => [name]
-    :conditional(_, a, b) => a.shown_names() + b.shown_names()
+    :conditional(condition, a, b) => {
+      is_true = condition.is_true(values) catch _ { panic("a formula with a value took a branch") }
+      if is_true { a.shown_names(values) } else { b.shown_names(values) }
+    }
     else => []
   }
 }

@@ -5,42 +5,51 @@ import ./numbers { Undefined }
 import ./templates { Definition, Step }
 import ./values { Value, Values, Wording }
 
-// The definitions that a student works out afresh, in order, on the way to one question's answer
-// or mistakes. It's empty if the long way makes no difference to them.
-pub type LongWay { reworked: List<Definition> }
+// What's reworked can differ between versions, since a prompt's words may have branches.
+pub type LongWay {
+  in_prompt: Set<Text>,
+  needed: Set<Text>,              // the names in the question's answer and mistakes
+  definitions: List<Definition>,  // empty if no rounding could make a difference to them
+}
 
 pub fn LongWay.new(prompt: [Wording], formulas: [Formula], steps: [Step]) -> LongWay {
-  var definitions = List<read Definition>()
-  for step in steps {
-    if step.action is :define(definition) { definitions.push(definition) }
+  definitions =
+    steps.filter_map(step => if step.action is :define(definition) { definition } else { none })
+  needed = Set.of(formulas.flat_map(formula => sources(formula)))
+  has_rounding =
+    leading_to(needed, definitions, _ => true).any(definition => definition.places is not none)
+  LongWay {
+    in_prompt: Set.of(prompt.flat_map(wording => wording.names())),
+    needed,
+    definitions: if has_rounding { definitions } else { [] },
   }
-
-  shown = shown_names(prompt, definitions)
-  if not definitions.any(definition => is_shown_rounded(definition, shown)) {
-    return LongWay { reworked: [] }
-  }
-
-  changed = changed_names(definitions, shown)
-  var needed = Set.of(formulas.flat_map(formula => sources(formula)))
-  var reworked = List<Definition>()
-  for definition in reverse definitions {
-    if needed.has(definition.name) and changed.has(definition.name) {
-      needed.extend(sources(definition.formula))
-      reworked.push(definition)
-    }
-  }
-
-  LongWay { reworked: reworked.reversed() }
 }
 
 fn sources(formula: Formula) -> List<Text> { formula.readings().map(reading => reading.name) }
 
-// Words that the prompt shows may quote other values, which shows those too.
-fn shown_names(prompt: [Wording], definitions: [read Definition]) -> Set<Text> {
-  var shown = Set.of(prompt.flat_map(wording => wording.names()))
+// The definitions that a student works out afresh, in order, on the way to these names.
+fn leading_to(
+  names: Set<Text>,
+  definitions: [Definition],
+  is_reworked: fn(Text) -> Bool,
+) -> List<read Definition> {
+  var needed = copy names, found = List<read Definition>()
   for definition in reverse definitions {
+    if needed.has(definition.name) and is_reworked(definition.name) {
+      needed.extend(sources(definition.formula))
+      found.push(definition)
+    }
+  }
+
+  found.reversed()
+}
+
+// Words that the prompt shows may quote other values, which shows those too.
+fn LongWay.shown_names(self, displayed: Values) -> Set<Text> {
+  var shown = copy @in_prompt
+  for definition in reverse @definitions {
     if shown.has(definition.name) and definition.places is none {
-      shown.extend(definition.formula.shown_names())
+      shown.extend(definition.formula.shown_names(displayed))
     }
   }
 
@@ -52,7 +61,7 @@ fn is_shown_rounded(definition: Definition, shown: Set<Text>) -> Bool {
 }
 
 // The names whose values may differ the long way.
-fn changed_names(definitions: [read Definition], shown: Set<Text>) -> Set<Text> {
+fn changed_names(definitions: [Definition], shown: Set<Text>) -> Set<Text> {
   var workable = Set<Text>()
   for definition in definitions {
     if sources(definition.formula).all(name => shown.has(name) or workable.has(name)) {
@@ -100,10 +109,14 @@ pub type Quoting = as_displayed | rounded_afresh
 
 // A version's values as the long way has them, or none if they're just the displayed ones.
 pub fn LongWay.values(self, displayed: Values, quoting: Quoting = :as_displayed) -> Values? {
-  if @reworked.is_empty() { return none }
+  if @definitions.is_empty() { return none }
+
+  changed = changed_names(@definitions, @shown_names(displayed))
+  reworked = leading_to(@needed, @definitions, name => changed.has(name))
+  if reworked.is_empty() { return none }
 
   var values = copy displayed
-  for definition in @reworked {
+  for definition in reworked {
     if attempt(() => rework(definition, values, quoting)) is some(value) {
       values[definition.name] = value
     }
