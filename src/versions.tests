@@ -357,3 +357,44 @@ test "a value isn't shown if it's only quoted in a branch that isn't taken" {
   counts = `let: counts = if(asked > 5, "{yes} of {asked}", "Several")` + "\ngiven: \{counts\}"
   expect marking(third.replace(`given: {yes} of {asked}`, counts) + of_300) == "99.00, 99.00"
 }
+
+const center = `
+  draw: a from 10.0
+  draw: b from 10.4
+  draw: c from 10.8
+  given: The weights are {a}, {b} and {c}.
+  part: average
+    ask: What is their mean?
+    answer: mean(a, b, c) to 0 places
+  part: middle
+    ask: What is their median?
+
+  `
+
+const unseen = "would earn full marks without a rounding that its question doesn't show"
+
+test "a mistake is checked without the rounding of an earlier answer that isn't restated" {
+  // The mean was asked for as 10, but here a student who gives it types 10.4.
+  median = "{center}answer: median(a, b, c) to 1 place\n"
+  expect marking("{median}mistake: gave the mean = average")
+    == "11: the mistake 'gave the mean' {unseen}"
+  expect marking("{median}mistake: rounded it = round(average, 0)") == "10.400, 10.400"
+
+  in_words = `
+    answer: if(median(a, b, c) > 10.2, "Over 10.2", "Not over 10.2")
+    mistake: used the mean = if(average > 10.2, "Over 10.2", "Not over 10.2")
+    `
+  expect marking(center + in_words) == "11: the mistake 'used the mean' {unseen}"
+}
+
+test "a mistake is checked without the rounding of its own answer" {
+  // The range ends at 0.5074, and the complement is 0.505 to a student who hasn't rounded yet.
+  body = `
+    draw: yes from 49
+    ask: {yes} of 99 people agree. What share is that?
+    answer: yes / 99 to 2 places
+    tolerance: 2.5%
+    mistake: complement = 1 - answer
+    `
+  expect marking(body) == "4: the mistake 'complement' {unseen}"
+}
