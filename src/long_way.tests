@@ -2,10 +2,15 @@
 // README.md and NOTES.md one value at a time, and learns what's shown from the question's text.
 import ./bank { BankError }
 import ./helpers { number }
+import ./numbers { Fixed }
 import ./sketches { Result, Sketch, Sort, Term, rounded }
 import ./versions { Rejection }
 
-data Student { sketch: Sketch, prompt: Text }
+// Which roundings a student does without: those that the question shows, those that only another
+// part shows, or both.
+type Drops = shown | unseen | both
+
+data Student { sketch: Sketch, prompt: Text, drops: Drops = :shown }
 
 // Whether showing the term's value shows value i.
 fn Student.sees_in(self, term: Term, i: Int) -> Bool {
@@ -44,13 +49,13 @@ fn Student.can_rework(self, i: Int) -> Bool {
     and @sources(i).all(source => @sees(source) or @can_rework(source))
 }
 
-// Whether it's a rounded value that's shown with its sources, or a hidden step on the way to one.
+// Whether it's a rounded value that the student reworks, or a hidden step on the way to one.
 fn Student.leads_to_reworked(self, i: Int) -> Bool {
-  if @sees(i) {
-    @is_rounded(i) and @can_rework(i)
-  } else {
-    @users(i).any(user => @leads_to_reworked(user))
-  }
+  can_drop = @is_rounded(i) and @can_rework(i)
+  if @sees(i) { return can_drop and @drops is not :unseen }
+
+  (can_drop and @drops is not :shown and Student { ..self, prompt: @sketch.text }.sees(i))
+    or @users(i).any(user => @leads_to_reworked(user))
 }
 
 // Whether it's a hidden step that follows from a value which has lost its rounding.
@@ -90,6 +95,12 @@ fn Student.work(self, term: Term, quoting: Quoting = :as_displayed) -> Result? {
   term.work(@values(quoting)) catch _ { return none }
 }
 
+// All that a student may get by making this mistake, starting with its displayed value.
+fn Student.slips(self, mistake: Term, quoting: Quoting = :as_displayed) -> List<Result> {
+  [mistake.work(@sketch.displayed)]
+    + Drops.all.filter_map(drops => Student { ..self, drops }.work(mistake, quoting))
+}
+
 // Returns none if the bank is refused, as it is when the answer needs a value that can't be shown.
 fn student(sketch: Sketch, ending: Str) -> Student? {
   Student { sketch, prompt: sketch.prompt(ending) catch BankError(_) { return none } }
@@ -121,6 +132,28 @@ fn check_numbers(seed: u64) -> Bool {
   differs
 }
 
+// Returns whether a rounding that the question doesn't show made a difference.
+fn check_mistake(seed: u64) -> Bool {
+  var sketch = Sketch(seed)
+  start = "answer: 0 * {sketch.term(:number).formula()} + "
+  mistake = sketch.term(:number)
+  sitter = student(sketch, "{start}0 to 2 places") else return false
+  typed = sitter.slips(mistake).map(slip => slip.numbers[0].round(2))
+
+  // Each answer accepts just itself. It's on or beside something that the mistake leads to.
+  for near in Set.of(typed) {
+    for offset in [0, 1] {
+      answer = Fixed { ..near, units: near.units.add_int(offset) }
+      ending = "{start}({answer}) to 2 places\nmistake: slip = {mistake.formula()}"
+      is_rejected = sketch.question(ending) fails Rejection { .. }
+      expect is_rejected == typed.has(answer)
+    }
+  }
+
+  long = sitter.work(mistake).map(slip => slip.numbers[0].round(2))
+  typed.any(each => each != typed[0] and each != long)
+}
+
 // Returns whether the long way rejected a version.
 fn check_words(seed: u64) -> Bool {
   var sketch = Sketch(seed)
@@ -136,6 +169,11 @@ fn check_words(seed: u64) -> Bool {
     pairs.append([(answer, trap), (trap, answer)])
   }
 
+  // And try an answer that's just what the mistake leads to.
+  for slip in sitter.slips(mistake, :rounded_afresh)[1..] {
+    pairs.push_unique((:quote(slip.text, []), mistake))
+  }
+
   pairs.map(((right, wrong)) => check_choices(sketch, right, wrong)).has(true)
 }
 
@@ -149,7 +187,7 @@ fn check_choices(sketch: Sketch, answer: Term, mistake: Term) -> Bool {
     slip = sitter.work(mistake, quoting)?.text
     reached != wrong
       and (reached == right or quoting is :rounded_afresh)
-      and slip != right
+      and sitter.slips(mistake, quoting).all(each => each.text != right)
       and slip != reached
   })
 
@@ -168,6 +206,12 @@ test "a number is reworked just as a student would rework it" (seed: u64) {
   _ = check_numbers(seed)
 }
 
+test "a version is rejected just if a mistake earns marks, whatever roundings it drops" (
+  seed: u64,
+) {
+  _ = check_mistake(seed)
+}
+
 test "words are kept just if they're fair to a student who goes the long way" (seed: u64) {
   _ = check_words(seed)
 }
@@ -176,4 +220,8 @@ test "the long way matters in plenty of the drawn questions" {
   seeds = List.filled_by(5000, seed => u64(seed))
   expect seeds.count(seed => check_numbers(seed)) > 400
   expect seeds.count(seed => check_words(seed)) > 20
+}
+
+test "so do roundings that a question doesn't show" {
+  expect List.filled_by(2000, seed => u64(seed)).count(seed => check_mistake(seed)) > 20
 }
