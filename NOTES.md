@@ -38,8 +38,9 @@
   has all of them shown. A value is shown if the prompt has it, or has words that quote it in the
   branch that's taken. Choices don't count.
 - Words that a prompt shows, such as an earlier verdict, are never reworked.
-- A rounded value that the prompt doesn't show loses its rounding only if it's a step to or from
-  one that's reworked.
+- The long way, a rounded value that the prompt doesn't show loses its rounding only if it's a step
+  to or from one that's reworked.
+- A mistake's choice, and its value in the JSON, keep any rounding that the question doesn't show.
 - An answer in words is also rejected if it and a mistake come to the same words the long way.
 - Numeric choices all have the answer's places, and a wrong one has to be outside the tolerance too.
 - Each place in a pool goes to the best of five usable versions: the one whose answers, and then

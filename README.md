@@ -107,6 +107,11 @@ and `round` still rounds.
   or a mistake to the right one.
 - A formula with no value the long way, such as `fact(k)` once k is 2.8, counts only as displayed.
 
+**A mistake may use a rounded value that its question doesn't show,** such as the part's own answer,
+or an earlier one that isn't restated. If this part shows what it's worked out from, the mistake is
+also checked without that rounding, both ways. That doesn't apply to a rounded `let` that neither
+this part nor an earlier one shows. If the rounding is itself the mistake, use `round`.
+
 **A mix of the two ways isn't covered.** A student who reworks some values and takes others as
 displayed may be marked wrong, or get full marks for a mistake.
 
@@ -120,8 +125,8 @@ and `correct`. In GIFT, each pool is a category, and each linked set is a catego
 ## What's proved, and what's tested
 
 The proofs start from the templates that the bank's reader returns, and end at the text that's
-handed over to be saved. They take as given what each formula comes to, and which values the long
-way reworks. They say nothing about a run that crashes.
+handed over to be saved. They take as given what each formula comes to, and which values a student
+reworks. They say nothing about a run that crashes.
 
 Proved:
 - A question is marked by its own part's answer, places and tolerance, and all of its mistakes.
@@ -146,6 +151,7 @@ Checked on every version, by checks that are proved to be enough:
   to the answer's places or any more.
 - With an answer in words, the long way never leads the answer to a wrong choice, or a mistake to
   the right one.
+- No mistake earns marks once the roundings that its question doesn't show are dropped.
 - No two choices of a question read the same, and no two questions in a pool do.
 - Adding, subtracting, multiplying, dividing or comparing two fractions is exact. Each reduction to
   lowest terms is checked for a remainder.
@@ -157,7 +163,7 @@ Only tested:
 - Reading the bank, and drawing values from their ranges.
 - Working out formulas, including their functions, powers and roots.
 - Finding what a part has to show or restate, and filling in its prompt.
-- Finding which values the long way reworks, and reworking them.
+- Finding which values a student reworks, the long way or in a mistake, and reworking them.
 - Which texts count as reading the same.
 - That usable versions are found and kept, their variety, and the report.
 - JSON's field names and ids, GIFT's categories, that the GIFT has nothing extra, and saving.

@@ -168,7 +168,8 @@ fn Draft.read_part(edit self, lines: [Line]) {
   }
 
   formulas = [text.answer.formula] + part.mistakes.map(mistake => mistake.formula)
-  long_way = LongWay(prompt, formulas, @steps)
+  set = @texts.flat_map(earlier => earlier.wordings()) + text.wordings()
+  long_way = LongWay(prompt, set, formulas, @steps)
   @parts.push(Part {
     line: part.answer_line,
     prompt,

@@ -82,7 +82,7 @@ fn Range.has_rounded(self, x: Fraction, places: Size) -> Bool {
   @has(x.round(places).units, ten_to(places))
 }
 
-fn Range.could_accept(self, x: Fraction, places: Places) -> Bool {
+pub fn Range.could_accept(self, x: Fraction, places: Places) -> Bool {
   claim result == not shuts_out(self, x, places)
 
   @has(x.numerator, x.denominator)

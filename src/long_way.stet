@@ -3,23 +3,30 @@
 import ./formulas { Formula, as_number }
 import ./numbers { Undefined }
 import ./templates { Definition, Step }
-import ./values { Value, Values, Wording }
+import ./values { Value, Values, Wording, names_in }
 
 // What's reworked can differ between versions, since a prompt's words may have branches.
 pub type LongWay {
   in_prompt: Set<Text>,
+  in_set: Set<Text>,              // the names that this part and the earlier ones show or ask for
   needed: Set<Text>,              // the names in the question's answer and mistakes
   definitions: List<Definition>,  // empty if no rounding could make a difference to them
 }
 
-pub fn LongWay.new(prompt: [Wording], formulas: [Formula], steps: [Step]) -> LongWay {
+pub fn LongWay.new(
+  prompt: [Wording],
+  set: [Wording],
+  formulas: [Formula],
+  steps: [Step],
+) -> LongWay {
   definitions =
     steps.filter_map(step => if step.action is :define(definition) { definition } else { none })
   needed = Set.of(formulas.flat_map(formula => sources(formula)))
   has_rounding =
     leading_to(needed, definitions, _ => true).any(definition => definition.places is not none)
   LongWay {
-    in_prompt: Set.of(prompt.flat_map(wording => wording.names())),
+    in_prompt: Set.of(names_in(prompt)),
+    in_set: Set.of(names_in(set)),
     needed,
     definitions: if has_rounding { definitions } else { [] },
   }
@@ -44,9 +51,9 @@ fn leading_to(
   found.reversed()
 }
 
-// Words that the prompt shows may quote other values, which shows those too.
-fn LongWay.shown_names(self, displayed: Values) -> Set<Text> {
-  var shown = copy @in_prompt
+// Words that are shown may quote other values, which shows those too.
+fn LongWay.with_quoted(self, names: Set<Text>, displayed: Values) -> Set<Text> {
+  var shown = copy names
   for definition in reverse @definitions {
     if shown.has(definition.name) and definition.places is none {
       shown.extend(definition.formula.shown_names(displayed))
@@ -56,12 +63,8 @@ fn LongWay.shown_names(self, displayed: Values) -> Set<Text> {
   shown
 }
 
-fn is_shown_rounded(definition: Definition, shown: Set<Text>) -> Bool {
-  definition.places is not none and shown.has(definition.name)
-}
-
-// The names whose values may differ the long way.
-fn changed_names(definitions: [Definition], shown: Set<Text>) -> Set<Text> {
+// The names whose values may differ if a student reworks those of `chosen` that are rounded.
+fn changed_names(definitions: [Definition], shown: Set<Text>, chosen: Set<Text>) -> Set<Text> {
   var workable = Set<Text>()
   for definition in definitions {
     if sources(definition.formula).all(name => shown.has(name) or workable.has(name)) {
@@ -69,11 +72,14 @@ fn changed_names(definitions: [Definition], shown: Set<Text>) -> Set<Text> {
     }
   }
 
-  // The rounded values that are shown with their sources, and the hidden steps that lead to them.
+  // The chosen values whose sources are shown, and the hidden steps that lead to them.
   var redone = Set<Text>()
   for definition in reverse definitions {
     name = definition.name
-    if is_shown_rounded(definition, shown) and workable.has(name) { redone.add(name) }
+    if definition.places is not none and chosen.has(name) and workable.has(name) {
+      redone.add(name)
+    }
+
     if redone.has(name) {
       redone.extend(sources(definition.formula).filter(source => not shown.has(source)))
     }
@@ -111,7 +117,28 @@ pub type Quoting = as_displayed | rounded_afresh
 pub fn LongWay.values(self, displayed: Values, quoting: Quoting = :as_displayed) -> Values? {
   if @definitions.is_empty() { return none }
 
-  changed = changed_names(@definitions, @shown_names(displayed))
+  shown = @with_quoted(@in_prompt, displayed)
+  @rework_all(displayed, changed_names(@definitions, shown, shown), quoting)
+}
+
+// A mistake may read a rounded value that's asked for or shown in the set, but isn't in its own
+// prompt. A student can work that out unrounded, with the shown values as displayed or the long
+// way. Returns the values for each of those ways, if such a rounding matters.
+pub fn LongWay.unseen_ways(
+  self,
+  displayed: Values,
+  quoting: Quoting = :as_displayed,
+) -> List<Values> {
+  if @definitions.is_empty() { return [] }
+
+  shown = @with_quoted(@in_prompt, displayed)
+  unseen = @with_quoted(@in_set, displayed).difference(shown)
+  first = @rework_all(displayed, changed_names(@definitions, shown, unseen), quoting) else return []
+  second = @rework_all(displayed, changed_names(@definitions, shown, unseen.union(shown)), quoting)
+  [first, second else panic("it reworks all that the first does")]
+}
+
+fn LongWay.rework_all(self, displayed: Values, changed: Set<Text>, quoting: Quoting) -> Values? {
   reworked = leading_to(@needed, @definitions, name => changed.has(name))
   if reworked.is_empty() { return none }
 

@@ -1,7 +1,7 @@
 // Sits drawn questions as a student who goes the long way. The student follows the rules in
 // README.md and NOTES.md one value at a time, and learns what's shown from the question's text.
 import ./bank { BankError }
-import ./helpers { number }
+import ./helpers { fixed, number }
 import ./numbers { Fixed }
 import ./sketches { Result, Sketch, Sort, Term, rounded }
 import ./versions { Rejection }
@@ -136,8 +136,16 @@ fn check_numbers(seed: u64) -> Bool {
 fn check_mistake(seed: u64) -> Bool {
   var sketch = Sketch(seed)
   start = "answer: 0 * {sketch.term(:number).formula()} + "
-  mistake = sketch.term(:number)
   sitter = student(sketch, "{start}0 to 2 places") else return false
+
+  // The mistake reads each rounded value that's hidden, magnified so that its rounding shows.
+  var mistake = sketch.term(:number)
+  for i in 0..sketch.entries.size {
+    if sitter.is_rounded(i) and not sitter.sees(i) {
+      mistake = :apply(:plus, mistake, :apply(:times, :name(i), :constant(fixed("10000"))))
+    }
+  }
+
   typed = sitter.slips(mistake).map(slip => slip.numbers[0].round(2))
 
   // Each answer accepts just itself. It's on or beside something that the mistake leads to.
@@ -223,5 +231,5 @@ test "the long way matters in plenty of the drawn questions" {
 }
 
 test "so do roundings that a question doesn't show" {
-  expect List.filled_by(2000, seed => u64(seed)).count(seed => check_mistake(seed)) > 20
+  expect List.filled_by(5000, seed => u64(seed)).count(seed => check_mistake(seed)) > 20
 }

@@ -1,10 +1,12 @@
 // Builds each part's prompt, so that it shows everything that its answer is worked out from.
 import ./formulas { Reading }
 import ./templates { Definition, Step }
-import ./values { Wording, invalid }
+import ./values { Wording, invalid, names_in }
 
 // What the teacher wrote for one part. `restatement` gives its answer to later parts.
 pub data PartText { givens: List<Wording>, ask: Wording, answer: Definition, restatement: Wording }
+
+pub fn PartText.wordings(self) -> List<Wording> { @givens + [@ask, @restatement] }
 
 // How much of an earlier part is repeated. Its givens stay together, and come with its answer,
 // since one sentence often leans on another.
@@ -46,8 +48,6 @@ pub fn build_prompt(
   for at, recap in recaps { prompt.append(earlier[at].recap(recap)) }
   prompt + own
 }
-
-fn names_in(wordings: [Wording]) -> List<Text> { wordings.flat_map(wording => wording.names()) }
 
 // Finds an earlier part that shows this value, without giving away its answer if that can be done.
 fn find_source(name: Text, earlier: [PartText]) -> (Int, Recap)? {

@@ -93,6 +93,8 @@ pub fn Wording.names(self) -> List<Text> {
   @pieces.filter_map(piece => if piece is :value(name) { name } else { none })
 }
 
+pub fn names_in(wordings: [Wording]) -> List<Text> { wordings.flat_map(wording => wording.names()) }
+
 pub fn Wording.fill(self, values: Values) -> Text {
   @pieces
     .map(piece => match piece {

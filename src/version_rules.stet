@@ -2,7 +2,7 @@
 // code that makes a version.
 import ./choices { Choice, Choices }
 import ./formulas { Formula }
-import ./grading { Key, Worked, is_narrowest }
+import ./grading { Key, Worked, is_narrowest, shuts_out }
 import ./long_way { Quoting }
 import ./numbers { is_rounding_of }
 import ./templates { Action, Part, Step, Template }
@@ -73,12 +73,30 @@ pub spec fn is_key_of(key: Key, part: Part, values: Values) -> Bool {
   part.answer.places == key.places
     and is_narrowest(key.range, key.answer, key.places, part.tolerance)
     and key.mistakes.size == part.mistakes.size
+    and shuts_out_unseen(key, part, values)
     and part.long_way.values(values) returns reworked
     and comes_to(part.answer.formula, key.answer, values, reworked)
     and every i, mistake in part.mistakes {
       key.mistakes[i].label == mistake.label
         and comes_to(mistake.formula, key.mistakes[i].value, values, reworked)
     }
+}
+
+// No mistake earns marks for a student who does without a rounding that the question doesn't show.
+pub spec fn shuts_out_unseen(key: Key, part: Part, values: Values) -> Bool {
+  part.long_way.unseen_ways(values) returns ways and every way in ways {
+    every mistake in part.mistakes {
+      (mistake.formula.number(way) returns value and shuts_out(key.range, value, key.places))
+        or (mistake.formula.number(way) fails why and why != :too_large)
+    }
+  }
+}
+
+// The same, where these words are the right choice.
+pub spec fn misses_unseen(right: Text, part: Part, values: Values, quoting: Quoting) -> Bool {
+  part.long_way.unseen_ways(values, quoting) returns ways and every way in ways {
+    every mistake in part.mistakes { misses(mistake.formula, way, right) }
+  }
 }
 
 // The long way is only left out if there's none, or the formula really has no value that way.
@@ -119,7 +137,9 @@ pub spec fn offers_words(choices: Choices, part: Part, values: Values) -> Bool {
 
 // Whether the choices are fair to a student who works the long way, however numbers are quoted.
 pub spec fn are_fair_words(choices: Choices, part: Part, values: Values) -> Bool {
-  every quoting: Quoting { are_fair_quoting(choices, part, values, quoting) }
+  part.answer.formula.text(values) returns right and every quoting: Quoting {
+    are_fair_quoting(choices, part, values, quoting) and misses_unseen(right, part, values, quoting)
+  }
 }
 
 pub spec fn are_fair_quoting(

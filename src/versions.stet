@@ -136,13 +136,32 @@ fn numeric_key(part: Part, places: Places, values: Values) -> Key {
     mistakes.push(Mistake { label: mistake.label, value })
   }
 
-  Key(answer, places, part.tolerance, mistakes) catch MistakeAccepted { label } {
+  key = Key(answer, places, part.tolerance, mistakes) catch MistakeAccepted { label } {
     fail earns_marks(part, label)
+  }
+
+  check_unseen_numbers(part, key, values)
+  key
+}
+
+fn check_unseen_numbers(part: Part, key: Key, values: Values) {
+  claim if succeeds { rules.shuts_out_unseen(key, part, values) }
+
+  for way in part.long_way.unseen_ways(values) {
+    for mistake in part.mistakes {
+      value = attempt(() => mistake.formula.number(way)) else continue
+      if key.range.could_accept(value, key.places) { fail earns_marks_unseen(part, mistake.label) }
+    }
   }
 }
 
 fn earns_marks(part: Part, label: Str) -> Rejection {
   Rejection { line: part.line, reason: "the mistake '{label}' would earn full marks" }
+}
+
+fn earns_marks_unseen(part: Part, label: Str) -> Rejection {
+  reason = "{earns_marks(part, label).reason} without a rounding that its question doesn't show"
+  Rejection { line: part.line, reason }
 }
 
 // All the choices have the same places, so that the right one doesn't stand out.
@@ -183,7 +202,19 @@ fn worded_choices(part: Part, values: Values, seed: u64) -> Choices {
     check_words_the_long_way(part, right, wrong, values, quoting)
   }
 
+  for quoting in Quoting.all { check_unseen_words(part, right, values, quoting) }
   choices
+}
+
+fn check_unseen_words(part: Part, right: Text, values: Values, quoting: Quoting) {
+  claim if succeeds { rules.misses_unseen(right, part, values, quoting) }
+
+  for way in part.long_way.unseen_ways(values, quoting) {
+    for mistake in part.mistakes {
+      text = attempt(() => mistake.formula.text(way)) else continue
+      if look(text) == look(right) { fail earns_marks_unseen(part, mistake.label) }
+    }
+  }
 }
 
 // Quoting numbers as displayed finds the choice that a student's reasoning leads to, which has to

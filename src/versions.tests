@@ -398,3 +398,16 @@ test "a mistake is checked without the rounding of its own answer" {
     `
   expect marking(body) == "4: the mistake 'complement' {unseen}"
 }
+
+test "a mistake is checked without a rounding that an earlier part quoted in words" {
+  body = center.replace(
+    "ask: What is their mean?",
+    `let: rough = mean(a, b, c) to 0 places`
+      + "\n"
+      + `let: hint = "about {rough}"`
+      + "\n"
+      + `ask: Is it {hint}?`,
+  )
+  expect marking("{body}answer: median(a, b, c) to 1 place\nmistake: gave the mean = rough")
+    == "13: the mistake 'gave the mean' {unseen}"
+}
