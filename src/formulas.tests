@@ -36,7 +36,7 @@ fn holds(condition: Str, x: Str, y: Str, draws: [Small; 3]) -> Bool {
 }
 
 const signs_of_a_tie: List<Text> = [
-  "x = y and x <= y and x >= y",
+  "x = y and x <= y and x >= y and -x = -y",
   "not (x != y or x < y or x > y)",
   "floor(x - y) = 0 and ceil(-y + x) = 0",
   "sum(x, -y) = 0 and median(x, -y) = 0",
