@@ -2,17 +2,29 @@
 
 ## Open questions
 
-- **Is it enough that the long way lands near the right choice?** A student may get 100 where the
-  choices are 99 and 201, as numbers or quoted among words. We keep such a version, and don't check
-  which choice is nearest.
+- **Should a version be rejected if the long way lands nearer a wrong choice?** We keep it, and
+  don't check which choice is nearest, as numbers or quoted among words. With "1 of 3, a share of
+  0.33. How many of 3000?", the right choice is 990, and a mistake's 1001 is allowed beside it. A
+  student who works correctly to 1000 would pick that one, which goes against rule 2.
+- **Should there be a limit to how far the long way stretches a range?** There's none, and the range
+  takes in all that's between the two answers. For `if(p > 0.33, 500, 100)`, where 1 / 3 is shown as
+  0.33, it accepts 100 to 500. We could reject such a version, as we do if the answer is in words.
+- **Should a mix of the two ways be covered?** It isn't. If a question shows 1 in 3 as 0.33, and 8 ×
+  0.33 as 3, a student who finds `binompdf(3, 8, 1 / 3)` gets 0.2731, and only 0.2717 is accepted.
+- **Is a rounded `let` that no part has shown rounded on purpose?** In a mistake we take it to be,
+  as in "rounded early". A student who makes that mistake with no rounding may get full marks. We
+  could check that too, and have such mistakes use `round`.
 - **Should a version be kept if the long way ends in words that aren't on offer?** Say the answer
   turns from "Yes" to "Nearly", and the other choice is "No". We reject it, as that student has no
   right choice to pick.
 - **Should a version be rejected when an approximate value sits on a boundary?** `exp`, roots other
   than square ones and the continuous distributions have at most 15 digits. So a formula whose true
-  value is just on a boundary, such as `exp(4)^2 >= exp(8)`, may fall on the wrong side of a
-  comparison, `floor`, `ceil` or a rounding. We keep such a version. Square roots and logarithms
-  are safe where the true value is a short decimal other than 0.
+  value is just on a boundary may fall on the wrong side of a comparison, `floor`, `ceil` or a
+  rounding. `normcdf(invnorm(0.005)) = 0.005` and `exp(-1.5) / exp(-1) = exp(-0.5)` are both false.
+  We keep such a version. We could reject any that's decided past about the ninth digit.
+- **Should a short pool of linked sets be searched harder?** A set that's taken may use up the parts
+  of two others, and we don't go back on it. So another seed may fill a pool that's reported as
+  short after every combination was tried.
 
 ## Rules that must always hold
 
@@ -37,6 +49,8 @@
 - For the long way, a value's sources are the names in every branch of its formula, so a constant
   has all of them shown. A value is shown if the prompt has it, or has words that quote it in the
   branch that's taken. Choices don't count.
+- An answer needs each draw or rounded `let` to be shown by its own `{name}`. A bank is refused if
+  the prompt has it only inside other words, such as `let: counts = "{yes} of {asked}"`.
 - Words that a prompt shows, such as an earlier verdict, are never reworked.
 - The long way, a rounded value that the prompt doesn't show loses its rounding only if it's a step
   to or from one that's reworked.
@@ -52,4 +66,6 @@
 - To keep a slip from using up the machine, a bank is refused for over 10,000 places, values in a
   data set or bytes in a formula, or for very deep nesting (about 200 levels). A version is rejected
   for a number of over about 10,000 digits, even one that only the long way needs, or for degrees of
-  freedom outside 1 to 1,000,000.
+  freedom outside 1 to 1,000,000. That rules out a binomial of over about 4,700 trials where p has
+  two places, and `exp` beyond about ±23,000.
+- A continuous distribution's tail loses digits below about 10^-308, and soon becomes 0.

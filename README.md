@@ -74,9 +74,10 @@ quotes such as `"({low}, {high})"`, and these functions:
 - `normcdf(z)`, `invnorm(p)`, `tcdf(t, df)`, `invt(p, df)`, `chi2cdf(x, df)`, `binompdf(k, n, p)`
   and `binomcdf(k, n, p)`. The cumulative ones and their inverses use the area to the left.
 
-Arithmetic is exact, and halves round away from zero. Square roots have 60 digits, and logarithms
-60 places. Other roots, `exp` and the continuous distributions are approximate, to about 9 digits or
-better.
+Arithmetic is exact, and halves round away from zero. Square roots have 60 digits and logarithms 60
+places, and results that come from them count as equal if they agree to 40. Other roots, `exp` and
+the continuous distributions are approximate, to about 9 digits or better. So two results from these
+that are equal on paper may compare as unequal, though mirrored tails do match.
 
 **An answer can only use what its question shows.** It's an error for it to depend on a draw or a
 rounded `let` that the student can't see. Quoting a rounded `let` in the choices shows it, but
@@ -170,4 +171,5 @@ Only tested:
 
 One script solves the sample bank's questions from their text alone, and another reads the GIFT back
 and compares it with the JSON, each with separate code. Other tests draw templates, with data sets,
-branches and values quoted in words, and have a model student work them both ways.
+branches and values quoted in words, and have a model student work them each way. Others draw
+values for formulas that are equal on paper, and check that they come out as ties.
