@@ -152,7 +152,7 @@ Checked on every version, by checks that are proved to be enough:
   to the answer's places or any more.
 - With an answer in words, the long way never leads the answer to a wrong choice, or a mistake to
   the right one.
-- No mistake earns marks once the roundings that its question doesn't show are dropped.
+- A mistake earns no marks without the hidden roundings that were found for it, as described above.
 - No two choices of a question read the same, and no two questions in a pool do.
 - Adding, subtracting, multiplying, dividing or comparing two fractions is exact. Each reduction to
   lowest terms is checked for a remainder.
