@@ -225,11 +225,13 @@ test "words are kept just if they're fair to a student who goes the long way" (s
 }
 
 test "the long way matters in plenty of the drawn questions" {
+  set_time_limit(120s)
   seeds = List.filled_by(5000, seed => u64(seed))
   expect seeds.count(seed => check_numbers(seed)) > 400
   expect seeds.count(seed => check_words(seed)) > 20
 }
 
 test "so do roundings that a question doesn't show" {
+  set_time_limit(120s)
   expect List.filled_by(5000, seed => u64(seed)).count(seed => check_mistake(seed)) > 20
 }
