@@ -411,3 +411,61 @@ test "a mistake is checked without a rounding that an earlier part quoted in wor
   expect marking("{body}answer: median(a, b, c) to 1 place\nmistake: gave the mean = rough")
     == "13: the mistake 'gave the mean' {unseen}"
 }
+
+// The last line is line 7.
+const parcels = `
+  draw: a from 10.0
+  draw: b from 10.4
+  draw: c from 10.8
+  draw: other from 10.4
+  given: Three parcels weigh {a}, {b} and {c} kg.
+  let: m = mean(a, b, c) to 0 places
+
+  `
+
+const gave_the_mean = `
+  part: middle
+    ask: What is the median?
+    answer: median(a, b, c) to 1 place
+    mistake: gave the mean = m
+
+  `
+
+test "a mistake is checked without the rounding of a let that a later part shows, or none does" {
+  load = `
+    part: load
+      ask: Their mean is about {m} kg. What would 50 such parcels weigh?
+      answer: 50 * m to 0 places
+    `
+  expect marking(parcels + gave_the_mean + each(load, ""))
+    == "10: the mistake 'gave the mean' {unseen}"
+}
+
+test "so is a mistake in words" {
+  body = `
+    ask: Is the median above 10.2?
+    answer: if(median(a, b, c) > 10.2, "Yes", "No")
+    mistake: used the mean = if(m > 10.2, "Yes", "No")
+    `
+  expect marking(parcels + body) == "9: the mistake 'used the mean' {unseen}"
+}
+
+test "a hidden let stays rounded if it uses round, or its sources aren't shown" {
+  formula = each("round(mean(a, b, c), 0)", "other")
+  expect marking(parcels.replace("mean(a, b, c)", formula) + gave_the_mean) == "10.400, 10.400"
+}
+
+test "a mistake's choice keeps a hidden let's rounding" {
+  body = gave_the_mean.replace("median(a, b, c)", "c + 1") + "style: choice"
+  expect marking(parcels + body) == "10.0 | 11.8*"
+}
+
+test "a mistake is checked without an earlier answer's rounding, while a let keeps its own" {
+  // The mistake is 10 with both roundings, 10.8 with neither, and 10.4 with just the let's.
+  body = `
+    answer: median(a, b, c) to 1 place
+    let: gap = c - b to 0 places
+    mistake: added the gap = average + gap
+    `
+  expect marking(center + body) == "11: the mistake 'added the gap' {unseen}"
+}
