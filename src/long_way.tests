@@ -6,11 +6,11 @@ import ./numbers { Fixed }
 import ./sketches { Result, Sketch, Sort, Term, rounded }
 import ./versions { Rejection }
 
-// Which roundings a student does without: those that the question shows, those that only another
-// part shows, or both.
-type Drops = shown | unseen | both
+// Which of the roundings that the question doesn't show a student does without: none of them, those
+// that the set has shown or asked for so far, or all of them.
+type Unseen = kept | dropped_if_in_set | dropped
 
-data Student { sketch: Sketch, prompt: Text, drops: Drops = :shown }
+data Student { sketch: Sketch, prompt: Text, drops_shown: Bool = true, unseen: Unseen = :kept }
 
 // Whether showing the term's value shows value i.
 fn Student.sees_in(self, term: Term, i: Int) -> Bool {
@@ -52,10 +52,15 @@ fn Student.can_rework(self, i: Int) -> Bool {
 // Whether it's a rounded value that the student reworks, or a hidden step on the way to one.
 fn Student.leads_to_reworked(self, i: Int) -> Bool {
   can_drop = @is_rounded(i) and @can_rework(i)
-  if @sees(i) { return can_drop and @drops is not :unseen }
+  if @sees(i) { return can_drop and @drops_shown }
 
-  (can_drop and @drops is not :shown and Student { ..self, prompt: @sketch.text }.sees(i))
-    or @users(i).any(user => @leads_to_reworked(user))
+  is_dropped = match @unseen {
+    :kept => false
+    :dropped_if_in_set => Student { ..self, prompt: @sketch.text }.sees(i)
+    :dropped => true
+  }
+
+  (can_drop and is_dropped) or @users(i).any(user => @leads_to_reworked(user))
 }
 
 // Whether it's a hidden step that follows from a value which has lost its rounding.
@@ -97,8 +102,9 @@ fn Student.work(self, term: Term, quoting: Quoting = :as_displayed) -> Result? {
 
 // All that a student may get by making this mistake, starting with its displayed value.
 fn Student.slips(self, mistake: Term, quoting: Quoting = :as_displayed) -> List<Result> {
-  [mistake.work(@sketch.displayed)]
-    + Drops.all.filter_map(drops => Student { ..self, drops }.work(mistake, quoting))
+  [false, true].flat_map(drops_shown => {
+    Unseen.all.filter_map(unseen => Student { ..self, drops_shown, unseen }.work(mistake, quoting))
+  })
 }
 
 // Returns none if the bank is refused, as it is when the answer needs a value that can't be shown.
