@@ -11,9 +11,6 @@
   0.33, it accepts 100 to 500. We could reject such a version, as we do if the answer is in words.
 - **Should a mix of the two ways be covered?** It isn't. If a question shows 1 in 3 as 0.33, and 8 ×
   0.33 as 3, a student who finds `binompdf(3, 8, 1 / 3)` gets 0.2731, and only 0.2717 is accepted.
-- **Is a rounded `let` that no part has shown rounded on purpose?** In a mistake we take it to be,
-  as in "rounded early". A student who makes that mistake with no rounding may get full marks. We
-  could check that too, and have such mistakes use `round`.
 - **Should a version be kept if the long way ends in words that aren't on offer?** Say the answer
   turns from "Yes" to "Nearly", and the other choice is "No". We reject it, as that student has no
   right choice to pick.
@@ -29,7 +26,7 @@
 ## Rules that must always hold
 
 1. A student who makes a listed mistake, from the displayed values or the long way, never gets full
-   marks.
+   marks, with or without the roundings that its question doesn't show.
 2. A student who works correctly, from the displayed values or the long way, always gets full marks.
 3. No two choices of a question read the same, and exactly one is marked right.
 4. All parts of one version use the same values, and each part shows all that its answer needs.
@@ -54,7 +51,8 @@
 - Words that a prompt shows, such as an earlier verdict, are never reworked.
 - The long way, a rounded value that the prompt doesn't show loses its rounding only if it's a step
   to or from one that's reworked.
-- A mistake's choice, and its value in the JSON, keep any rounding that the question doesn't show.
+- A mistake with several roundings that its question doesn't show is checked without all of them,
+  and without just those that this part or an earlier one shows or asks for. No other mix is tried.
 - An answer in words is also rejected if it and a mistake come to the same words the long way.
 - Numeric choices all have the answer's places, and a wrong one has to be outside the tolerance too.
 - Each place in a pool goes to the best of five usable versions: the one whose answers, and then

@@ -109,9 +109,10 @@ and `round` still rounds.
 - A formula with no value the long way, such as `fact(k)` once k is 2.8, counts only as displayed.
 
 **A mistake may use a rounded value that its question doesn't show,** such as the part's own answer,
-or an earlier one that isn't restated. If this part shows what it's worked out from, the mistake is
-also checked without that rounding, both ways. That doesn't apply to a rounded `let` that neither
-this part nor an earlier one shows. If the rounding is itself the mistake, use `round`.
+an earlier one that isn't restated, or a rounded `let`, even one that no part shows. If this part
+shows what it's worked out from, the mistake is also checked without that rounding, both ways. Its
+choice, and its value in the JSON, keep the rounding. If the rounding is itself the mistake, use
+`round`.
 
 **A mix of the two ways isn't covered.** A student who reworks some values and takes others as
 displayed may be marked wrong, or get full marks for a mistake.

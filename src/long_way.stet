@@ -121,9 +121,9 @@ pub fn LongWay.values(self, displayed: Values, quoting: Quoting = :as_displayed)
   @rework_all(displayed, changed_names(@definitions, shown, shown), quoting)
 }
 
-// A mistake may read a rounded value that's asked for or shown in the set, but isn't in its own
-// prompt. A student can work that out unrounded, with the shown values as displayed or the long
-// way. Returns the values for each of those ways, if such a rounding matters.
+// A mistake may read rounded values that aren't in its own prompt. A student can work those out
+// unrounded, with the shown values as displayed or the long way. That may be all of them, or just
+// the ones that the set has shown or asked for. Returns the values for each way that matters.
 pub fn LongWay.unseen_ways(
   self,
   displayed: Values,
@@ -132,7 +132,25 @@ pub fn LongWay.unseen_ways(
   if @definitions.is_empty() { return [] }
 
   shown = @with_quoted(@in_prompt, displayed)
-  unseen = @with_quoted(@in_set, displayed).difference(shown)
+  var unseen = Set<Text>()
+  for definition in @definitions {
+    if definition.places is not none and not shown.has(definition.name) {
+      unseen.add(definition.name)
+    }
+  }
+
+  in_set = unseen.intersection(@with_quoted(@in_set, displayed))
+  ways = @ways_without(in_set, shown, displayed, quoting)
+  if in_set == unseen { ways } else { ways + @ways_without(unseen, shown, displayed, quoting) }
+}
+
+fn LongWay.ways_without(
+  self,
+  unseen: Set<Text>,
+  shown: Set<Text>,
+  displayed: Values,
+  quoting: Quoting,
+) -> List<Values> {
   first = @rework_all(displayed, changed_names(@definitions, shown, unseen), quoting) else return []
   second = @rework_all(displayed, changed_names(@definitions, shown, unseen.union(shown)), quoting)
   [first, second else panic("it reworks all that the first does")]

@@ -219,7 +219,9 @@ test "a mistake's hidden steps are reworked if they follow from a reworked value
 test "a rounding that isn't shown makes no long way" {
   body =
     third.replace(`, a share of {p}`, "") + "ask: How many?\nanswer: 300 * yes / asked to 0 places"
-  expect marking("{body}\nmistake: rounded early = p * 300") == "100.00, 100.00"
+  expect marking("{body}\nmistake: rounded early = round(p, 2) * 300") == "100.00, 100.00"
+  expect marking("{body}\nmistake: rounded early = p * 300")
+    == "7: the mistake 'rounded early' {unseen}"
 }
 
 const verdict = `
