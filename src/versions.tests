@@ -471,3 +471,60 @@ test "a mistake is checked without an earlier answer's rounding, while a let kee
     `
   expect marking(center + body) == "11: the mistake 'added the gap' {unseen}"
 }
+
+const rivals = "the long way's answer is at least as near to the mistake"
+const strays = "could end up nearest to the right choice"
+
+test "numeric choices are rejected if correct work is nearer to a wrong one" {
+  // The choices are 3.83 and 3.76, and the long way gives 3.79.
+  body = `
+    draw: n from 71
+    draw: sigma from 4
+    draw: xbar from 101.8
+    let: se = sigma / sqrt(n) to 2 places
+    ask: A sample of {n} has mean {xbar}. The SD is {sigma}, so the standard error is {se}. Find z.
+    answer: (xbar - 100) / se to 2 places
+    mistake: used n - 1 = (xbar - 100) / (sigma / sqrt(n - 1))
+
+    `
+  expect marking(body + "style: choice") == "7: {rivals} 'used n - 1' as to the right choice"
+  expect marking(body) == "3.7900, 3.8300"
+}
+
+// The answer is 990 as displayed, and 1000 the long way.
+fn choices_of_3000(mistakes: [Str]) -> Text {
+  listed = mistakes.map(mistake => "mistake: {mistake} = {mistake}\n").join("")
+  marking("{third}ask: How many of 3000?\nanswer: p * 3000 to 0 places\nstyle: choice\n{listed}")
+}
+
+test "a tie between two choices could go to either" {
+  expect choices_of_3000(["1010"]) == "7: {rivals} '1010' as to the right choice"
+  expect choices_of_3000(["1011"]) == "1011 | 990*"
+  expect choices_of_3000(["p * 3000 - 20"]) == "7: the mistake 'p * 3000 - 20' {strays}"
+  expect choices_of_3000(["p * 3000 - 21"]) == "969 | 990*"
+}
+
+test "a result and the choices are rounded before they're compared" {
+  expect choices_of_3000(["1010.4"]) == "7: {rivals} '1010.4' as to the right choice"
+  expect choices_of_3000(["p * 3000 - 20.4"]) == "7: the mistake 'p * 3000 - 20.4' {strays}"
+}
+
+test "a mistake may end up nearest to another mistake's choice" {
+  expect choices_of_3000(["p * 3000 - 20", "985"]) == "970 | 985 | 990*"
+}
+
+test "a mistake can't be nearest to the right choice without a hidden rounding either" {
+  // The choices are 10.0 and 10.8, and the unrounded mean is halfway between them.
+  body = gave_the_mean.replace("median(a, b, c)", "c") + "style: choice"
+  expect marking(parcels + body) == "10: the mistake 'gave the mean' {strays}"
+}
+
+test "nearness isn't checked for numbers that are quoted among words" {
+  body = `
+    let: total = p * 3000 to 0 places
+    ask: How many of 3000?
+    answer: "About {total}"
+    mistake: slip = "About 1001"
+    `
+  expect marking(third + body) == "About 1001 | About 990*"
+}
