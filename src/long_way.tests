@@ -1,5 +1,6 @@
 // Sits drawn questions as a student who goes the long way. The student follows the rules in
 // README.md and NOTES.md one value at a time, and learns what's shown from the question's text.
+import big { Integer }
 import ./bank { BankError }
 import ./helpers { fixed, number }
 import ./numbers { Fixed }
@@ -138,20 +139,24 @@ fn check_numbers(seed: u64) -> Bool {
   differs
 }
 
+// Has the mistake read each rounded value that's hidden, magnified so that its rounding shows.
+fn Student.with_hidden(self, take mistake: Term) -> Term {
+  var sum = mistake
+  for i in 0..@sketch.entries.size {
+    if @is_rounded(i) and not @sees(i) {
+      sum = :apply(:plus, sum, :apply(:times, :name(i), :constant(fixed("10000"))))
+    }
+  }
+
+  sum
+}
+
 // Returns whether a rounding that the question doesn't show made a difference.
 fn check_mistake(seed: u64) -> Bool {
   var sketch = Sketch(seed)
   start = "answer: 0 * {sketch.term(:number).formula()} + "
   sitter = student(sketch, "{start}0 to 2 places") else return false
-
-  // The mistake reads each rounded value that's hidden, magnified so that its rounding shows.
-  var mistake = sketch.term(:number)
-  for i in 0..sketch.entries.size {
-    if sitter.is_rounded(i) and not sitter.sees(i) {
-      mistake = :apply(:plus, mistake, :apply(:times, :name(i), :constant(fixed("10000"))))
-    }
-  }
-
+  mistake = sitter.with_hidden(sketch.term(:number))
   typed = sitter.slips(mistake).map(slip => slip.numbers[0].round(2))
 
   // Each answer accepts just itself. It's on or beside something that the mistake leads to.
@@ -166,6 +171,48 @@ fn check_mistake(seed: u64) -> Bool {
 
   long = sitter.work(mistake).map(slip => slip.numbers[0].round(2))
   typed.any(each => each != typed[0] and each != long)
+}
+
+fn Term.plus(self, constant: Fixed) -> Term { :apply(:plus, self, :constant(constant)) }
+
+// Adding this makes a result positive, and far larger than any difference that rounding makes.
+fn huge() -> Fixed { fixed("1{"0".repeat(200)}") }
+
+// A result to 2 places, in hundredths.
+fn Result.units(self) -> Integer { @numbers[0].round(2).units }
+
+// Returns whether a version was rejected for which choice is nearest.
+fn check_nearest(seed: u64) -> Bool {
+  var sketch = Sketch(seed)
+  answer = sketch.term(:number).plus(huge())
+  sitter = student(sketch, "answer: {answer.formula()} to 2 places") else return false
+  mistake = sitter.with_hidden(sketch.term(:number)).plus(huge())
+  right = answer.work(sketch.displayed).units()
+  long = sitter.work(answer)?.units() else right
+  slips = sitter.slips(mistake).map(slip => slip.units())
+
+  // The wrong choice is moved to make a tie for the long way's answer or for a slip, or nearly one.
+  ties = [long.mul_int(2).sub(right)] + slips.map(slip => right.sub(slip.sub(slips[0]).mul_int(2)))
+  var matters = false
+  for wrong in Set.of(ties.flat_map(tie => [-1, 0, 1].map(nudge => tie.add_int(nudge)))) {
+    shift = wrong.sub(slips[0])
+    moved = mistake.plus(Fixed { units: shift, places: 2 })
+    is_fair = is_nearer(long, right, than: wrong)
+      and slips.all(slip => is_nearer(slip.add(shift), wrong, than: right))
+    ending = "answer: {answer.formula()} to 2 places\nmistake: slip = {moved.formula()}\n"
+
+    // Choices have to pass all that a typed answer does.
+    is_usable = sketch.question(ending) succeeds
+    is_kept = sketch.question(ending + "style: choice") succeeds
+    expect is_kept == (is_usable and is_fair)
+    if is_usable and not is_fair { matters = true }
+  }
+
+  matters
+}
+
+fn is_nearer(x: Integer, choice: Integer, than: Integer) -> Bool {
+  x.sub(choice).abs().compare(x.sub(than).abs()) < 0
 }
 
 // Returns whether the long way rejected a version.
@@ -226,6 +273,10 @@ test "a version is rejected just if a mistake earns marks, whatever roundings it
   _ = check_mistake(seed)
 }
 
+test "numeric choices are kept just if only correct work is nearest to the right one" (seed: u64) {
+  _ = check_nearest(seed)
+}
+
 test "words are kept just if they're fair to a student who goes the long way" (seed: u64) {
   _ = check_words(seed)
 }
@@ -240,4 +291,9 @@ test "the long way matters in plenty of the drawn questions" {
 test "so do roundings that a question doesn't show" {
   set_time_limit(120s)
   expect List.filled_by(5000, seed => u64(seed)).count(seed => check_mistake(seed)) > 20
+}
+
+test "so does which choice is nearest" {
+  set_time_limit(120s)
+  expect List.filled_by(500, seed => u64(seed)).count(seed => check_nearest(seed)) > 50
 }

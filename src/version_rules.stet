@@ -4,7 +4,7 @@ import ./choices { Choice, Choices }
 import ./formulas { Formula }
 import ./grading { Key, Worked, is_narrowest, shuts_out }
 import ./long_way { Quoting }
-import ./numbers { is_rounding_of }
+import ./numbers { Fraction, is_rounding_of }
 import ./templates { Action, Part, Step, Template }
 import ./values { Values, look }
 import ./versions { Question, Version }
@@ -62,7 +62,9 @@ pub spec fn is_marked_by(question: Question, part: Part, values: Values) -> Bool
       offers_words(choices, part, values) and are_fair_words(choices, part, values)
     } else {
       part.has_choices and any key: Key {
-        is_key_of(key, part, values) and offers_numbers(choices, key)
+        is_key_of(key, part, values)
+          and offers_numbers(choices, key)
+          and are_fair_numbers(key, part, values)
       }
     }
   }
@@ -122,6 +124,42 @@ pub spec fn offers_numbers(choices: Choices, key: Key) -> Bool {
           and is_rounding_of(choice.text, mistake.value.displayed, key.places)
       }
     }
+}
+
+// Whether correct work is always nearest to the right choice, and a listed mistake never is.
+pub spec fn are_fair_numbers(key: Key, part: Part, values: Values) -> Bool {
+  picks_right(key, key.answer.displayed)
+    and (if key.answer.long_way is some(long) { picks_right(key, long) })
+    and (every mistake in key.mistakes { picks_wrong_both(key, mistake.value) })
+    and picks_wrong_unseen(key, part, values)
+}
+
+// How far a student's result is from the choice for a value, once both are rounded as the choices
+// are. It's in units of their last place.
+pub spec fn distance(key: Key, x: Fraction, choice: Worked) -> Int {
+  (x.rounded_units(key.places) - choice.displayed.rounded_units(key.places)).abs()
+}
+
+// A tie could go to either choice, so a student with one isn't sure to pick right or to pick wrong.
+pub spec fn picks_right(key: Key, x: Fraction) -> Bool {
+  every mistake in key.mistakes { distance(key, x, key.answer) < distance(key, x, mistake.value) }
+}
+
+pub spec fn picks_wrong(key: Key, x: Fraction) -> Bool {
+  any mistake in key.mistakes { distance(key, x, mistake.value) < distance(key, x, key.answer) }
+}
+
+pub spec fn picks_wrong_both(key: Key, x: Worked) -> Bool {
+  picks_wrong(key, x.displayed) and if x.long_way is some(long) { picks_wrong(key, long) }
+}
+
+pub spec fn picks_wrong_unseen(key: Key, part: Part, values: Values) -> Bool {
+  part.long_way.unseen_ways(values) returns ways and every way in ways {
+    every mistake in part.mistakes {
+      (mistake.formula.number(way) returns value and picks_wrong(key, value))
+        or (mistake.formula.number(way) fails why and why != :too_large)
+    }
+  }
 }
 
 // Whether the choices are just the part's answer, marked right, and each of its mistakes.
