@@ -2,10 +2,6 @@
 
 ## Open questions
 
-- **Should a version be rejected if the long way lands nearer a wrong choice?** We keep it, and
-  don't check which choice is nearest, as numbers or quoted among words. With "1 of 3, a share of
-  0.33. How many of 3000?", the right choice is 990, and a mistake's 1001 is allowed beside it. A
-  student who works correctly to 1000 would pick that one, which goes against rule 2.
 - **Should there be a limit to how far the long way stretches a range?** There's none, and the range
   takes in all that's between the two answers. For `if(p > 0.33, 500, 100)`, where 1 / 3 is shown as
   0.33, it accepts 100 to 500. We could reject such a version, as we do if the answer is in words.
@@ -33,6 +29,8 @@
 5. No pool has the same question twice.
 6. The same bank and seed give the same pools.
 7. Every version meets its template's conditions, and I'm told of every pool that came up short.
+8. Among numeric choices, correct work is always nearest to the right one, and a listed mistake
+   never is.
 
 ## Other rules
 

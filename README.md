@@ -114,6 +114,13 @@ shows what it's worked out from, the mistake is also checked without that roundi
 choice, and its value in the JSON, keep the rounding. If the rounding is itself the mistake, use
 `round`.
 
+**Among numeric choices, a student picks the nearest,** after rounding their result to the choices'
+places. A tie could go to either. A version is rejected if the long way's answer could go to a wrong
+choice, or if a mistake, worked in any of the ways above, could go to the right one.
+
+Nearness isn't checked for numbers that are quoted among words, such as `"About {total}"`. Keep such
+choices apart with a condition, such as `require: abs(total - other) > 50`.
+
 **A mix of the two ways isn't covered.** A student who reworks some values and takes others as
 displayed may be marked wrong, or get full marks for a mistake.
 
@@ -153,7 +160,10 @@ Checked on every version, by checks that are proved to be enough:
   to the answer's places or any more.
 - With an answer in words, the long way never leads the answer to a wrong choice, or a mistake to
   the right one.
-- A mistake earns no marks without the hidden roundings that were found for it, as described above.
+- Among numeric choices, the answer is nearer to the right one than to any other, worked either way.
+  Each mistake is nearer to some wrong one.
+- A mistake earns no marks without the hidden roundings that were found for it, as described above,
+  and isn't nearest to the right numeric choice.
 - No two choices of a question read the same, and no two questions in a pool do.
 - Adding, subtracting, multiplying, dividing or comparing two fractions is exact. Each reduction to
   lowest terms is checked for a remainder.

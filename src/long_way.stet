@@ -10,6 +10,7 @@ pub type LongWay {
   in_prompt: Set<Text>,
   in_set: Set<Text>,              // the names that this part and the earlier ones show or ask for
   needed: Set<Text>,              // the names in the question's answer and mistakes
+  rounded: Set<Text>,             // the names that stand for a rounded number
   definitions: List<Definition>,  // empty if no rounding could make a difference to them
 }
 
@@ -24,10 +25,12 @@ pub fn LongWay.new(
   needed = Set.of(formulas.flat_map(formula => sources(formula)))
   has_rounding =
     leading_to(needed, definitions, _ => true).any(definition => definition.places is not none)
+  rounded = definitions.filter(definition => definition.places is not none)
   LongWay {
     in_prompt: Set.of(names_in(prompt)),
     in_set: Set.of(names_in(set)),
     needed,
+    rounded: Set.of(rounded.map(definition => copy definition.name)),
     definitions: if has_rounding { definitions } else { [] },
   }
 }
@@ -132,13 +135,7 @@ pub fn LongWay.unseen_ways(
   if @definitions.is_empty() { return [] }
 
   shown = @with_quoted(@in_prompt, displayed)
-  var unseen = Set<Text>()
-  for definition in @definitions {
-    if definition.places is not none and not shown.has(definition.name) {
-      unseen.add(definition.name)
-    }
-  }
-
+  unseen = @rounded.difference(shown)
   in_set = unseen.intersection(@with_quoted(@in_set, displayed))
   ways = @ways_without(in_set, shown, displayed, quoting)
   if in_set == unseen { ways } else { ways + @ways_without(unseen, shown, displayed, quoting) }

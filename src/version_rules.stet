@@ -128,10 +128,13 @@ pub spec fn offers_numbers(choices: Choices, key: Key) -> Bool {
 
 // Whether correct work is always nearest to the right choice, and a listed mistake never is.
 pub spec fn are_fair_numbers(key: Key, part: Part, values: Values) -> Bool {
+  picks_fairly(key) and picks_wrong_unseen(key, part, values)
+}
+
+pub spec fn picks_fairly(key: Key) -> Bool {
   picks_right(key, key.answer.displayed)
     and (if key.answer.long_way is some(long) { picks_right(key, long) })
-    and (every mistake in key.mistakes { picks_wrong_both(key, mistake.value) })
-    and picks_wrong_unseen(key, part, values)
+    and every mistake in key.mistakes { picks_wrong_both(key, mistake.value) }
 }
 
 // How far a student's result is from the choice for a value, once both are rounded as the choices
@@ -142,11 +145,15 @@ pub spec fn distance(key: Key, x: Fraction, choice: Worked) -> Int {
 
 // A tie could go to either choice, so a student with one isn't sure to pick right or to pick wrong.
 pub spec fn picks_right(key: Key, x: Fraction) -> Bool {
-  every mistake in key.mistakes { distance(key, x, key.answer) < distance(key, x, mistake.value) }
+  every mistake in key.mistakes {
+    distance(key, x, key.answer) < distance(key, x, mistake.value)
+  }
 }
 
 pub spec fn picks_wrong(key: Key, x: Fraction) -> Bool {
-  any mistake in key.mistakes { distance(key, x, mistake.value) < distance(key, x, key.answer) }
+  any mistake in key.mistakes {
+    distance(key, x, mistake.value) < distance(key, x, key.answer)
+  }
 }
 
 pub spec fn picks_wrong_both(key: Key, x: Worked) -> Bool {

@@ -1,9 +1,10 @@
 // Turns one draw of a template's values into fixed questions, or says why it can't be used.
+import big { Integer }
 import ./choices { Choice, Choices, WrongChoice }
 import ./formulas { Formula }
 import ./grading { Key, Mistake, MistakeAccepted, Worked }
 import ./long_way { Quoting, TooLong, attempt }
-import ./numbers { Places, Undefined }
+import ./numbers { Fraction, Places, Undefined }
 import ./templates { Definition, Part, Template }
 import ./values { Value, Values, look }
 import ./version_rules as rules
@@ -100,7 +101,10 @@ fn question(part: Part, values: Values, seed: u64) -> Question {
 
   key = numeric_key(part, places, values) catch TooLong {} { fail too_long(part) }
   if part.has_choices {
-    return Question { prompt, response: :choice(numeric_choices(part, key, seed)) }
+    choices = numeric_choices(part, key, seed)
+    check_nearest(part, key)
+    check_nearest_unseen(part, key, values) catch TooLong {} { fail too_long(part) }
+    return Question { prompt, response: :choice(choices) }
   }
 
   Question { prompt: "{prompt}\n{rounding_instruction(places)}", response: :number(key) }
@@ -173,6 +177,60 @@ fn numeric_choices(part: Part, key: Key, seed: u64) -> Choices {
   })
 
   arrange(part, key.answer.displayed.round(key.places).text(), wrong, seed)
+}
+
+// A student rounds their result as the choices are rounded, and picks the nearest. A result from
+// the displayed values is a choice itself, so only the other ways can go astray.
+fn check_nearest(part: Part, key: Key) {
+  claim succeeds == rules.picks_fairly(key)
+
+  if key.answer.long_way is some(long) and find_rival(key, long) is some(rival) {
+    reason = "the long way's answer is at least as near to the mistake '{rival.label}'"
+    fail Rejection { line: part.line, reason: "{reason} as to the right choice" }
+  }
+
+  for mistake in key.mistakes {
+    if mistake.value.long_way is some(long) and could_pick_right(key, long) {
+      fail nears_right_choice(part, mistake.label)
+    }
+  }
+}
+
+fn check_nearest_unseen(part: Part, key: Key, values: Values) {
+  claim if succeeds { rules.picks_wrong_unseen(key, part, values) }
+
+  for way in part.long_way.unseen_ways(values) {
+    for mistake in part.mistakes {
+      value = attempt(() => mistake.formula.number(way)) else continue
+      if could_pick_right(key, value) { fail nears_right_choice(part, mistake.label) }
+    }
+  }
+}
+
+fn nears_right_choice(part: Part, label: Str) -> Rejection {
+  reason = "the mistake '{label}' could end up nearest to the right choice"
+  Rejection { line: part.line, reason }
+}
+
+// Finds a mistake whose choice a student with this result could pick. A tie could go to either.
+fn find_rival(key: Key, x: Fraction) -> read Mistake? {
+  claim (result is none) == rules.picks_right(key, x)
+
+  to_right = distance(key, x, key.answer)
+  key.mistakes.first_where(mistake => distance(key, x, mistake.value).compare(to_right) <= 0)
+}
+
+fn could_pick_right(key: Key, x: Fraction) -> Bool {
+  claim result == not rules.picks_wrong(key, x)
+
+  to_right = distance(key, x, key.answer)
+  key.mistakes.all(mistake => to_right.compare(distance(key, x, mistake.value)) <= 0)
+}
+
+fn distance(key: Key, x: Fraction, choice: Worked) -> Integer {
+  claim result.value() == rules.distance(key, x, choice)
+
+  x.round(key.places).units.sub(choice.displayed.round(key.places).units).abs()
 }
 
 fn worded_choices(part: Part, values: Values, seed: u64) -> Choices {
