@@ -528,3 +528,56 @@ test "nearness isn't checked for numbers that are quoted among words" {
     `
   expect marking(third + body) == "About 1001 | About 990*"
 }
+
+const too_far =
+  "the long way's answer is too far from the displayed values' answer, so try showing more places"
+
+test "a version is rejected if the long way moves its answer too far" {
+  // z is 0.40 from the displayed share, and 0.20 the long way.
+  body = `
+    draw: x from 182
+    draw: n from 400
+    let: p = x / n to 2 places
+    ask: {x} of {n} agree, a share of {p}. What is z, against 0.45?
+    answer: (p - 0.45) / sqrt(0.45 * 0.55 / n) to 2 places
+    tolerance: 1%
+    `
+  expect marking(body) == "6: {too_far}"
+  expect marking(body.replace("x / n to 2", "x / n to 3")) == "0.1989, 0.2031"
+  expect marking("{third}ask: How many more?\nanswer: if(p > 0.33, 500, 100) to 0 places")
+    == "7: {too_far}"
+}
+
+// The share is shown to 1 place.
+fn rough_share(yes: Int, asked: Int, answer: Str) -> Text {
+  marking("""
+    draw: yes from {yes}
+    draw: asked from {asked}
+    let: p = yes / asked to 1 place
+    ask: \{yes\} of \{asked\} agree, a share of \{p\}. How many would agree?
+    answer: {answer}
+    """)
+}
+
+test "the long way may move an answer by a tenth, its tolerance or one in its last place" {
+  expect rough_share(11, 100, "p * 300 to 0 places") == "30.00, 33.00"
+  expect rough_share(9, 100, "p * -300 to 0 places") == "-30.00, -27.00"
+  expect rough_share(111, 1000, "p * 300 to 0 places") == "6: {too_far}"
+  expect rough_share(111, 1000, "p * 300 to 0 places\ntolerance: 11%") == "26.70, 33.30"
+  expect rough_share(111, 1000, "p * 300 to 0 places\ntolerance: 10.9%") == "6: {too_far}"
+  expect rough_share(1, 8, "p * 40 to 0 places") == "4.00, 5.00"
+  expect rough_share(1, 8, "p * 41 to 0 places") == "6: {too_far}"
+}
+
+test "the limit is the same for numeric choices" {
+  choices = "p * 300 to 0 places\nstyle: choice\nmistake: counted the others = (1 - p) * 300"
+  expect rough_share(11, 100, choices) == "270 | 30*"
+  expect rough_share(12, 100, choices) == "6: {too_far}"
+}
+
+test "a root's error doesn't take an answer past the limit, but any exact excess does" {
+  // The root of 0.121 is a tenth more than that of 0.1, and the root of 0.081 a tenth less.
+  expect rough_share(each(121, 81), 1000, "sqrt({each(1..30)} * p) to 3 places") != "6: {too_far}"
+  expect rough_share(122, 1000, "sqrt(p) to 3 places") == "6: {too_far}"
+  expect rough_share(11, 100, "p * 300 - 0.1^50 to 0 places") == "6: {too_far}"
+}
