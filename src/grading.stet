@@ -2,7 +2,7 @@
 part proofs/grading
 
 import big { Integer }
-import ./numbers { Fixed, Fraction, Places, ten_to }
+import ./numbers { Fixed, Fraction, Places, Precision, ten_to }
 
 pub type Percent = Fixed where not it.units.negative
 
@@ -146,7 +146,11 @@ fn accepted_range(answer: Fraction, places: Places, tolerance: Percent) -> Range
 
 // What a formula comes to from the displayed values, and the long way if it has a value that way.
 // Most have no long way, so it's behind a pointer to keep a large pool small.
-pub data Worked { displayed: Fraction, long_way: Frozen<Fraction>? }
+pub data Worked {
+  displayed: Fraction,
+  long_way: Frozen<Fraction>?,
+  precision: Precision = :exact,  // of the gap between the two
+}
 
 spec fn Worked.is_result(self, x: Fraction) -> Bool {
   x == @displayed or (@long_way is some(long) and x == long)
@@ -209,6 +213,30 @@ spec fn is_within(narrow: Range, wide: Range) -> Bool {
     and narrow.high.places == wide.high.places
     and wide.low.units.value() <= narrow.low.units.value()
     and narrow.high.units.value() <= wide.high.units.value()
+}
+
+// Whether the long way moves the answer by no more than the largest of its tolerance, a tenth of
+// its size, and one in its last place.
+pub spec fn is_steady(answer: Worked, places: Int, tolerance: Percent) -> Bool {
+  long = answer.long_way else return true
+
+  // These three are over a common denominator.
+  (n, d) = (answer.displayed.numerator.value(), answer.displayed.denominator.value())
+  one = d * long.denominator.value()
+  size = n.abs() * long.denominator.value()
+  gap = (long.numerator.value() * d - n * long.denominator.value()).abs()
+  is_at_most(
+    gap * (10.power(tolerance.places) * 100),
+    size * tolerance.units.value(),
+    answer.precision,
+  )
+    or is_at_most(gap * 10, size, answer.precision)
+    or is_at_most(gap * 10.power(places), one, answer.precision)
+}
+
+// Numbers that come from roots count as equal if they agree to 40 digits.
+spec fn is_at_most(a: Int, b: Int, precision: Precision) -> Bool {
+  a <= b or (precision is :rooted and (a - b) * 10.power(40) <= a)
 }
 
 // What a student gets by making one of the listed mistakes.

@@ -99,3 +99,24 @@ test "every rounding of the answer is in the range" (answer: Small, places: Few,
   expect typed.compare(accepted.low.fraction()) >= 0
     and typed.compare(accepted.high.fraction()) <= 0
 }
+
+type Tenths = Int where 0 <= it <= 300
+
+test "the long way may move an answer as far as the limit, and no further" (
+  answer: Small,
+  places: Few,
+  tenths: Tenths,
+) {
+  displayed = Fraction.of_int(answer).div(number("70"))
+  tolerance = fixed("{tenths / 10}.{tenths % 10}")
+  var limit = number("0.1").pow(Fraction.of_int(places))
+  for percent in [tolerance.fraction(), number("10")] {
+    share = displayed.abs().mul(percent).div(number("100"))
+    if share.compare(limit) > 0 { limit = share }
+  }
+
+  factor = number(each("0", "0.5", "0.999999", "1", "1.000001", "2"))
+  long = displayed.add(limit.mul(factor).mul(number(each("1", "-1"))))
+  is_kept = Key(Worked { displayed, long_way: Frozen.of(long) }, places, tolerance, []) succeeds
+  expect is_kept == (factor.compare(number("1")) <= 0)
+}

@@ -2,6 +2,7 @@
 // is defined, learns which are shown from the question's text, and works either way.
 import ./helpers { number, template }
 import ./numbers { Fraction, Undefined }
+import ./templates { Template }
 import ./versions { Question, Rejection, Version }
 
 type Number = Int where 1 <= it <= 40
@@ -92,10 +93,16 @@ fn Sketch.quiz(self) -> Quiz {
   Quiz { sources, start, answer, mistake: @mistake.among(usable) }
 }
 
-// The last question, or none if the version is rejected.
+// The last question, or none if it's rejected. The others are left out, so that they can't be.
 fn Quiz.question(self, ending: Str) -> Question? {
-  version = Version(template(@start + ending), [0, 0, 0], 0) catch Rejection(_) { return none }
-  version.questions[version.questions.size - 1]
+  whole = template(@start + ending)
+  last = Template { ..whole, parts: [whole.parts[whole.parts.size - 1]] }
+  Version(last, [0, 0, 0], 0).questions[0] catch Rejection(_) { return none }
+}
+
+// The last prompt, or none if a formula has no value. The long way can't move an answer of 0.
+fn Quiz.prompt(self) -> Text? {
+  @question("answer: 0 * ({@answer.formula()}) + {@needs()} to 0 places")?.prompt
 }
 
 data Student { sources: List<Source>, prompt: Text, goes_long_way: Bool }
@@ -130,9 +137,9 @@ fn Student.work(self, calculation: Calculation) -> Fraction fails Undefined {
 
 // The result from the displayed values, and then the long way. Every value is positive until it's
 // rounded, so the long way has a result if the displayed values do.
-fn Quiz.results(self, question: Question, calculation: Calculation) -> List<Fraction> {
+fn Quiz.results(self, prompt: Text, calculation: Calculation) -> List<Fraction> {
   [false, true].map(goes_long_way => {
-    Student { sources: @sources, prompt: question.prompt, goes_long_way }.work(calculation)
+    Student { sources: @sources, prompt, goes_long_way }.work(calculation)
   })
 }
 
@@ -149,11 +156,19 @@ fn Quiz.needs(self) -> Text { "0 * ({@mistake.formula()})" }
 test "a number is marked fairly, whichever way a student works" (sketch: Sketch) {
   quiz = sketch.quiz()
   ending = "answer: {quiz.answer.formula()} + {quiz.needs()} to {sketch.places} places\n"
-  question = quiz.question(ending) else return
+  prompt = quiz.prompt() else return
+  answers = quiz.results(prompt, quiz.answer)
+  gap = answers[1].sub(answers[0]).abs()
+  is_too_far = is_above(gap, answers[0].mul(number("0.1")))
+    and is_above(gap, number("0.1").pow(Fraction.of_int(sketch.places)))
+  made = quiz.question(ending)
+  expect (made is none) == is_too_far
+
+  question = made else return
   :number(key) = question.response else panic("it's numeric")
   (low, high) = (key.range.low.fraction(), key.range.high.fraction())
 
-  right = responses(quiz.results(question, quiz.answer), sketch.places)
+  right = responses(answers, sketch.places)
   expect right.all(typed => not is_above(low, typed) and not is_above(typed, high))
 
   // There's no tolerance, so each end is a right response, rounded outward.
@@ -162,7 +177,7 @@ test "a number is marked fairly, whichever way a student works" (sketch: Sketch)
 
   // Besides the drawn mistake, try ones that just miss the answer.
   for (calculation, slip) in [(quiz.mistake, "0"), (quiz.answer, "0.1"), (quiz.answer, "-1")] {
-    results = quiz.results(question, calculation).map(x => x.add(number(slip)))
+    results = quiz.results(prompt, calculation).map(x => x.add(number(slip)))
     earns_marks = responses(results, sketch.places)
       .any(typed => not is_above(low, typed) and not is_above(typed, high))
     mistake = "mistake: slip = {calculation.formula()} + {slip}"
@@ -172,10 +187,9 @@ test "a number is marked fairly, whichever way a student works" (sketch: Sketch)
 
 test "an answer in words is marked fairly, whichever way a student works" (sketch: Sketch) {
   quiz = sketch.quiz()
-  question =
-    quiz.question("answer: {quiz.answer.formula()} + {quiz.needs()} to 0 places") else return
-  answers = quiz.results(question, quiz.answer)
-  mistakes = quiz.results(question, quiz.mistake)
+  prompt = quiz.prompt() else return
+  answers = quiz.results(prompt, quiz.answer)
+  mistakes = quiz.results(prompt, quiz.mistake)
 
   // The line is drawn close to one of the results, where the way of working matters most.
   for close in answers + mistakes {

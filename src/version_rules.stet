@@ -2,7 +2,7 @@
 // code that makes a version.
 import ./choices { Choice, Choices }
 import ./formulas { Formula }
-import ./grading { Key, Worked, is_narrowest, shuts_out }
+import ./grading { Key, Worked, is_narrowest, is_steady, shuts_out }
 import ./long_way { Quoting }
 import ./numbers { Fraction, is_rounding_of }
 import ./templates { Action, Part, Step, Template }
@@ -74,6 +74,7 @@ pub spec fn is_marked_by(question: Question, part: Part, values: Values) -> Bool
 pub spec fn is_key_of(key: Key, part: Part, values: Values) -> Bool {
   part.answer.places == key.places
     and is_narrowest(key.range, key.answer, key.places, part.tolerance)
+    and is_steady(key.answer, key.places, part.tolerance)
     and key.mistakes.size == part.mistakes.size
     and shuts_out_unseen(key, part, values)
     and part.long_way.values(values) returns reworked
