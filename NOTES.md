@@ -2,9 +2,6 @@
 
 ## Open questions
 
-- **Should there be a limit to how far the long way stretches a range?** There's none, and the range
-  takes in all that's between the two answers. For `if(p > 0.33, 500, 100)`, where 1 / 3 is shown as
-  0.33, it accepts 100 to 500. We could reject such a version, as we do if the answer is in words.
 - **Should a mix of the two ways be covered?** It isn't. If a question shows 1 in 3 as 0.33, and 8 ×
   0.33 as 3, a student who finds `binompdf(3, 8, 1 / 3)` gets 0.2731, and only 0.2717 is accepted.
 - **Should a version be kept if the long way ends in words that aren't on offer?** Say the answer
@@ -31,6 +28,8 @@
 7. Every version meets its template's conditions, and I'm told of every pool that came up short.
 8. Among numeric choices, correct work is always nearest to the right one, and a listed mistake
    never is.
+9. The long way never moves a kept version's answer by more than the largest of its tolerance, 10%
+   of its size and one in its last place.
 
 ## Other rules
 
@@ -52,6 +51,8 @@
 - A mistake with several roundings that its question doesn't show is checked without all of them,
   and without just those that this part or an earlier one shows or asks for. No other mix is tried.
 - An answer in words is also rejected if it and a mistake come to the same words the long way.
+- If the long way moves an answer too far, that's the reason in the report, even if a mistake would
+  also earn full marks.
 - Numeric choices all have the answer's places, and a wrong one has to be outside the tolerance too.
 - Each place in a pool goes to the best of five usable versions: the one whose answers, and then
   whose drawn values, the pool has used least. So values aren't uniformly distributed.

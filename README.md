@@ -102,6 +102,9 @@ and `round` still rounds.
 - The stated answer, the tolerance and the choices come from the displayed values.
 - The range stretches just enough to accept the long way's answer too, whether that's unrounded,
   rounded as asked, or given to one or two more places.
+- A version is rejected if the two ways' unrounded answers differ by more than the largest of the
+  tolerance, 10% of the size of the displayed values' answer, and one in the answer's last place.
+  Exactly that much is allowed. This goes for numeric choices too. Showing more places helps.
 - Mistakes are worked both ways, and a version is rejected if either falls in the stretched range.
   That includes numeric choices.
 - With an answer in words, a version is rejected if the long way leads the answer to a wrong choice,
@@ -156,6 +159,8 @@ Proved:
 
 Checked on every version, by checks that are proved to be enough:
 - Its values meet all of its template's conditions, and no value changes once it's set.
+- The long way moves a numeric answer by no more than the limit above. If the answer comes from a
+  root or a logarithm, that's to 40 digits.
 - A range accepts none of its question's mistakes, worked either way, whether unrounded or rounded
   to the answer's places or any more.
 - With an answer in words, the long way never leads the answer to a wrong choice, or a mistake to

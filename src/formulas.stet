@@ -111,7 +111,7 @@ fn as_numbers(value: Value) -> List<Fraction> {
   if value is :list(items) { items.map(item => item.fraction()) } else { [as_number(value)] }
 }
 
-fn precision_of(value: Value) -> Precision {
+pub fn precision_of(value: Value) -> Precision {
   match value {
     :rooted(_) => :rooted
     :reworked(unrounded, _) => precision_of(unrounded)

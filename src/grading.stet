@@ -239,10 +239,31 @@ spec fn is_at_most(a: Int, b: Int, precision: Precision) -> Bool {
   a <= b or (precision is :rooted and (a - b) * 10.power(40) <= a)
 }
 
+fn moves_too_far(answer: Worked, places: Places, tolerance: Percent) -> Bool {
+  claim result == not is_steady(answer, places, tolerance)
+
+  long = answer.long_way else return false
+  (n, d) = (answer.displayed.numerator, answer.displayed.denominator)
+  gap = long.numerator.mul(d).sub(n.mul(long.denominator)).abs()
+  size = n.abs().mul(long.denominator)
+  hundred = ten_to(tolerance.places).mul_int(100)
+  exceeds(gap.mul_int(10), size, answer.precision)
+    and exceeds(gap.mul(hundred), size.mul(tolerance.units), answer.precision)
+    and exceeds(gap.mul(ten_to(places)), d.mul(long.denominator), answer.precision)
+}
+
+fn exceeds(a: Integer, b: Integer, precision: Precision) -> Bool {
+  claim result == not is_at_most(a.value(), b.value(), precision)
+
+  a.compare(b) > 0 and (precision is :exact or a.sub(b).mul(ten_to(40)).compare(a) > 0)
+}
+
 // What a student gets by making one of the listed mistakes.
 pub data Mistake { label: Text, value: Worked }
 
 pub data MistakeAccepted { label: Text }
+
+pub data MovedTooFar {}
 
 // The marking of one numeric question.
 pub type Key {
@@ -282,10 +303,13 @@ pub fn Key.new(answer: Worked, places: Places, tolerance: Percent, mistakes: [Mi
     stays_near(result.range, answer.displayed, places, tolerance)
   }
 
-  // A key is only refused for a mistake that would earn marks.
-  claim fails == any mistake in mistakes {
-    not shuts_out_both(range_for_both(answer, places, tolerance), mistake.value, places)
-  }
+  // A key is only refused if the long way moves its answer too far, or a mistake would earn marks.
+  claim succeeds
+    == (is_steady(answer, places, tolerance) and every mistake in mistakes {
+      shuts_out_both(range_for_both(answer, places, tolerance), mistake.value, places)
+    })
+
+  if moves_too_far(answer, places, tolerance) { fail MovedTooFar {} }
 
   range = range_for_both(answer, places, tolerance)
   if mistakes.first_where(mistake => range.could_accept_either(mistake.value, places))

@@ -45,7 +45,7 @@ fn both_ways(displayed: Str, long_way: Str) -> Worked {
 }
 
 fn stretched(long_way: Str) -> Text {
-  accepted = Key(both_ways("50", long_way), 1, fixed("2"), []).range
+  accepted = range_for_both(both_ways("50", long_way), 1, fixed("2"))
   "{accepted.low} to {accepted.high}"
 }
 

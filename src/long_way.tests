@@ -116,10 +116,10 @@ fn student(sketch: Sketch, ending: Str) -> Student? {
 // Returns whether the long way made a difference.
 fn check_numbers(seed: u64) -> Bool {
   var sketch = Sketch(seed)
-  answer = sketch.term(:number)
+  answer = sketch.term(:number).plus(huge())
   mistakes: List<Term> = [sketch.term(:number), sketch.term(:number)]
 
-  // The mistakes are moved far enough away that they never reject the version.
+  // The answer is so large, and the mistakes so far from it, that the version is never rejected.
   far = "1{"0".repeat(400)}"
   ending = "answer: {answer.formula()} to 2 places\n"
     + mistakes.map(mistake => "mistake: slip = {mistake.formula()} + {far}\n").join("")

@@ -1,7 +1,7 @@
 // What a version owes to its template. These definitions are only for claims, and use none of the
 // code that makes a version.
 import ./choices { Choice, Choices }
-import ./formulas { Formula }
+import ./formulas { Formula, precision_of }
 import ./grading { Key, Worked, is_narrowest, is_steady, shuts_out }
 import ./long_way { Quoting }
 import ./numbers { Fraction, is_rounding_of }
@@ -107,10 +107,18 @@ pub spec fn comes_to(formula: Formula, worked: Worked, values: Values, reworked:
   formula.number(values) returns displayed and worked.displayed == displayed and match reworked {
     none => worked.long_way is none
     some(long_values) => match worked.long_way {
-      some(long) => formula.number(long_values) returns exact and long == exact
+      some(long) => formula.number(long_values) returns exact
+        and long == exact
+        and (worked.precision is :exact
+          or is_rooted(formula, values)
+          or is_rooted(formula, long_values))
       none => formula.number(long_values) fails why and why != :too_large
     }
   }
+}
+
+spec fn is_rooted(formula: Formula, values: Values) -> Bool {
+  formula.evaluate(values) returns value and precision_of(value) is :rooted
 }
 
 // Whether the choices are just the key's answer, marked right, and each of its mistakes.

@@ -1,8 +1,8 @@
 // Turns one draw of a template's values into fixed questions, or says why it can't be used.
 import big { Integer }
 import ./choices { Choice, Choices, WrongChoice }
-import ./formulas { Formula }
-import ./grading { Key, Mistake, MistakeAccepted, Worked }
+import ./formulas { Formula, as_number, precision_of }
+import ./grading { Key, Mistake, MistakeAccepted, MovedTooFar, Worked }
 import ./long_way { Quoting, TooLong, attempt }
 import ./numbers { Fraction, Places, Undefined }
 import ./templates { Definition, Part, Template }
@@ -118,9 +118,13 @@ fn rounding_instruction(places: Places) -> Text {
 fn both_ways(formula: Formula, values: Values, reworked: Values?) -> Worked {
   claim if succeeds { rules.comes_to(formula, result, values, reworked) }
 
-  displayed = formula.number(values)
+  value = formula.evaluate(values)
+  displayed = as_number(value)
   long_values = reworked else return Worked { displayed, long_way: none }
-  Worked { displayed, long_way: attempt(() => Frozen.of(formula.number(long_values))) }
+  long = attempt(() => formula.evaluate(long_values))
+    else return Worked { displayed, long_way: none }
+  precision = precision_of(value).along_with(precision_of(long))
+  Worked { displayed, long_way: Frozen.of(as_number(long)), precision }
 }
 
 fn numeric_key(part: Part, places: Places, values: Values) -> Key {
@@ -140,8 +144,11 @@ fn numeric_key(part: Part, places: Places, values: Values) -> Key {
     mistakes.push(Mistake { label: mistake.label, value })
   }
 
-  key = Key(answer, places, part.tolerance, mistakes) catch MistakeAccepted { label } {
-    fail earns_marks(part, label)
+  key = Key(answer, places, part.tolerance, mistakes) catch refusal {
+    fail match refusal {
+      MovedTooFar(_) => too_far_apart(part)
+      MistakeAccepted(accepted) => earns_marks(part, accepted.label)
+    }
   }
 
   check_unseen_numbers(part, key, values)
@@ -157,6 +164,11 @@ fn check_unseen_numbers(part: Part, key: Key, values: Values) {
       if key.range.could_accept(value, key.places) { fail earns_marks_unseen(part, mistake.label) }
     }
   }
+}
+
+fn too_far_apart(part: Part) -> Rejection {
+  reason = "the long way's answer is too far from the displayed values' answer"
+  Rejection { line: part.line, reason: "{reason}, so try showing more places" }
 }
 
 fn earns_marks(part: Part, label: Str) -> Rejection {
