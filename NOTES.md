@@ -12,9 +12,6 @@
   value is just on a boundary may fall on the wrong side of a comparison, `floor`, `ceil` or a
   rounding. `normcdf(invnorm(0.005)) = 0.005` and `exp(-1.5) / exp(-1) = exp(-0.5)` are both false.
   We keep such a version. We could reject any that's decided past about the ninth digit.
-- **Should a short pool of linked sets be searched harder?** A set that's taken may use up the parts
-  of two others, and we don't go back on it. So another seed may fill a pool that's reported as
-  short after every combination was tried.
 
 ## Rules that must always hold
 
@@ -56,7 +53,8 @@
 - Numeric choices all have the answer's places, and a wrong one has to be outside the tolerance too.
 - Each place in a pool goes to the best of five usable versions: the one whose answers, and then
   whose drawn values, the pool has used least. So values aren't uniformly distributed.
-- If the tries allow it, every combination of draws is tried before a pool is called short.
+- If the tries allow it, every combination of draws is tried before a pool is called short. A linked
+  set that's taken may use up the parts of several others, and is never given back.
 - A pool doesn't change when other templates are edited or moved. It does if its own is renamed.
 - The first error in a bank stops the run. Template names have to differ by more than case.
 - `--out` can't be the bank, and is replaced whole or not at all.

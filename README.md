@@ -9,7 +9,8 @@ store fixed questions. It throws out any version where a typical mistake would e
 
 The pools go to standard output if there's no `--out`. The seed is 1 unless you give one. A report
 goes to standard error. For each template that gave too few versions, it says which lines rejected
-how many draws, and whether more `--tries` (1,000 for each version wanted) could help.
+how many draws, and whether more `--tries` (1,000 for each version wanted) could help. If it lost a
+linked set as a duplicate, the report adds that another seed may give more.
 
 | Exit code | Meaning |
 |-|-|

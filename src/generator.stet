@@ -17,10 +17,16 @@ pub data Outcome {
   pool: Pool,
   tried: Int,
   tried_all: Bool,  // every combination of the draws
+  has_linked_sets: Bool,
   rejections: Map<Rejection, Int>,
 }
 
 pub fn Outcome.is_short(self) -> Bool { @pool.versions.size < @wanted }
+
+// A set that's taken may use up the parts of several others, so the order of the draws matters.
+pub fn Outcome.lost_a_set_as_duplicate(self) -> Bool {
+  @has_linked_sets and @rejections.any((rejection, _) => rejection.reason == duplicate)
+}
 
 // A template's name has no slash, so these are unique in a bank.
 pub fn Outcome.version_id(self, version: Int) -> Text { "{@name}/{version + 1}" }
@@ -66,6 +72,7 @@ pub fn generate(template: Template, seed: u64, tries: Count) -> Outcome uses not
     pool,
     tried: search.deck.dealt,
     tried_all: search.deck.has_dealt_all(),
+    has_linked_sets: template.parts.size > 1,
     rejections: search.rejections,
   }
 }

@@ -170,6 +170,52 @@ test "a search that was cut short says so" with scenarios {
   })
 }
 
+const sets = `
+  template: sets
+  versions: 2
+  draw: a from 1 to 2
+  draw: b from 1 to 2
+  require: a + b < 4
+  part: double
+    ask: Double {a}.
+    answer: 2 * a to 0 places
+  part: treble
+    ask: Treble {b}.
+    answer: 3 * b to 0 places
+  `
+
+test "a short pool that lost a linked set as a duplicate suggests another seed" with scenarios {
+  with_bank(sets, () => {
+    result = run_command("bank --format gift --seed 6")
+    expect result.exit_code == 1 and result.stdout.count("Double") == 1
+    expect result.stderr.lines()[0]
+      == "sets: only 1 of 2 versions from 4 draws, which is every combination; another seed may give more"
+
+    // It's good advice, and a full pool doesn't need it.
+    expect run_command("bank --seed 1").stderr == "sets: 2 versions (2 of 4 draws rejected)\n"
+
+    write_file(
+      "bank",
+      sets
+        .replace("b from 1 to 2", "b from 1")
+        .replace("a from 1 to 2", "a from 1 to 99")
+        .replace("< 4", "> 0"),
+    )
+    expect run_command("bank --tries 2").stderr.lines()[0]
+      == "sets: only 1 of 2 versions from 4 draws, and a higher --tries may find more; another seed may give more"
+  })
+}
+
+test "other short pools don't suggest another seed" with scenarios {
+  no_duplicates = sets.replace("< 4", "< 3")
+  one_part = sets.cut_text("part: treble").0.replace("versions: 2", "versions: 3")
+  with_bank(each(no_duplicates, one_part), () => {
+    result = run_command("bank")
+    expect result.exit_code == 1
+      and result.stderr.lines()[0].ends_with("which is every combination")
+  })
+}
+
 test "a pool depends on the seed, and not on the other templates" with scenarios {
   wide = squares.replace("to 4", "to 4000")
   with_bank(wide, () => {

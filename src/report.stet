@@ -23,7 +23,8 @@ fn describe(outcome: Outcome) -> List<Text> {
     "and a higher --tries may find more"
   }
 
-  heading = "{outcome.name}: only {outcome.pool.versions.size.with_commas()} of {wanted} from {draws}, {effort}"
+  hint = if outcome.lost_a_set_as_duplicate() { "; another seed may give more" } else { "" }
+  heading = "{outcome.name}: only {outcome.pool.versions.size.with_commas()} of {wanted} from {draws}, {effort}{hint}"
   reasons = outcome.rejections.entry_list().sorted_by(entry => (-entry.value, entry.key.line))
   [heading] + reasons.map(
     entry => "  {entry.value.with_commas()} rejected at line {entry.key.line}: {entry.key.reason}"
