@@ -2,16 +2,9 @@
 
 ## Open questions
 
-- **Should a mix of the two ways be covered?** It isn't. If a question shows 1 in 3 as 0.33, and 8 ×
-  0.33 as 3, a student who finds `binompdf(3, 8, 1 / 3)` gets 0.2731, and only 0.2717 is accepted.
-- **Should a version be kept if the long way ends in words that aren't on offer?** Say the answer
-  turns from "Yes" to "Nearly", and the other choice is "No". We reject it, as that student has no
-  right choice to pick.
-- **Should a version be rejected when an approximate value sits on a boundary?** `exp`, roots other
-  than square ones and the continuous distributions have at most 15 digits. So a formula whose true
-  value is just on a boundary may fall on the wrong side of a comparison, `floor`, `ceil` or a
-  rounding. `normcdf(invnorm(0.005)) = 0.005` and `exp(-1.5) / exp(-1) = exp(-0.5)` are both false.
-  We keep such a version. We could reject any that's decided past about the ninth digit.
+- **Should "another seed may give more" also follow a search that `--tries` cut short?** We add it
+  for any short pool that lost a linked set as a duplicate, since it's true of them all. It could be
+  kept for those whose report says "every combination".
 
 ## Rules that must always hold
 
@@ -47,7 +40,8 @@
   to or from one that's reworked.
 - A mistake with several roundings that its question doesn't show is checked without all of them,
   and without just those that this part or an earlier one shows or asks for. No other mix is tried.
-- An answer in words is also rejected if it and a mistake come to the same words the long way.
+- An answer in words is also rejected if the long way ends in words that aren't on offer, or if it
+  and a mistake come to the same words the long way.
 - If the long way moves an answer too far, that's the reason in the report, even if a mistake would
   also earn full marks.
 - Numeric choices all have the answer's places, and a wrong one has to be outside the tolerance too.

@@ -78,7 +78,8 @@ quotes such as `"({low}, {high})"`, and these functions:
 Arithmetic is exact, and halves round away from zero. Square roots have 60 digits and logarithms 60
 places, and results that come from them count as equal if they agree to 40. Other roots, `exp` and
 the continuous distributions are approximate, to about 9 digits or better. So two results from these
-that are equal on paper may compare as unequal, though mirrored tails do match.
+that are equal on paper may compare as unequal, though mirrored tails do match. A version isn't
+rejected for having such a value on a boundary.
 
 **An answer can only use what its question shows.** It's an error for it to depend on a draw or a
 rounded `let` that the student can't see. Quoting a rounded `let` in the choices shows it, but
