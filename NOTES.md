@@ -2,9 +2,7 @@
 
 ## Open questions
 
-- **Should "another seed may give more" also follow a search that `--tries` cut short?** We add it
-  for any short pool that lost a linked set as a duplicate, since it's true of them all. It could be
-  kept for those whose report says "every combination".
+None.
 
 ## Rules that must always hold
 
@@ -20,6 +18,10 @@
    never is.
 9. The long way never moves a kept version's answer by more than the largest of its tolerance, 10%
    of its size and one in its last place.
+10. Values that belong together stay together. No pairing drops, repeats or moves a value, in a
+    formula or in a prompt.
+11. An answer is worked from the very digits that its question shows for a data set, and correct
+    work gets full marks either way.
 
 ## Other rules
 
@@ -29,13 +31,21 @@
   forms. Case counts.
 - A version is rejected if any of its formulas has no value from the displayed values, even a
   mistake's, or a choice is blank.
-- A step with no value the long way stays as displayed, and the other steps are still reworked.
+- A step with no value the long way stays as displayed, and the other steps are still reworked. A
+  data set is one step, so it stays as displayed if any of its values has none.
 - For the long way, a value's sources are the names in every branch of its formula, so a constant
   has all of them shown. A value is shown if the prompt has it, or has words that quote it in the
   branch that's taken. Choices don't count.
 - An answer needs each draw or rounded `let` to be shown by its own `{name}`. A bank is refused if
   the prompt has it only inside other words, such as `let: counts = "{yes} of {asked}"`.
 - Words that a prompt shows, such as an earlier verdict, are never reworked.
+- A `let` that only names a data set, or picks one by `if`, can be shown if all of its branches can.
+  Showing it shows the one that it picked. The long way keeps that pick, and reworks its values.
+- `corr`, `slope`, `intercept`, `sort` and `at` refuse a single number in place of a data set, and
+  `at` refuses a data set of positions. Neither `[…]` nor pairs can mix numbers with data sets.
+- A data set of one value isn't a single number, so it only pairs with another of one value.
+- What's worked out from an `if` between different sizes can't be paired either, even with itself.
+- Drawn words that have `{xs, ys}` are shown just as they're written, braces and all.
 - The long way, a rounded value that the prompt doesn't show loses its rounding only if it's a step
   to or from one that's reworked.
 - A mistake with several roundings that its question doesn't show is checked without all of them,
@@ -49,6 +59,8 @@
   whose drawn values, the pool has used least. So values aren't uniformly distributed.
 - If the tries allow it, every combination of draws is tried before a pool is called short. A linked
   set that's taken may use up the parts of several others, and is never given back.
+- The hint about another seed follows any short pool that lost a linked set as a duplicate, even if
+  `--tries` cut its search short.
 - A pool doesn't change when other templates are edited or moved. It does if its own is renamed.
 - The first error in a bank stops the run. Template names have to differ by more than case.
 - `--out` can't be the bank, and is replaced whole or not at all.
