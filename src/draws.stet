@@ -4,7 +4,7 @@ import big { Integer }
 import scan { Scanner }
 import ./formula_parser { eat_keyword, parse_number, parse_quoted, parse_whole, unexpected }
 import ./numbers { Fixed, ten_to }
-import ./values { Kind, Value, invalid }
+import ./values { Kind, ListKind, Value, invalid }
 
 // `length` is set if the draw is a list of numbers.
 pub type Draw { options: Options, length: Length? }
@@ -85,7 +85,8 @@ fn units_at(number: Fixed, places: Size) -> Integer {
 }
 
 pub fn Draw.kind(self) -> Kind {
-  if @length is not none { :list } else if @options is :words(_) { :words } else { :decimal }
+  if @length is some(size) { return :list(ListKind { size, can_be_shown: true }) }
+  if @options is :words(_) { :words } else { :decimal }
 }
 
 // Whatever its words have between braces, such as x in "over {x}".

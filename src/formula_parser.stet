@@ -4,7 +4,8 @@ import scan { Scanner }
 import ./formulas { Arithmetic, Comparison, Formula }
 import ./functions { Function }
 import ./numbers { Fixed }
-import ./values { Invalid, Kind, Scope, Wording, eat_name, invalid, kind_of }
+import ./pairing { common_size }
+import ./values { Invalid, Kind, ListKind, Scope, Wording, eat_name, invalid, kind_of }
 
 // A formula's kind is never :decimal, since only a definition can say how a number is shown.
 pub data Parsed { formula: Formula, kind: Kind }
@@ -23,11 +24,34 @@ pub fn parse_formula(edit input: Scanner, scope: Scope) -> Parsed {
 }
 
 pub fn Parsed.of_kind(take self, kind: Kind) -> Formula {
-  if @kind != kind {
-    fail invalid("expected {kind.description}, but found {@kind.description}")
+  if @kind != kind { fail wrong_kind(kind, @kind) }
+  @formula
+}
+
+fn wrong_kind(wanted: Kind, found: Kind) -> Invalid {
+  invalid("expected {wanted.description()}, but found {found.description()}")
+}
+
+fn unrounded_list(size: Int?) -> Kind { :list(ListKind { size, can_be_shown: false }) }
+
+// The sizes of the lists among these operands. The others have to be numbers.
+fn list_sizes(operands: [Kind]) -> List<Int?> {
+  var sizes = List<Int?>()
+  for kind in operands {
+    match kind {
+      :list(list) => sizes.push(list.size)
+      :number => {}
+      :decimal | :words | :truth => fail wrong_kind(:number, kind)
+    }
   }
 
-  @formula
+  sizes
+}
+
+// What comes of working these operands value by value.
+fn worked_kind(operands: [Kind]) -> Kind {
+  sizes = list_sizes(operands)
+  if sizes.is_empty() { :number } else { unrounded_list(common_size(sizes)) }
 }
 
 pub fn unexpected(input: Scanner, wanted: Str) -> Invalid {
@@ -118,8 +142,8 @@ fn parse_comparison(edit input: Scanner, scope: Scope) -> Parsed fails Invalid |
 }
 
 fn combine(operation: Arithmetic, take left: Parsed, take right: Parsed) -> Parsed {
-  formula = Formula.arithmetic(operation, left.of_kind(:number), right.of_kind(:number))
-  Parsed { formula, kind: :number }
+  kind = worked_kind([left.kind, right.kind])
+  Parsed { formula: :arithmetic(operation, take left.formula, take right.formula), kind }
 }
 
 fn parse_sum(edit input: Scanner, scope: Scope) -> Parsed fails Invalid | TooDeep {
@@ -153,8 +177,8 @@ fn parse_power(edit input: Scanner, scope: Scope) -> Parsed fails Invalid | TooD
   max_depth 200
 
   if input.eat_token("-") {
-    formula = Formula.negative(parse_power(edit input, scope).of_kind(:number))
-    return Parsed { formula, kind: :number }
+    Parsed { formula, kind } = parse_power(edit input, scope)
+    return Parsed { formula: :negative(formula), kind: worked_kind([kind]) }
   }
 
   base = parse_operand(edit input, scope)
@@ -195,9 +219,8 @@ fn parse_arguments(edit input: Scanner, scope: Scope) -> List<Parsed> fails Inva
 fn call(name: Str, arguments: [Parsed]) -> Parsed {
   if name == "if" {
     [condition, a, b] = arguments else fail invalid("if takes a comparison and two results")
-    formula =
-      Formula.conditional((copy condition).of_kind(:truth), a.formula, (copy b).of_kind(a.kind))
-    return Parsed { formula, kind: a.kind }
+    formula = Formula.conditional((copy condition).of_kind(:truth), a.formula, b.formula)
+    return Parsed { formula, kind: either_kind(a.kind, b.kind) }
   }
 
   function = Function.from_name(name) else fail invalid("there's no function named '{name}'")
@@ -205,10 +228,21 @@ fn call(name: Str, arguments: [Parsed]) -> Parsed {
     fail invalid("{name} takes {arity.with_noun("number", "numbers")}")
   }
 
-  formulas = arguments.map(argument => {
-    is_data = argument.kind is :list and function.arity is none
-    if is_data { argument.formula } else { (copy argument).of_kind(:number) }
-  })
+  formula = Formula.call(function, arguments.map(argument => argument.formula))
+  kinds = arguments.map(argument => argument.kind)
+  if function.arity is not none { return Parsed { formula, kind: worked_kind(kinds) } }
 
-  Parsed { formula: :call(function, formulas), kind: :number }
+  _ = list_sizes(kinds)  // A summary pools its lists, so they may have any sizes.
+  Parsed { formula, kind: :number }
+}
+
+// What's known of an `if`, whichever branch it takes.
+fn either_kind(a: Kind, b: Kind) -> Kind {
+  if a is :list(first) and b is :list(second) {
+    size = if first.size == second.size { first.size } else { none }
+    return :list(ListKind { size, can_be_shown: first.can_be_shown and second.can_be_shown })
+  }
+
+  if a != b { fail wrong_kind(a, b) }
+  a
 }

@@ -2,7 +2,11 @@ import scan
 import ./helpers { fixed, number }
 import ./values { Value, Values }
 
-const scope: Scope = Map.of_pairs([("x", :decimal), ("xs", :list), ("side", :words)])
+const scope: Scope = Map.of_pairs([
+  ("x", :decimal),
+  ("xs", :list(ListKind { size: 2, can_be_shown: true })),
+  ("side", :words),
+])
 
 fn parse(text: Str) -> Parsed {
   var input = scan.new(text)
@@ -75,7 +79,7 @@ test "slips are explained" {
   expect problem("y + 1") == "'y' isn't defined above this line"
   expect problem("sqr(x)") == "there's no function named 'sqr'"
   expect problem("tcdf(x)") == "tcdf takes 2 numbers"
-  expect problem(each("sqrt(xs)", "xs + 1")) == "expected a number, but found a list"
+  expect problem(each("sqrt(xs) > 1", "xs + 1 = xs")) == "expected a number, but found a list"
   expect problem(each(`side < "a"`, "if(x > 1, 1, side)")) == "expected a number, but found words"
   expect problem("x and x > 1") == "expected a comparison, but found a number"
   expect problem("(x + 1") == "expected ')' at the end"

@@ -2,6 +2,7 @@
 // way for one to fail is to have no value, as when it divides by zero.
 import ./functions { Function }
 import ./numbers { Fraction, Precision, Undefined, max_bits }
+import ./pairing { pair_up }
 import ./values { Value, Values, Wording, look }
 
 pub type Formula =
@@ -66,11 +67,11 @@ pub fn Formula.evaluate(self, values: Values) -> Value fails Undefined {
     :constant(number) => :number(number)
     :words(wording) => :words(wording.fill(values))
     :name(name) => values.get(name) else panic("the name was in scope")
-    :negative(a) => {
-      value = a.evaluate(values)
-      computed(as_number(value).neg(), precision_of(value))
+    :negative(a) => value_by_value([a.evaluate(values)], row => negated(row[0]))
+    :arithmetic(operation, a, b) => {
+      operands = [a.evaluate(values), b.evaluate(values)]
+      value_by_value(operands, row => operation.apply(row[0], row[1]))
     }
-    :arithmetic(operation, a, b) => operation.apply(a.evaluate(values), b.evaluate(values))
     :comparison(comparison, a, b) =>
       :truth(comparison.holds(a.evaluate(values), b.evaluate(values)))
     :opposite(a) => :truth(not a.is_true(values))
@@ -79,8 +80,11 @@ pub fn Formula.evaluate(self, values: Values) -> Value fails Undefined {
     :conditional(condition, a, b) => {
       if condition.is_true(values) { a.evaluate(values) } else { b.evaluate(values) }
     }
-    :call(function, arguments) =>
-      call(function, arguments.map(argument => argument.evaluate(values)))
+    :call(function, formulas) => {
+      arguments = formulas.map(formula => formula.evaluate(values))
+      if function.arity is none { return call(function, arguments) }
+      value_by_value(arguments, row => call(function, row))
+    }
   }
 }
 
@@ -103,20 +107,48 @@ pub fn as_number(value: Value) -> Fraction {
     :number(number) | :rooted(number) => number
     :reworked(unrounded, _) => as_number(unrounded)
     :decimal(shown) => shown.fraction()
-    :list(_) | :words(_) | :truth(_) => panic("the parser checked for a number")
+    :list(_) | :unrounded_list(_) | :words(_) | :truth(_) =>
+      panic("the parser checked for a number")
   }
 }
 
 fn as_numbers(value: Value) -> List<Fraction> {
-  if value is :list(items) { items.map(item => item.fraction()) } else { [as_number(value)] }
+  match value {
+    :list(items) => items.map(item => item.fraction())
+    :unrounded_list(items) => items.map(item => as_number(item))
+    else => [as_number(value)]
+  }
+}
+
+// Returns none if it isn't a list.
+fn items_of(value: Value) -> List<Value>? {
+  match value {
+    :list(items) => items.map(item => Value.decimal(item))
+    :unrounded_list(items) => items
+    else => none
+  }
+}
+
+// `work` takes single numbers. Lists go first with first, and a number goes with all their values.
+fn value_by_value(operands: [Value], work: fn([Value]) -> Value fails Undefined) -> Value {
+  if not operands.any(operand => operand is :list(_) | :unrounded_list(_)) { return work(operands) }
+
+  size = operands.filter_map(operand => items_of(operand))[0].size
+  columns = operands.map(operand => items_of(operand) else List.filled(size, operand))
+  :unrounded_list(pair_up(columns).map(row => work(row)))
 }
 
 pub fn precision_of(value: Value) -> Precision {
   match value {
     :rooted(_) => :rooted
     :reworked(unrounded, _) => precision_of(unrounded)
+    :unrounded_list(items) => shared_precision(items)
     else => :exact
   }
+}
+
+fn shared_precision(values: [Value]) -> Precision {
+  if values.any(value => precision_of(value) is :rooted) { :rooted } else { :exact }
 }
 
 fn computed(take number: Fraction, precision: Precision) -> Value {
@@ -127,9 +159,10 @@ fn computed(take number: Fraction, precision: Precision) -> Value {
   }
 }
 
+fn negated(value: Value) -> Value { computed(as_number(value).neg(), precision_of(value)) }
+
 fn call(function: Function, arguments: [Value]) -> Value {
-  is_rooted = arguments.any(argument => precision_of(argument) is :rooted)
-  precision: Precision = if is_rooted { :rooted } else { :exact }
+  precision = shared_precision(arguments)
   number = function.apply(arguments.flat_map(argument => as_numbers(argument)), precision)
   computed(number, function.precision else precision)
 }

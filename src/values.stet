@@ -9,15 +9,22 @@ pub type Value =
   | decimal(Fixed)
   | reworked(Frozen<Value>, Fixed)  // calculated with unrounded, and quoted as a decimal
   | list(List<Fixed>)
+  | unrounded_list(List<Value>)  // each is a single number, with its own precision
   | words(Text)
   | truth(Bool)
 
-pub table Kind | description: Str | can_be_shown: Bool {
-  number       | "a number"       | false
-  decimal      | "a number"       | true
-  list         | "a list"         | true
-  words        | "words"          | true
-  truth        | "a comparison"   | false
+pub type Kind = number | decimal | list(ListKind) | words | truth
+
+// `size` is none if it depends on which branch an `if` takes.
+pub data ListKind { size: Int?, can_be_shown: Bool }
+
+pub fn Kind.description(self) -> Str {
+  match self {
+    :number | :decimal => "a number"
+    :list(_) => "a list"
+    :words => "words"
+    :truth => "a comparison"
+  }
 }
 
 pub type Values = Map<Text, Value>
@@ -72,12 +79,11 @@ const braces = ascii_set(`{}`)
 const brace_advice = `write {name} to show a value, and {{ or }} for a brace`
 
 fn check_can_be_shown(name: Str, kind: Kind) {
-  if kind is :number {
-    fail invalid("'{name}' is shown, so end its definition with 'to 2 places' or the like")
-  }
-
-  if not kind.can_be_shown {
-    fail invalid("'{name}' is {kind.description}, which can't be shown")
+  match kind {
+    :number | :list(ListKind { can_be_shown: false, .. }) =>
+      fail invalid("'{name}' is shown, so end its definition with 'to 2 places' or the like")
+    :truth => fail invalid("'{name}' is {kind.description()}, which can't be shown")
+    :decimal | :list(_) | :words => {}
   }
 }
 
@@ -109,7 +115,8 @@ fn show(value: Value) -> Text {
     :decimal(number) | :reworked(_, number) => number.text()
     :list(items) => items.map(item => item.text()).join(", ")
     :words(text) => text
-    :number(_) | :rooted(_) | :truth(_) => panic("parsing refuses a value that can't be shown")
+    :number(_) | :rooted(_) | :unrounded_list(_) | :truth(_) =>
+      panic("parsing refuses a value that can't be shown")
   }
 }
 

@@ -1,6 +1,11 @@
 import ./helpers { fixed }
 
-const scope: Scope = Map.of_pairs([("μ", :decimal), ("xs", :list), ("z", :number), ("ok", :truth)])
+const scope: Scope = Map.of_pairs([
+  ("μ", :decimal),
+  ("xs", :list(ListKind { size: 2, can_be_shown: true })),
+  ("z", :number),
+  ("ok", :truth),
+])
 
 fn problem(text: Str) -> Text {
   _ = Wording.parse(text, scope) catch e { return e.message }
