@@ -192,6 +192,11 @@ fn parse_operand(edit input: Scanner, scope: Scope) -> Parsed fails Invalid | To
     return inner
   }
 
+  if input.eat_token("[") {
+    items = parse_items(edit input, scope, "]").map(item => (copy item).of_kind(:number))
+    return Parsed { kind: unrounded_list(items.size), formula: :list(items) }
+  }
+
   if input.eat_token("\"") {
     return Parsed { formula: :words(Wording.parse(parse_quoted(edit input), scope)), kind: :words }
   }
@@ -203,17 +208,19 @@ fn parse_operand(edit input: Scanner, scope: Scope) -> Parsed fails Invalid | To
   start = input
   name = eat_name(edit input)
   if name.is_empty() or keywords.has(name) { fail unexpected(start, "a number, a name or '('") }
-  if input.eat_token("(") { return call(name, parse_arguments(edit input, scope)) }
+  if input.eat_token("(") { return call(name, parse_items(edit input, scope, ")")) }
 
   kind = kind_of(name, scope)
   Parsed { formula: :name(name), kind: if kind is :decimal { :number } else { kind } }
 }
 
-fn parse_arguments(edit input: Scanner, scope: Scope) -> List<Parsed> fails Invalid | TooDeep {
-  var arguments: List<Parsed> = [parse_or(edit input, scope)]
-  while input.eat_token(",") { arguments.push(parse_or(edit input, scope)) }
-  if not input.eat_token(")") { fail unexpected(input, "',' or ')'") }
-  arguments
+// Reads one or more formulas with commas between them, and the bracket that closes them.
+fn parse_items(edit input: Scanner, scope: Scope, closer: Str) -> List<Parsed>
+    fails Invalid | TooDeep {
+  var items: List<Parsed> = [parse_or(edit input, scope)]
+  while input.eat_token(",") { items.push(parse_or(edit input, scope)) }
+  if not input.eat_token(closer) { fail unexpected(input, "',' or '{closer}'") }
+  items
 }
 
 fn call(name: Str, arguments: [Parsed]) -> Parsed {
@@ -221,6 +228,17 @@ fn call(name: Str, arguments: [Parsed]) -> Parsed {
     [condition, a, b] = arguments else fail invalid("if takes a comparison and two results")
     formula = Formula.conditional((copy condition).of_kind(:truth), a.formula, b.formula)
     return Parsed { formula, kind: either_kind(a.kind, b.kind) }
+  }
+
+  if name == "sort" {
+    [Parsed { formula, kind: :list(list) }] = arguments else fail invalid("sort takes one list")
+    return Parsed { formula: :sorted(formula), kind: unrounded_list(list.size) }
+  }
+
+  if name == "at" {
+    [Parsed { formula, kind: :list(_) }, Parsed { formula: position, kind: :number }] =
+      arguments else fail invalid("at takes a list and a number")
+    return Parsed { formula: :item(formula, position), kind: :number }
   }
 
   function = Function.from_name(name) else fail invalid("there's no function named '{name}'")

@@ -17,6 +17,9 @@ pub type Formula =
   | either(Formula, Formula)
   | conditional(Formula, Formula, Formula)
   | call(Function, List<Formula>)
+  | list(List<Formula>)
+  | sorted(Formula)
+  | item(list: Formula, position: Formula)
 
 pub type Arithmetic = add | subtract | multiply | divide | power
 
@@ -40,12 +43,12 @@ pub fn Formula.readings(self, is_seen: Bool = false) -> List<Reading> {
     :constant(_) => []
     :words(wording) => wording.names().map(name => Reading { name, is_quoted: is_seen })
     :name(name) => [Reading { name, is_quoted: is_seen }]
-    :negative(a) | :opposite(a) => a.readings()
-    :arithmetic(_, a, b) | :comparison(_, a, b) | :both(a, b) | :either(a, b) =>
+    :negative(a) | :opposite(a) | :sorted(a) => a.readings()
+    :arithmetic(_, a, b) | :comparison(_, a, b) | :both(a, b) | :either(a, b) | :item(a, b) =>
       a.readings() + b.readings()
     :conditional(condition, a, b) =>
       condition.readings() + a.readings(is_seen) + b.readings(is_seen)
-    :call(_, arguments) => arguments.flat_map(argument => argument.readings())
+    :call(_, items) | :list(items) => items.flat_map(item => item.readings())
   }
 }
 
@@ -85,6 +88,9 @@ pub fn Formula.evaluate(self, values: Values) -> Value fails Undefined {
       if function.arity is none { return call(function, arguments) }
       value_by_value(arguments, row => call(function, row))
     }
+    :list(items) => :unrounded_list(items.map(item => item.evaluate(values)))
+    :sorted(list) => :unrounded_list(in_order(as_items(list.evaluate(values))))
+    :item(list, position) => item_at(as_items(list.evaluate(values)), position.number(values))
   }
 }
 
@@ -127,6 +133,23 @@ fn items_of(value: Value) -> List<Value>? {
     :unrounded_list(items) => items
     else => none
   }
+}
+
+fn as_items(value: Value) -> List<Value> {
+  items_of(value) else panic("the parser checked for a list")
+}
+
+fn in_order(items: [Value]) -> List<Value> {
+  var keyed = items.map(item => (as_number(item), item))
+  keyed.sort_with((a, b) => a.0.compare(b.0) < 0)
+  keyed.map(((_, item)) => item)
+}
+
+// Counts from 1. However far out of range a position is, it has no value and isn't just too long.
+fn item_at(items: [Value], position: Fraction) -> Value {
+  whole = position.to_int() catch _ { fail Undefined.outside_domain }
+  if not (1 <= whole <= items.size) { fail Undefined.outside_domain }
+  items[whole - 1]
 }
 
 // `work` takes single numbers. Lists go first with first, and a number goes with all their values.

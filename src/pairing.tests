@@ -1,6 +1,7 @@
 // Tries data sets through whole templates, as a teacher writes them.
 import ./bank { BankError }
 import ./formulas { as_number }
+import ./functions { Function }
 import ./helpers { template }
 import ./values { Value }
 import ./versions { Rejection, Version }
@@ -74,6 +75,74 @@ test "an if between different sizes is worked with single numbers, and never wit
     == "an 'if' between lists of different sizes can't be paired with a list"
 }
 
+test "a data set can be written out, as one or more numbers" {
+  expect outcome("[1 / 2, n, sum(xs) - 3] * ys") == "5 80 60"
+  expect outcome("[n] + 1") == "3"
+  expect outcome("[n] + xs") == "a list of 1 can't be paired with a list of 3"
+  expect outcome("count([1, 1 / 0])") == "the formula has no value, as it divides by zero"
+  expect outcome("[]") == "expected a number, a name or '(' at ']'"
+  expect outcome("[1, 2") == "expected ',' or ']' at the end"
+  expect outcome(each("[1, xs]", "[[1]]")) == "expected a number, but found a list"
+  expect outcome("[".repeat(500)) == "the formula is nested too deeply"
+}
+
+test "sort makes a new data set, from least to greatest" {
+  expect outcome("sort(xs) * 10 + xs") == "13 21 32"
+  expect outcome("sort([0.5, -7, 1 / 3, 0.50, sqrt(n)])") == "-7 0.33 0.50 0.50 1.41"
+  expect outcome("sort(uneven)") == "1 2 3"
+  expect outcome("sort(uneven) + xs").starts_with("an 'if' between lists of different sizes")
+  expect outcome(each("sort(n)", "sort(xs, ys)")) == "sort takes one list"
+}
+
+test "at counts from 1" {
+  expect outcome("[at(ys, 1), at(ys, sqrt(n)^2), at(uneven, 3.0)]") == "10 40 2"
+  expect outcome("at(xs, {each("0", "-1", "4", "1.5", "10^30")})")
+    == "the formula has no value, as a function or a power is undefined there"
+  expect outcome(each("at(xs)", "at(n, 1)", "at(xs, xs)")) == "at takes a list and a number"
+}
+
+test "a value keeps its own precision, wherever it's moved" {
+  expect value("at(sort([sqrt(n), 1]), 1) < 1 + 0.1^50") == :truth(true)
+  expect value("at(sort([2 / sqrt(8), 0]), 2) = at([1, 3] / [1, 18]^[1, 0.5], 2)") == :truth(true)
+}
+
+const numbers: List<Text> = ["0", "1", "3", "7", "-2", "0.5", "1 / 3", "sqrt(2)", "ln(1.5)"]
+
+type Pick = Int where 0 <= it <= 8
+type Rows = List<[Pick; 3]> where 1 <= it.size <= 4
+
+// In the pattern, A, B and C are the operands. Those that are single come from the first row.
+fn check_as_single_numbers(pattern: Str, rows: Rows, are_single: [Bool; 3]) {
+  var whole: Text = pattern, singly = List.filled(rows.size, copy pattern)
+  for c, letter in ["A", "B", "C"] {
+    column = rows.map(row => numbers[(if are_single[c] { rows[0] } else { row })[c]])
+    whole =
+      whole.replace(letter, if are_single[c] { "({column[0]})" } else { "[{column.join(", ")}]" })
+    for at, number in column { singly[at] = singly[at].replace(letter, "({number})") }
+  }
+
+  if not whole.contains("[") { return }
+  expected = singly.map(formula => value(formula)) catch Rejection(_) {
+    expect value(whole) fails Rejection { .. }
+    return
+  }
+
+  expect value(whole) == :unrounded_list(expected)
+}
+
+test "each value comes out just as it would for single numbers" (
+  rows: Rows,
+  are_single: [Bool; 3],
+) {
+  calls = Function.all.filter_map(function => {
+    "{function.name}({["A", "B", "C"][..try function.arity].join(", ")})"
+  })
+
+  for pattern in calls + ["A + B", "A - B", "A * B", "A / B", "A ^ B", "-A"] {
+    check_as_single_numbers(pattern, rows, are_single)
+  }
+}
+
 // The prompt's first line, or why the bank is refused.
 fn prompt(body: Str) -> Text {
   made = version(body) catch BankError(e) { return e.message }
@@ -81,7 +150,15 @@ fn prompt(body: Str) -> Text {
 }
 
 test "a data set that's worked out can't be shown, though one that's only picked can" {
-  worked = each("xs + 0", "-xs", "round(xs, 0)", "if(n = 2, xs, 2 * xs)", "if(n = 2, 2 * xs, xs)")
+  worked = each(
+    "xs + 0",
+    "-xs",
+    "round(xs, 0)",
+    "[1, 2]",
+    "sort(xs)",
+    "if(n = 2, xs, 2 * xs)",
+    "if(n = 2, 2 * xs, xs)",
+  )
   expect prompt("let: it = {worked}\nask: \{it\}")
     == "'it' is shown, so end its definition with 'to 2 places' or the like"
   expect prompt("let: it = {each("xs", "(xs)", "uneven")}\nask: \{it\}") == "3, 1, 2"
