@@ -2,7 +2,7 @@
 // and not as thousands of rejected versions.
 import scan { Scanner }
 import ./formulas { Arithmetic, Comparison, Formula }
-import ./functions { Function }
+import ./functions { Fit, Function }
 import ./numbers { Fixed }
 import ./pairing { common_size }
 import ./values { Invalid, Kind, ListKind, Scope, Wording, eat_name, invalid, kind_of }
@@ -239,6 +239,13 @@ fn call(name: Str, arguments: [Parsed]) -> Parsed {
     [Parsed { formula, kind: :list(_) }, Parsed { formula: position, kind: :number }] =
       arguments else fail invalid("at takes a list and a number")
     return Parsed { formula: :item(formula, position), kind: :number }
+  }
+
+  if Fit.from_name(name) is some(fit) {
+    [Parsed { formula: xs, kind: :list(a) }, Parsed { formula: ys, kind: :list(b) }] =
+      arguments else fail invalid("{name} takes two lists")
+    _ = common_size([a.size, b.size])
+    return Parsed { formula: :fit(fit, xs, ys), kind: :number }
   }
 
   function = Function.from_name(name) else fail invalid("there's no function named '{name}'")

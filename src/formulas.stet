@@ -1,6 +1,6 @@
 // Formulas and how they're worked out. The parser has checked their names and kinds, so the only
 // way for one to fail is to have no value, as when it divides by zero.
-import ./functions { Function }
+import ./functions { Fit, Function, Sample }
 import ./numbers { Fraction, Precision, Undefined, max_bits }
 import ./pairing { pair_up }
 import ./values { Value, Values, Wording, look }
@@ -17,6 +17,7 @@ pub type Formula =
   | either(Formula, Formula)
   | conditional(Formula, Formula, Formula)
   | call(Function, List<Formula>)
+  | fit(Fit, Formula, Formula)
   | list(List<Formula>)
   | sorted(Formula)
   | item(list: Formula, position: Formula)
@@ -44,8 +45,9 @@ pub fn Formula.readings(self, is_seen: Bool = false) -> List<Reading> {
     :words(wording) => wording.names().map(name => Reading { name, is_quoted: is_seen })
     :name(name) => [Reading { name, is_quoted: is_seen }]
     :negative(a) | :opposite(a) | :sorted(a) => a.readings()
-    :arithmetic(_, a, b) | :comparison(_, a, b) | :both(a, b) | :either(a, b) | :item(a, b) =>
+    :arithmetic(_, a, b) | :comparison(_, a, b) | :both(a, b) | :either(a, b) =>
       a.readings() + b.readings()
+    :fit(_, a, b) | :item(a, b) => a.readings() + b.readings()
     :conditional(condition, a, b) =>
       condition.readings() + a.readings(is_seen) + b.readings(is_seen)
     :call(_, items) | :list(items) => items.flat_map(item => item.readings())
@@ -88,6 +90,7 @@ pub fn Formula.evaluate(self, values: Values) -> Value fails Undefined {
       if function.arity is none { return call(function, arguments) }
       value_by_value(arguments, row => call(function, row))
     }
+    :fit(fit, xs, ys) => fitted(fit, as_sample(xs.evaluate(values)), as_sample(ys.evaluate(values)))
     :list(items) => :unrounded_list(items.map(item => item.evaluate(values)))
     :sorted(list) => :unrounded_list(in_order(as_items(list.evaluate(values))))
     :item(list, position) => item_at(as_items(list.evaluate(values)), position.number(values))
@@ -124,6 +127,10 @@ fn as_numbers(value: Value) -> List<Fraction> {
     :unrounded_list(items) => items.map(item => as_number(item))
     else => [as_number(value)]
   }
+}
+
+fn as_sample(list: Value) -> Sample {
+  Sample { numbers: as_numbers(list), precision: precision_of(list) }
 }
 
 // Returns none if it isn't a list.
@@ -188,6 +195,10 @@ fn call(function: Function, arguments: [Value]) -> Value {
   precision = shared_precision(arguments)
   number = function.apply(arguments.flat_map(argument => as_numbers(argument)), precision)
   computed(number, function.precision else precision)
+}
+
+fn fitted(fit: Fit, xs: Sample, ys: Sample) -> Value {
+  computed(fit.apply(xs, ys), fit.precision else xs.precision.along_with(ys.precision))
 }
 
 fn Arithmetic.apply(self, a: Value, b: Value) -> Value {

@@ -5,6 +5,7 @@ import ./distributions {
 }
 import ./logarithms
 import ./numbers { Fraction, Places, Precision, Undefined, max_bits }
+import ./pairing { pair_up }
 
 // One with no arity takes one or more numbers or lists, as a single data set. One with no precision
 // has that of its arguments. A float's 15 digits are too few to settle, so they count as exact.
@@ -78,6 +79,30 @@ pub fn Function.apply(self, xs: [Fraction], precision: Precision = :exact) -> Fr
   }
 }
 
+// The functions of two data sets that are paired. The line is the one that predicts ys from xs.
+pub table Fit | precision: Precision? {
+  corr        | :rooted
+  slope       | none
+  intercept   | none
+}
+
+pub data Sample { numbers: List<Fraction>, precision: Precision }
+
+pub fn Fit.apply(self, xs: Sample, ys: Sample) -> Fraction {
+  precision = xs.precision.along_with(ys.precision)
+  pairs = pair_up([deviations(xs.numbers, xs.precision), deviations(ys.numbers, ys.precision)])
+  products = sum(pairs.map(pair => pair[0].mul(pair[1])), precision)
+  spread = squared_deviations(xs.numbers, xs.precision)
+  match self {
+    :corr => products.div(spread.mul(squared_deviations(ys.numbers, ys.precision)).sqrt())
+    :slope => products.div(spread)
+    :intercept => {
+      rise = products.div(spread).mul(mean(xs.numbers, xs.precision))
+      precision.sub(mean(ys.numbers, ys.precision), rise)
+    }
+  }
+}
+
 fn natural(x: Fraction) -> Int {
   if x.sign() < 0 { fail Undefined.outside_domain }
   x.to_int()
@@ -110,10 +135,13 @@ fn mean(xs: [Fraction], precision: Precision) -> Fraction {
   sum(xs, precision).div(Fraction.of_int(xs.size))
 }
 
-fn squared_deviations(xs: [Fraction], precision: Precision) -> Fraction {
+fn deviations(xs: [Fraction], precision: Precision) -> List<Fraction> {
   center = mean(xs, precision)
-  deviations = xs.map(x => precision.sub(x, center))
-  sum(deviations.map(deviation => deviation.mul(deviation)), precision)
+  xs.map(x => precision.sub(x, center))
+}
+
+fn squared_deviations(xs: [Fraction], precision: Precision) -> Fraction {
+  sum(deviations(xs, precision).map(deviation => deviation.mul(deviation)), precision)
 }
 
 fn factorial(n: Int) -> Integer {

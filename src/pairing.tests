@@ -106,6 +106,55 @@ test "a value keeps its own precision, wherever it's moved" {
   expect value("at(sort([2 / sqrt(8), 0]), 2) = at([1, 3] / [1, 18]^[1, 0.5], 2)") == :truth(true)
 }
 
+test "a line is fitted to paired data" {
+  expect outcome("[corr(xs, ys), slope(xs, ys), intercept(xs, ys)]") == "-0.98 -15 53.33"
+  expect outcome("[corr(ys, xs), slope(ys, xs), intercept(ys, xs)]") == "-0.98 -0.06 3.50"
+  expect outcome("{each("corr", "slope", "intercept")}(2 * xs, longer)")
+    == "a list of 3 can't be paired with a list of 4"
+  expect outcome("corr(uneven, uneven)").starts_with("an 'if' between lists of different sizes")
+  expect outcome(each("slope(xs)", "slope(xs, n)", "slope(xs, ys, ys)")) == "slope takes two lists"
+}
+
+test "no line fits equal xs, and equal ys have no correlation" {
+  flat = each("[4, 4, 4]", "xs / sqrt(2 * xs^2)")
+  undefined =
+    each("corr({flat}, ys)", "corr(xs, {flat})", "slope({flat}, ys)", "intercept([1], [2])")
+  expect outcome(undefined) == "the formula has no value, as it divides by zero"
+  expect value("slope(xs, {flat}) = 0 and intercept(xs, {flat}) = at({flat}, 1)") == :truth(true)
+}
+
+test "a root in one data set doesn't blur the other" {
+  expect value("corr(1 + xs / 10^50, sqrt(n) * xs) = 1") == :truth(true)
+}
+
+type Coordinate = Int where -20 <= it <= 20
+type Points = List<(Coordinate, Coordinate)> where 1 <= it.size <= 8
+
+// A least-squares line is the one whose residuals add up to 0, and do when weighted by x.
+test "the line is the least-squares one, and r is its slope in standard units" (points: Points) {
+  scale = each("1", "1 / 7", "sqrt(3)")
+  (x, y) = ([0] + points.map(point => Int(point.0)), [0] + points.map(point => Int(point.1)))
+  if x.all(each => each == 0) or y.all(each => each == 0) { return }
+
+  body = """
+    let: x = {x} * {scale}
+    let: y = {y}
+    let: residuals = y - intercept(x, y) - slope(x, y) * x
+    require: sum(residuals) = 0 and sum(residuals * x) = 0
+    require: corr(x, y) = slope(x, y) * sd(x) / sd(y) and -1 <= corr(x, y) <= 1
+    require: corr(x, 5 - 2 * x) = -1
+    ask: Ready?
+    """
+  expect version(body) succeeds
+}
+
+test "the new functions' names are free for values" {
+  name = each("corr", "slope", "intercept", "sort", "at")
+  body =
+    "let: {name} = 2\nrequire: {name} * at(sort(xs), {name}) = slope(xs, 4 * xs) * corr(xs, xs)"
+  expect version("{body}\nask: Ready?") succeeds
+}
+
 const numbers: List<Text> = ["0", "1", "3", "7", "-2", "0.5", "1 / 3", "sqrt(2)", "ln(1.5)"]
 
 type Pick = Int where 0 <= it <= 8
