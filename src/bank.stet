@@ -3,14 +3,14 @@ import scan { Scanner }
 import unicode
 import ./draws { Draw }
 import ./formula_parser {
-  eat_keyword, keywords, parse_formula, parse_number, parse_whole, unexpected,
+  eat_keyword, keywords, parse_formula, parse_number, parse_whole, unexpected, wrong_kind,
 }
 import ./grading { Percent, no_tolerance }
 import ./long_way { LongWay }
 import ./numbers { Places }
 import ./prompts { PartText, build_prompt }
 import ./templates { Count, Definition, MistakeFormula, Part, Step, Template }
-import ./values { Invalid, Kind, Scope, Wording, eat_name, invalid }
+import ./values { Invalid, Kind, ListKind, Scope, Wording, eat_name, invalid, kind_of }
 
 pub data BankError { line: Int, message: Text }
 
@@ -232,8 +232,10 @@ fn Draft.read_line(edit self, edit part: PartDraft, line: Line) {
     :answer => {
       part.answer = @define(part.name, edit input, line.number)
       part.answer_line = line.number
-      if @scope.get(part.name) == :words { part.has_choices = true }
-      if @scope.get(part.name) is not some(:decimal | :words) {
+      kind = kind_of(part.name, @scope)
+      if kind is :words { part.has_choices = true }
+      if kind is :list(_) and part.answer?.places is not none { fail wrong_kind(:number, kind) }
+      if kind is not :decimal | :words {
         fail invalid("an answer is words, or a number followed by 'to 2 places' or the like")
       }
     }
@@ -294,12 +296,18 @@ fn Draft.define(edit self, name: Str, edit input: Scanner, line: Int) -> Definit
   places = parse_places(edit input)
   expect_end(edit input)
 
-  kind = if places is none { parsed.kind } else { :decimal }
-  formula = if places is none { parsed.formula } else { parsed.of_kind(:number) }
-  definition = Definition { name, formula, places }
-  @declare(name, kind)
+  @declare(name, if places is none { parsed.kind } else { rounded_kind(parsed.kind) })
+  definition = Definition { name, formula: parsed.formula, places }
   @steps.push(Step { line, action: :define(definition) })
   definition
+}
+
+fn rounded_kind(kind: Kind) -> Kind {
+  match kind {
+    :number | :decimal => :decimal
+    :list(list) => :list(ListKind { ..list, can_be_shown: true })
+    :words | :truth => fail wrong_kind(:number, kind)
+  }
 }
 
 // Fails if the part is incomplete.

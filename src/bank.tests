@@ -102,6 +102,13 @@ test "lines have to be in the right section" {
   expect problem(in_parts.replace("part: twice", "part: x")) == "6: 'x' is already defined"
 }
 
+test "a data set can't be an answer or a mistake" {
+  data_set = each("[x]", "x * [1, 2]")
+  expect problem(doubling.replace("2 * x", data_set)) == "5: expected a number, but found a list"
+  expect problem(doubling.replace("2 * x to 0 places", data_set)).starts_with("5: an answer is")
+  expect problem("{doubling}mistake: all = {data_set}") == "6: expected a number, but found a list"
+}
+
 test "drawn words that quote a value are refused" {
   claims = `draw: claim from "more than {x}", "less than {x}"`
   expect problem(doubling + claims)

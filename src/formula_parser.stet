@@ -28,7 +28,7 @@ pub fn Parsed.of_kind(take self, kind: Kind) -> Formula {
   @formula
 }
 
-fn wrong_kind(wanted: Kind, found: Kind) -> Invalid {
+pub fn wrong_kind(wanted: Kind, found: Kind) -> Invalid {
   invalid("expected {wanted.description()}, but found {found.description()}")
 }
 

@@ -116,7 +116,7 @@ pub fn as_number(value: Value) -> Fraction {
     :number(number) | :rooted(number) => number
     :reworked(unrounded, _) => as_number(unrounded)
     :decimal(shown) => shown.fraction()
-    :list(_) | :unrounded_list(_) | :words(_) | :truth(_) =>
+    :list(_) | :unrounded_list(_) | :reworked_list(_, _) | :words(_) | :truth(_) =>
       panic("the parser checked for a number")
   }
 }
@@ -124,9 +124,15 @@ pub fn as_number(value: Value) -> Fraction {
 fn as_numbers(value: Value) -> List<Fraction> {
   match value {
     :list(items) => items.map(item => item.fraction())
-    :unrounded_list(items) => items.map(item => as_number(item))
+    :unrounded_list(items) | :reworked_list(items, _) => items.map(item => as_number(item))
     else => [as_number(value)]
   }
+}
+
+// Rounds a number, or every value of a list.
+pub fn rounded(value: Value, places: Size) -> Value {
+  if not value.is_list() { return :decimal(as_number(value).round(places)) }
+  :list(as_numbers(value).map(number => number.round(places)))
 }
 
 fn as_sample(list: Value) -> Sample {
@@ -137,12 +143,12 @@ fn as_sample(list: Value) -> Sample {
 fn items_of(value: Value) -> List<Value>? {
   match value {
     :list(items) => items.map(item => Value.decimal(item))
-    :unrounded_list(items) => items
+    :unrounded_list(items) | :reworked_list(items, _) => items
     else => none
   }
 }
 
-fn as_items(value: Value) -> List<Value> {
+pub fn as_items(value: Value) -> List<Value> {
   items_of(value) else panic("the parser checked for a list")
 }
 
@@ -161,7 +167,7 @@ fn item_at(items: [Value], position: Fraction) -> Value {
 
 // `work` takes single numbers. Lists go first with first, and a number goes with all their values.
 fn value_by_value(operands: [Value], work: fn([Value]) -> Value fails Undefined) -> Value {
-  if not operands.any(operand => operand is :list(_) | :unrounded_list(_)) { return work(operands) }
+  if not operands.any(operand => operand.is_list()) { return work(operands) }
 
   size = operands.filter_map(operand => items_of(operand))[0].size
   columns = operands.map(operand => items_of(operand) else List.filled(size, operand))
@@ -172,7 +178,7 @@ pub fn precision_of(value: Value) -> Precision {
   match value {
     :rooted(_) => :rooted
     :reworked(unrounded, _) => precision_of(unrounded)
-    :unrounded_list(items) => shared_precision(items)
+    :unrounded_list(items) | :reworked_list(items, _) => shared_precision(items)
     else => :exact
   }
 }

@@ -1,6 +1,6 @@
 // A question may show a rounded value, and also all that it's worked out from. A student who takes
 // the long way reworks every such value unrounded, including the steps between.
-import ./formulas { Formula, as_number }
+import ./formulas { Formula, as_items }
 import ./numbers { Undefined }
 import ./templates { Definition, Step }
 import ./values { Value, Values, Wording, names_in }
@@ -10,7 +10,7 @@ pub type LongWay {
   in_prompt: Set<Text>,
   in_set: Set<Text>,              // the names that this part and the earlier ones show or ask for
   needed: Set<Text>,              // the names in the question's answer and mistakes
-  rounded: Set<Text>,             // the names that stand for a rounded number
+  rounded: Set<Text>,             // the names that stand for a rounded number or list
   definitions: List<Definition>,  // empty if no rounding could make a difference to them
 }
 
@@ -170,10 +170,14 @@ fn LongWay.rework_all(self, displayed: Values, changed: Set<Text>, quoting: Quot
 fn rework(definition: Definition, values: Values, quoting: Quoting) -> Value {
   exact = definition.formula.evaluate(values)
   places = definition.places else return exact
-  if quoting is :rounded_afresh {
-    return :reworked(Frozen.of(exact), as_number(exact).round(places))
+  quoted = match quoting {
+    :as_displayed => values.get(definition.name) else panic("every definition has a value")
+    :rounded_afresh => formulas.rounded(exact, places)
   }
 
-  some(:decimal(shown)) = values.get(definition.name) else panic("it hasn't been reworked yet")
-  :reworked(Frozen.of(exact), shown)
+  match quoted {
+    :decimal(shown) => :reworked(Frozen.of(exact), shown)
+    :list(shown) => :reworked_list(as_items(exact), shown)
+    else => panic("it hasn't been reworked yet")
+  }
 }

@@ -15,7 +15,7 @@ pub data Step { line: Int, action: Action }
 
 pub type Action = draw(Text, Draw) | define(Definition) | condition(Formula)
 
-// With `places`, the name stands for the rounded number everywhere, in formulas as well as in text.
+// With `places`, the name stands for the rounded digits everywhere, in formulas as well as in text.
 pub data Definition { name: Text, formula: Formula, places: Places? }
 
 // One fixed question of each version. An answer with no places is in words.

@@ -9,9 +9,12 @@ pub type Value =
   | decimal(Fixed)
   | reworked(Frozen<Value>, Fixed)  // calculated with unrounded, and quoted as a decimal
   | list(List<Fixed>)
-  | unrounded_list(List<Value>)  // each is a single number, with its own precision
+  | unrounded_list(List<Value>)              // each is a single number, with its own precision
+  | reworked_list(List<Value>, List<Fixed>)  // as for a number, but an `if` may change the size
   | words(Text)
   | truth(Bool)
+
+pub fn Value.is_list(self) -> Bool { self is :list(_) | :unrounded_list(_) | :reworked_list(_, _) }
 
 pub type Kind = number | decimal | list(ListKind) | words | truth
 
@@ -113,7 +116,7 @@ pub fn Wording.fill(self, values: Values) -> Text {
 fn show(value: Value) -> Text {
   match value {
     :decimal(number) | :reworked(_, number) => number.text()
-    :list(items) => items.map(item => item.text()).join(", ")
+    :list(items) | :reworked_list(_, items) => items.map(item => item.text()).join(", ")
     :words(text) => text
     :number(_) | :rooted(_) | :unrounded_list(_) | :truth(_) =>
       panic("parsing refuses a value that can't be shown")

@@ -1,7 +1,7 @@
 // Turns one draw of a template's values into fixed questions, or says why it can't be used.
 import big { Integer }
 import ./choices { Choice, Choices, WrongChoice }
-import ./formulas { Formula, as_number, precision_of }
+import ./formulas { Formula, as_number, precision_of, rounded }
 import ./grading { Key, Mistake, MistakeAccepted, MovedTooFar, Worked }
 import ./long_way { Quoting, TooLong, attempt }
 import ./numbers { Fraction, Places, Undefined }
@@ -86,8 +86,8 @@ fn add_value(edit values: Values, name: Str, take value: Value) {
 }
 
 fn value_of(definition: Definition, values: Values) -> Value {
-  places = definition.places else return definition.formula.evaluate(values)
-  :decimal(definition.formula.number(values).round(places))
+  exact = definition.formula.evaluate(values)
+  if definition.places is some(places) { rounded(exact, places) } else { exact }
 }
 
 fn question(part: Part, values: Values, seed: u64) -> Question {

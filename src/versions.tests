@@ -581,3 +581,63 @@ test "a root's error doesn't take an answer past the limit, but any exact excess
   expect rough_share(122, 1000, "sqrt(p) to 3 places") == "6: {too_far}"
   expect rough_share(11, 100, "p * 300 - 0.1^50 to 0 places") == "6: {too_far}"
 }
+
+// The thirds are 0.3, 0.7 and 1.3. The last line is line 5.
+const thirds = `
+  draw: k from 1
+  let: xs = k * [1, 2, 4] to 0 places
+  let: thirds = xs / 3 to 1 place
+  given: The thirds of {xs} are {thirds}.
+
+  `
+
+const thirty_times = "ask: What is 30 times their sum?\nanswer: sum(30 * thirds) to 0 places\n"
+
+test "a rounded data set is worked from the digits that are shown" {
+  expect outcome(thirds.replace(` of {xs}`, "") + thirty_times, [0])
+    == "The thirds are 0.3, 0.7, 1.3.\nWhat is 30 times their sum?\nGive your answer as a whole number. [69.00, 69.00]"
+}
+
+test "a rounded data set is reworked the long way, under the rules for a number" {
+  expect marking(thirds + thirty_times) == "69.00, 70.00"
+  expect marking(thirds.replace("xs / 3", "round(xs / 3, 1)") + thirty_times) == "69.00, 69.00"
+  expect marking(thirds.replace("1 place", "0 places") + thirty_times) == "7: {too_far}"
+  expect marking("{thirds}{thirty_times}mistake: slip = 207 * at(thirds, 1) + 1")
+    == "7: the mistake 'slip' would earn full marks"
+}
+
+test "a data set is reworked whole or not at all" {
+  // The long way, the first value divides by zero, and the second is 3 and not 2.7.
+  body = `
+    let: inverses = 1 / (thirds - 1 / 3) to 1 place
+    ask: What is the second of {inverses}?
+    answer: at(inverses, 2) to 1 place
+    `
+  expect marking(thirds + body) == "2.700, 2.700"
+  expect marking(thirds + body.replace("1 / 3", "1 / 6").replace("2)", "1)")) == "8: {too_far}"
+}
+
+test "the long way may take a branch that has more values" {
+  body = `
+    let: picked = if(at(thirds, 1) > 0.3, [10, 10, 1], [10, 10]) to 0 places
+    ask: What is the sum of {picked}?
+    answer: sum(picked) to 0 places
+    `
+  expect marking(thirds + body) == "20.00, 21.00"
+}
+
+test "words quote a reworked data set as displayed, and as a student would round it" {
+  body = `
+    let: scaled = 30 * thirds to 0 places
+    ask: What is 30 times each?
+    answer: "{scaled}"
+    mistake: slip = "10, 20, 40"
+    `
+  expect marking(thirds + body) == "8: the long way leads to a different answer"
+  expect marking(thirds + body.replace("40", "41")) == "10, 20, 41 | 9, 21, 39*"
+}
+
+test "a mistake is checked without the rounding of a hidden data set" {
+  body = "ask: Well?\nanswer: 70 to 0 places\nmistake: slip = sum(30 * thirds)"
+  expect marking(thirds.replace(` are {thirds}`, "") + body) == "7: the mistake 'slip' {unseen}"
+}
