@@ -66,8 +66,28 @@ fn LongWay.with_quoted(self, names: Set<Text>, displayed: Values) -> Set<Text> {
   shown
 }
 
+// A list that's shown with no rounding of its own is another name for one that's drawn or rounded.
+// Returns which one. The student can see that, so the long way never takes another branch.
+fn LongWay.aliases(self, shown: Set<Text>, displayed: Values) -> Map<Text, Text> {
+  var aliases = Map<Text, Text>()
+  for definition in @definitions {
+    name = definition.name
+    if definition.places is none and shown.has(name) and displayed.get(name) is some(:list(_)) {
+      [original] = definition.formula.shown_names(displayed) else panic("it only picks a list")
+      aliases[name] = original
+    }
+  }
+
+  aliases
+}
+
 // The names whose values may differ if a student reworks those of `chosen` that are rounded.
-fn changed_names(definitions: [Definition], shown: Set<Text>, chosen: Set<Text>) -> Set<Text> {
+fn changed_names(
+  definitions: [Definition],
+  shown: Set<Text>,
+  aliases: Map<Text, Text>,
+  chosen: Set<Text>,
+) -> Set<Text> {
   var workable = Set<Text>()
   for definition in definitions {
     if sources(definition.formula).all(name => shown.has(name) or workable.has(name)) {
@@ -88,12 +108,17 @@ fn changed_names(definitions: [Definition], shown: Set<Text>, chosen: Set<Text>)
     }
   }
 
-  // Those lose their rounding, and so do the hidden steps that follow from them.
+  // Those lose their rounding, and so do their aliases and the hidden steps that follow from them.
   var changed = Set<Text>()
   for definition in definitions {
     name = definition.name
     is_rounded = definition.places is not none
-    follows = not shown.has(name) and sources(definition.formula).any(source => changed.has(source))
+    follows = if aliases.get(name) is some(original) {
+      changed.has(original)
+    } else {
+      not shown.has(name) and sources(definition.formula).any(source => changed.has(source))
+    }
+
     if (is_rounded and redone.has(name)) or (follows and (workable.has(name) or not is_rounded)) {
       changed.add(name)
     }
@@ -121,7 +146,7 @@ pub fn LongWay.values(self, displayed: Values, quoting: Quoting = :as_displayed)
   if @definitions.is_empty() { return none }
 
   shown = @with_quoted(@in_prompt, displayed)
-  @rework_all(displayed, changed_names(@definitions, shown, shown), quoting)
+  @rework_all(displayed, shown, shown, quoting)
 }
 
 // A mistake may read rounded values that aren't in its own prompt. A student can work those out
@@ -148,18 +173,28 @@ fn LongWay.ways_without(
   displayed: Values,
   quoting: Quoting,
 ) -> List<Values> {
-  first = @rework_all(displayed, changed_names(@definitions, shown, unseen), quoting) else return []
-  second = @rework_all(displayed, changed_names(@definitions, shown, unseen.union(shown)), quoting)
+  first = @rework_all(displayed, shown, unseen, quoting) else return []
+  second = @rework_all(displayed, shown, unseen.union(shown), quoting)
   [first, second else panic("it reworks all that the first does")]
 }
 
-fn LongWay.rework_all(self, displayed: Values, changed: Set<Text>, quoting: Quoting) -> Values? {
+fn LongWay.rework_all(
+  self,
+  displayed: Values,
+  shown: Set<Text>,
+  chosen: Set<Text>,
+  quoting: Quoting,
+) -> Values? {
+  aliases = @aliases(shown, displayed)
+  changed = changed_names(@definitions, shown, aliases, chosen)
   reworked = leading_to(@needed, @definitions, name => changed.has(name))
   if reworked.is_empty() { return none }
 
   var values = copy displayed
   for definition in reworked {
-    if attempt(() => rework(definition, values, quoting)) is some(value) {
+    if aliases.get(definition.name) is some(original) {
+      values[definition.name] = values.get(original) else panic("every definition has a value")
+    } else if attempt(() => rework(definition, values, quoting)) is some(value) {
       values[definition.name] = value
     }
   }

@@ -641,3 +641,12 @@ test "a mistake is checked without the rounding of a hidden data set" {
   body = "ask: Well?\nanswer: 70 to 0 places\nmistake: slip = sum(30 * thirds)"
   expect marking(thirds.replace(` are {thirds}`, "") + body) == "7: the mistake 'slip' {unseen}"
 }
+
+test "a rounded data set is reworked even if it's shown and used by another name" {
+  pick = each("thirds", "if(k = 1, thirds, xs)", "if(at(thirds, 1) > 0.3, xs, thirds)")
+  start = thirds.replace("given:", "let: first = {pick}\nlet: it = first\ngiven:")
+  body = start.replace(`{thirds}`, `{it}`) + thirty_times.replace("thirds", "it")
+  expect marking(body) == "69.00, 70.00"
+  expect marking(body + "mistake: slip = sum(30 * it) - 1")
+    == "9: the mistake 'slip' would earn full marks"
+}
