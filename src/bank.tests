@@ -131,4 +131,5 @@ test "wherever a value is quoted, students see that value or else the bank is re
 
 test "drawn words may have braces that quote nothing" {
   expect problem(doubling + `draw: set from "{H, T}", "{H}", "{", "x}"`) == "none"
+  expect problem(doubling + `draw: point from "{x, x}"`) == "none"
 }

@@ -212,3 +212,47 @@ test "a data set that's worked out can't be shown, though one that's only picked
     == "'it' is shown, so end its definition with 'to 2 places' or the like"
   expect prompt("let: it = {each("xs", "(xs)", "uneven")}\nask: \{it\}") == "3, 1, 2"
 }
+
+test "data sets are shown as pairs, each value with its own places" {
+  expect prompt(`ask: {xs, ys}.`) == "(3, 10), (1, 40), (2, 20)."
+  expect prompt("let: half = xs / 2 to 1 place\n" + `ask: {{{ ys , half,ys }}}`)
+    == `{(10, 1.5, 10), (40, 0.5, 40), (20, 1.0, 20)}`
+  expect prompt(`let: it = "Take {ys, xs}"` + "\n" + `ask: {it}`)
+    == "Take (10, 3), (40, 1), (20, 2)"
+}
+
+test "pairs are made of data sets that can be shown, and have equal sizes" {
+  expect prompt(each(`ask: {xs, longer}`, `ask: {xs, ys, longer}`))
+    == "a list of 3 can't be paired with a list of 4"
+  expect prompt(each(`ask: {xs, uneven}`, `ask: {uneven, uneven}`)).starts_with("an 'if' between")
+  expect prompt(each(`ask: {xs, n}`, `ask: {n, n}`)) == "'n' isn't a list, so it can't be paired"
+  expect prompt("let: it = -xs\n" + `ask: {xs, it}`).starts_with("'it' is shown, so end its")
+  expect prompt(`ask: {xs, zs}`) == "'zs' isn't defined above this line"
+  expect prompt(each(`ask: {xs,}`, `ask: {, xs}`, `ask: {xs, ys`)).starts_with("write ")
+}
+
+test "pairs show each data set, also for what a later part restates" {
+  body = `
+    part: first
+      given: Take {xs, ys}.
+      ask: What's the mean x?
+      answer: mean(xs) to 0 places
+    part: second
+      ask: What's the mean y?
+      answer: mean(ys) to 0 places
+    part: third
+      ask: Ready?
+    `
+  expect version(body).questions[1].prompt.starts_with("Take (3, 10), (1, 40), (2, 20).\nWhat's")
+}
+
+test "a formula pairs the values that a prompt pairs" (points: Points) {
+  (x, y) = (points.map(point => Int(point.0)), points.map(point => Int(point.1)))
+  body = """
+    let: x = {x} to 0 places
+    let: y = {y} to 0 places
+    let: z = 100 * x + y to 0 places
+    ask: \{x, y, z\}
+    """
+  expect prompt(body) == points.map(((a, b)) => "({a}, {b}, {100 * a + b})").join(", ")
+}

@@ -2,6 +2,7 @@
 import scan
 import unicode
 import ./numbers { Fixed, Fraction }
+import ./pairing { common_size, pair_up }
 
 pub type Value =
   | number(Fraction)  // unrounded working, which is never shown
@@ -54,7 +55,7 @@ pub fn kind_of(name: Str, scope: Scope) -> Kind {
 // Text with places for values, such as "The mean is {mu}."
 pub type Wording { pieces: List<Piece> }
 
-type Piece = literal(Text) | value(Text)
+type Piece = literal(Text) | value(Text) | pairs(List<Text>)
 
 pub fn Wording.parse(text: Str, scope: Scope) -> Wording {
   var input = scan.new(text), pieces = List<Piece>()
@@ -64,10 +65,7 @@ pub fn Wording.parse(text: Str, scope: Scope) -> Wording {
     } else if input.eat(`}}`) {
       pieces.push(:literal(`}`))
     } else if input.eat(`{`) {
-      name = eat_name(edit input)
-      if name.is_empty() or not input.eat_token(`}`) { fail invalid(brace_advice) }
-      check_can_be_shown(name, kind_of(name, scope))
-      pieces.push(:value(name))
+      pieces.push(parse_shown(edit input, scope))
     } else if input.eat(`}`) {
       fail invalid(brace_advice)
     } else {
@@ -80,6 +78,24 @@ pub fn Wording.parse(text: Str, scope: Scope) -> Wording {
 
 const braces = ascii_set(`{}`)
 const brace_advice = `write {name} to show a value, and {{ or }} for a brace`
+
+// Reads the rest of {x} or {xs, ys}, after the opening brace.
+fn parse_shown(edit input: scan.Scanner, scope: Scope) -> Piece {
+  var names: List<Text> = [eat_name(edit input)]
+  while input.eat_token(",") { names.push(eat_name(edit input)) }
+  if names.has("") or not input.eat_token(`}`) { fail invalid(brace_advice) }
+
+  for name in names { check_can_be_shown(name, kind_of(name, scope)) }
+  if names is [name] { return :value(name) }
+
+  _ = common_size(names.map(name => {
+    :list(list) =
+      kind_of(name, scope) else fail invalid("'{name}' isn't a list, so it can't be paired")
+    list.size
+  }))
+
+  :pairs(names)
+}
 
 fn check_can_be_shown(name: Str, kind: Kind) {
   match kind {
@@ -99,7 +115,16 @@ pub fn Wording.with_answer(self, name: Text) -> Wording {
 }
 
 pub fn Wording.names(self) -> List<Text> {
-  @pieces.filter_map(piece => if piece is :value(name) { name } else { none })
+  var names = List<Text>()
+  for piece in @pieces {
+    match piece {
+      :literal(_) => {}
+      :value(name) => names.push(name)
+      :pairs(paired) => names.extend(paired)
+    }
+  }
+
+  names
 }
 
 pub fn names_in(wordings: [Wording]) -> List<Text> { wordings.flat_map(wording => wording.names()) }
@@ -109,14 +134,28 @@ pub fn Wording.fill(self, values: Values) -> Text {
     .map(piece => match piece {
       :literal(text) => text
       :value(name) => show(values.get(name) else panic("the name was in scope"))
+      :pairs(names) => show_pairs(names.map(name => shown_list(name, values)))
     })
     .join("")
 }
 
+fn shown_list(name: Text, values: Values) -> List<Fixed> {
+  match values.get(name) {
+    some(:list(items) | :reworked_list(_, items)) => items
+    else => panic("only lists that can be shown are paired")
+  }
+}
+
+fn show_pairs(lists: [List<Fixed>]) -> Text {
+  pair_up(lists).map(pair => "({show_list(pair)})").join(", ")
+}
+
+fn show_list(items: [Fixed]) -> Text { items.map(item => item.text()).join(", ") }
+
 fn show(value: Value) -> Text {
   match value {
     :decimal(number) | :reworked(_, number) => number.text()
-    :list(items) | :reworked_list(_, items) => items.map(item => item.text()).join(", ")
+    :list(items) | :reworked_list(_, items) => show_list(items)
     :words(text) => text
     :number(_) | :rooted(_) | :unrounded_list(_) | :truth(_) =>
       panic("parsing refuses a value that can't be shown")

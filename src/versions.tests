@@ -650,3 +650,18 @@ test "a rounded data set is reworked even if it's shown and used by another name
   expect marking(body + "mistake: slip = sum(30 * it) - 1")
     == "9: the mistake 'slip' would earn full marks"
 }
+
+test "pairs show their data sets for the long way, and words can quote reworked ones" {
+  paired = thirds.replace(`{xs} are {thirds}`, `each are {xs, thirds}`)
+  expect marking(paired + thirty_times) == "69.00, 70.00"
+
+  body = `
+    let: scaled = 30 * thirds to 0 places
+    ask: Which has 30 times each third?
+    answer: "{xs, scaled}"
+    mistake: slip = "(1, 10), (2, 20), (4, 40)"
+    `
+  expect marking(paired + body) == "8: the long way leads to a different answer"
+  expect marking(paired + body.replace("(1, 10), (2, 20), ", ""))
+    == "(1, 9), (2, 21), (4, 39)* | (4, 40)"
+}
