@@ -4,7 +4,7 @@ import big { Integer }
 import ./bank { BankError }
 import ./helpers { fixed, number }
 import ./numbers { Fixed }
-import ./sketches { Result, Sketch, Sort, Term, rounded }
+import ./sketches { Operation, Result, Sketch, Sort, Term, rounded }
 import ./versions { Rejection }
 
 // Which of the roundings that the question doesn't show a student does without: none of them, those
@@ -64,9 +64,25 @@ fn Student.leads_to_reworked(self, i: Int) -> Bool {
   (can_drop and is_dropped) or @users(i).any(user => @leads_to_reworked(user))
 }
 
-// Whether it's a hidden step that follows from a value which has lost its rounding.
+// If value i is a data set that's shown but only picks another, returns the one that it picked.
+fn Student.picked_by(self, i: Int) -> Int? {
+  entry = @sketch.entries[i]
+  if entry.sort is not :data_set or @is_rounded(i) or not @sees(i) { return none }
+  term = try entry.term
+  @sources(i).first_where(source => @sees_in(term, source))
+}
+
+// Whether it's a hidden step or a pick that follows from a value which has lost its rounding.
 fn Student.follows_reworked(self, i: Int) -> Bool {
-  not @sees(i) and @sources(i).any(source => {
+  followed: List<Int> = if @picked_by(i) is some(picked) {
+    [picked]
+  } else if @sees(i) {
+    []
+  } else {
+    @sources(i)
+  }
+
+  followed.any(source => {
     if @is_rounded(source) { @drops_rounding(source) } else { @follows_reworked(source) }
   })
 }
@@ -78,6 +94,8 @@ fn Student.drops_rounding(self, i: Int) -> Bool {
 fn Student.values(self, quoting: Quoting) -> List<Result> {
   var values = copy @sketch.displayed
   for i, entry in @sketch.entries {
+    if @picked_by(i) is some(picked) { values[i] = values[picked] }
+
     is_reworked = if @is_rounded(i) { @drops_rounding(i) } else { not @sees(i) }
     if is_reworked and entry.term is some(term) {
       var result = term.work(values) catch _ { continue }
@@ -144,7 +162,8 @@ fn Student.with_hidden(self, take mistake: Term) -> Term {
   var sum = mistake
   for i in 0..@sketch.entries.size {
     if @is_rounded(i) and not @sees(i) {
-      sum = :apply(:plus, sum, :apply(:times, :name(i), :constant(fixed("10000"))))
+      scale: Operation = if @sketch.entries[i].sort is :data_set { :second } else { :times }
+      sum = :apply(:plus, sum, :apply(scale, :name(i), :constant(fixed("10000"))))
     }
   }
 
@@ -283,9 +302,12 @@ test "words are kept just if they're fair to a student who goes the long way" (s
 
 test "the long way matters in plenty of the drawn questions" {
   set_time_limit(120s)
-  seeds = List.filled_by(5000, seed => u64(seed))
-  expect seeds.count(seed => check_numbers(seed)) > 400
-  expect seeds.count(seed => check_words(seed)) > 20
+  expect List.filled_by(5000, seed => u64(seed)).count(seed => check_numbers(seed)) > 400
+}
+
+test "that goes for questions in words too" {
+  set_time_limit(120s)
+  expect List.filled_by(5000, seed => u64(seed)).count(seed => check_words(seed)) > 20
 }
 
 test "so do roundings that a question doesn't show" {
@@ -296,4 +318,30 @@ test "so do roundings that a question doesn't show" {
 test "so does which choice is nearest" {
   set_time_limit(120s)
   expect List.filled_by(500, seed => u64(seed)).count(seed => check_nearest(seed)) > 50
+}
+
+// Returns whether the long way changed a data set that's shown under another name.
+fn check_data_sets(seed: u64) -> Bool {
+  sketch = Sketch(seed)
+  var differs = false
+  for i, entry in sketch.entries {
+    if entry.sort is not :data_set { continue }
+
+    answer = Term.apply(:second, :name(i), :constant(fixed("1"))).plus(huge())
+    ending = "answer: {answer.formula()} to 2 places"
+    sitter = student(sketch, ending) else continue
+    :number(key) = sketch.question(ending).response else panic("it's numeric")
+    displayed = answer.work(sketch.displayed).numbers[0]
+    long = sitter.work(answer).map(result => result.numbers[0]) else displayed
+    expect key.answer.displayed == displayed
+    expect (key.answer.long_way else Frozen.of(displayed)) == Frozen.of(long)
+    if long != displayed and sitter.picked_by(i) is not none { differs = true }
+  }
+
+  differs
+}
+
+test "each data set is reworked just as a student would rework it, whatever name shows it" {
+  set_time_limit(120s)
+  expect List.filled_by(2000, seed => u64(seed)).count(seed => check_data_sets(seed)) > 10
 }

@@ -24,6 +24,12 @@ pub table Operation | pattern: Str   | sort: Sort | left: Sort | right: Sort {
   over              | "(A / B)"      | :number    | :number    | :number
   mean              | "mean(A, B)"   | :number    | :data_set  | :number
   largest           | "max(B, A)"    | :number    | :data_set  | :number
+  second            | "at(A * B, 2)" | :number    | :data_set  | :number
+  slope             | "slope(A, B)"  | :number    | :data_set  | :data_set
+  written           | "[A, B]"       | :data_set  | :number    | :number
+  each_over         | "(A / B)"      | :data_set  | :data_set  | :number
+  each_minus        | "(-B + A)"     | :data_set  | :data_set  | :data_set
+  sorted            | "sort(B / A)"  | :data_set  | :data_set  | :number
   above             | "(A > B)"      | :truth     | :number    | :number
   same              | "(A = B)"      | :truth     | :words     | :words
   both              | "(A and B)"    | :truth     | :truth     | :truth
@@ -70,14 +76,32 @@ pub fn Term.work(self, values: [Result]) -> Result fails Undefined {
       is_true: not a.work(values).is_true or b.work(values).is_true,
     }
     :apply(:same, a, b) => Result { is_true: a.work(values).text == b.work(values).text }
-    :apply(operation, a, b) =>
-      operation.calculate(a.work(values).numbers, b.work(values).numbers[0])
+    :apply(:above, a, b) => Result {
+      is_true: a.work(values).numbers[0].compare(b.work(values).numbers[0]) > 0,
+    }
+    :apply(operation, a, b) => Result {
+      numbers: operation.calculate(a.work(values).numbers, b.work(values).numbers),
+    }
   }
 }
 
-fn Operation.calculate(self, xs: [Fraction], y: Fraction) -> Result {
-  if self is :above { return Result { is_true: xs[0].compare(y) > 0 } }
+// Every data set here has two values.
+fn Operation.calculate(self, xs: [Fraction], ys: [Fraction]) -> List<Fraction> {
+  match self {
+    :second => [xs[1].mul(ys[0])]
+    :slope => [ys[1].sub(ys[0]).div(xs[1].sub(xs[0]))]
+    :written => [xs[0], ys[0]]
+    :each_over => [xs[0].div(ys[0]), xs[1].div(ys[0])]
+    :each_minus => [xs[0].sub(ys[0]), xs[1].sub(ys[1])]
+    :sorted => {
+      (first, second) = (ys[0].div(xs[0]), ys[0].div(xs[1]))
+      if first.compare(second) > 0 { [second, first] } else { [first, second] }
+    }
+    else => [@combine(xs, ys[0])]
+  }
+}
 
+fn Operation.combine(self, xs: [Fraction], y: Fraction) -> Fraction {
   var result = y
   for x in xs {
     result = match self {
@@ -89,17 +113,11 @@ fn Operation.calculate(self, xs: [Fraction], y: Fraction) -> Result {
     }
   }
 
-  Result {
-    numbers: [if self is :mean { result.div(Fraction.of_int(xs.size + 1)) } else { result }],
-  }
+  if self is :mean { result.div(Fraction.of_int(xs.size + 1)) } else { result }
 }
 
 // A value with no term is drawn.
-pub data Entry { sort: Sort, term: Term? = none, places: Size? = none }
-
-fn Entry.can_be_shown(self) -> Bool {
-  @sort is :data_set | :words or @term is none or @places is not none
-}
+pub data Entry { sort: Sort, term: Term? = none, places: Size? = none, can_be_shown: Bool = true }
 
 pub data Sketch {
   rng: Rng,
@@ -123,6 +141,10 @@ pub fn Sketch.new(seed: u64) -> Sketch {
 
   // It starts with numbers, so that there's a rounding for the rest to work from or quote.
   for _ in 0..sketch.rng.between(1, 3) { sketch.add_definition(:number) }
+  if sketch.rng.below(2) == 0 {
+    for _ in 0..sketch.rng.between(1, 4) { sketch.add_definition(:data_set) }
+  }
+
   favorite = sketch.one_of([Sort.number, :words])
   for _ in 0..sketch.rng.below(6) {
     sort = if sketch.rng.below(3) == 0 { sketch.one_of(Sort.all) } else { favorite }
@@ -143,7 +165,7 @@ fn tags(shown: [Int]) -> Text { shown.map(i => tag(i, "\{v{i}\}")).join(" ") }
 fn Sketch.show(edit self, keyword: Str, tenths: Int) {
   var shown = List<Int>()
   for i, entry in @entries {
-    if entry.can_be_shown() and @rng.below(10) < tenths { shown.push(i) }
+    if entry.can_be_shown and @rng.below(10) < tenths { shown.push(i) }
   }
 
   @on_offer.extend(shown)
@@ -172,13 +194,15 @@ fn Sketch.add_draw(edit self, sort: Sort) {
 
 fn Sketch.add_definition(edit self, sort: Sort) {
   i = @entries.size
-  places: Size? = if sort is :number and @rng.below(4) > 0 { @rng.below(3) } else { none }
-  entry = Entry { sort, term: @term(sort), places }
-  term = entry.term else panic("it was just set")
+  term = @term(sort)
+  is_alias = sort is :data_set and @only_picks(term)
+  is_rounded = sort is :number | :data_set and @rng.below(4) > if is_alias { 2 } else { 0 }
+  places: Size? = if is_rounded { @rng.below(3) } else { none }
+  entry = Entry { sort, term, places, can_be_shown: sort is :words or is_rounded or is_alias }
   definition = term.formula() + if places is some(kept) { " to {kept} places" } else { "" }
   sources = term.sources()
-  is_part = (sort is :words or places is not none)
-    and sources.all(source => @entries[source].can_be_shown())
+  is_part = (sort is :words or (sort is :number and is_rounded))
+    and sources.all(source => @entries[source].can_be_shown)
     and @rng.below(3) == 0
   if is_part {
     // Only a part's givens and its restatement are ever repeated.
@@ -196,9 +220,21 @@ fn Sketch.add_definition(edit self, sort: Sort) {
   @entries.push(entry)
 }
 
+// Whether the term comes to a value that can be shown, whichever branch it takes.
+fn Sketch.only_picks(self, term: Term) -> Bool {
+  match term {
+    :name(i) => @entries[i].can_be_shown
+    :branch(_, a, b) => @only_picks(a) and @only_picks(b)
+    else => false
+  }
+}
+
 pub fn rounded(result: Result, places: Size) -> Result {
-  number = result.numbers[0].round(places)
-  Result { text: number.text(), numbers: [number.fraction()] }
+  shown = result.numbers.map(number => number.round(places))
+  Result {
+    text: shown.map(number => number.text()).join(", "),
+    numbers: shown.map(number => number.fraction()),
+  }
 }
 
 fn Sketch.one_of<T: Copy>(edit self, options: [T]) -> T { options[@rng.below(options.size)] }
@@ -231,12 +267,11 @@ fn Sketch.any_term(edit self, sort: Sort, depth: Int) -> Term {
     return :branch(condition, a, @any_term(sort, depth - 1))
   }
 
-  if sort is :data_set { return @any_term(sort, 0) }
   if sort is :words {
     var quoted = List<Int>()
     for _ in 0..@rng.below(3) {
       is_rounded = @rng.below(2) == 0
-      if @pick(entry => entry.can_be_shown() and is_rounded == (entry.places is not none))
+      if @pick(entry => entry.can_be_shown and is_rounded == (entry.places is not none))
           is some(i) {
         quoted.push(i)
       }
@@ -259,7 +294,7 @@ fn Sketch.any_term(edit self, sort: Sort, depth: Int) -> Term {
 // A comparison that the smallest change in a number may tip.
 fn Sketch.close_call(edit self) -> Term {
   i = @pick(entry => entry.sort is :number) else panic("some are drawn")
-  if @entries[i].can_be_shown() and @rng.below(3) == 0 {
+  if @entries[i].can_be_shown and @rng.below(3) == 0 {
     return :apply(:same, :quote("Yes", [i]), :quote("Yes ({@displayed[i].text})", []))
   }
 
