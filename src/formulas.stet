@@ -1,7 +1,7 @@
 // Formulas and how they're worked out. The parser has checked their names and kinds, so the only
 // way for one to fail is to have no value, as when it divides by zero.
 import ./functions { Fit, Function, Sample }
-import ./numbers { Fraction, Precision, Undefined, max_bits }
+import ./numbers { Fraction, Precision, Undefined, can_be_added, max_bits }
 import ./pairing { pair_up }
 import ./values { Value, Values, Wording, look }
 
@@ -135,7 +135,15 @@ pub fn rounded(value: Value, places: Size) -> Value {
   :list(as_numbers(value).map(number => number.round(places)))
 }
 
+// Each value that was worked out can lengthen a total's denominator. Without this, a slip such as
+// sum(1 / sqrt(xs)) could take hours to come to a number that's too long.
+fn check_can_add(value: Value) {
+  is_worked_out = value is :unrounded_list(_) | :reworked_list(_, _)
+  if is_worked_out and not can_be_added(as_numbers(value)) { fail Undefined.too_large }
+}
+
 fn as_sample(list: Value) -> Sample {
+  check_can_add(list)
   Sample { numbers: as_numbers(list), precision: precision_of(list) }
 }
 
@@ -198,6 +206,10 @@ fn computed(take number: Fraction, precision: Precision) -> Value {
 fn negated(value: Value) -> Value { computed(as_number(value).neg(), precision_of(value)) }
 
 fn call(function: Function, arguments: [Value]) -> Value {
+  if function is :sum | :mean | :variance | :sd | :popsd {
+    for argument in arguments { check_can_add(argument) }
+  }
+
   precision = shared_precision(arguments)
   number = function.apply(arguments.flat_map(argument => as_numbers(argument)), precision)
   computed(number, function.precision else precision)

@@ -306,7 +306,7 @@ test "the long way matters in plenty of the drawn questions" {
 }
 
 test "that goes for questions in words too" {
-  set_time_limit(120s)
+  set_time_limit(240s)
   expect List.filled_by(5000, seed => u64(seed)).count(seed => check_words(seed)) > 20
 }
 

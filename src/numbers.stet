@@ -146,6 +146,17 @@ pub fn Fraction.div(self, other: Fraction) -> Fraction {
   Fraction(@numerator.mul(other.denominator), @denominator.mul(other.numerator))
 }
 
+// Whether these fractions have a common denominator that's short enough to work with.
+pub fn can_be_added(xs: [Fraction]) -> Bool {
+  var common = Integer.from_int(1)
+  for x in xs {
+    common = common.mul(Fraction(common, x.denominator).denominator)
+    if common.magnitude.bit_length() > max_bits { return false }
+  }
+
+  true
+}
+
 // A root that is a fraction is exact. Any other is cut off after at least 60 significant digits.
 pub fn Fraction.sqrt(self) -> Fraction {
   if @sign() < 0 { fail Undefined.outside_domain }

@@ -60,6 +60,14 @@ test "a root's error is allowed for in a summary of a data set" {
   expect value("sum(xs / sqrt(8), -1.5 * xs / sqrt(18)) = 0") == :truth(true)
 }
 
+test "values aren't added up if their common denominator is too long, but can be put in order" {
+  shares = "(1 / (10^4000 + xs))"
+  added = each("sum({shares}, -{shares})", "sd({shares})", "slope(xs, {shares})")
+  expect outcome(added) == "the formula has no value, as a number is too long to work with"
+  expect outcome("[count({shares}), 10^4000 * median({shares})]") == "3 1"
+  expect outcome("sum(xs / 10^9000) * 10^9000") == "6"
+}
+
 test "data sets that are worked together need equal sizes" {
   expect outcome(each("xs + longer", "choose(2 * ys, -longer)", "binompdf(xs, 9, longer)"))
     == "a list of 3 can't be paired with a list of 4"
