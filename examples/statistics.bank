@@ -84,3 +84,43 @@ answer: xbar + invt(area, n - 1) * s / sqrt(n) to 2 places
 tolerance: 0.2%
 mistake: used z = xbar + invnorm(area) * s / sqrt(n)
 mistake: used one tail = xbar + invt(level / 100, n - 1) * s / sqrt(n)
+
+template: regression
+versions: 20
+draw: hours 6 values from 1 to 12
+draw: luck 6 values from 0.05 to 0.95
+let: scores = 50 + 3.25 * hours + 4 * invnorm(luck) to 0 places
+require: sd(hours) > 2
+given: For six students, the hours of study and the test score are {hours, scores}.
+
+part: r
+  ask: What is the correlation?
+  answer: corr(hours, scores) to 3 places
+  mistake: gave r squared = corr(hours, scores)^2
+
+part: b
+  ask: What is the slope of the least-squares line that predicts the score from the hours?
+  answer: slope(hours, scores) to 2 places
+  tolerance: 1%
+  mistake: swapped x and y = slope(scores, hours)
+  restate: The least-squares line that predicts the score from the hours has slope {b}.
+
+part: residual
+  let: predicted = mean(scores) + b * (hours - mean(hours))
+  ask: What is the first student's residual?
+  answer: at(scores - predicted, 1) to 1 place
+  mistake: subtracted backward = at(predicted - scores, 1)
+
+template: chi-square
+versions: 20
+draw: extra 3 values from -9 to 9
+let: seen = [60, 40, 20] + extra to 0 places
+let: n = sum(seen) to 0 places
+let: expected = n * [1 / 2, 1 / 3, 1 / 6] to 1 place
+given: A theory says that flowers are red, pink and white in the ratio 3 to 2 to 1.
+given: Among {n} flowers, the observed and expected counts are {seen, expected}.
+ask: What is the chi-square statistic?
+answer: sum((seen - expected)^2 / expected) to 2 places
+tolerance: 1%
+mistake: divided by the observed counts = sum((seen - expected)^2 / seen)
+mistake: forgot to square = sum((seen - expected) / expected)

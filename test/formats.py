@@ -80,7 +80,7 @@ def run(bank, seed, output_format):
 
 
 Path("awkward.bank").write_text(AWKWARD, encoding="utf-8")
-for bank, count in (SAMPLE, 140), ("awkward.bank", 72):
+for bank, count in (SAMPLE, 220), ("awkward.bank", 72):
     for seed in range(3):
         questions = list(read_json(run(bank, seed, "json")))
         assert list(read_gift(run(bank, seed, "gift"))) == questions

@@ -111,12 +111,53 @@ def t_interval(question):
     check_number(question, 2, 0.2, answer, [mean + critical * se for critical in mistakes])
 
 
+def pairs_in(question):
+    pairs = re.findall(r"\((-?[\d.]+), (-?[\d.]+)\)", question["prompt"])
+    return [(Fraction(x), Fraction(y)) for x, y in pairs]
+
+
+def slope_of(pairs):
+    n, (xs, ys) = len(pairs), zip(*pairs)
+    products = n * sum(x * y for x, y in pairs) - sum(xs) * sum(ys)
+    return products / (n * sum(x * x for x in xs) - sum(xs) ** 2)
+
+
+def regression(first, second, third):
+    pairs = pairs_in(first)
+    assert len(pairs) == 6 and pairs_in(second) == pairs_in(third) == pairs, first
+    assert all(abs(score - 50 - 3.25 * hours) < 7.1 for hours, score in pairs), first
+    xs, ys = zip(*pairs)
+    r = statistics.correlation(xs, ys)
+    check_number(first, 3, 0, r, [r * r])
+
+    slope = slope_of(pairs)
+    check_number(second, 2, 1, slope, [slope_of(list(zip(ys, xs)))])
+
+    shown = numbers_in(third)[-1]
+    assert shown == Fraction(second["answer"]), third
+    ways = [ys[0] - sum(ys) / 6 - b * (xs[0] - sum(xs) / 6) for b in (shown, slope)]
+    check_number(third, 1, 0, ways[0], [-way for way in ways], ways[1])
+
+
+def chi_square(question):
+    seen, shown = zip(*pairs_in(question))
+    assert numbers_in(question)[3] == sum(seen), question
+    exact = [sum(seen) * share / 6 for share in (3, 2, 1)]
+    assert list(shown) == [rounded(count, 1) for count in exact], question
+
+    ways = [list(zip(seen, expected)) for expected in (shown, exact)]
+    answers = [sum((o - e) ** 2 / e for o, e in way) for way in ways]
+    mistakes = [sum((o - e) ** 2 / o for o, e in way) for way in ways]
+    mistakes += [sum((o - e) / e for o, e in way) for way in ways]
+    check_number(question, 2, 1, answers[0], mistakes, answers[1])
+
+
 def sit(bank, seed, versions):
     command = [os.environ["PROGRAM"], bank, "--seed", str(seed)]
     output = subprocess.run(command, check=True, capture_output=True).stdout
     assert subprocess.run(command, check=True, capture_output=True).stdout == output
 
-    checks = [sample_sd, expected_count, binomial, z_test, t_interval]
+    checks = [sample_sd, expected_count, binomial, z_test, t_interval, regression, chi_square]
     for pool, check in zip(json.loads(output)["pools"], checks, strict=True):
         assert len(pool["versions"]) == versions
         prompts = [q["prompt"] for version in pool["versions"] for q in version["questions"]]
@@ -133,7 +174,7 @@ text = BANK.read_text()
 copies = (re.sub(r"(?m)^template: ", f"template: {copy} ", text) for copy in range(40))
 Path("course.bank").write_text("".join(copies))
 course = subprocess.run([os.environ["PROGRAM"], "course.bank"], check=True, capture_output=True)
-assert len(json.loads(course.stdout)["pools"]) == 200
+assert len(json.loads(course.stdout)["pools"]) == 280
 
 large = text.replace("versions: 20", "versions: 1000").replace("0.80 step 0.05", "0.80")
 Path("large.bank").write_text(large.replace("n from 4 to 10", "n from 4 to 20"))
@@ -145,3 +186,19 @@ Path("strict.bank").write_text(strict)
 output = subprocess.run([os.environ["PROGRAM"], "strict.bank"], check=True, capture_output=True)
 for version in json.loads(output.stdout)["pools"][3]["versions"]:
     z_test(*version["questions"], z_percent=0)
+
+# The largest data sets, worked together, sorted and shown as pairs.
+Path("long.bank").write_text("""
+template: long
+versions: 1
+draw: xs 10000 values from 1 to 1000
+draw: luck 10000 values from 0.001 to 0.999
+let: ys = xs / 3 + 50 * invnorm(luck) to 1 place
+ask: {xs, ys}
+answer: slope(xs, ys) + at(sort(xs * ys), 7000) to 6 places
+""")
+output = subprocess.run([os.environ["PROGRAM"], "long.bank"], check=True, capture_output=True)
+[question] = json.loads(output.stdout)["pools"][0]["versions"][0]["questions"]
+pairs = pairs_in(question)
+assert len(pairs) == 10000
+check_number(question, 6, 0, slope_of(pairs) + sorted(x * y for x, y in pairs)[6999], [])
