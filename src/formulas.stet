@@ -4,6 +4,7 @@ import ./functions { Fit, Function, Sample }
 import ./numbers { Fraction, Precision, Undefined, can_be_added, max_bits }
 import ./pairing { pair_up }
 import ./values { Value, Values, Wording, look }
+import ./version_rules { is_rounded }
 
 pub type Formula =
   | constant(Fraction)
@@ -93,7 +94,8 @@ pub fn Formula.evaluate(self, values: Values) -> Value fails Undefined {
     :fit(fit, xs, ys) => fitted(fit, as_sample(xs.evaluate(values)), as_sample(ys.evaluate(values)))
     :list(items) => :unrounded_list(items.map(item => item.evaluate(values)))
     :sorted(list) => :unrounded_list(in_order(as_items(list.evaluate(values))))
-    :item(list, position) => item_at(as_items(list.evaluate(values)), position.number(values))
+    :item(list, position) =>
+      item_at(as_items(list.evaluate(values)), as_number(position.evaluate(values)))
   }
 }
 
@@ -121,7 +123,17 @@ pub fn as_number(value: Value) -> Fraction {
   }
 }
 
-fn as_numbers(value: Value) -> List<Fraction> {
+pub fn as_numbers(value: Value) -> List<Fraction> {
+  // A formula gets just the digits that a list shows, in the same order.
+  claim if value is :list(shown) {
+    result.size == shown.size
+      and every i, item in shown { result[i].equals(item.units.value(), 10.power(item.places)) }
+  }
+
+  claim if value is :unrounded_list(items) | :reworked_list(items, _) {
+    result.size == items.size and every i, item in items { result[i] == as_number(item) }
+  }
+
   match value {
     :list(items) => items.map(item => item.fraction())
     :unrounded_list(items) | :reworked_list(items, _) => items.map(item => as_number(item))
@@ -131,6 +143,8 @@ fn as_numbers(value: Value) -> List<Fraction> {
 
 // Rounds a number, or every value of a list.
 pub fn rounded(value: Value, places: Size) -> Value {
+  claim is_rounded(result, value, places)
+
   if not value.is_list() { return :decimal(as_number(value).round(places)) }
   :list(as_numbers(value).map(number => number.round(places)))
 }
@@ -173,13 +187,49 @@ fn item_at(items: [Value], position: Fraction) -> Value {
   items[whole - 1]
 }
 
+// What an operand gives to this position of a list that has `size` values, or none if it can't.
+spec fn part_at(operand: Value, at: Int, size: Int) -> Value? {
+  match operand {
+    :list(items) => if items.size == size and 0 <= at < size { :decimal(items[at]) } else { none }
+    :unrounded_list(items) | :reworked_list(items, _) => if items.size == size {
+      items.get(at)
+    } else {
+      none
+    }
+    else => operand
+  }
+}
+
+// Returns the single numbers that go together at each position.
+fn rows_of(operands: [Value]) -> List<List<Value>> {
+  require operands.any(operand => operand.is_list())
+
+  // No value is dropped, repeated or moved.
+  claim every operand in operands {
+    if operand.is_list() { as_items(operand).size == result.size }
+  }
+
+  claim every at, row in result {
+    row.size == operands.size
+      and every i, operand in operands { part_at(operand, at, result.size) == row[i] }
+  }
+
+  size =
+    as_items(operands.first_where(operand => operand.is_list()) else panic("it's required")).size
+  pair_up(operands.map(operand => items_of(operand) else List.filled(size, operand)))
+}
+
 // `work` takes single numbers. Lists go first with first, and a number goes with all their values.
 fn value_by_value(operands: [Value], work: fn([Value]) -> Value fails Undefined) -> Value {
-  if not operands.any(operand => operand.is_list()) { return work(operands) }
+  // Each value is what its row of single numbers comes to.
+  claim if succeeds and operands.any(operand => operand.is_list()) {
+    result is :unrounded_list(items)
+      and items.size == rows_of(operands).size
+      and every at, row in rows_of(operands) { work(row) returns item and items[at] == item }
+  }
 
-  size = operands.filter_map(operand => items_of(operand))[0].size
-  columns = operands.map(operand => items_of(operand) else List.filled(size, operand))
-  :unrounded_list(pair_up(columns).map(row => work(row)))
+  if not operands.any(operand => operand.is_list()) { return work(operands) }
+  :unrounded_list(rows_of(operands).map(row => work(row)))
 }
 
 pub fn precision_of(value: Value) -> Precision {

@@ -57,6 +57,7 @@ pub fn generate(template: Template, seed: u64, tries: Count) -> Outcome uses not
   var pool = Pool.new(), history = History {}
   while pool.versions.size < template.versions {
     invariant search.keeps_to(template)
+    invariant every version in pool.versions { is_version_of(version, template) }
 
     var candidates = search.candidates(template, pool)
     best = candidates.find_min_by(version => history.repeats(template, version)) else break

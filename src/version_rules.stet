@@ -1,12 +1,12 @@
 // What a version owes to its template. These definitions are only for claims, and use none of the
 // code that makes a version.
 import ./choices { Choice, Choices }
-import ./formulas { Formula, precision_of }
+import ./formulas { Formula, as_number, as_numbers, precision_of }
 import ./grading { Key, Worked, is_narrowest, is_steady, shuts_out }
 import ./long_way { Quoting }
-import ./numbers { Fraction, is_rounding_of }
+import ./numbers { Fixed, Fraction, is_rounding_of }
 import ./templates { Action, Part, Step, Template }
-import ./values { Values, look }
+import ./values { Value, Values, look }
 import ./versions { Question, Version }
 
 // Every part is made from the same values.
@@ -38,12 +38,27 @@ pub spec fn holds(action: Action, earlier: Values, values: Values) -> Bool {
     :condition(condition) => condition.is_true(earlier) returns true
     :define(definition) => values.get(definition.name) is some(value) and match definition.places {
       none => definition.formula.evaluate(earlier) returns exact and value == exact
-      some(places) => definition.formula.number(earlier) returns exact
-        and value is :decimal(shown)
-        and shown.places == places
-        and shown.units.value() == exact.rounded_units(places)
+      some(places) =>
+        definition.formula.evaluate(earlier) returns exact and is_rounded(value, exact, places)
     }
   }
+}
+
+// Whether the value is the exact one rounded. A list keeps all of its values, in their order.
+pub spec fn is_rounded(value: Value, exact: Value, places: Int) -> Bool {
+  match value {
+    :decimal(shown) => not exact.is_list() and is_nearest(shown, as_number(exact), places)
+    :list(shown) => exact.is_list() and are_nearest(shown, as_numbers(exact), places)
+    else => false
+  }
+}
+
+pub spec fn are_nearest(shown: [Fixed], exact: [Fraction], places: Int) -> Bool {
+  shown.size == exact.size and every i, x in exact { is_nearest(shown[i], x, places) }
+}
+
+pub spec fn is_nearest(shown: Fixed, exact: Fraction, places: Int) -> Bool {
+  shown.places == places and shown.units.value() == exact.rounded_units(places)
 }
 
 pub proof fn later_values_keep_steps(values: Values, later: Values, steps: [Step]) {
