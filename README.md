@@ -54,10 +54,10 @@ more.
 | `draw: x from 1 to 2 step 0.25` | Draws a number. With no `step`, it goes up by one in the last place written |
 | `draw: x from 90, 95, 99` | Draws one of these numbers, or of words in quotes, as in `"red", "blue"`. These words can't show a value |
 | `draw: xs 5 values from 1 to 9` | Draws a data set, which may repeat a value |
-| `let: p = x / n to 2 places` | Names a rounded number. Formulas get the same digits that `{p}` shows |
+| `let: p = x / n to 2 places` | Names a rounded number or data set. Formulas get the same digits that `{p}` shows |
 | `let: p = x / n` | Names unrounded working, which can't be shown. It can also name words or a comparison |
 | `require: 0.1 < p < 0.9` | A condition that every version has to meet |
-| `given: TEXT` | A line of the question. `{x}` shows a value, and `{{` and `}}` show braces |
+| `given: TEXT` | A line of the question. `{x}` shows a value, `{xs, ys}` shows pairs, and `{{` and `}}` show braces |
 | `part: NAME` | Starts a part. Later lines can use its rounded answer by that name |
 | `ask: TEXT` | The question itself. If a number has to be typed, a line on rounding is added |
 | `answer: FORMULA to 2 places` | The answer. One in words, such as `if(p < 0.05, "Yes", "No")`, makes a multiple-choice question |
@@ -74,6 +74,11 @@ quotes such as `"({low}, {high})"`, and these functions:
   `sd` (which divide by n - 1), and `popsd` (which divides by n)
 - `normcdf(z)`, `invnorm(p)`, `tcdf(t, df)`, `invt(p, df)`, `chi2cdf(x, df)`, `binompdf(k, n, p)`
   and `binomcdf(k, n, p)`. The cumulative ones and their inverses use the area to the left.
+- Of paired data sets: `corr(xs, ys)`, which is Pearson's r, and `slope(xs, ys)` and
+  `intercept(xs, ys)`, for the least-squares line that predicts ys from xs. They have no value if the
+  xs are all equal, and nor has `corr` if the ys are.
+- `sort(xs)`, a new data set from least to greatest, and `at(xs, k)`, the kth value counting from 1.
+  That has no value unless k is whole and in range.
 
 Arithmetic is exact, and halves round away from zero. Square roots have 60 digits and logarithms 60
 places, and results that come from them count as equal if they agree to 40. Other roots, `exp` and
@@ -129,6 +134,36 @@ choices apart with a condition, such as `require: abs(total - other) > 50`.
 **A mix of the two ways isn't covered.** A student who reworks some values and takes others as
 displayed may be marked wrong, or get full marks for a mistake.
 
+## Paired data
+
+    template: study
+    draw: hours 6 values from 1 to 12
+    draw: noise 6 values from -5 to 5
+    let: scores = 50 + 3.25 * hours + noise to 0 places
+    ask: Hours and scores are {hours, scores}. What is the correlation?
+    answer: corr(hours, scores) to 3 places
+
+**Data sets are worked value by value,** by `+ - * / ^`, a minus sign, and each function that takes
+a fixed count of numbers. First goes with first, second with second, and a single number with every
+value. If any one has no value, the whole data set has none. `sum`, `mean` and the other summaries
+pool their arguments. `[1 / 2, p, n - 3]` writes a data set out. A data set can't be compared, or be
+an answer or a mistake.
+
+**Round a data set to show it.** One that's worked out, written out or sorted is unrounded working.
+A `let` that ends in `to 1 place` or the like rounds every value, and follows all the rules above for
+a rounded `let`. The long way reworks it whole or not at all. `{xs, ys}` shows pairs, as in
+`(7, 76), (1, 51)`, and counts as showing each data set. Three or more work likewise.
+
+**Sizes have to be equal** to work data sets together or show them as pairs, or else the bank is
+refused. An `if` between different sizes can be summarized, shown or worked with single numbers, but
+never paired with a data set.
+
+**For bell-shaped data,** draw areas between 0 and 1, and take `invnorm` of them. These heights come
+from a mean of about 170 and an SD of about 8:
+
+    draw: areas 12 values from 0.001 to 0.999
+    let: heights = 170 + 8 * invnorm(areas) to 0 places
+
 ## The output
 
 JSON has `pools`, each with `versions`, each with one of its `questions` for each part. A question
@@ -150,7 +185,8 @@ Proved:
 - A range is no wider than that takes: neither end could move in by one in its last place.
 - A question's choices are just its answer and its mistakes, and only the answer is marked right.
 - A rounded `let` or answer is its formula's value to the nearest, with halves away from zero, and
-  it becomes a fraction for later formulas with just those digits.
+  it becomes a fraction for later formulas with just those digits. A rounded data set has each of
+  its formula's values rounded that way, in their order.
 - The output has a pool for each template, made only of that template's versions. A run that writes
   its pools exits with 1 if any is short, and otherwise with 0.
 - The JSON has just those questions. Each has its prompt, and its range, answer and mistakes with
@@ -174,14 +210,17 @@ Checked on every version, by checks that are proved to be enough:
 - No two choices of a question read the same, and no two questions in a pool do.
 - Adding, subtracting, multiplying, dividing or comparing two fractions is exact. Each reduction to
   lowest terms is checked for a remainder.
+- Data sets that are put side by side have equal sizes, and no value is dropped, repeated or moved
+  in making their rows. Working value by value gives one result for each row, in order.
 
 The compiler checks that making a pool uses no clock, file or outside randomness, so it depends only
 on the template, the seed and `--tries`.
 
 Only tested:
 - Reading the bank, and drawing values from their ranges.
-- Working out formulas, including their functions, powers and roots.
-- Finding what a part has to show or restate, and filling in its prompt.
+- Working out formulas, including their functions, powers and roots, `sort`, `at` and fitted lines.
+- Finding each data set's size as the bank is read, so that unequal ones are refused with their line.
+- Finding what a part has to show or restate, and filling in its prompt, including the text of pairs.
 - Finding which values a student reworks, the long way or in a mistake, and reworking them.
 - Which texts count as reading the same.
 - That usable versions are found and kept, their variety, and the report.
