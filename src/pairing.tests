@@ -1,6 +1,6 @@
 // Tries data sets through whole templates, as a teacher writes them.
 import ./bank { BankError }
-import ./formulas { as_number }
+import ./formulas { as_numbers }
 import ./functions { Function }
 import ./helpers { template }
 import ./values { Value }
@@ -33,8 +33,8 @@ fn outcome(formula: Str) -> Text {
     }
   }
 
-  items: List<Value> = if result is :unrounded_list(many) { many } else { [result] }
-  items.map(item => as_number(item).round(2).text().replace(".00", "")).join(" ")
+  if result is :words(_) | :truth(_) { return "it isn't numeric" }
+  as_numbers(result).map(number => number.round(2).text().replace(".00", "")).join(" ")
 }
 
 test "first goes with first, and a single number with every value" {
