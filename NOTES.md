@@ -15,13 +15,14 @@ None.
 6. The same bank and seed give the same pools.
 7. Every version meets its template's conditions, and I'm told of every pool that came up short.
 8. Among numeric choices, correct work is always nearest to the right one, and a listed mistake
-   never is.
+   never is, even one that isn't offered.
 9. The long way never moves a kept version's answer by more than the largest of its tolerance, 10%
    of its size and one in its last place.
 10. Values that belong together stay together. No pairing drops, repeats or moves a value, in a
     formula or in a prompt.
 11. An answer is worked from the very digits that its question shows for a data set, and correct
     work gets full marks either way.
+12. A question with a `choices:` line offers exactly that many.
 
 ## Other rules
 
@@ -30,7 +31,7 @@ None.
 - Texts read the same if they differ only in spacing, invisible characters or Unicode compatibility
   forms. Case counts.
 - A version is rejected if any of its formulas has no value from the displayed values, even a
-  mistake's, or a choice is blank.
+  mistake that isn't offered, or if a choice is blank. A mistake that isn't offered may be blank.
 - A step with no value the long way stays as displayed, and the other steps are still reworked. A
   data set is one step, so it stays as displayed if any of its values has none.
 - For the long way, a value's sources are the names in every branch of its formula, so a constant
@@ -51,10 +52,15 @@ None.
 - A mistake with several roundings that its question doesn't show is checked without all of them,
   and without just those that this part or an earlier one shows or asks for. No other mix is tried.
 - An answer in words is also rejected if the long way ends in words that aren't on offer, or if it
-  and a mistake come to the same words the long way.
+  and a mistake come to the same words the long way. So it is if the long way ends in the words of
+  a mistake that isn't offered, since nothing could tell those two students apart.
 - If the long way moves an answer too far, that's the reason in the report, even if a mistake would
   also earn full marks.
 - Numeric choices all have the answer's places, and a wrong one has to be outside the tolerance too.
+- `choices:` only skips a mistake for reading the same as an earlier one. If a mistake is unfair, its
+  version is rejected, whether it's offered or not, and no other takes its place.
+- A version with too few different mistakes is reported at its `choices:` line. The bank is only
+  refused for having too few `mistake:` lines, and not for ones that always come to the same.
 - Each place in a pool goes to the best of five usable versions: the one whose answers, and then
   whose drawn values, the pool has used least. So values aren't uniformly distributed.
 - If the tries allow it, every combination of draws is tried before a pool is called short. A linked
