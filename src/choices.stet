@@ -54,3 +54,35 @@ pub fn Choices.new(right: Text, wrong: [WrongChoice], seed: u64) -> Choices {
 
   Choices { items }
 }
+
+// Whether the one at this position reads unlike all the earlier ones.
+pub spec fn is_new(wrong: [WrongChoice], at: Int) -> Bool {
+  0 <= at < wrong.size and every i in 0..at { look(wrong[i].text) != look(wrong[at].text) }
+}
+
+// Whether these positions are in order, and skip just the ones that read the same as an earlier
+// one.
+pub spec fn are_first_new(positions: [Int], wrong: [WrongChoice]) -> Bool {
+  every k, at in positions {
+    is_new(wrong, at) and (every j in 0..k { positions[j] < at }) and every i in 0..at {
+      if is_new(wrong, i) { positions.has(i) }
+    }
+  }
+}
+
+// Returns the positions of the first `count` that read differently, or of as many as there are.
+pub fn find_different(wrong: [WrongChoice], count: Int) -> List<Int> {
+  require count >= 0
+  claim are_first_new(result, wrong) and result.size <= count
+  claim result.size == count or every i in 0..wrong.size {
+    if is_new(wrong, i) { result.has(i) }
+  }
+
+  var found = List<Int>(), seen = Set<Text>()
+  for at, choice in wrong {
+    if found.size == count { break }
+    if seen.add(look(choice.text)) { found.push(at) }
+  }
+
+  found
+}

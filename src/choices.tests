@@ -25,3 +25,15 @@ test "choices that read the same, or are blank, are refused" {
   expect choices("a", ["c", "b", "c"]) fails :same(_, _)
   expect choices("a", [" "]) fails :blank(_)
 }
+
+fn different(texts: [Str], count: Size) -> List<Int> {
+  find_different(texts.map(text => WrongChoice { text, mistake: "slip" }), count)
+}
+
+test "the first wrong choices that read differently are found" {
+  expect different(["c", "a", "b"], 2) == [0, 1]
+  expect different(["a", "b", "a", "b", "c", "d"], 3) == [0, 1, 4]
+  expect different(["a b", "a  b", "A b"], 2) == [0, 2]
+  expect different(["a", "a", "b"], 3) == [0, 2]
+  expect different([], 1).is_empty()
+}
