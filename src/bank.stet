@@ -9,7 +9,7 @@ import ./grading { Percent, no_tolerance }
 import ./long_way { LongWay }
 import ./numbers { Places }
 import ./prompts { PartText, build_prompt }
-import ./templates { Count, Definition, MistakeFormula, Part, Step, Template }
+import ./templates { ChoiceCount, Count, Definition, MistakeFormula, Part, Step, Template }
 import ./values { Invalid, Kind, ListKind, Scope, Wording, eat_name, invalid, kind_of }
 
 pub data BankError { line: Int, message: Text }
@@ -29,6 +29,7 @@ table Keyword | may_repeat: Bool | in_stem: Bool | in_part: Bool {
   answer      | false            | false         | true
   tolerance   | false            | false         | true
   style       | false            | false         | true
+  choices     | false            | false         | true
   mistake     | true             | false         | true
   restate     | false            | false         | true
 }
@@ -114,6 +115,7 @@ type PartDraft {
   answer_line: Int = 0,
   tolerance: Percent? = none,
   has_choices: Bool = false,
+  choice_count: ChoiceCount? = none,
   mistakes: List<MistakeFormula> = [],
   restatement: Wording? = none,
 }
@@ -162,6 +164,7 @@ fn Draft.read_stem_and_parts(edit self, pieces: [List<Line>]) {
 
 fn Draft.read_part(edit self, lines: [Line]) {
   part = @read_section(lines)
+  part.check_choice_count()
   text = part.text() catch Invalid(e) { fail lines[0].error(e.message) }
   prompt = build_prompt(@stem, @texts, text, @steps) catch Invalid(e) {
     fail BankError { line: part.answer_line, message: e.message }
@@ -176,6 +179,7 @@ fn Draft.read_part(edit self, lines: [Line]) {
     answer: text.answer,
     tolerance: part.tolerance else no_tolerance(),
     has_choices: part.has_choices,
+    choice_count: part.choice_count,
     mistakes: part.mistakes,
     long_way,
   })
@@ -244,6 +248,11 @@ fn Draft.read_line(edit self, edit part: PartDraft, line: Line) {
       if not eat_keyword(edit input, "choice") { fail unexpected(input, "'choice'") }
       part.has_choices = true
     }
+    :choices => {
+      total = parse_whole(edit input)
+      if total < 2 { fail invalid("ask for at least 2 choices") }
+      part.choice_count = ChoiceCount { line: line.number, total }
+    }
     :mistake => {
       answer = part.answer else fail invalid("a mistake comes after its 'answer:'")
       label: Text = input.eat_until('=').trim()
@@ -307,6 +316,23 @@ fn rounded_kind(kind: Kind) -> Kind {
     :number | :decimal => :decimal
     :list(list) => :list(ListKind { ..list, can_be_shown: true })
     :words | :truth => fail wrong_kind(:number, kind)
+  }
+}
+
+// This waits for the whole part, since 'choices:' can stand anywhere in it.
+fn PartDraft.check_choice_count(self) {
+  count = @choice_count else return
+  if @answer is none { return }  // That has its own error.
+
+  if not @has_choices {
+    message = "'choices:' needs an answer in words, or 'style: choice'"
+    fail BankError { line: count.line, message }
+  }
+
+  if @mistakes.size < count.total - 1 {
+    needed = (count.total - 1).with_noun("mistake", "mistakes")
+    message = "{count.total.with_commas()} choices need at least {needed}"
+    fail BankError { line: count.line, message }
   }
 }
 

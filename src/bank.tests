@@ -133,3 +133,35 @@ test "drawn words may have braces that quote nothing" {
   expect problem(doubling + `draw: set from "{H, T}", "{H}", "{", "x}"`) == "none"
   expect problem(doubling + `draw: point from "{x, x}"`) == "none"
 }
+
+const two_slips = "mistake: squared = x^2\nmistake: halved = x / 2\n"
+
+test "'choices:' can stand anywhere among its question's lines" {
+  var lines = "{doubling}{two_slips}style: choice".lines().map(line => "{line}\n")
+  at = each(2..=lines.size)
+  lines.insert(at, "choices: 3\n")
+  expect parse_bank(lines.join(""))[0].parts[0].choice_count
+    == ChoiceCount { line: at + 1, total: 3 }
+}
+
+test "a count of choices is a whole number of at least 2" {
+  start = "{doubling}{two_slips}style: choice\nchoices: "
+  expect problem(start + "2") == "none"
+  expect problem(start + each("0", "1")) == "9: ask for at least 2 choices"
+  expect problem(start + each("2.5", "-2", "two", "x")).starts_with("9: expected a whole number")
+  expect problem(start + each("", "2 3", "1 + 1", "9".repeat(30))).starts_with("9: ")
+}
+
+test "'choices:' is refused at its own line if its question can't have that many" {
+  three = "{doubling}choices: 3\n{two_slips}"
+  expect problem(three) == "6: 'choices:' needs an answer in words, or 'style: choice'"
+  expect problem("{three}style: choice\nchoices: 3") == "10: there's already a line for 'choices:'"
+  expect problem("{doubling}choices: 4\n{two_slips}style: choice")
+    == "6: 4 choices need at least 3 mistakes"
+  expect problem("{doubling}choices: 2\nstyle: choice") == "6: 2 choices need at least 1 mistake"
+  expect problem(doubling.replace("2 * x to 0 places", "\"a\"\nchoices: 2"))
+    == "6: 2 choices need at least 1 mistake"
+  expect problem(doubling.replace("ask:", "choices: 2\npart: twice\nask:"))
+    == "4: 'choices:' belongs in a part"
+  expect problem("template: a\nchoices: 2\nask: Why?") == "1: this has no 'answer:' line"
+}

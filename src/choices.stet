@@ -24,13 +24,18 @@ pub spec fn Choices.offers(self, right: Text, wrong: [WrongChoice]) -> Bool {
     and every choice in wrong {
       @items.has(Choice { text: choice.text, mistake: choice.mistake })
     }
-    and every item in @items {
-      if item.mistake is none {
-        item.text == right
-      } else {
-        any choice in wrong { choice.text == item.text }
-      }
+    and @is_among(right, wrong)
+}
+
+// Whether each of these is the right choice, marked right, or a wrong one, marked wrong.
+pub spec fn Choices.is_among(self, right: Text, wrong: [WrongChoice]) -> Bool {
+  every item in @items {
+    if item.mistake is none {
+      item.text == right
+    } else {
+      any choice in wrong { choice.text == item.text }
     }
+  }
 }
 
 // Puts the choices in an order that depends only on the seed.

@@ -25,9 +25,13 @@ pub data Part {
   answer: Definition,
   tolerance: Percent,
   has_choices: Bool,
+  choice_count: ChoiceCount?,  // without one, every mistake is a choice
   mistakes: List<MistakeFormula>,
   long_way: LongWay,
 }
+
+// How many choices a question offers, including the right one.
+pub data ChoiceCount { line: Int, total: Int } where total >= 2
 
 pub data MistakeFormula { line: Int, label: Text, formula: Formula }
 

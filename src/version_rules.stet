@@ -1,6 +1,6 @@
 // What a version owes to its template. These definitions are only for claims, and use none of the
 // code that makes a version.
-import ./choices { Choice, Choices }
+import ./choices { Choice, Choices, WrongChoice, are_first_new }
 import ./formulas { Formula, as_number, as_numbers, precision_of }
 import ./grading { Key, Worked, is_narrowest, is_steady, shuts_out }
 import ./long_way { Quoting }
@@ -77,9 +77,7 @@ pub spec fn is_marked_by(question: Question, part: Part, values: Values) -> Bool
       offers_words(choices, part, values) and are_fair_words(choices, part, values)
     } else {
       part.has_choices and any key: Key {
-        is_key_of(key, part, values)
-          and offers_numbers(choices, key)
-          and are_fair_numbers(key, part, values)
+        is_key_of(key, part, values) and are_numeric_choices(choices, key, part, values)
       }
     }
   }
@@ -136,29 +134,52 @@ spec fn is_rooted(formula: Formula, values: Values) -> Bool {
   formula.evaluate(values) returns value and precision_of(value) is :rooted
 }
 
-// Whether the choices are just the key's answer, marked right, and each of its mistakes.
-pub spec fn offers_numbers(choices: Choices, key: Key) -> Bool {
-  choices.items.size == key.mistakes.size + 1
-    and any choice in choices.items {
-      choice.mistake is none and is_rounding_of(choice.text, key.answer.displayed, key.places)
+// Whether these are the positions of the mistakes to offer: all of them, or just enough of the
+// first ones that read differently to fill the part's count. `wrong` has a choice for every
+// mistake.
+pub spec fn are_offered(offered: [Int], wrong: [WrongChoice], part: Part) -> Bool {
+  (every at in offered { 0 <= at < wrong.size }) and match part.choice_count {
+    none => offered.size == wrong.size and every at in 0..wrong.size { offered[at] == at }
+    some(count) => offered.size == count.total - 1 and are_first_new(offered, wrong)
+  }
+}
+
+// Whether there's one choice for the answer, and the others are those of the offered mistakes.
+pub spec fn has_offered(choices: Choices, offered: [Int], wrong: [WrongChoice]) -> Bool {
+  choices.items.size == offered.size + 1 and every at, choice in wrong {
+    if offered.has(at) {
+      choices.items.has(Choice { text: choice.text, mistake: choice.mistake })
     }
-    and every mistake in key.mistakes {
-      any choice in choices.items {
-        choice.mistake == mistake.label
-          and is_rounding_of(choice.text, mistake.value.displayed, key.places)
+  }
+}
+
+// Whether the choices are just the key's answer, marked right, and the mistakes to offer. Correct
+// work is always nearest to the right choice, and a listed mistake never is, offered or not.
+pub spec fn are_numeric_choices(choices: Choices, key: Key, part: Part, values: Values) -> Bool {
+  (any choice in choices.items {
+    choice.mistake is none and is_rounding_of(choice.text, key.answer.displayed, key.places)
+  })
+    and any wrong: List<WrongChoice> {
+      are_wrong_numbers(wrong, key) and any offered: List<Int> {
+        are_offered(offered, wrong, part)
+          and has_offered(choices, offered, wrong)
+          and picks_fairly(key, offered)
+          and picks_wrong_unseen(key, offered, part, values)
       }
     }
 }
 
-// Whether correct work is always nearest to the right choice, and a listed mistake never is.
-pub spec fn are_fair_numbers(key: Key, part: Part, values: Values) -> Bool {
-  picks_fairly(key) and picks_wrong_unseen(key, part, values)
+pub spec fn are_wrong_numbers(wrong: [WrongChoice], key: Key) -> Bool {
+  wrong.size == key.mistakes.size and every at, mistake in key.mistakes {
+    wrong[at].mistake == mistake.label
+      and is_rounding_of(wrong[at].text, mistake.value.displayed, key.places)
+  }
 }
 
-pub spec fn picks_fairly(key: Key) -> Bool {
-  picks_right(key, key.answer.displayed)
-    and (if key.answer.long_way is some(long) { picks_right(key, long) })
-    and every mistake in key.mistakes { picks_wrong_both(key, mistake.value) }
+pub spec fn picks_fairly(key: Key, offered: [Int]) -> Bool {
+  picks_right(key, offered, key.answer.displayed)
+    and (if key.answer.long_way is some(long) { picks_right(key, offered, long) })
+    and every mistake in key.mistakes { picks_wrong_both(key, offered, mistake.value) }
 }
 
 // How far a student's result is from the choice for a value, once both are rounded as the choices
@@ -168,40 +189,52 @@ pub spec fn distance(key: Key, x: Fraction, choice: Worked) -> Int {
 }
 
 // A tie could go to either choice, so a student with one isn't sure to pick right or to pick wrong.
-pub spec fn picks_right(key: Key, x: Fraction) -> Bool {
-  every mistake in key.mistakes {
-    distance(key, x, key.answer) < distance(key, x, mistake.value)
+pub spec fn picks_right(key: Key, offered: [Int], x: Fraction) -> Bool {
+  every at, mistake in key.mistakes {
+    if offered.has(at) {
+      distance(key, x, key.answer) < distance(key, x, mistake.value)
+    }
   }
 }
 
-pub spec fn picks_wrong(key: Key, x: Fraction) -> Bool {
-  any mistake in key.mistakes {
-    distance(key, x, mistake.value) < distance(key, x, key.answer)
+pub spec fn picks_wrong(key: Key, offered: [Int], x: Fraction) -> Bool {
+  any at, mistake in key.mistakes {
+    offered.has(at) and distance(key, x, mistake.value) < distance(key, x, key.answer)
   }
 }
 
-pub spec fn picks_wrong_both(key: Key, x: Worked) -> Bool {
-  picks_wrong(key, x.displayed) and if x.long_way is some(long) { picks_wrong(key, long) }
+pub spec fn picks_wrong_both(key: Key, offered: [Int], x: Worked) -> Bool {
+  picks_wrong(key, offered, x.displayed)
+    and if x.long_way is some(long) { picks_wrong(key, offered, long) }
 }
 
-pub spec fn picks_wrong_unseen(key: Key, part: Part, values: Values) -> Bool {
+pub spec fn picks_wrong_unseen(key: Key, offered: [Int], part: Part, values: Values) -> Bool {
   part.long_way.unseen_ways(values) returns ways and every way in ways {
     every mistake in part.mistakes {
-      (mistake.formula.number(way) returns value and picks_wrong(key, value))
+      (mistake.formula.number(way) returns value and picks_wrong(key, offered, value))
         or (mistake.formula.number(way) fails why and why != :too_large)
     }
   }
 }
 
-// Whether the choices are just the part's answer, marked right, and each of its mistakes.
+// Whether the choices are just the part's answer, marked right, and the mistakes to offer. No
+// listed mistake reads as the answer does, offered or not.
 pub spec fn offers_words(choices: Choices, part: Part, values: Values) -> Bool {
-  choices.items.size == part.mistakes.size + 1
-    and part.answer.formula.text(values) returns right
+  part.answer.formula.text(values) returns right
     and choices.items.has(Choice { text: right, mistake: none })
-    and every mistake in part.mistakes {
-      mistake.formula.text(values) returns text
-        and choices.items.has(Choice { text, mistake: mistake.label })
+    and (every mistake in part.mistakes { misses(mistake.formula, values, right) })
+    and any wrong: List<WrongChoice> {
+      are_wrong_words(wrong, part, values) and any offered: List<Int> {
+        are_offered(offered, wrong, part) and has_offered(choices, offered, wrong)
+      }
     }
+}
+
+pub spec fn are_wrong_words(wrong: [WrongChoice], part: Part, values: Values) -> Bool {
+  wrong.size == part.mistakes.size and every at, mistake in part.mistakes {
+    mistake.formula.text(values) returns text
+      and wrong[at] == WrongChoice { text, mistake: mistake.label }
+  }
 }
 
 // Whether the choices are fair to a student who works the long way, however numbers are quoted.

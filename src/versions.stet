@@ -1,6 +1,6 @@
 // Turns one draw of a template's values into fixed questions, or says why it can't be used.
 import big { Integer }
-import ./choices { Choice, Choices, WrongChoice }
+import ./choices { Choice, Choices, WrongChoice, find_different }
 import ./formulas { Formula, as_number, precision_of, rounded }
 import ./grading { Key, Mistake, MistakeAccepted, MovedTooFar, Worked }
 import ./long_way { Quoting, TooLong, attempt }
@@ -101,9 +101,7 @@ fn question(part: Part, values: Values, seed: u64) -> Question {
 
   key = numeric_key(part, places, values) catch TooLong {} { fail too_long(part) }
   if part.has_choices {
-    choices = numeric_choices(part, key, seed)
-    check_nearest(part, key)
-    check_nearest_unseen(part, key, values) catch TooLong {} { fail too_long(part) }
+    choices = numeric_choices(part, key, values, seed) catch TooLong {} { fail too_long(part) }
     return Question { prompt, response: :choice(choices) }
   }
 
@@ -181,40 +179,62 @@ fn earns_marks_unseen(part: Part, label: Str) -> Rejection {
 }
 
 // All the choices have the same places, so that the right one doesn't stand out.
-fn numeric_choices(part: Part, key: Key, seed: u64) -> Choices {
-  claim if succeeds { rules.offers_numbers(result, key) }
+fn numeric_choices(part: Part, key: Key, values: Values, seed: u64) -> Choices {
+  claim if succeeds { rules.are_numeric_choices(result, key, part, values) }
 
   wrong = key.mistakes.map(mistake => {
     WrongChoice { text: mistake.value.displayed.round(key.places).text(), mistake: mistake.label }
   })
 
-  arrange(part, key.answer.displayed.round(key.places).text(), wrong, seed)
+  offered = find_offered(part, wrong)
+  right = key.answer.displayed.round(key.places).text()
+  choices = arrange(part, right, offered.map(at => wrong[at]), seed)
+  check_nearest(part, key, offered)
+  check_nearest_unseen(part, key, offered, values)
+  choices
+}
+
+// Returns the positions of the mistakes that become choices. The others are spare, but a student
+// can still make them, so they have to earn no marks either.
+fn find_offered(part: Part, wrong: [WrongChoice]) -> List<Int> {
+  claim if succeeds { rules.are_offered(result, wrong, part) }
+
+  count = part.choice_count else return List.filled_by(wrong.size, at => at)
+  offered = find_different(wrong, count.total - 1)
+  if offered.size < count.total - 1 {
+    reason = "too few mistakes read differently to fill {count.total.with_commas()} choices"
+    fail Rejection { line: count.line, reason }
+  }
+
+  offered
 }
 
 // A student rounds their result as the choices are rounded, and picks the nearest. A result from
-// the displayed values is a choice itself, so only the other ways can go astray.
-fn check_nearest(part: Part, key: Key) {
-  claim succeeds == rules.picks_fairly(key)
+// the displayed values is a choice itself unless it's spare, so only the rest can go astray.
+fn check_nearest(part: Part, key: Key, offered: [Int]) {
+  proved require every at in offered { 0 <= at < key.mistakes.size }
+  claim succeeds == rules.picks_fairly(key, offered)
 
-  if key.answer.long_way is some(long) and find_rival(key, long) is some(rival) {
+  if key.answer.long_way is some(long) and find_rival(key, offered, long) is some(rival) {
     reason = "the long way's answer is at least as near to the mistake '{rival.label}'"
     fail Rejection { line: part.line, reason: "{reason} as to the right choice" }
   }
 
-  for mistake in key.mistakes {
-    if mistake.value.long_way is some(long) and could_pick_right(key, long) {
+  for at, mistake in key.mistakes {
+    if (not offered.has(at) and could_pick_right(key, offered, mistake.value.displayed))
+        or (mistake.value.long_way is some(long) and could_pick_right(key, offered, long)) {
       fail nears_right_choice(part, mistake.label)
     }
   }
 }
 
-fn check_nearest_unseen(part: Part, key: Key, values: Values) {
-  claim if succeeds { rules.picks_wrong_unseen(key, part, values) }
+fn check_nearest_unseen(part: Part, key: Key, offered: [Int], values: Values) {
+  claim if succeeds { rules.picks_wrong_unseen(key, offered, part, values) }
 
   for way in part.long_way.unseen_ways(values) {
     for mistake in part.mistakes {
       value = attempt(() => mistake.formula.number(way)) else continue
-      if could_pick_right(key, value) { fail nears_right_choice(part, mistake.label) }
+      if could_pick_right(key, offered, value) { fail nears_right_choice(part, mistake.label) }
     }
   }
 }
@@ -225,18 +245,19 @@ fn nears_right_choice(part: Part, label: Str) -> Rejection {
 }
 
 // Finds a mistake whose choice a student with this result could pick. A tie could go to either.
-fn find_rival(key: Key, x: Fraction) -> read Mistake? {
-  claim (result is none) == rules.picks_right(key, x)
+fn find_rival(key: Key, offered: [Int], x: Fraction) -> read Mistake? {
+  claim (result is none) == rules.picks_right(key, offered, x)
 
   to_right = distance(key, x, key.answer)
-  key.mistakes.first_where(mistake => distance(key, x, mistake.value).compare(to_right) <= 0)
+  rival = offered.first_where(at => distance(key, x, key.mistakes[at].value).compare(to_right) <= 0)
+  key.mistakes[try rival]
 }
 
-fn could_pick_right(key: Key, x: Fraction) -> Bool {
-  claim result == not rules.picks_wrong(key, x)
+fn could_pick_right(key: Key, offered: [Int], x: Fraction) -> Bool {
+  claim result == not rules.picks_wrong(key, offered, x)
 
   to_right = distance(key, x, key.answer)
-  key.mistakes.all(mistake => to_right.compare(distance(key, x, mistake.value)) <= 0)
+  offered.all(at => to_right.compare(distance(key, x, key.mistakes[at].value)) <= 0)
 }
 
 fn distance(key: Key, x: Fraction, choice: Worked) -> Integer {
@@ -263,9 +284,16 @@ fn worded_choices(part: Part, values: Values, seed: u64) -> Choices {
     wrong.push(WrongChoice { text, mistake: mistake.label })
   }
 
-  choices = arrange(part, right, wrong, seed)
-  prove every i in 0..wrong.size {
-    choices.items.has(Choice { text: wrong[i].text, mistake: wrong[i].mistake })
+  offered = find_offered(part, wrong)
+  choices = arrange(part, right, offered.map(at => wrong[at]), seed)
+  prove every at in offered {
+    choices.items.has(Choice { text: wrong[at].text, mistake: wrong[at].mistake })
+  }
+
+  for at, choice in wrong {
+    if not offered.has(at) and look(choice.text) == look(right) {
+      fail earns_marks(part, choice.mistake)
+    }
   }
 
   for quoting in Quoting.all {
@@ -288,7 +316,7 @@ fn check_unseen_words(part: Part, right: Text, values: Values, quoting: Quoting)
 }
 
 // Quoting numbers as displayed finds the choice that a student's reasoning leads to, which has to
-// be the right one. Their own digits may be a little off, so long as they aren't a wrong choice's.
+// be the right one. Their own digits may be a little off, so long as they aren't a mistake's.
 fn check_words_the_long_way(
   part: Part,
   right: Text,
@@ -298,7 +326,7 @@ fn check_words_the_long_way(
 ) {
   proved require every choice in wrong { look(choice.text) != look(right) }
   claim every choices: Choices {
-    if succeeds and choices.offers(right, wrong) {
+    if succeeds and choices.is_among(right, wrong) {
       rules.are_fair_quoting(choices, part, values, quoting)
     }
   }

@@ -665,3 +665,87 @@ test "pairs show their data sets for the long way, and words can quote reworked 
   expect marking(paired + body.replace("(1, 10), (2, 20), ", ""))
     == "(1, 9), (2, 21), (4, 39)* | (4, 40)"
 }
+
+// Each mistake is labeled by its formula. The count is on line 2, and the answer on line 4.
+fn offering(count: Int, answer: Str, mistakes: [Str]) -> Text {
+  listed = mistakes.map(mistake => "mistake: {mistake} = {mistake}\n").join("")
+  marking("choices: {count}\nask: Well?\nanswer: {answer}\nstyle: choice\n{listed}")
+}
+
+test "the first mistakes that read differently are offered" {
+  expect offering(3, "10 to 0 places", ["30", "20", "40"]) == "10* | 20 | 30"
+  expect offering(3, "10 to 0 places", ["20", "20.4", "30", "40", "40"]) == "10* | 20 | 30"
+  expect offering(3, `"a"`, [`"b c"`, `"b  c"`, `"d"`, `"e"`]) == "a* | b c | d"
+}
+
+test "a version is rejected if that leaves too few" {
+  too_few = "2: too few mistakes read differently to fill 3 choices"
+  expect offering(3, "10 to 0 places", ["20", "20.4", "19.5"]) == too_few
+  expect offering(3, `"a"`, [`"b"`, `" b"`]) == too_few
+}
+
+test "a mistake that comes to the answer is never skipped, nor let off for being spare" {
+  expect offering(2, "10 to 0 places", each(["10.2", "20"], ["20", "10.2"]))
+    == "4: the mistake '10.2' would earn full marks"
+  expect offering(2, `"a"`, [`" a"`, `"b"`]) == `4: the answer and the mistake '" a"' read the same`
+  expect offering(2, `"a"`, [`"b"`, `" a"`]) == `4: the mistake '" a"' would earn full marks`
+}
+
+test "a spare mistake has to have a value, but may be blank" {
+  expect offering(2, "10 to 0 places", ["20", "1 / 0"])
+    == "7: the formula has no value, as it divides by zero"
+  expect offering(2, `"a"`, [`"b"`, `" "`]) == "a* | b"
+  expect offering(2, `"a"`, [`" "`, `"b"`]) == `4: the mistake '" "' is blank`
+}
+
+test "a spare mistake has to be nearer to a wrong choice that's offered" {
+  expect offering(2, "10 to 0 places", ["20", "16"]) == "10* | 20"
+  expect offering(2, "10 to 0 places", ["20", "15.4"]) == "4: the mistake '15.4' {strays}"
+  expect offering(2, "10 to 0 places", ["20", "-90"]) == "4: the mistake '-90' {strays}"
+}
+
+test "so does any mistake the long way, or without a hidden rounding" {
+  two = "choices: 2\nask: How many of 3000?\nanswer: p * 3000 to 0 places\nstyle: choice\n"
+  expect marking("{third}{two}mistake: low = p * 3000 - 20\nmistake: spare = 975")
+    == "8: the mistake 'low' {strays}"
+  expect marking("{third}{two}mistake: low = 970\nmistake: skipped = p * 3000 - 20")
+    == "8: the mistake 'skipped' {strays}"
+
+  body =
+    gave_the_mean.replace("median(a, b, c)", "c").replace("mistake:", "mistake: a = a\nmistake:")
+  expect marking(parcels + body + "style: choice\nchoices: 2")
+    == "10: the mistake 'gave the mean' {strays}"
+}
+
+test "correct work may be nearer to a spare mistake, which no student can pick" {
+  // The answer is 990 as displayed, and 1000 the long way.
+  body = "ask: How many of 3000?\nanswer: p * 3000 to 0 places\nstyle: choice\n"
+    + "mistake: far = 1011\nmistake: near = 1005\n"
+  expect marking("{third}{body}choices: 2") == "1011 | 990*"
+  expect marking("{third}{body}choices: 3") == "7: {rivals} 'near' as to the right choice"
+}
+
+test "a spare mistake in words is checked the long way, and without a hidden rounding" {
+  spare = "mistake: other = \"Maybe\"\nchoices: 2\nmistake:"
+  body = verdict.replace(`z >= 1.96, "Yes"`, `z >= 1, "Yes"`).replace("mistake:", spare)
+  expect marking(z_test(4, 75, "0.9") + body) == "16: the mistake 'reversed' would earn full marks"
+  expect marking(z_test(4, 75, "1.0") + body) == "Maybe | Yes*"
+
+  hidden =
+    "ask: Above 10.2?\nanswer: \"Yes\"\n{spare} used the mean = if(m > 10.2, \"Yes\", \"No\")"
+  expect marking(parcels + hidden) == "9: the mistake 'used the mean' {unseen}"
+}
+
+test "correct work can't end in the words of a spare mistake" {
+  // The answer is 99 as displayed and 100 the long way. The spare is 100, and then 101.
+  body = `
+    let: total = p * 300 to 0 places
+    let: other = p * 300 + 1 to 0 places
+    ask: How many of 300 would agree?
+    answer: "About {total}"
+    choices: 2
+    mistake: guessed = "None"
+    mistake: added one = "About {other}"
+    `
+  expect marking(third + body) == "9: the long way leads to a different answer"
+}
