@@ -230,6 +230,38 @@ fn check_nearest(seed: u64) -> Bool {
   matters
 }
 
+// The same, where the drawn mistake is spare. Returns whether it rejected a version by its
+// nearness.
+fn check_spare(seed: u64) -> Bool {
+  var sketch = Sketch(seed)
+  answer = sketch.term(:number).plus(huge())
+  sitter = student(sketch, "answer: {answer.formula()} to 2 places") else return false
+  spare = sitter.with_hidden(sketch.term(:number)).plus(huge())
+  right = answer.work(sketch.displayed).units()
+  long = sitter.work(answer)?.units() else right
+  slips = sitter.slips(spare).map(slip => slip.units())
+
+  // The one wrong choice is put where a slip is halfway between it and the right one, or nearly.
+  var matters = false
+  ties = slips.map(slip => slip.mul_int(2).sub(right))
+  for wrong in Set.of(ties.flat_map(tie => [-1, 0, 1].map(nudge => tie.add_int(nudge)))) {
+    is_fair =
+      is_nearer(long, right, than: wrong) and slips.all(slip => is_nearer(slip, wrong, than: right))
+    ending = """
+      answer: {answer.formula()} to 2 places
+      mistake: taken = {Fixed { units: wrong, places: 2 }}
+      mistake: spare = {spare.formula()}
+
+      """
+    is_usable = sketch.question(ending) succeeds
+    is_kept = sketch.question(ending + "style: choice\nchoices: 2") succeeds
+    expect is_kept == (is_usable and is_fair)
+    if is_usable and not is_fair { matters = true }
+  }
+
+  matters
+}
+
 fn is_nearer(x: Integer, choice: Integer, than: Integer) -> Bool {
   x.sub(choice).abs().compare(x.sub(than).abs()) < 0
 }
@@ -271,6 +303,10 @@ fn check_choices(sketch: Sketch, answer: Term, mistake: Term) -> Bool {
       and slip != reached
   })
 
+  // Being spare makes a mistake no more or less fair.
+  as_spare = ending.replace("mistake:", "choices: 2\nmistake: taken = \"Unlike any\"\nmistake:")
+  expect (sketch.question(as_spare) succeeds) == is_fair
+
   question = sketch.question(ending) catch Rejection(_) {
     expect not is_fair
     return right != wrong
@@ -296,6 +332,8 @@ test "numeric choices are kept just if only correct work is nearest to the right
   _ = check_nearest(seed)
 }
 
+test "that goes for a mistake that isn't offered too" (seed: u64) { _ = check_spare(seed) }
+
 test "words are kept just if they're fair to a student who goes the long way" (seed: u64) {
   _ = check_words(seed)
 }
@@ -318,6 +356,11 @@ test "so do roundings that a question doesn't show" {
 test "so does which choice is nearest" {
   set_time_limit(120s)
   expect List.filled_by(500, seed => u64(seed)).count(seed => check_nearest(seed)) > 50
+}
+
+test "and which is nearest to a spare mistake" {
+  set_time_limit(120s)
+  expect List.filled_by(300, seed => u64(seed)).count(seed => check_spare(seed)) > 50
 }
 
 // Returns whether the long way changed a data set that's shown under another name.

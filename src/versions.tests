@@ -749,3 +749,48 @@ test "correct work can't end in the words of a spare mistake" {
     `
   expect marking(third + body) == "9: the long way leads to a different answer"
 }
+
+type Small = Int where 0 <= it <= 9
+type Slips = List<Small> where it.size <= 8
+
+test "the choices are just as if only the mistakes that were taken had been listed" (
+  answer: Small,
+  first: Small,
+  rest: Slips,
+  seed: u64,
+) {
+  in_words = each(false, true)
+  slips = [first] + rest
+  count = each(2..=slips.size + 1)
+  var listed = "", short_list = "", taken = List<Int>()
+  for i, slip in slips {
+    // Equal slips are written differently, but read the same.
+    formula = if in_words { "\"{slip}{" ".repeat(i)}\"" } else { "{slip} + 0.0{i}" }
+    line = "mistake: m{i} = {formula}\n"
+    listed.add(line)
+    if taken.size < count - 1 and not taken.has(slip) {
+      taken.push(slip)
+      short_list.add(line)
+    }
+  }
+
+  right = if in_words { "\"{answer}\"" } else { "{answer} to 0 places\nstyle: choice" }
+  start = "ask: Well?\nanswer: {right}\n"
+  is_fair = slips.all(slip => {
+    if in_words {
+      slip != answer
+    } else {
+      taken.any(choice => (slip - choice).abs() < (slip - answer).abs())
+    }
+  })
+
+  is_usable = is_fair and taken.size == count - 1
+  version = Version(template("{start}choices: {count}\n{listed}"), [], seed) catch Rejection(_) {
+    expect not is_usable
+    return
+  }
+
+  expect is_usable
+  expect version.questions == Version(template(start + short_list), [], seed).questions
+  expect version.questions[0].response is :choice(choices) and choices.items.size == count
+}
