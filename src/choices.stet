@@ -85,6 +85,17 @@ pub fn find_different(wrong: [WrongChoice], count: Int) -> List<Int> {
 
   var found = List<Int>(), seen = Set<Text>()
   for at, choice in wrong {
+    invariant found.size <= count and every i in found { i < at }
+    invariant every text: Text {
+      seen.has(text) == any i in 0..at { look(wrong[i].text) == text }
+    }
+
+    invariant every i in 0..at {
+      if is_new(wrong, i) { found.has(i) }
+    }
+
+    invariant are_first_new(found, wrong)
+
     if found.size == count { break }
     if seen.add(look(choice.text)) { found.push(at) }
   }

@@ -83,6 +83,15 @@ pub spec fn is_marked_by(question: Question, part: Part, values: Values) -> Bool
   }
 }
 
+// A question offers exactly as many choices as its 'choices:' line asks for.
+pub proof fn offers_its_count(question: Question, part: Part, values: Values) {
+  require is_marked_by(question, part, values)
+
+  claim if part.choice_count is some(count) and question.response is :choice(choices) {
+    choices.items.size == count.total
+  }
+}
+
 // Whether the key has the part's own answer, places and tolerance, and all of its mistakes.
 pub spec fn is_key_of(key: Key, part: Part, values: Values) -> Bool {
   part.answer.places == key.places
@@ -153,20 +162,34 @@ pub spec fn has_offered(choices: Choices, offered: [Int], wrong: [WrongChoice]) 
   }
 }
 
-// Whether the choices are just the key's answer, marked right, and the mistakes to offer. Correct
-// work is always nearest to the right choice, and a listed mistake never is, offered or not.
+// A choice for each of a part's mistakes, and the positions of those that are offered.
+pub spec data Offer { wrong: List<WrongChoice>, offered: List<Int> }
+
+// Whether the choices are just the key's answer, marked right, and the mistakes to offer.
 pub spec fn are_numeric_choices(choices: Choices, key: Key, part: Part, values: Values) -> Bool {
+  opaque
+
   (any choice in choices.items {
     choice.mistake is none and is_rounding_of(choice.text, key.answer.displayed, key.places)
-  })
-    and any wrong: List<WrongChoice> {
-      are_wrong_numbers(wrong, key) and any offered: List<Int> {
-        are_offered(offered, wrong, part)
-          and has_offered(choices, offered, wrong)
-          and picks_fairly(key, offered)
-          and picks_wrong_unseen(key, offered, part, values)
-      }
-    }
+  }) and any offer: Offer { is_fair_offer(offer, choices, key, part, values) }
+}
+
+// Correct work is always nearest to the right choice, and a listed mistake never is, offered or
+// not.
+pub spec fn is_fair_offer(
+  offer: Offer,
+  choices: Choices,
+  key: Key,
+  part: Part,
+  values: Values,
+) -> Bool {
+  opaque
+
+  are_wrong_numbers(offer.wrong, key)
+    and are_offered(offer.offered, offer.wrong, part)
+    and has_offered(choices, offer.offered, offer.wrong)
+    and picks_fairly(key, offer.offered)
+    and picks_wrong_unseen(key, offer.offered, part, values)
 }
 
 pub spec fn are_wrong_numbers(wrong: [WrongChoice], key: Key) -> Bool {

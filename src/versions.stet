@@ -191,6 +191,7 @@ fn numeric_choices(part: Part, key: Key, values: Values, seed: u64) -> Choices {
   choices = arrange(part, right, offered.map(at => wrong[at]), seed)
   check_nearest(part, key, offered)
   check_nearest_unseen(part, key, offered, values)
+  prove rules.is_fair_offer(rules.Offer { wrong, offered }, choices, key, part, values)
   choices
 }
 
@@ -342,7 +343,11 @@ fn check_words_the_long_way(
     fail Rejection { line: part.line, reason: "the long way leads to a different answer" }
   }
 
-  for mistake in part.mistakes {
+  for at, mistake in part.mistakes {
+    invariant every earlier in part.mistakes[..at] {
+      rules.misses(earlier.formula, reworked, right)
+    }
+
     text = look(attempt(() => mistake.formula.text(reworked)) else continue)
     if text == look(right) or text == answer { fail earns_marks(part, mistake.label) }
   }
