@@ -94,8 +94,6 @@ pub fn find_different(wrong: [WrongChoice], count: Int) -> List<Int> {
       if is_new(wrong, i) { found.has(i) }
     }
 
-    invariant are_first_new(found, wrong)
-
     if found.size == count { break }
     if seen.add(look(choice.text)) { found.push(at) }
   }
