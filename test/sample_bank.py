@@ -202,3 +202,14 @@ output = subprocess.run([os.environ["PROGRAM"], "long.bank"], check=True, captur
 pairs = pairs_in(question)
 assert len(pairs) == 10000
 check_number(question, 6, 0, slope_of(pairs) + sorted(x * y for x, y in pairs)[6999], [])
+
+# A very long list of mistakes, in pairs that read the same, which fills few choices or many.
+slips = "".join(f"mistake: slip {i} = {10 + i // 2}\n" for i in range(10000))
+for count in 4, 5001:
+    start = f"template: many\nversions: 1\nchoices: {count}\nask: Well?\nanswer: 0 to 0 places\n"
+    Path("many.bank").write_text(f"{start}style: choice\n{slips}")
+    output = subprocess.run([os.environ["PROGRAM"], "many.bank"], check=True, capture_output=True)
+    [question] = json.loads(output.stdout)["pools"][0]["versions"][0]["questions"]
+    assert right_choice(question) == "0" and len(question["choices"]) == count
+    wrong = {choice["mistake"] for choice in question["choices"] if not choice["correct"]}
+    assert wrong == {f"slip {2 * i}" for i in range(count - 1)}
