@@ -64,6 +64,7 @@ more.
 | `tolerance: 2%` | How far off a response may be. The default is 0% |
 | `mistake: LABEL = FORMULA` | What a student gets by a typical mistake |
 | `style: choice` | Offers a numeric answer and its mistakes as choices |
+| `choices: 4` | How many choices the question offers, counting the answer. By default every mistake is one |
 | `restate: TEXT` | How later parts give this part's answer. By default they repeat its question and answer |
 
 Formulas have `+ - * / ^`, `< <= = != >= >`, `and`, `or`, `not`, `if(condition, a, b)`, words in
@@ -134,6 +135,34 @@ choices apart with a condition, such as `require: abs(total - other) > 50`.
 **A mix of the two ways isn't covered.** A student who reworks some values and takes others as
 displayed may be marked wrong, or get full marks for a mistake.
 
+## How many choices
+
+    template: spread
+    draw: times 5 values from 8 to 25
+    ask: A sample of times is {times}. What is its standard deviation?
+    answer: sd(times) to 2 places
+    style: choice
+    choices: 4
+    mistake: divided by n = popsd(times)
+    mistake: gave the variance = variance(times)
+    mistake: gave the range = max(times) - min(times)
+    mistake: gave the mean = mean(times)
+
+**`choices:` offers exactly that many:** the answer, and the first mistakes in the order listed. A
+mistake whose choice would read the same as an earlier mistake's is skipped, and the next is taken.
+If that leaves too few, the version is rejected. The choices are shuffled as if only the mistakes
+that were taken had been listed, and the spare ones aren't in the JSON or the GIFT.
+
+The line works for an answer in words, or with `style: choice`. It can stand anywhere among its
+question's lines, and in a linked set it's for that part alone. The bank is refused if the count
+isn't a whole number of at least 2, the answer has to be typed, too few mistakes are listed, or the
+line is repeated or comes above the first part.
+
+**A spare mistake is still checked,** since a student can still make it. A version is rejected if one
+would earn full marks or has no value. Among numeric choices, it also has to be nearer to a wrong
+choice that's offered than to the right one. So if one mistake is too high and another too low, list
+both early. Correct work is only compared with the choices that are offered.
+
 ## Paired data
 
     template: study
@@ -184,6 +213,8 @@ Proved:
   long way, whether that's unrounded or rounded to the places asked for or any more.
 - A range is no wider than that takes: neither end could move in by one in its last place.
 - A question's choices are just its answer and its mistakes, and only the answer is marked right.
+  That's all of its mistakes, unless it has a `choices:` line. Then it has exactly that many choices,
+  and the mistakes are the first ones that read differently.
 - A rounded `let` or answer is its formula's value to the nearest, with halves away from zero, and
   it becomes a fraction for later formulas with just those digits. A rounded data set has each of
   its formula's values rounded that way, in their order.
@@ -201,10 +232,10 @@ Checked on every version, by checks that are proved to be enough:
   root or a logarithm, that's to 40 digits.
 - A range accepts none of its question's mistakes, worked either way, whether unrounded or rounded
   to the answer's places or any more.
-- With an answer in words, the long way never leads the answer to a wrong choice, or a mistake to
-  the right one.
+- With an answer in words, no mistake reads the same as the answer, even a spare one. The long way
+  never leads the answer to a wrong choice, or a mistake to the right one.
 - Among numeric choices, the answer is nearer to the right one than to any other, worked either way.
-  Each mistake is nearer to some wrong one.
+  Each mistake, even a spare one, is nearer to some wrong one that's offered.
 - A mistake earns no marks without the hidden roundings that were found for it, as described above,
   and isn't nearest to the right numeric choice.
 - No two choices of a question read the same, and no two questions in a pool do.
@@ -222,7 +253,7 @@ Only tested:
 - Finding each data set's size as the bank is read, so that unequal ones are refused with their line.
 - Finding what a part has to show or restate, and filling in its prompt, including the text of pairs.
 - Finding which values a student reworks, the long way or in a mistake, and reworking them.
-- Which texts count as reading the same.
+- Which texts count as reading the same, and the order of the choices.
 - That usable versions are found and kept, their variety, and the report.
 - JSON's field names and ids, GIFT's categories, that the GIFT has nothing extra, and saving.
 
