@@ -202,58 +202,63 @@ and `correct`. In GIFT, each pool is a category, and each linked set is a catego
 
 ## What's proved, and what's tested
 
-The proofs start from the templates that the bank's reader returns, and end at the text that's
-handed over to be saved. They take as given what each formula comes to, and which values a student
-reworks. They say nothing about a run that crashes.
+The proofs cover the work between reading the bank and saving the pools. They say nothing about a run
+that crashes. They rely on four things that are only tested:
+- what each formula comes to
+- that a prompt shows the values that its question is marked from
+- which values a student reworks, the long way or in a mistake
+- which texts count as reading the same
+
+[REVIEWS.md](REVIEWS.md) has cases where some of these went wrong.
 
 Proved:
-- A question is marked by its own part's answer, places and tolerance, and all of its mistakes.
-  Every part of a version is marked from the same values.
+- A question is marked by its own part's answer, places and tolerance, and is checked against all of
+  that part's mistakes. Every part of a version is marked from the same values.
 - A range accepts the whole tolerance. It also accepts the answer from the displayed values and the
   long way, whether that's unrounded or rounded to the places asked for or any more.
 - A range is no wider than that takes: neither end could move in by one in its last place.
 - A question's choices are just its answer and its mistakes, and only the answer is marked right.
-  That's all of its mistakes, unless it has a `choices:` line. Then it has exactly that many choices,
-  and the mistakes are the first ones that read differently.
+- With a `choices:` line, there are exactly that many, and the mistakes on offer are the first ones
+  that read differently. Without one, every mistake is offered.
 - A rounded `let` or answer is its formula's value to the nearest, with halves away from zero, and
-  it becomes a fraction for later formulas with just those digits. A rounded data set has each of
-  its formula's values rounded that way, in their order.
-- The output has a pool for each template, made only of that template's versions. A run that writes
-  its pools exits with 1 if any is short, and otherwise with 0.
-- The JSON has just those questions. Each has its prompt, and its range, answer and mistakes with
-  the right digits and signs, or its choices with the right one marked.
-- The GIFT has each of them too, with its prompt and its range or marked choices, and no text in
-  them can be taken for GIFT's markup. That's by our own description of GIFT, which hasn't been
+  keeps no hidden digits. A rounded data set has each value rounded that way, in the same order.
+- Each template gets a pool, made only of its own versions.
+- A run that writes its pools exits with 0 only if they're all full, and otherwise with 1. That full
+  pools always give 0 is proved for JSON, and only tested for GIFT.
+- The JSON has just the pools' questions. Each has its prompt, and its range, answer and mistakes
+  with the right digits and signs, or its choices with the right one marked.
+- The GIFT has each question too, with its prompt and its range or marked choices. No prompt or
+  choice can be taken for GIFT's markup. That's by our own description of GIFT, which hasn't been
   tried against a real importer.
 
-Checked on every version, by checks that are proved to be enough:
+Checked on every version, by checks that are proved to be enough. One that fails is never written:
 - Its values meet all of its template's conditions, and no value changes once it's set.
 - The long way moves a numeric answer by no more than the limit above. If the answer comes from a
   root or a logarithm, that's to 40 digits.
 - A range accepts none of its question's mistakes, worked either way, whether unrounded or rounded
   to the answer's places or any more.
-- With an answer in words, no mistake reads the same as the answer, even a spare one. The long way
-  never leads the answer to a wrong choice, or a mistake to the right one.
-- Among numeric choices, the answer is nearer to the right one than to any other, worked either way.
-  Each mistake, even a spare one, is nearer to some wrong one that's offered.
-- A mistake earns no marks without the hidden roundings that were found for it, as described above,
-  and isn't nearest to the right numeric choice.
+- With an answer in words, no mistake reads the same as the answer, even a spare one. Worked the long
+  way, the answer never reads as a wrong choice, or a mistake as the right one. This only compares
+  text, so a number among words may still be near or equal to another choice's.
+- Among numeric choices, the rounded answer is nearer to the right one than to any other, worked
+  either way. Each mistake, even a spare one, is nearer to some wrong one that's offered.
+- If a mistake uses roundings that its question doesn't show, a student who works those values out
+  unrounded from the question still gets no marks, and isn't nearest to the right numeric choice.
+  A student who keeps some of the roundings and skips others isn't always covered.
 - No two choices of a question read the same, and no two questions in a pool do.
-- Adding, subtracting, multiplying, dividing or comparing two fractions is exact. Each reduction to
-  lowest terms is checked for a remainder.
-- Data sets that are put side by side have equal sizes, and no value is dropped, repeated or moved
-  in making their rows. Working value by value gives one result for each row, in order.
+- Adding, subtracting, multiplying, dividing or comparing two fractions is exact.
+- Data sets that are paired have equal sizes, and pairing drops, repeats and moves no value. Working
+  value by value gives one result for each pair, in order.
 
 The compiler checks that making a pool uses no clock, file or outside randomness, so it depends only
 on the template, the seed and `--tries`.
 
-Only tested:
+Only tested, besides the four things above:
 - Reading the bank, and drawing values from their ranges.
-- Working out formulas, including their functions, powers and roots, `sort`, `at` and fitted lines.
+- The functions, powers and roots, `sort`, `at` and fitted lines.
 - Finding each data set's size as the bank is read, so that unequal ones are refused with their line.
 - Finding what a part has to show or restate, and filling in its prompt, including the text of pairs.
-- Finding which values a student reworks, the long way or in a mistake, and reworking them.
-- Which texts count as reading the same, and the order of the choices.
+- Reworking values, and the order of the choices.
 - That usable versions are found and kept, their variety, and the report.
 - JSON's field names and ids, GIFT's categories, that the GIFT has nothing extra, and saving.
 
