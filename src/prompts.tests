@@ -1,3 +1,4 @@
+import random { Rng }
 import ./bank
 import ./helpers { template }
 import ./sketches { Sketch, Sort, Term, tag }
@@ -157,4 +158,105 @@ test "the drawn banks include plenty that are accepted, and plenty that are refu
   expect 1000
     < List.filled_by(5000, seed => check_prompt(u64(seed), sort)).count(is_ok => is_ok)
     < 4500
+}
+
+// The names that each line of an earlier part shows. Part i is named p{i}, and its lines start with
+// G{i}, Q{i} and R{i}.
+data Earlier { given: List<Text>, ask: List<Text>, restate: List<Text>? }
+
+fn tagged(names: [Text]) -> Text { names.map(name => "<{name} \{{name}\}>").join("") }
+
+fn Earlier.lines(self, i: Int) -> Text {
+  restate = if @restate is some(names) { "restate: R{i}{tagged(names)} whole.\n" } else { "" }
+  "part: p{i}\ngiven: G{i}{tagged(@given)}\nask: Q{i}{tagged(@ask)}?\nanswer: 1 to 0 places\n{restate}"
+}
+
+fn some_of(edit rng: Rng, names: [Text], tenths: Int) -> List<Text> {
+  var picked = List<Text>()
+  for name in names {
+    if rng.below(10) < tenths { picked.push(name) }
+  }
+
+  rng.shuffle(edit picked)
+  picked
+}
+
+// A linked set whose last answer is the sum of `needs`, some of which it reads by a hidden step.
+data Linked { parts: List<Earlier>, own: List<Text>, needs: List<Text>, in_step: Int }
+
+fn Linked.new(seed: u64) -> Linked {
+  var rng = random.new(seed), names: List<Text> = ["a", "b", "c"], parts = List<Earlier>()
+  for i in 0..3 {
+    given = some_of(edit rng, names, 1)
+    ask = some_of(edit rng, names, 5)
+    told = some_of(edit rng, names, 3) + ["p{i}"]
+    parts.push(Earlier { given, ask, restate: if rng.below(3) == 0 { told } else { none } })
+    names.push("p{i}")
+  }
+
+  own = some_of(edit rng, names, 1)
+  needs = some_of(edit rng, names, 4)
+  Linked { parts, own, in_step: rng.below(needs.size + 1), needs }
+}
+
+fn Linked.last_prompt(self) -> Text {
+  var text = "draw: a from 1\ndraw: b from 1\ndraw: c from 1\n"
+  for i, part in @parts { text.add(part.lines(i)) }
+  text.add("""
+    part: last
+    let: step = 0{@needs[..@in_step].map(name => " + {name}").join("")}
+    ask: Last{tagged(@own)}?
+    answer: step{@needs[@in_step..].map(name => " + {name}").join("")} to 0 places
+    """)
+  versions.Version(template(text), [0, 0, 0], 0).questions[3].prompt
+}
+
+fn is_answer(name: Str) -> Bool { name.starts_with("p") }
+
+fn shows(text: Str, name: Str) -> Bool { text.contains("<{name} 1>") }
+
+// Returns whether an earlier question was repeated just for its values.
+fn check_recaps(seed: u64) -> Bool {
+  set = Linked(seed)
+  missing = set.needs.filter(name => not set.own.has(name))
+  prompt = set.last_prompt() catch bank.BankError(_) {
+    expect missing.any(name => {
+      not is_answer(name) and not set.parts.any(part => {
+        part.given.has(name) or (part.restate else part.ask).has(name)
+      })
+    })
+
+    return false
+  }
+
+  // What's repeated of each part, with any answer tagged like the other values.
+  recaps = List.filled_by(3, i => {
+    lines = prompt.lines().filter(line => ["G", "Q", "R"].any(kind => line.contains("{kind}{i}")))
+    lines.join("\n").replace("Answer: 1", "Answer: <p{i} 1>")
+  })
+
+  expect missing.all(name => recaps.any(recap => shows(recap, name)))
+
+  for i, recap in recaps {
+    if recap.contains("R{i}") { expect recap.ends_with(" whole.") }
+    if recap.contains("Q{i}") and not missing.has("p{i}") { expect recap.ends_with("?") }
+
+    // A part that shows no needed answer has a value that the restated answers leave out.
+    if not recap.is_empty() and not missing.any(name => is_answer(name) and shows(recap, name)) {
+      expect missing.any(name => {
+        shows(recap, name)
+          and not recaps.any(other => other.contains("Answer:") and shows(other, name))
+      })
+    }
+  }
+
+  recaps.any(recap => recap.ends_with("?"))
+}
+
+test "a part restates the answers that it needs, and then only what's still missing" (seed: u64) {
+  _ = check_recaps(seed)
+}
+
+test "plenty of the drawn sets repeat a question just for its values" {
+  expect List.filled_by(2000, seed => u64(seed)).count(seed => check_recaps(seed)) > 200
 }
