@@ -10,7 +10,8 @@ None.
    marks, with or without the roundings that its question doesn't show.
 2. A student who works correctly, from the displayed values or the long way, always gets full marks.
 3. No two choices of a question read the same, and exactly one is marked right.
-4. All parts of one version use the same values, and each part shows all that its answer needs.
+4. All parts of one version use the same values, and each part shows all that its answer needs. The
+   program never adds "Answer:" to a part that doesn't need that answer.
 5. No pool has the same question twice.
 6. The same bank and seed give the same pools.
 7. Every version meets its template's conditions, and I'm told of every pool that came up short.
@@ -39,6 +40,9 @@ None.
   branch that's taken. Choices don't count.
 - An answer needs each draw or rounded `let` to be shown by its own `{name}`. A bank is refused if
   the prompt has it only inside other words, such as `let: counts = "{yes} of {asked}"`.
+- A value that several earlier parts show is repeated from the first whose `given:` lines have it,
+  or else from the first whose question or `restate:` line does. A needed answer isn't restated if
+  lines that are already repeated show it, or if a later part's `given:` lines can.
 - Words that a prompt shows, such as an earlier verdict, are never reworked.
 - A `let` that only names a data set, or picks one by `if`, can be shown if all of its branches can.
   Showing it shows the one that it picked. The long way keeps that pick, and reworks its values.

@@ -65,7 +65,7 @@ more.
 | `mistake: LABEL = FORMULA` | What a student gets by a typical mistake |
 | `style: choice` | Offers a numeric answer and its mistakes as choices |
 | `choices: 4` | How many choices the question offers, counting the answer. By default every mistake is one |
-| `restate: TEXT` | How later parts give this part's answer. By default they repeat its question and answer |
+| `restate: TEXT` | How later parts give this part's answer. By default they repeat its question, and its answer if they need that |
 
 Formulas have `+ - * / ^`, `< <= = != >= >`, `and`, `or`, `not`, `if(condition, a, b)`, words in
 quotes such as `"({low}, {high})"`, and these functions:
@@ -93,9 +93,15 @@ quoting it in words that are only compared doesn't. To round on purpose, as for 
 `round`.
 
 **Each part becomes a question that stands alone.** It starts with the `given:` lines from above the
-first part, so put the story there. If its answer needs a value from an earlier part, it also
-repeats that part's `given:` lines, and if need be its answer. That gives the answer away, so set the
-quiz system to stop students from going back to an earlier part.
+first part, so put the story there. It restates the earlier answers that its formula needs, each with
+its part's `given:` lines. For a value that's still missing, it repeats the `given:` lines of an
+earlier part that shows it, and if need be that part's question, with no answer. A `restate:` line
+stands for both the question and the answer, and is always used whole. Restating gives an answer
+away, so set the quiz system to stop students from going back to an earlier part.
+
+**A rounded value that's shown only counts in the marking if the formula uses it.** Say that a
+question shows `sigma`, `n` and the rounded `se`. With `1.96 * sigma / sqrt(n)`, a student who works
+from `se` may be marked wrong, or get full marks for a mistake. Writing `1.96 * se` accepts both ways.
 
 **The accepted range** is the tolerance on each side of the unrounded answer. Its ends are rounded
 outward to two more places than the answer has, and stretched if need be to take in the rounded

@@ -345,5 +345,5 @@ fn PartDraft.text(self) -> PartText {
     fail invalid("an answer in words has no tolerance")
   }
 
-  PartText { givens: @givens, ask, answer, restatement: @restatement else ask.with_answer(@name) }
+  PartText { givens: @givens, ask, answer, restatement: @restatement }
 }

@@ -3,20 +3,21 @@ import ./formulas { Reading }
 import ./templates { Definition, Step }
 import ./values { Wording, invalid, names_in }
 
-// What the teacher wrote for one part. `restatement` gives its answer to later parts.
-pub data PartText { givens: List<Wording>, ask: Wording, answer: Definition, restatement: Wording }
+// What the teacher wrote for one part. `restatement` is their own way to repeat it in later parts.
+pub data PartText { givens: List<Wording>, ask: Wording, answer: Definition, restatement: Wording? }
 
-pub fn PartText.wordings(self) -> List<Wording> { @givens + [@ask, @restatement] }
+pub fn PartText.wordings(self) -> List<Wording> { @recap(:answer) + [@ask] }
 
-// How much of an earlier part is repeated. Its givens stay together, and come with its answer,
-// since one sentence often leans on another.
-type Recap = nothing | givens | givens_and_answer
+// How far an earlier part is repeated. Its givens stay together, and come with its question, since
+// one sentence often leans on another.
+type Recap = nothing | givens | question | answer
 
 fn PartText.recap(self, recap: Recap) -> List<Wording> {
   match recap {
     :nothing => []
     :givens => @givens
-    :givens_and_answer => @givens + [@restatement]
+    :question => @givens + [@restatement else @ask.as_earlier()]
+    :answer => @givens + [@restatement else @ask.as_earlier().with_answer(@answer.name)]
   }
 }
 
@@ -31,17 +32,13 @@ pub fn build_prompt(
   var shown = Set.of(names_in(stem) + names_in(own))
   if shown.has(part.answer.name) { fail invalid("the question shows its own answer") }
 
+  // Answers go first, since restating one may show the other values too.
+  missing = find_missing(part.answer, shown, earlier, steps)
   var recaps = List.filled(earlier.size, Recap.nothing)
-  var needs = part.answer.formula.readings(is_seen: part.answer.places is none)
-  var done = Set<Reading>()
-  while needs.pop() is some(need) {
-    if shown.has(need.name) or not done.add(need) { continue }
-    if find_source(need.name, earlier) is some((at, recap)) {
-      recaps[at] = recap
-      shown.extend(names_in(earlier[at].recap(recap)))
-    } else {
-      needs.append(inputs(need, steps))
-    }
+  for source in missing.sorted_by(each => not is_earlier_answer(each.name, earlier)) {
+    if shown.has(source.name) { continue }
+    recaps[source.part] = source.recap
+    shown.extend(names_in(earlier[source.part].recap(source.recap)))
   }
 
   var prompt = copy stem
@@ -49,11 +46,40 @@ pub fn build_prompt(
   prompt + own
 }
 
-// Finds an earlier part that shows this value, without giving away its answer if that can be done.
-fn find_source(name: Text, earlier: [PartText]) -> (Int, Recap)? {
-  for recap in [Recap.givens, Recap.givens_and_answer] {
-    if earlier.find_where(part => names_in(part.recap(recap)).has(name)) is some(at) {
-      return (at, recap)
+// An earlier part that shows a value, if that much of it is repeated.
+data Source { name: Text, part: Int, recap: Recap }
+
+// Finds each value that the answer needs from an earlier part.
+fn find_missing(
+  answer: Definition,
+  shown: Set<Text>,
+  earlier: [PartText],
+  steps: [Step],
+) -> List<Source> {
+  var needs = answer.formula.readings(is_seen: answer.places is none)
+  var done = Set<Reading>(), missing = List<Source>()
+  while needs.pop() is some(need) {
+    if shown.has(need.name) or not done.add(need) { continue }
+    if find_source(need.name, earlier) is some(source) {
+      missing.push(source)
+    } else {
+      needs.append(inputs(need, steps))
+    }
+  }
+
+  missing
+}
+
+fn is_earlier_answer(name: Str, earlier: [PartText]) -> Bool {
+  earlier.any(part => part.answer.name == name)
+}
+
+// Givens are tried first, as they repeat the least. An answer is only ever added for its own sake,
+// because the marking doesn't allow for a student who works from one that the formula doesn't use.
+fn find_source(name: Text, earlier: [PartText]) -> Source? {
+  for recap in [Recap.givens, if is_earlier_answer(name, earlier) { :answer } else { :question }] {
+    if earlier.find_where(part => names_in(part.recap(recap)).has(name)) is some(part) {
+      return Source { name, part, recap }
     }
   }
 

@@ -106,12 +106,14 @@ fn check_can_be_shown(name: Str, kind: Kind) {
   }
 }
 
-// Repeats a question, followed by the value that answers it.
+// A question, as a later part repeats it.
+pub fn Wording.as_earlier(self) -> Wording {
+  Wording { pieces: [Piece.literal("Earlier question: ")] + @pieces }
+}
+
+// A question, followed by the value that answers it.
 pub fn Wording.with_answer(self, name: Text) -> Wording {
-  var pieces: List<Piece> = [:literal("Earlier question: ")]
-  pieces.extend(@pieces)
-  pieces.append([:literal(" Answer: "), :value(name)])
-  Wording { pieces }
+  Wording { pieces: @pieces + [:literal(" Answer: "), :value(name)] }
 }
 
 pub fn Wording.names(self) -> List<Text> {
