@@ -792,6 +792,41 @@ test "needed answers are restated first, and a 'restate:' line is used whole" wi
     `)
 }
 
+const comma_advice = "write a number with no commas, as in 1000, and put a space after a comma"
+  + " between numbers, as in max(3, 100)"
+
+test "a thousands comma in a formula is refused" with scenarios {
+  text = `
+    template: cap
+    versions: 3
+    draw: loss from 1200 to 1900 step 100
+    ask: A policy pays up to 1,000. What does it pay on a loss of {loss}?
+    answer: FORMULA to 0 places
+    `
+  formula = each("min(loss, 1,000)", "sum([1,200, 1,500])", "max(3,100)")
+  check_refused(text.replace("FORMULA", formula), "line 5: {comma_advice}")
+}
+
+test "other commas need no space" with scenarios {
+  text = `
+    template: commas
+    versions: 1
+    draw: loss from 1200
+    draw: x1 from 7
+    let: cap = "1,000"
+    ask: With a cap of {cap}, a loss of {loss} and {x1} claims, what is the total?
+    answer: min(loss, 1000) + choose(5,2) + max(2,1000) + max(3, 100) + min(x1,100) to 0 places
+    `
+  check_gift(text, 0, `
+    // Made by quizpool with seed 1.
+
+    $CATEGORY: commas
+
+    ::commas/1/1::[plain]With a cap of 1,000, a loss of 1200 and 7 claims, what is the total?\nGive your answer as a whole number. {#2117.00..2117.00}
+
+    `)
+}
+
 const sample: [u8] = embed "../examples/statistics.bank"
 
 type Damage = cut | remove_line | replace(u8)
