@@ -165,3 +165,48 @@ test "'choices:' is refused at its own line if its question can't have that many
     == "4: 'choices:' belongs in a part"
   expect problem("template: a\nchoices: 2\nask: Why?") == "1: this has no 'answer:' line"
 }
+
+type Thousands = Int where 1000 <= it <= 9_999_999
+
+test "wherever a number is written with commas, its line is refused" (whole: Thousands) {
+  written = each("", "-") + whole.with_commas() + each("", ".25")
+  formula = each("N", "max(x, N)", "mean(N, x)", "sum([N])", "choose(N)", "min(2 * N / 3)", "x^N")
+  line = each("let: y = F", "require: F > 0", "mistake: slip = F", "let: y = if(F > 0, 1, 2)")
+  expect problem(doubling + line.replace("F", formula).replace("N", written))
+    .starts_with("6: write a number with no commas")
+}
+
+test "a comma is refused just if it's directly between a number and exactly three digits" {
+  (left, is_number) = each(
+    ("3", true),
+    ("1234", true),
+    ("0.5", true),
+    ("x^2", true),
+    ("3 ", false),
+    ("(3)", false),
+    ("x1", false),
+  )
+  (right, has_three) = each(
+    ("100", true),
+    ("000", true),
+    ("100.5", true),
+    ("100*x", true),
+    ("10", false),
+    ("1000", false),
+    ("1.25", false),
+    (".125", false),
+    ("-100", false),
+    (" 100", false),
+  )
+  message = problem("{doubling}let: x1 = x\nlet: y = max({left},{right})")
+  expect if is_number and has_three {
+    message.starts_with("7: write a number")
+  } else {
+    message == "none"
+  }
+}
+
+test "a thousands comma is fine in words and in a mistake's label" {
+  line = each(`let: w = if(x > 1, "1,000", "2,000")`, "given: Of 1,000.", "mistake: per 1,000 = x")
+  expect problem(doubling + line) == "none"
+}
