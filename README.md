@@ -81,6 +81,10 @@ quotes such as `"({low}, {high})"`, and these functions:
 - `sort(xs)`, a new data set from least to greatest, and `at(xs, k)`, the kth value counting from 1.
   That has no value unless k is whole and in range.
 
+**Write numbers with no thousands commas.** A bank is refused if a formula has a comma directly after
+a number and directly before exactly three digits. So write `min(loss, 1000)` for `min(loss, 1,000)`,
+and `max(3, 100)` for `max(3,100)`. `choose(5,2)`, `min(x1,100)` and words in quotes are fine.
+
 Arithmetic is exact, and halves round away from zero. Square roots have 60 digits and logarithms 60
 places, and results that come from them count as equal if they agree to 40. Other roots, `exp` and
 the continuous distributions are approximate, to about 9 digits or better. So two results from these

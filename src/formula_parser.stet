@@ -202,7 +202,9 @@ fn parse_operand(edit input: Scanner, scope: Scope) -> Parsed fails Invalid | To
   }
 
   if input.skip_to_token() is some(next) and number_characters.has(next) {
-    return Parsed { formula: :constant(parse_number(edit input).fraction()), kind: :number }
+    number = parse_number(edit input)
+    if is_at_thousands_comma(input) { fail invalid(thousands_advice) }
+    return Parsed { formula: :constant(number.fraction()), kind: :number }
   }
 
   start = input
@@ -213,6 +215,16 @@ fn parse_operand(edit input: Scanner, scope: Scope) -> Parsed fails Invalid | To
   kind = kind_of(name, scope)
   Parsed { formula: :name(name), kind: if kind is :decimal { :number } else { kind } }
 }
+
+// After a number, this could be part of it or start the next, and a guess could give a wrong
+// answer.
+fn is_at_thousands_comma(input: Scanner) -> Bool {
+  var ahead = input
+  ahead.eat(",") and ahead.eat_chars_while(c => c.is_digit()).size == 3
+}
+
+const thousands_advice = "write a number with no commas, as in 1000, and put a space after a comma"
+  + " between numbers, as in max(3, 100)"
 
 // Reads one or more formulas with commas between them, and the bracket that closes them.
 fn parse_items(edit input: Scanner, scope: Scope, closer: Str) -> List<Parsed>
