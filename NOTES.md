@@ -30,7 +30,8 @@ None.
 - Two questions are duplicates if their prompts read the same, whatever their choices. A linked set
   is rejected if any one part is a duplicate, so its least varied part limits the pool.
 - Texts read the same if they differ only in spacing, invisible characters or Unicode compatibility
-  forms. Case counts.
+  forms. Case counts, and so does being raised or lowered, as Unicode has it: ™ isn't TM, and ㎡ is
+  m² but not m2.
 - A version is rejected if any of its formulas has no value from the displayed values, even a
   mistake that isn't offered, or if a choice is blank. A mistake that isn't offered may be blank.
 - A step with no value the long way stays as displayed, and the other steps are still reworked. A

@@ -91,6 +91,9 @@ the continuous distributions are approximate, to about 9 digits or better. So tw
 that are equal on paper may compare as unequal, though mirrored tails do match. A version isn't
 rejected for having such a value on a boundary.
 
+**Raised, lowered and plain characters are all different,** in formulas, among choices and between
+questions. So s², s₂ and s2 can be three choices. Two ways to type one symbol, such as µ, are equal.
+
 **An answer can only use what its question shows.** It's an error for it to depend on a draw or a
 rounded `let` that the student can't see. Quoting a rounded `let` in the choices shows it, but
 quoting it in words that are only compared doesn't. To round on purpose, as for a z table, use

@@ -1,6 +1,7 @@
 // The values of one version, and the sentences that show them.
 import scan
 import unicode
+import ./heights { push_with_height }
 import ./numbers { Fixed, Fraction }
 import ./pairing { common_size, pair_up }
 
@@ -165,12 +166,13 @@ fn show(value: Value) -> Text {
 }
 
 // Two texts read the same if their looks are equal. A look ignores spacing, invisible characters
-// and the different ways to encode one symbol. It keeps case, since n and N aren't the same thing.
+// and the different ways to encode one symbol. It keeps case and height, since n and N aren't the
+// same thing, and nor are s² and s₂.
 pub fn look(text: Str) -> Text {
   var visible = ""
   for c in text.chars {
     if not unicode.is_default_ignorable(c) {
-      visible.push_char(if c == '−' { '-' } else { c })
+      push_with_height(edit visible, if c == '−' { '-' } else { c })
     }
   }
 

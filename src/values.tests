@@ -33,3 +33,10 @@ test "texts that read the same have one look" {
   expect look("cafe\u{200b}\u{301}") == look("caf\u{e9}")
   expect look("n = 5") != look("N = 5") and look("1, 2") != look("12")
 }
+
+test "no invisible character can make a plain one pass for raised or lowered" {
+  for code in 0x2060..=0x206f {
+    disguised = look("s{Char.of(u32(code)) else panic("it's a character")}2")
+    expect disguised == look("s2") and disguised != look("s²") and disguised != look("s₂")
+  }
+}
