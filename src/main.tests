@@ -904,6 +904,44 @@ test "they make different questions too" with scenarios {
   })
 }
 
+test "an answer in words is rejected if the long way moves its number too far" with scenarios {
+  far = `
+    template: far
+    versions: 1
+    draw: x from 1
+    draw: n from 7
+    let: p = x / n to 1 place
+    let: total = p * 700 to 0 places
+    ask: {x} of {n} agree, a share of {p}. How many of 700 would?
+    answer: "{total} people"
+    mistake: all = "700 people"
+
+    `
+  with_bank(far + far.replace("far", "near").replace("1 place", "2 places"), () => {
+    expect run_command("bank --format gift") == CommandResult {
+      exit_code: 1,
+      stdout: `
+        // Made by quizpool with seed 1.
+
+        $CATEGORY: near
+
+        ::near/1/1::[plain]1 of 7 agree, a share of 0.14. How many of 700 would? {
+          ~[plain]700 people
+          =[plain]98 people
+        }
+
+        `,
+      stderr: """
+        far: only 0 of 1 version from 1 draw, which is every combination
+          1 rejected at line 8: the long way's answer is too far from the displayed values' answer, so try showing more places
+        near: 1 version (0 of 1 draw rejected)
+        Too few versions: far
+
+        """,
+    }
+  })
+}
+
 const sample: [u8] = embed "../examples/statistics.bank"
 
 type Damage = cut | remove_line | replace(u8)

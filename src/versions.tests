@@ -582,6 +582,90 @@ test "a root's error doesn't take an answer past the limit, but any exact excess
   expect rough_share(11, 100, "p * 300 - 0.1^50 to 0 places") == "6: {too_far}"
 }
 
+// The total is 70 as displayed, and 100 the long way. The answer is on line 7 if it comes first.
+fn of_700(body: Str) -> Text {
+  start = `
+    draw: x from 1
+    draw: n from 7
+    let: p = x / n to 1 place
+    let: total = p * 700 to 0 places
+    given: {x} of {n} agree, a share of {p}.
+
+    `
+  marking("{start}{body}\nmistake: vague = \"Some\"\nask: How many of 700 would?")
+}
+
+test "the limit is the same for a number that the right choice quotes" {
+  expect of_700(`answer: "{total} people"` + each("", "\n" + `given: That's {total}.`))
+    == "7: {too_far}"
+  expect of_700(`answer: "A share of {p}"`) == "A share of 0.1* | Some"
+}
+
+test "that's the reason, even if a mistake would earn full marks" {
+  slip = each("70", "100")
+  expect of_700(`answer: "{total}"` + "\nmistake: slip = \"{slip}\"") == "7: {too_far}"
+}
+
+test "it goes for a number that's quoted through other words, in the branch that's taken" {
+  lets = `
+    let: crowd = if(x = 1, "{total} people", "Nobody")
+    let: about = "About {crowd}"
+
+    `
+  expect of_700(lets + each("answer: about", `answer: if(n = 7, "{about}", "No")`))
+    == "9: {too_far}"
+  expect of_700(lets.replace("x = 1", "x = 2") + "answer: about") == "About Nobody* | Some"
+  expect of_700(lets + `answer: if(n = 8, about, "No")`) == "No* | Some"
+}
+
+test "it goes for a branch that the long way takes to the same words" {
+  body = `
+    let: rival = 70 to 0 places
+    answer: if(p > 0.1, "{total} people", "{rival} people")
+    `
+  expect of_700(body) == "8: {too_far}"
+  expect of_700(body.replace("= 70", "= 71")) == "8: the long way leads to a different answer"
+}
+
+test "it goes for each value of a quoted data set" {
+  body = `
+    let: totals = VALUES to 0 places
+    let: sizes = [1, 2] to 0 places
+    let: picked = if(x = 1, totals, sizes)
+
+    `
+  quote = each(`answer: "{totals}"`, `answer: "{sizes, totals}"`, `answer: "{picked}"`)
+  too_rough = each("[p * 700, 9000]", "[9000, p * 700]")
+  expect of_700(body.replace("VALUES", too_rough) + quote) == "10: {too_far}"
+  expect of_700(body.replace("VALUES", "[9000, 9000 + p * 700]") + quote).contains("9070")
+}
+
+test "a quoted data set can't gain or lose a value the long way" {
+  sets = each("[1, 1], [1]", "[1], [1, 1]")
+  expect of_700("let: ones = if(p > 0.1, {sets}) to 0 places\n" + `answer: "{ones}"`)
+    == "8: {too_far}"
+}
+
+test "a number that's only in a wrong choice may move, and one that isn't reworked doesn't" {
+  expect of_700(`answer: "Few"` + "\n" + `mistake: slip = "{total}"`) == "70 | Few* | Some"
+
+  hidden_source = `
+    draw: size from 700
+    let: count = p * size to 0 places
+    given: That's {count}.
+    answer: "{count} at {p}"
+    `
+  expect of_700(hidden_source) == "70 at 0.1* | Some"
+
+  shown_words = `
+    let: crowd = "{total} people"
+    given: Ann says {crowd}.
+    answer: "Yes, {crowd}"
+    mistake: slip = "No, {total}"
+    `
+  expect of_700(shown_words) == "No, 70 | Some | Yes, 70 people*"
+}
+
 // The thirds are 0.3, 0.7 and 1.3. The last line is line 5.
 const thirds = `
   draw: k from 1
