@@ -4,7 +4,7 @@ import big { Integer }
 import ./bank { BankError }
 import ./helpers { fixed, number }
 import ./numbers { Fixed }
-import ./sketches { Operation, Result, Sketch, Sort, Term, rounded }
+import ./sketches { Entry, Operation, Result, Sketch, Sort, Term, rounded }
 import ./versions { Rejection }
 
 // Which of the roundings that the question doesn't show a student does without: none of them, those
@@ -266,6 +266,60 @@ fn is_nearer(x: Integer, choice: Integer, than: Integer) -> Bool {
   x.sub(choice).abs().compare(x.sub(than).abs()) < 0
 }
 
+// Whether the long way moves any of rounded value i's numbers further than it may move an answer.
+fn Student.moves_too_far(self, i: Int) -> Bool {
+  Entry { term: some(term), places: some(places), .. } = @sketch.entries[i] else return false
+  displayed = term.work(@sketch.displayed) catch _ { panic("every value has been worked out") }
+  long = @values(:as_displayed)[i]
+  List.filled_by(long.numbers.size, at => at).any(at => {
+    gap = long.numbers[at].sub(displayed.numbers[at]).abs()
+    gap.mul(number("10")).compare(displayed.numbers[at].abs()) > 0
+      and gap.compare(Fixed { units: Integer.from_int(1), places }.fraction()) > 0
+  })
+}
+
+// Whether the term quotes such a value, in the branches that these values take.
+fn Student.quotes_far(self, term: Term, way: [Result]) -> Bool {
+  _ = term.work(way) catch _ { return false }
+  if term is :branch(condition, a, b) {
+    truth = condition.work(way) catch _ { panic("the term has a value") }
+    return @quotes_far(if truth.is_true { a } else { b }, way)
+  }
+
+  term.sources().any(i => {
+    if @is_rounded(i) { return @moves_too_far(i) }
+    if @picked_by(i) is some(picked) { return @quotes_far(:name(picked), way) }
+    not @sees(i) and @sketch.entries[i].term is some(words) and @quotes_far(words, way)
+  })
+}
+
+// Whether the right choice has a number that moves too far, whichever way leads to that choice.
+fn Student.ends_far_from(self, answer: Term) -> Bool {
+  right = answer.work(@sketch.displayed) catch _ { panic("the answer has a value") }
+  @quotes_far(answer, @sketch.displayed)
+    or (@work(answer)?.text == right.text and @quotes_far(answer, @values(:as_displayed)))
+}
+
+// Returns whether a version was rejected for a number that its right choice quotes.
+fn check_quoted(seed: u64) -> Bool {
+  var sketch = Sketch(seed), answers: List<Term> = [sketch.term(:words)]
+  for i, entry in sketch.entries {
+    if entry.can_be_shown and entry.term is not none { answers.push(:quote("Just", [i])) }
+  }
+
+  var matters = false
+  for answer in answers {
+    ending = "answer: {answer.formula()}\nmistake: slip = \"Other\""
+    sitter = student(sketch, ending) else continue
+    is_too_far =
+      sketch.question(ending) fails Rejection { reason, .. } and reason.contains("too far")
+    expect is_too_far == sitter.ends_far_from(answer)
+    if is_too_far { matters = true }
+  }
+
+  matters
+}
+
 // Returns whether the long way rejected a version.
 fn check_words(seed: u64) -> Bool {
   var sketch = Sketch(seed)
@@ -294,7 +348,7 @@ fn check_choices(sketch: Sketch, answer: Term, mistake: Term) -> Bool {
   sitter = student(sketch, ending) else return false
   (right, wrong) = (answer.work(sketch.displayed).text, mistake.work(sketch.displayed).text)
 
-  is_fair = right != wrong and Quoting.all.all(quoting => {
+  is_fair = right != wrong and not sitter.ends_far_from(answer) and Quoting.all.all(quoting => {
     reached = sitter.work(answer, quoting)?.text else right
     slip = sitter.work(mistake, quoting)?.text
     reached != wrong
@@ -338,6 +392,10 @@ test "words are kept just if they're fair to a student who goes the long way" (s
   _ = check_words(seed)
 }
 
+test "a number among words may move as far as a numeric answer, and no further" (seed: u64) {
+  _ = check_quoted(seed)
+}
+
 test "the long way matters in plenty of the drawn questions" {
   set_time_limit(120s)
   expect List.filled_by(5000, seed => u64(seed)).count(seed => check_numbers(seed)) > 400
@@ -346,6 +404,11 @@ test "the long way matters in plenty of the drawn questions" {
 test "that goes for questions in words too" {
   set_time_limit(240s)
   expect List.filled_by(5000, seed => u64(seed)).count(seed => check_words(seed)) > 20
+}
+
+test "and for the numbers that they quote" {
+  set_time_limit(120s)
+  expect List.filled_by(1000, seed => u64(seed)).count(seed => check_quoted(seed)) > 20
 }
 
 test "so do roundings that a question doesn't show" {
