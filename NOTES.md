@@ -18,7 +18,8 @@ None.
 8. Among numeric choices, correct work is always nearest to the right one, and a listed mistake
    never is, even one that isn't offered.
 9. The long way never moves a kept version's answer by more than the largest of its tolerance, 10%
-   of its size and one in its last place.
+   of its size and one in its last place. That goes for each rounded number that a right choice in
+   words quotes too, with no tolerance.
 10. Values that belong together stay together. No pairing drops, repeats or moves a value, in a
     formula or in a prompt.
 11. An answer is worked from the very digits that its question shows for a data set, and correct
@@ -44,7 +45,8 @@ None.
 - A value that several earlier parts show is repeated from the first whose `given:` lines have it,
   or else from the first whose question or `restate:` line does. A needed answer isn't restated if
   lines that are already repeated show it, or if a later part's `given:` lines can.
-- Words that a prompt shows, such as an earlier verdict, are never reworked.
+- Words that a prompt shows, such as an earlier verdict, are never reworked. So a number that a
+  choice only quotes through them doesn't move.
 - A `let` that only names a data set, or picks one by `if`, can be shown if all of its branches can.
   Showing it shows the one that it picked. The long way keeps that pick, and reworks its values.
 - `corr`, `slope`, `intercept`, `sort` and `at` refuse a single number in place of a data set, and
@@ -59,6 +61,10 @@ None.
 - An answer in words is also rejected if the long way ends in words that aren't on offer, or if it
   and a mistake come to the same words the long way. So it is if the long way ends in the words of
   a mistake that isn't offered, since nothing could tell those two students apart.
+- Words that only differ by a quoted number's move within its limit are kept, such as "98 people"
+  where the long way gives 100. As for a numeric answer, the move is measured before rounding.
+- The limit also covers a branch that the long way takes to the same words. A quoted data set that
+  gains or loses a value the long way has moved too far.
 - If the long way moves an answer too far, that's the reason in the report, even if a mistake would
   also earn full marks.
 - Numeric choices all have the answer's places, and a wrong one has to be outside the tolerance too.

@@ -130,6 +130,9 @@ and `round` still rounds.
   That includes numeric choices.
 - With an answer in words, a version is rejected if the long way leads the answer to a wrong choice,
   or a mistake to the right one.
+- Each rounded number that the right choice quotes has the same limit as a numeric answer with no
+  tolerance. That includes each value of a data set, and numbers quoted through other words, in the
+  branch that's taken. So "70 people" is rejected if the long way gives 100, and "98 people" is kept.
 - A formula with no value the long way, such as `fact(k)` once k is 2.8, counts only as displayed.
 
 **A mistake may use a rounded value that its question doesn't show,** such as the part's own answer,

@@ -239,7 +239,7 @@ spec fn is_at_most(a: Int, b: Int, precision: Precision) -> Bool {
   a <= b or (precision is :rooted and (a - b) * 10.power(40) <= a)
 }
 
-fn moves_too_far(answer: Worked, places: Places, tolerance: Percent) -> Bool {
+pub fn moves_too_far(answer: Worked, places: Places, tolerance: Percent) -> Bool {
   claim result == not is_steady(answer, places, tolerance)
 
   long = answer.long_way else return false

@@ -1,9 +1,9 @@
 // A question may show a rounded value, and also all that it's worked out from. A student who takes
 // the long way reworks every such value unrounded, including the steps between.
 import ./formulas { Formula, as_items }
-import ./numbers { Undefined }
+import ./numbers { Places, Undefined }
 import ./templates { Definition, Step }
-import ./values { Value, Values, Wording, names_in }
+import ./values { Value, Values, Wording, look, names_in }
 
 // What's reworked can differ between versions, since a prompt's words may have branches.
 pub type LongWay {
@@ -164,6 +164,54 @@ pub fn LongWay.unseen_ways(
   in_set = unseen.intersection(@with_quoted(@in_set, displayed))
   ways = @ways_without(in_set, shown, displayed, quoting)
   if in_set == unseen { ways } else { ways + @ways_without(unseen, shown, displayed, quoting) }
+}
+
+// What a rounded number or list comes to each way, before it's rounded.
+pub data Quote { displayed: Value, long_way: Value, places: Places }
+
+// The reworked values that these words quote, directly or through other words.
+pub fn LongWay.quotes(self, words: Formula, displayed: Values) -> List<Quote> {
+  if not words.readings(is_seen: true).any(reading => reading.is_quoted) { return [] }
+
+  reworked = @values(displayed) else return []
+  var quoted = @quoted_names(words, displayed, displayed)
+
+  // The long way may come to the same words by another branch, as when two numbers are shown alike.
+  if attempt(() => look(words.text(reworked)) == look(words.text(displayed))) == true {
+    quoted.add_all(@quoted_names(words, displayed, reworked))
+  }
+
+  var quotes = List<Quote>()
+  for definition in @definitions {
+    Definition { name, formula, places: some(places) } = definition else continue
+    long_way = reworked.get(name) else panic("every definition has a value")
+    if quoted.has(name) and long_way is :reworked(_, _) | :reworked_list(_, _) {
+      exact = formula.evaluate(displayed) catch _ { panic("every definition has a value") }
+      quotes.push(Quote { displayed: exact, long_way, places })
+    }
+  }
+
+  quotes
+}
+
+// `way` decides the branches, but not for what the prompt shows. Words there are never reworked, so
+// nothing in them can move, and a list keeps its pick.
+fn LongWay.quoted_names(self, words: Formula, displayed: Values, way: Values) -> Set<Text> {
+  shown = @with_quoted(@in_prompt, displayed)
+  aliases = @aliases(shown, displayed)
+  var quoted = Set.of(words.shown_names(way))
+  for definition in reverse @definitions {
+    Definition { name, formula, places } = definition
+    if not quoted.has(name) or places is not none { continue }
+
+    if aliases.get(name) is some(original) {
+      quoted.add(original)
+    } else if not shown.has(name) and attempt(() => formula.evaluate(way)) is not none {
+      quoted.extend(formula.shown_names(way))
+    }
+  }
+
+  quoted
 }
 
 fn LongWay.ways_without(

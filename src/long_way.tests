@@ -408,7 +408,7 @@ test "that goes for questions in words too" {
 
 test "and for the numbers that they quote" {
   set_time_limit(120s)
-  expect List.filled_by(1000, seed => u64(seed)).count(seed => check_quoted(seed)) > 20
+  expect List.filled_by(3000, seed => u64(seed)).count(seed => check_quoted(seed)) > 20
 }
 
 test "so do roundings that a question doesn't show" {

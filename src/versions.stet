@@ -1,9 +1,9 @@
 // Turns one draw of a template's values into fixed questions, or says why it can't be used.
 import big { Integer }
 import ./choices { Choice, Choices, WrongChoice, find_different }
-import ./formulas { Formula, as_number, precision_of, rounded }
-import ./grading { Key, Mistake, MistakeAccepted, MovedTooFar, Worked }
-import ./long_way { Quoting, TooLong, attempt }
+import ./formulas { Formula, as_number, as_numbers, precision_of, rounded }
+import ./grading { Key, Mistake, MistakeAccepted, MovedTooFar, Worked, moves_too_far, no_tolerance }
+import ./long_way { Quote, Quoting, TooLong, attempt }
 import ./numbers { Fraction, Places, Undefined }
 import ./templates { Definition, Part, Template }
 import ./values { Value, Values, look }
@@ -285,6 +285,7 @@ fn worded_choices(part: Part, values: Values, seed: u64) -> Choices {
     wrong.push(WrongChoice { text, mistake: mistake.label })
   }
 
+  check_quotes(part, values)
   offered = find_offered(part, wrong)
   choices = arrange(part, right, offered.map(at => wrong[at]), seed)
   prove every at in offered {
@@ -303,6 +304,27 @@ fn worded_choices(part: Part, values: Values, seed: u64) -> Choices {
 
   for quoting in Quoting.all { check_unseen_words(part, right, values, quoting) }
   choices
+}
+
+// Each number in the right choice has the limit of a numeric answer with no tolerance.
+fn check_quotes(part: Part, values: Values) {
+  if part.long_way.quotes(part.answer.formula, values).any(quote => has_moved_too_far(quote)) {
+    fail too_far_apart(part)
+  }
+}
+
+// A value that a list gains or loses the long way has nothing to be near to.
+fn has_moved_too_far(quote: Quote) -> Bool {
+  (starts, ends) = (as_numbers(quote.displayed), as_numbers(quote.long_way))
+  if starts.size != ends.size { return true }
+
+  precision = precision_of(quote.displayed).along_with(precision_of(quote.long_way))
+  for at, displayed in starts {
+    worked = Worked { displayed, long_way: Frozen.of(ends[at]), precision }
+    if moves_too_far(worked, quote.places, no_tolerance()) { return true }
+  }
+
+  false
 }
 
 fn check_unseen_words(part: Part, right: Text, values: Values, quoting: Quoting) {
