@@ -74,3 +74,65 @@ test "no arguments make a function panic or hang" (function: Function, drawn: [(
   )
   _ = function.apply(xs[..function.arity else 3]) catch Undefined(_) { return }
 }
+
+// A plain model of the summaries, which puts every step in lowest terms.
+data Plain { is_rooted: Bool }
+
+fn Plain.add(self, a: Fraction, b: Fraction) -> Fraction {
+  magnified = a.add(b).abs().mul(number("1{"0".repeat(40)}"))
+  is_error = @is_rooted and [number("1"), a.abs()].all(bound => magnified.compare(bound) < 0)
+  if is_error { number("0") } else { a.add(b) }
+}
+
+fn Plain.sum(self, xs: [Fraction]) -> Fraction {
+  var total = number("0")
+  for x in xs { total = @add(total, x) }
+  total
+}
+
+fn Plain.mean(self, xs: [Fraction]) -> Fraction { @sum(xs).div(Fraction.of_int(xs.size)) }
+
+fn Plain.products(self, xs: [Fraction], ys: [Fraction]) -> Fraction {
+  (x, y) = (@mean(xs).neg(), @mean(ys).neg())
+  @sum(List.filled_by(xs.size, i => @add(xs[i], x).mul(@add(ys[i], y))))
+}
+
+type Top = Int where -3 <= it <= 3
+type Bottom = Int where 1 <= it <= 3
+type Scale = Int where -50 <= it <= 50
+type Pairs = List<[(Top, Bottom); 2]> where 2 <= it.size <= 6
+
+// top / sqrt(2 * bottom^2). Many of these are equal on paper, and differ by a root's error.
+fn quotient(top: Top, bottom: Bottom, scale: Scale) -> Fraction {
+  size = number("10").pow(Fraction.of_int(scale))
+  Fraction.of_int(top).mul(size).div(Fraction.of_int(2 * bottom * bottom).sqrt())
+}
+
+test "a summary is just what it comes to one step at a time" (pairs: Pairs, scale: Scale) {
+  precision = each(Precision.exact, Precision.rooted)
+  plain = Plain { is_rooted: precision is :rooted }
+  xs = pairs.map(pair => quotient(pair[0].0, pair[0].1, scale))
+  ys = pairs.map(pair => quotient(pair[1].0, pair[1].1, 0))
+  (spread, count) = (plain.products(xs, xs), xs.size)
+  expect Function.sum.apply(xs, precision) == plain.sum(xs)
+  expect Function.mean.apply(xs, precision) == plain.mean(xs)
+  expect Function.variance.apply(xs, precision) == spread.div(Fraction.of_int(count - 1))
+  expect Function.sd.apply(xs, precision) == spread.div(Fraction.of_int(count - 1)).sqrt()
+  expect Function.popsd.apply(xs, precision) == spread.div(Fraction.of_int(count)).sqrt()
+
+  (across, up) = (Sample { numbers: xs, precision }, Sample { numbers: ys, precision })
+  if spread.sign() == 0 {
+    expect Fit.all.all(fit => fit.apply(across, up) fails :division_by_zero)
+    return
+  }
+
+  slope = plain.products(xs, ys).div(spread)
+  expect Fit.slope.apply(across, up) == slope
+  expect Fit.intercept.apply(across, up)
+    == plain.add(plain.mean(ys), slope.mul(plain.mean(xs)).neg())
+
+  root = spread.mul(plain.products(ys, ys)).sqrt()
+  if root.sign() > 0 {
+    expect Fit.corr.apply(across, up) == plain.products(xs, ys).div(root)
+  }
+}

@@ -21,7 +21,8 @@ def run(bank, *options):
     """Returns the result and its processor time, which a busy machine hardly changes."""
     Path("bank").write_text(bank)
     before = sum(resource.getrusage(resource.RUSAGE_CHILDREN)[:2])
-    result = subprocess.run([os.environ["PROGRAM"], "bank", *options], capture_output=True, text=True)
+    command = [os.environ["PROGRAM"], "bank", *options]
+    result = subprocess.run(command, capture_output=True, text=True)
     return result, sum(resource.getrusage(resource.RUSAGE_CHILDREN)[:2]) - before
 
 
@@ -29,3 +30,31 @@ result, seconds = run(RESID, "--format", "gift", "--tries", "20")
 assert (result.returncode, result.stdout) == (1, "// Made by quizpool with seed 1.\n"), result
 assert "400 rejected at line 7: the mistake 'divided by n' would earn" in result.stderr, result
 assert seconds < 8, seconds
+
+
+def time_of(values, summary):
+    bank = f"""template: timed
+versions: 1
+draw: obs 30 values from 20 to 200
+draw: ex 30 values from 20.0 to 200.0
+let: r = {values}
+let: result = {summary}
+require: 1 > 2
+ask: Ready?
+answer: 0 to 0 places
+"""
+    result, seconds = run(bank, "--tries", "200")
+    assert "200 rejected at line 7" in result.stderr, result
+    return seconds
+
+
+# A median adds nothing up, so it shows what the values themselves cost on this machine. Each limit
+# is a multiple of that, and is over three times what's been measured.
+BUILT_IN = ["sum(r)", "mean(r)", "variance(r)", "sd(r)", "popsd(r)"]
+BUILT_IN += ["corr(ex, r)", "slope(r, ex)", "intercept(r, ex)"]
+LIMITS = dict.fromkeys(BUILT_IN, 40) | {"sum((r - mean(r))^2)": 80}
+for values in "(obs - ex) / sqrt(ex)", "obs / ln(ex)", "obs * ex^-0.5":
+    base = time_of(values, "median(r)")
+    for summary, limit in LIMITS.items():
+        times = time_of(values, summary) / base
+        assert times < limit, f"{summary} of {values} takes {times:.0f} times as long as the median"
