@@ -5,7 +5,7 @@ import ./distributions {
 }
 import ./logarithms
 import ./numbers { Fraction, Places, Precision, Undefined, max_bits }
-import ./pairing { pair_up }
+import ./terms { Terms }
 
 // One with no arity takes one or more numbers or lists, as a single data set. One with no precision
 // has that of its arguments. A float's 15 digits are too few to settle, so they count as exact.
@@ -55,14 +55,14 @@ pub fn Function.apply(self, xs: [Fraction], precision: Precision = :exact) -> Fr
     :fact => Fraction.of_integer(factorial(natural(x)))
     :choose => Fraction.of_integer(choose(natural(x), natural(xs[1])))
     :count => Fraction.of_int(xs.size)
-    :sum => sum(xs, precision)
+    :sum => Terms(xs, precision).sum()
     :min => in_order(xs)[0]
     :max => in_order(xs)[xs.size - 1]
-    :mean => mean(xs, precision)
-    :median => mean(in_order(xs)[(xs.size - 1) / 2..xs.size / 2 + 1], precision)
-    :variance => squared_deviations(xs, precision).div(Fraction.of_int(xs.size - 1))
-    :sd => squared_deviations(xs, precision).div(Fraction.of_int(xs.size - 1)).sqrt()
-    :popsd => squared_deviations(xs, precision).div(Fraction.of_int(xs.size)).sqrt()
+    :mean => Terms(xs, precision).mean()
+    :median => Terms(in_order(xs)[(xs.size - 1) / 2..xs.size / 2 + 1], precision).mean()
+    :variance => squared_deviations(xs, precision).sum_over(xs.size - 1)
+    :sd => squared_deviations(xs, precision).sum_over(xs.size - 1).sqrt()
+    :popsd => squared_deviations(xs, precision).sum_over(xs.size).sqrt()
     :normcdf => area_below(outer_tail(x.to_float(), z => normal_tail(z)))
     :invnorm => symmetric_quantile(x, z => normal_tail(z))
     :tcdf => {
@@ -89,16 +89,16 @@ pub table Fit | precision: Precision? {
 pub data Sample { numbers: List<Fraction>, precision: Precision }
 
 pub fn Fit.apply(self, xs: Sample, ys: Sample) -> Fraction {
-  precision = xs.precision.along_with(ys.precision)
-  pairs = pair_up([deviations(xs.numbers, xs.precision), deviations(ys.numbers, ys.precision)])
-  products = sum(pairs.map(pair => pair[0].mul(pair[1])), precision)
-  spread = squared_deviations(xs.numbers, xs.precision)
+  (across, up) = (Terms(xs.numbers, xs.precision), Terms(ys.numbers, ys.precision))
+  (runs, rises) = (across.deviations(), up.deviations())
+  products = runs.times(rises).sum()
+  spread = runs.squares().sum()
   match self {
-    :corr => products.div(spread.mul(squared_deviations(ys.numbers, ys.precision)).sqrt())
+    :corr => products.div(spread.mul(rises.squares().sum()).sqrt())
     :slope => products.div(spread)
     :intercept => {
-      rise = products.div(spread).mul(mean(xs.numbers, xs.precision))
-      precision.sub(mean(ys.numbers, ys.precision), rise)
+      rise = products.div(spread).mul(across.mean())
+      xs.precision.along_with(ys.precision).sub(up.mean(), rise)
     }
   }
 }
@@ -125,23 +125,8 @@ fn in_order(xs: [Fraction]) -> List<Fraction> {
   sorted
 }
 
-fn sum(xs: [Fraction], precision: Precision) -> Fraction {
-  var total = Fraction.of_int(0)
-  for x in xs { total = precision.add(total, x) }
-  total
-}
-
-fn mean(xs: [Fraction], precision: Precision) -> Fraction {
-  sum(xs, precision).div(Fraction.of_int(xs.size))
-}
-
-fn deviations(xs: [Fraction], precision: Precision) -> List<Fraction> {
-  center = mean(xs, precision)
-  xs.map(x => precision.sub(x, center))
-}
-
-fn squared_deviations(xs: [Fraction], precision: Precision) -> Fraction {
-  sum(deviations(xs, precision).map(deviation => deviation.mul(deviation)), precision)
+fn squared_deviations(xs: [Fraction], precision: Precision) -> Terms {
+  Terms(xs, precision).deviations().squares()
 }
 
 fn factorial(n: Int) -> Integer {

@@ -36,7 +36,7 @@ proof fn powers_agree(n: Int) {
 }
 
 // The library's gcd isn't proved, so the remainder is checked.
-fn divide_evenly(a: Integer, b: Integer) -> Integer {
+pub fn divide_evenly(a: Integer, b: Integer) -> Integer {
   claim b.value() != 0 and result.value() * b.value() == a.value()
 
   division = a.div_rem_truncated(b) else panic("a common divisor isn't zero")
@@ -146,11 +146,16 @@ pub fn Fraction.div(self, other: Fraction) -> Fraction {
   Fraction(@numerator.mul(other.denominator), @denominator.mul(other.numerator))
 }
 
+// The least multiple of `common` that can be a denominator for x too.
+pub fn shared_denominator(common: Integer, x: Fraction) -> Integer {
+  common.mul(Fraction(common, x.denominator).denominator)
+}
+
 // Whether these fractions have a common denominator that's short enough to work with.
 pub fn can_be_added(xs: [Fraction]) -> Bool {
   var common = Integer.from_int(1)
   for x in xs {
-    common = common.mul(Fraction(common, x.denominator).denominator)
+    common = shared_denominator(common, x)
     if common.magnitude.bit_length() > max_bits { return false }
   }
 
@@ -185,14 +190,24 @@ pub fn Precision.along_with(self, other: Precision) -> Precision {
 }
 
 // If rooted numbers cancel to 40 places and to 40 digits, what's left is their error, and the sum
-// is 0. Without this, 2 / sqrt(8) would exceed 3 / sqrt(18).
-pub fn Precision.add(self, a: Fraction, b: Fraction) -> Fraction {
+// is 0. Without this, 2 / sqrt(8) would exceed 3 / sqrt(18). a, b and the sum are numerators.
+pub fn Precision.add_over(self, a: Integer, b: Integer, denominator: Integer) -> Integer {
   sum = a.add(b)
   if self is :exact { return sum }
 
-  magnified = sum.abs().mul(Fraction.of_integer(ten_to(40)))
-  is_error = magnified.compare(Fraction.of_int(1)) < 0 and magnified.compare(a.abs()) < 0
-  if is_error { Fraction.of_int(0) } else { sum }
+  magnified = sum.abs().mul(ten_to(40))
+  is_error = magnified.compare(denominator) < 0 and magnified.compare(a.abs()) < 0
+  if is_error { Integer.from_int(0) } else { sum }
+}
+
+pub fn Precision.add(self, a: Fraction, b: Fraction) -> Fraction {
+  if self is :exact { return a.add(b) }
+
+  common = a.denominator.mul(b.denominator)
+  Fraction(
+    @add_over(a.numerator.mul(b.denominator), b.numerator.mul(a.denominator), common),
+    common,
+  )
 }
 
 pub fn Precision.sub(self, a: Fraction, b: Fraction) -> Fraction { @add(a, b.neg()) }

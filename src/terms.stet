@@ -1,0 +1,50 @@
+// A data set over one denominator, for adding up. Dividing by roots gives each value a long
+// denominator of its own, so a total has thousands of digits. Putting that in lowest terms is slow,
+// so it's done once at the end, and not after each step.
+import big { Integer }
+import ./numbers { Fraction, Precision, Undefined, divide_evenly, shared_denominator }
+import ./pairing { pair_up }
+
+pub type Terms { numerators: List<Integer>, denominator: Integer, precision: Precision }
+  where denominator.sign() > 0
+
+pub fn Terms.new(xs: [Fraction], precision: Precision) -> Terms {
+  var denominator = Integer.from_int(1)
+  for x in xs { denominator = shared_denominator(denominator, x) }
+  numerators = xs.map(x => x.numerator.mul(divide_evenly(denominator, x.denominator)))
+  Terms { numerators, denominator, precision }
+}
+
+fn Terms.total(self) -> Integer {
+  var total = Integer.from_int(0)
+  for numerator in @numerators { total = @precision.add_over(total, numerator, @denominator) }
+  total
+}
+
+pub fn Terms.sum(self) -> Fraction { Fraction(@total(), @denominator) }
+
+pub fn Terms.sum_over(self, divisor: Int) -> Fraction {
+  if divisor == 0 { fail Undefined.division_by_zero }
+  Fraction(@total(), @denominator.mul_int(divisor))
+}
+
+pub fn Terms.mean(self) -> Fraction { @sum_over(@numerators.size) }
+
+// How far each is from the mean.
+pub fn Terms.deviations(self) -> Terms {
+  count = @numerators.size
+  (less_mean, denominator) = (@total().neg(), @denominator.mul_int(count))
+  numerators = @numerators.map(x => @precision.add_over(x.mul_int(count), less_mean, denominator))
+  Terms { numerators, denominator, precision: @precision }
+}
+
+// Multiplies first by first, and second by second.
+pub fn Terms.times(self, other: Terms) -> Terms {
+  Terms {
+    numerators: pair_up([@numerators, other.numerators]).map(pair => pair[0].mul(pair[1])),
+    denominator: @denominator.mul(other.denominator),
+    precision: @precision.along_with(other.precision),
+  }
+}
+
+pub fn Terms.squares(self) -> Terms { @times(self) }
