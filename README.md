@@ -251,6 +251,8 @@ Checked on every version, by checks that are proved to be enough. One that fails
 - Its values meet all of its template's conditions, and no value changes once it's set.
 - The long way moves a numeric answer by no more than the limit above. If the answer comes from a
   root or a logarithm, that's to 40 digits.
+- Nor does it move a number that a right choice was found to quote, or any value of such a data set.
+  Finding those, and what each comes to both ways, is only tested.
 - A range accepts none of its question's mistakes, worked either way, whether unrounded or rounded
   to the answer's places or any more.
 - With an answer in words, no mistake reads the same as the answer, even a spare one. Worked the long
@@ -281,4 +283,6 @@ Only tested, besides the four things above:
 One script solves the sample bank's questions from their text alone, and another reads the GIFT back
 and compares it with the JSON, each with separate code. Other tests draw templates, with data sets,
 branches and values quoted in words, and have a model student work them each way. Others draw
-values for formulas that are equal on paper, and check that they come out as ties.
+values for formulas that are equal on paper, and check that they come out as ties. Drawn linked sets
+check that no part is given an answer that it doesn't need. Two more scripts check raised and lowered
+characters against Python's Unicode tables, and time the summaries of data sets.

@@ -2,8 +2,8 @@
 // code that makes a version.
 import ./choices { Choice, Choices, WrongChoice, are_first_new }
 import ./formulas { Formula, as_number, as_numbers, precision_of }
-import ./grading { Key, Worked, is_narrowest, is_steady, shuts_out }
-import ./long_way { Quoting }
+import ./grading { Key, Worked, is_narrowest, is_steady, no_tolerance, shuts_out }
+import ./long_way { Quote, Quoting }
 import ./numbers { Fixed, Fraction, is_rounding_of }
 import ./templates { Action, Part, Step, Template }
 import ./values { Value, Values, look }
@@ -74,7 +74,9 @@ pub spec fn is_marked_by(question: Question, part: Part, values: Values) -> Bool
   match question.response {
     :number(key) => not part.has_choices and is_key_of(key, part, values)
     :choice(choices) => if part.answer.places is none {
-      offers_words(choices, part, values) and are_fair_words(choices, part, values)
+      offers_words(choices, part, values)
+        and are_fair_words(choices, part, values)
+        and has_steady_quotes(part, values)
     } else {
       part.has_choices and any key: Key {
         is_key_of(key, part, values) and are_numeric_choices(choices, key, part, values)
@@ -257,6 +259,24 @@ pub spec fn are_wrong_words(wrong: [WrongChoice], part: Part, values: Values) ->
   wrong.size == part.mistakes.size and every at, mistake in part.mistakes {
     mistake.formula.text(values) returns text
       and wrong[at] == WrongChoice { text, mistake: mistake.label }
+  }
+}
+
+// Whether each number that the answer quotes is within the limit of an answer with no tolerance.
+pub spec fn has_steady_quotes(part: Part, values: Values) -> Bool {
+  part.long_way.quotes(part.answer.formula, values) returns quotes
+    and every quote in quotes { is_steady_quote(quote) }
+}
+
+pub spec fn is_steady_quote(quote: Quote) -> Bool {
+  (displayed, long) = (as_numbers(quote.displayed), as_numbers(quote.long_way))
+  precision = precision_of(quote.displayed).along_with(precision_of(quote.long_way))
+  displayed.size == long.size and every i, x in displayed {
+    is_steady(
+      Worked { displayed: x, long_way: Frozen.of(long[i]), precision },
+      quote.places,
+      no_tolerance(),
+    )
   }
 }
 

@@ -272,6 +272,8 @@ fn worded_choices(part: Part, values: Values, seed: u64) -> Choices {
     rules.offers_words(result, part, values) and rules.are_fair_words(result, part, values)
   }
 
+  claim if succeeds { rules.has_steady_quotes(part, values) }
+
   right = part.answer.formula.text(values) catch why { fail no_value(part.line, why) }
   var wrong = List<WrongChoice>()
   for at, mistake in part.mistakes {
@@ -308,6 +310,8 @@ fn worded_choices(part: Part, values: Values, seed: u64) -> Choices {
 
 // Each number in the right choice has the limit of a numeric answer with no tolerance.
 fn check_quotes(part: Part, values: Values) {
+  claim if succeeds { rules.has_steady_quotes(part, values) }
+
   if part.long_way.quotes(part.answer.formula, values).any(quote => has_moved_too_far(quote)) {
     fail too_far_apart(part)
   }
@@ -315,6 +319,8 @@ fn check_quotes(part: Part, values: Values) {
 
 // A value that a list gains or loses the long way has nothing to be near to.
 fn has_moved_too_far(quote: Quote) -> Bool {
+  claim result == not rules.is_steady_quote(quote)
+
   (starts, ends) = (as_numbers(quote.displayed), as_numbers(quote.long_way))
   if starts.size != ends.size { return true }
 
