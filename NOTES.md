@@ -87,5 +87,5 @@ None.
   freedom outside 1 to 1,000,000. That rules out a binomial of over about 4,700 trials where p has
   two places, and `exp` beyond about ±23,000.
 - That limit also goes for the common denominator of a worked-out data set that's added up. It rules
-  out `sum(1 / sqrt(xs))` for over about 160 different values, and their `sd` for about half that.
+  out `sum(1 / sqrt(xs))` for over about 160 different values, and their `variance` for half that.
 - A continuous distribution's tail loses digits below about 10^-308, and soon becomes 0.

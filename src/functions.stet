@@ -60,9 +60,9 @@ pub fn Function.apply(self, xs: [Fraction], precision: Precision = :exact) -> Fr
     :max => in_order(xs)[xs.size - 1]
     :mean => Terms(xs, precision).mean()
     :median => Terms(in_order(xs)[(xs.size - 1) / 2..xs.size / 2 + 1], precision).mean()
-    :variance => squared_deviations(xs, precision).sum_over(xs.size - 1)
-    :sd => squared_deviations(xs, precision).sum_over(xs.size - 1).sqrt()
-    :popsd => squared_deviations(xs, precision).sum_over(xs.size).sqrt()
+    :variance => Terms(xs, precision).deviations().squares().sum_over(xs.size - 1)
+    :sd => Terms.for_sd(xs, precision).deviations().squares().sum_over(xs.size - 1).sqrt()
+    :popsd => Terms.for_sd(xs, precision).deviations().squares().sum_over(xs.size).sqrt()
     :normcdf => area_below(outer_tail(x.to_float(), z => normal_tail(z)))
     :invnorm => symmetric_quantile(x, z => normal_tail(z))
     :tcdf => {
@@ -123,10 +123,6 @@ fn in_order(xs: [Fraction]) -> List<Fraction> {
   var sorted = copy xs
   sorted.sort_with((a, b) => a.compare(b) < 0)
   sorted
-}
-
-fn squared_deviations(xs: [Fraction], precision: Precision) -> Terms {
-  Terms(xs, precision).deviations().squares()
 }
 
 fn factorial(n: Int) -> Integer {

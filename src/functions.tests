@@ -136,3 +136,23 @@ test "a summary is just what it comes to one step at a time" (pairs: Pairs, scal
     expect Fit.corr.apply(across, up) == plain.products(xs, ys).div(root)
   }
 }
+
+type Tops = [Top; 14]
+
+test "the SD of many unlike roots has 60 digits, however close, small or large they are" (
+  tops: Tops,
+  scale: Scale,
+) {
+  center = number(each("0", "1{"0".repeat(35)}"))
+  size = number("1000").pow(Fraction.of_int(scale))
+  xs = List.filled_by(tops.size, i => {
+    Fraction.of_int(tops[i] + 4).div(Fraction.of_int(101 + i).sqrt()).add(center).mul(size)
+  })
+
+  spread = Plain { is_rooted: true }.products(xs, xs)
+  for (function, divisor) in [(Function.sd, xs.size - 1), (Function.popsd, xs.size)] {
+    expected = spread.div(Fraction.of_int(divisor)).sqrt()
+    error = function.apply(xs, :rooted).sub(expected).abs().mul(number("1{"0".repeat(60)}"))
+    expect error.compare(expected) < 0 and error.compare(number("1")) < 0
+  }
+}

@@ -151,12 +151,12 @@ pub fn shared_denominator(common: Integer, x: Fraction) -> Integer {
   common.mul(Fraction(common, x.denominator).denominator)
 }
 
-// Whether these fractions have a common denominator that's short enough to work with.
-pub fn can_be_added(xs: [Fraction]) -> Bool {
+// Whether these fractions have a common denominator of at most that many bits.
+pub fn can_be_added(xs: [Fraction], bits: Int = max_bits) -> Bool {
   var common = Integer.from_int(1)
   for x in xs {
     common = shared_denominator(common, x)
-    if common.magnitude.bit_length() > max_bits { return false }
+    if common.magnitude.bit_length() > bits { return false }
   }
 
   true

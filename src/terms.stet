@@ -2,7 +2,9 @@
 // denominator of its own, so a total has thousands of digits. Putting that in lowest terms is slow,
 // so it's done once at the end, and not after each step.
 import big { Integer }
-import ./numbers { Fraction, Precision, Undefined, divide_evenly, shared_denominator }
+import ./numbers {
+  Fraction, Precision, Undefined, can_be_added, divide_evenly, shared_denominator, ten_to,
+}
 import ./pairing { pair_up }
 
 pub type Terms { numerators: List<Integer>, denominator: Integer, precision: Precision }
@@ -13,6 +15,24 @@ pub fn Terms.new(xs: [Fraction], precision: Precision) -> Terms {
   for x in xs { denominator = shared_denominator(denominator, x) }
   numerators = xs.map(x => x.numerator.mul(divide_evenly(denominator, x.denominator)))
   Terms { numerators, denominator, precision }
+}
+
+// Up to this, which is about ten different roots, keeping every digit is quick.
+const short_bits = 2000
+
+// A standard deviation is a root, so it only has 60 digits. Rooted values that agree to 40 count as
+// equal, so it needs at most 100 digits and 100 places of each, and not thousands.
+pub fn Terms.for_sd(xs: [Fraction], precision: Precision) -> Terms {
+  if precision is :exact or can_be_added(xs, short_bits) { return Terms(xs, precision) }
+
+  var places: Size = 100
+  for x in xs { places = max(places, 100 + most_leading_zeros(x)) }
+  Terms { numerators: xs.map(x => x.round(places).units), denominator: ten_to(places), precision }
+}
+
+// A digit takes more than three bits.
+fn most_leading_zeros(x: Fraction) -> Int {
+  (x.denominator.magnitude.bit_length() - x.numerator.magnitude.bit_length()) / 3 + 1
 }
 
 fn Terms.total(self) -> Integer {

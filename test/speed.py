@@ -31,6 +31,13 @@ assert (result.returncode, result.stdout) == (1, "// Made by quizpool with seed 
 assert "400 rejected at line 7: the mistake 'divided by n' would earn" in result.stderr, result
 assert seconds < 8, seconds
 
+# Dividing by the root gives the same report and pools as multiplying by it, in about the same time.
+for bank in RESID, RESID.replace("2%", "0.5%"):
+    divided, seconds = run(bank, "--tries", "100")
+    multiplied, base = run(bank.replace("/ sqrt(ex)", "* sqrt(ex) / ex"), "--tries", "100")
+    assert (divided.stdout, divided.stderr) == (multiplied.stdout, multiplied.stderr)
+    assert seconds < 3 * base + 0.5, (seconds, base)
+
 
 def time_of(values, summary):
     bank = f"""template: timed
