@@ -1,5 +1,7 @@
 # Reviews
 
+Still open, of the bugs below: 3 and 4 of the first review, and 5 of the second.
+
 ## 2027-01-09, at 02f4df0
 
 Tried, with no fault found:
