@@ -108,7 +108,8 @@ away, so set the quiz system to stop students from going back to an earlier part
 
 **A rounded value that's shown only counts in the marking if the formula uses it.** Say that a
 question shows `sigma`, `n` and the rounded `se`. With `1.96 * sigma / sqrt(n)`, a student who works
-from `se` may be marked wrong, or get full marks for a mistake. Writing `1.96 * se` accepts both ways.
+from `se` may be marked wrong, or get full marks for a mistake. Writing `1.96 * se` accepts both
+ways.
 
 **The accepted range** is the tolerance on each side of the unrounded answer. Its ends are rounded
 outward to two more places than the answer has, and stretched if need be to take in the rounded
@@ -251,8 +252,8 @@ Checked on every version, by checks that are proved to be enough. One that fails
 - Its values meet all of its template's conditions, and no value changes once it's set.
 - The long way moves a numeric answer by no more than the limit above. If the answer comes from a
   root or a logarithm, that's to 40 digits.
-- Nor does it move a number that a right choice was found to quote, or any value of such a data set.
-  Finding those, and what each comes to both ways, is only tested.
+- That goes for each reworked number or data set that a right choice is found to quote, with no
+  tolerance. Finding those, and what each comes to both ways, is only tested.
 - A range accepts none of its question's mistakes, worked either way, whether unrounded or rounded
   to the answer's places or any more.
 - With an answer in words, no mistake reads the same as the answer, even a spare one. Worked the long
