@@ -3,10 +3,11 @@ import fnv
 import random { Rng }
 import ./decks { Deck }
 import ./pools { Pool }
+import ./rejections { Rejection, duplicate }
 import ./templates { Count, Template }
 import ./values { Value }
 import ./version_rules { is_version_of }
-import ./versions { Rejection, Version }
+import ./versions { Version }
 
 // Each place in the pool goes to the least repetitive of this many usable versions.
 const candidates_per_place = 5
@@ -25,7 +26,7 @@ pub fn Outcome.is_short(self) -> Bool { @pool.versions.size < @wanted }
 
 // A set that's taken may use up the parts of several others, so the order of the draws matters.
 pub fn Outcome.lost_a_set_as_duplicate(self) -> Bool {
-  @has_linked_sets and @rejections.any((rejection, _) => rejection.reason == duplicate)
+  @has_linked_sets and @rejections.any((rejection, _) => rejection.is_duplicate())
 }
 
 // A template's name has no slash, so these are unique in a bank.
@@ -100,7 +101,7 @@ fn Search.candidates(edit self, template: Template, pool: Pool) -> List<Version>
   while found.size < candidates_per_place {
     version = @next_usable(template) else break
     if pool.find_duplicate(version) is some(part) {
-      @rejections.increment(Rejection { line: template.parts[part].line, reason: duplicate })
+      @rejections.increment(duplicate(template.parts[part]))
     } else {
       found.push(version)
     }
@@ -108,8 +109,6 @@ fn Search.candidates(edit self, template: Template, pool: Pool) -> List<Version>
 
   found
 }
-
-const duplicate = "the question would be a duplicate"
 
 fn Search.next_usable(edit self, template: Template) -> Version? {
   proved require @keeps_to(template)

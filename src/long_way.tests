@@ -4,8 +4,8 @@ import big { Integer }
 import ./bank { BankError }
 import ./helpers { fixed, number }
 import ./numbers { Fixed }
+import ./rejections { Rejection }
 import ./sketches { Entry, Operation, Result, Sketch, Sort, Term, rounded }
-import ./versions { Rejection }
 
 // Which of the roundings that the question doesn't show a student does without: none of them, those
 // that the set has shown or asked for so far, or all of them.

@@ -3,8 +3,9 @@ import ./bank { BankError }
 import ./formulas { as_numbers }
 import ./functions { Function }
 import ./helpers { template }
+import ./rejections { Rejection }
 import ./values { Value }
-import ./versions { Rejection, Version }
+import ./versions { Version }
 
 // xs is 3, 1, 2, ys is 10, 40, 20, and `longer` is 5, 6, 7, 8.
 const start = `

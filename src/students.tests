@@ -2,8 +2,9 @@
 // is defined, learns which are shown from the question's text, and works either way.
 import ./helpers { number, template }
 import ./numbers { Fraction, Undefined }
+import ./rejections { Rejection }
 import ./templates { Template }
-import ./versions { Question, Rejection, Version }
+import ./versions { Question, Version }
 
 type Number = Int where 1 <= it <= 40
 type Few = Int where 0 <= it <= 2

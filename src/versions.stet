@@ -5,6 +5,10 @@ import ./formulas { Formula, as_number, as_numbers, precision_of, rounded }
 import ./grading { Key, Mistake, MistakeAccepted, MovedTooFar, Worked, moves_too_far, no_tolerance }
 import ./long_way { Quote, Quoting, TooLong, attempt }
 import ./numbers { Fraction, Places, Undefined }
+import ./rejections {
+  different_answer, earns_marks, earns_marks_unseen, nears_right_choice, nears_wrong_choice,
+  no_value, too_far_apart, too_few_choices, too_long, unmet_condition, unusable_choices,
+}
 import ./templates { Definition, Part, Template }
 import ./values { Value, Values, look }
 import ./version_rules as rules
@@ -12,9 +16,6 @@ import ./version_rules as rules
 pub data Question { prompt: Text, response: Response }
 
 pub type Response = number(Key) | choice(Choices)
-
-// Why a version can't be used, and the line of the bank that's to blame.
-pub data Rejection { line: Int, reason: Text }
 
 // `questions` has one for each of the template's parts.
 pub type Version { pub readonly values: Values, pub readonly questions: List<Question> }
@@ -41,14 +42,6 @@ pub fn Version.new(template: Template, picks: [Int], seed: u64) -> Version {
   Version { values, questions }
 }
 
-fn no_value(line: Int, why: Undefined) -> Rejection {
-  Rejection { line, reason: "the formula has no value, as {why.message}" }
-}
-
-fn too_long(part: Part) -> Rejection {
-  Rejection { line: part.line, reason: "the long way needs a number that's too long to work with" }
-}
-
 fn work_out(template: Template, picks: [Int]) -> Values {
   claim if succeeds { rules.follows_steps(result, template.steps) }
 
@@ -68,9 +61,7 @@ fn work_out(template: Template, picks: [Int]) -> Values {
       }
       :condition(condition) => {
         is_met = condition.is_true(values) catch why { fail no_value(step.line, why) }
-        if not is_met {
-          fail Rejection { line: step.line, reason: "the condition isn't met" }
-        }
+        if not is_met { fail unmet_condition(step.line) }
       }
     }
 
@@ -164,20 +155,6 @@ fn check_unseen_numbers(part: Part, key: Key, values: Values) {
   }
 }
 
-fn too_far_apart(part: Part) -> Rejection {
-  reason = "the long way's answer is too far from the displayed values' answer"
-  Rejection { line: part.line, reason: "{reason}, so try showing more places" }
-}
-
-fn earns_marks(part: Part, label: Str) -> Rejection {
-  Rejection { line: part.line, reason: "the mistake '{label}' would earn full marks" }
-}
-
-fn earns_marks_unseen(part: Part, label: Str) -> Rejection {
-  reason = "{earns_marks(part, label).reason} without a rounding that its question doesn't show"
-  Rejection { line: part.line, reason }
-}
-
 // All the choices have the same places, so that the right one doesn't stand out.
 fn numeric_choices(part: Part, key: Key, values: Values, seed: u64) -> Choices {
   claim if succeeds { rules.are_numeric_choices(result, key, part, values) }
@@ -202,11 +179,7 @@ fn find_offered(part: Part, wrong: [WrongChoice]) -> List<Int> {
 
   count = part.choice_count else return List.filled_by(wrong.size, at => at)
   offered = find_different(wrong, count.total - 1)
-  if offered.size < count.total - 1 {
-    reason = "too few mistakes read differently to fill {count.total.with_commas()} choices"
-    fail Rejection { line: count.line, reason }
-  }
-
+  if offered.size < count.total - 1 { fail too_few_choices(count) }
   offered
 }
 
@@ -217,8 +190,7 @@ fn check_nearest(part: Part, key: Key, offered: [Int]) {
   claim succeeds == rules.picks_fairly(key, offered)
 
   if key.answer.long_way is some(long) and find_rival(key, offered, long) is some(rival) {
-    reason = "the long way's answer is at least as near to the mistake '{rival.label}'"
-    fail Rejection { line: part.line, reason: "{reason} as to the right choice" }
+    fail nears_wrong_choice(part, rival.label)
   }
 
   for at, mistake in key.mistakes {
@@ -238,11 +210,6 @@ fn check_nearest_unseen(part: Part, key: Key, offered: [Int], values: Values) {
       if could_pick_right(key, offered, value) { fail nears_right_choice(part, mistake.label) }
     }
   }
-}
-
-fn nears_right_choice(part: Part, label: Str) -> Rejection {
-  reason = "the mistake '{label}' could end up nearest to the right choice"
-  Rejection { line: part.line, reason }
 }
 
 // Finds a mistake whose choice a student with this result could pick. A tie could go to either.
@@ -367,9 +334,7 @@ fn check_words_the_long_way(
     :rounded_afresh => wrong.any(choice => look(choice.text) == answer)
   }
 
-  if is_misled {
-    fail Rejection { line: part.line, reason: "the long way leads to a different answer" }
-  }
+  if is_misled { fail different_answer(part) }
 
   for at, mistake in part.mistakes {
     invariant every earlier in part.mistakes[..at] {
@@ -384,16 +349,5 @@ fn check_words_the_long_way(
 fn arrange(part: Part, right: Text, wrong: [WrongChoice], seed: u64) -> Choices {
   claim if succeeds { result.offers(right, wrong) }
 
-  Choices(right, wrong, seed) catch unusable {
-    reason = match unusable {
-      :blank(choice) => "{describe(choice)} is blank"
-      :same(a, b) => "{[describe(a), describe(b)].sorted().join(" and ")} read the same"
-    }
-
-    fail Rejection { line: part.line, reason }
-  }
-}
-
-fn describe(choice: Choice) -> Text {
-  if choice.mistake is some(label) { "the mistake '{label}'" } else { "the answer" }
+  Choices(right, wrong, seed) catch unusable { fail unusable_choices(part, unusable) }
 }

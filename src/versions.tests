@@ -1,4 +1,5 @@
 import ./helpers { template }
+import ./rejections { Rejection }
 
 fn summary(question: Question) -> Text {
   match question.response {
