@@ -112,14 +112,18 @@ pub spec fn is_key_of(key: Key, part: Part, values: Values) -> Bool {
 // No mistake earns marks for a student who does without a rounding that the question doesn't show.
 pub spec fn shuts_out_unseen(key: Key, part: Part, values: Values) -> Bool {
   part.long_way.unseen_ways(values) returns ways and every way in ways {
-    every mistake in part.mistakes {
-      (mistake.formula.number(way) returns value and shuts_out(key.range, value, key.places))
-        or (mistake.formula.number(way) fails why and why != :too_large)
-    }
+    every mistake in part.mistakes { misses_range(key, mistake.formula, way) }
   }
 }
 
-// The same, where these words are the right choice.
+// Whether the formula comes to a number that the range shuts out, or else really has no value.
+pub spec fn misses_range(key: Key, formula: Formula, values: Values) -> Bool {
+  (formula.number(values) returns value and shuts_out(key.range, value, key.places))
+    or (formula.number(values) fails why and why != :too_large)
+}
+
+// Where these words are the right choice, no mistake comes to them for a student who does without a
+// rounding that the question doesn't show.
 pub spec fn misses_unseen(right: Text, part: Part, values: Values, quoting: Quoting) -> Bool {
   part.long_way.unseen_ways(values, quoting) returns ways and every way in ways {
     every mistake in part.mistakes { misses(mistake.formula, way, right) }
@@ -235,11 +239,19 @@ pub spec fn picks_wrong_both(key: Key, offered: [Int], x: Worked) -> Bool {
 
 pub spec fn picks_wrong_unseen(key: Key, offered: [Int], part: Part, values: Values) -> Bool {
   part.long_way.unseen_ways(values) returns ways and every way in ways {
-    every mistake in part.mistakes {
-      (mistake.formula.number(way) returns value and picks_wrong(key, offered, value))
-        or (mistake.formula.number(way) fails why and why != :too_large)
-    }
+    every mistake in part.mistakes { misses_right_choice(key, offered, mistake.formula, way) }
   }
+}
+
+// Whether the formula comes nearest to a wrong choice, or else really has no value.
+pub spec fn misses_right_choice(
+  key: Key,
+  offered: [Int],
+  formula: Formula,
+  values: Values,
+) -> Bool {
+  (formula.number(values) returns value and picks_wrong(key, offered, value))
+    or (formula.number(values) fails why and why != :too_large)
 }
 
 // Whether the choices are just the part's answer, marked right, and the mistakes to offer. No

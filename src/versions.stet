@@ -10,6 +10,7 @@ import ./rejections {
   no_value, too_far_apart, too_few_choices, too_long, unmet_condition, unusable_choices,
 }
 import ./templates { Definition, Part, Template }
+import ./unseen_roundings { find_unfair }
 import ./values { Value, Values, look }
 import ./version_rules as rules
 
@@ -84,19 +85,16 @@ fn value_of(definition: Definition, values: Values) -> Value {
 fn question(part: Part, values: Values, seed: u64) -> Question {
   claim if succeeds { rules.is_marked_by(result, part, values) }
 
-  prompt = part.prompt.map(wording => wording.fill(values)).join("\n")
-  places = part.answer.places else {
-    choices = worded_choices(part, values, seed) catch TooLong {} { fail too_long(part) }
-    return Question { prompt, response: :choice(choices) }
-  }
+  var prompt = part.prompt.map(wording => wording.fill(values)).join("\n")
+  response = response_to(part, values, seed) catch TooLong {} { fail too_long(part) }
+  if response is :number(key) { prompt.add("\n{rounding_instruction(key.places)}") }
+  Question { prompt, response }
+}
 
-  key = numeric_key(part, places, values) catch TooLong {} { fail too_long(part) }
-  if part.has_choices {
-    choices = numeric_choices(part, key, values, seed) catch TooLong {} { fail too_long(part) }
-    return Question { prompt, response: :choice(choices) }
-  }
-
-  Question { prompt: "{prompt}\n{rounding_instruction(places)}", response: :number(key) }
+fn response_to(part: Part, values: Values, seed: u64) -> Response {
+  places = part.answer.places else return :choice(worded_choices(part, values, seed))
+  key = numeric_key(part, places, values)
+  if part.has_choices { :choice(numeric_choices(part, key, values, seed)) } else { :number(key) }
 }
 
 fn rounding_instruction(places: Places) -> Text {
@@ -147,12 +145,15 @@ fn numeric_key(part: Part, places: Places, values: Values) -> Key {
 fn check_unseen_numbers(part: Part, key: Key, values: Values) {
   claim if succeeds { rules.shuts_out_unseen(key, part, values) }
 
-  for way in part.long_way.unseen_ways(values) {
-    for mistake in part.mistakes {
-      value = attempt(() => mistake.formula.number(way)) else continue
-      if key.range.could_accept(value, key.places) { fail earns_marks_unseen(part, mistake.label) }
-    }
-  }
+  ways = part.long_way.unseen_ways(values)
+  unfair = find_unfair(part.mistakes, ways, (mistake, way) => lands_in_range(key, mistake, way))
+  if unfair is some(label) { fail earns_marks_unseen(part, label) }
+}
+
+fn lands_in_range(key: Key, formula: Formula, values: Values) -> Bool {
+  claim if succeeds and not result { rules.misses_range(key, formula, values) }
+
+  attempt(() => formula.number(values)) is some(x) and key.range.could_accept(x, key.places)
 }
 
 // All the choices have the same places, so that the right one doesn't stand out.
@@ -204,12 +205,16 @@ fn check_nearest(part: Part, key: Key, offered: [Int]) {
 fn check_nearest_unseen(part: Part, key: Key, offered: [Int], values: Values) {
   claim if succeeds { rules.picks_wrong_unseen(key, offered, part, values) }
 
-  for way in part.long_way.unseen_ways(values) {
-    for mistake in part.mistakes {
-      value = attempt(() => mistake.formula.number(way)) else continue
-      if could_pick_right(key, offered, value) { fail nears_right_choice(part, mistake.label) }
-    }
-  }
+  ways = part.long_way.unseen_ways(values)
+  unfair =
+    find_unfair(part.mistakes, ways, (mistake, way) => nears_right(key, offered, mistake, way))
+  if unfair is some(label) { fail nears_right_choice(part, label) }
+}
+
+fn nears_right(key: Key, offered: [Int], formula: Formula, values: Values) -> Bool {
+  claim if succeeds and not result { rules.misses_right_choice(key, offered, formula, values) }
+
+  attempt(() => formula.number(values)) is some(x) and could_pick_right(key, offered, x)
 }
 
 // Finds a mistake whose choice a student with this result could pick. A tie could go to either.
@@ -303,12 +308,15 @@ fn has_moved_too_far(quote: Quote) -> Bool {
 fn check_unseen_words(part: Part, right: Text, values: Values, quoting: Quoting) {
   claim if succeeds { rules.misses_unseen(right, part, values, quoting) }
 
-  for way in part.long_way.unseen_ways(values, quoting) {
-    for mistake in part.mistakes {
-      text = attempt(() => mistake.formula.text(way)) else continue
-      if look(text) == look(right) { fail earns_marks_unseen(part, mistake.label) }
-    }
-  }
+  ways = part.long_way.unseen_ways(values, quoting)
+  unfair = find_unfair(part.mistakes, ways, (mistake, way) => reads_as(right, mistake, way))
+  if unfair is some(label) { fail earns_marks_unseen(part, label) }
+}
+
+fn reads_as(text: Text, formula: Formula, values: Values) -> Bool {
+  claim if succeeds and not result { rules.misses(formula, values, text) }
+
+  attempt(() => formula.text(values)) is some(words) and look(words) == look(text)
 }
 
 // Quoting numbers as displayed finds the choice that a student's reasoning leads to, which has to
