@@ -1,17 +1,19 @@
 // Turns one draw of a template's values into fixed questions, or says why it can't be used.
 import big { Integer }
 import ./choices { Choice, Choices, WrongChoice, find_different }
-import ./formulas { Formula, as_number, as_numbers, precision_of, rounded }
-import ./grading { Key, Mistake, MistakeAccepted, MovedTooFar, Worked, moves_too_far, no_tolerance }
+import ./formulas { Formula, as_numbers, precision_of }
+import ./grading { Key, Mistake, Worked, moves_too_far, no_tolerance }
 import ./long_way { Quote, Quoting, TooLong, attempt }
-import ./numbers { Fraction, Places, Undefined }
+import ./numbers { Fraction, Places }
+import ./numeric_keys { numeric_key }
 import ./rejections {
   different_answer, earns_marks, earns_marks_unseen, nears_right_choice, nears_wrong_choice,
-  no_value, too_far_apart, too_few_choices, too_long, unmet_condition, unusable_choices,
+  no_value, too_far_apart, too_few_choices, too_long, unusable_choices,
 }
-import ./templates { Definition, Part, Template }
+import ./steps { work_out }
+import ./templates { Part, Template }
 import ./unseen_roundings { find_unfair }
-import ./values { Value, Values, look }
+import ./values { Values, look }
 import ./version_rules as rules
 
 pub data Question { prompt: Text, response: Response }
@@ -43,45 +45,6 @@ pub fn Version.new(template: Template, picks: [Int], seed: u64) -> Version {
   Version { values, questions }
 }
 
-fn work_out(template: Template, picks: [Int]) -> Values {
-  claim if succeeds { rules.follows_steps(result, template.steps) }
-
-  var values: Values = Map(), unused = picks
-  for at, step in template.steps {
-    invariant rules.follows_steps(values, template.steps[..at])
-
-    spec earlier = values
-    match step.action {
-      :draw(name, draw) => {
-        add_value(edit values, name, draw.value(unused[..draw.pick_count()]))
-        unused = unused[draw.pick_count()..]
-      }
-      :define(definition) => {
-        value = value_of(definition, values) catch why { fail no_value(step.line, why) }
-        add_value(edit values, definition.name, value)
-      }
-      :condition(condition) => {
-        is_met = condition.is_true(values) catch why { fail no_value(step.line, why) }
-        if not is_met { fail unmet_condition(step.line) }
-      }
-    }
-
-    proof rules.later_values_keep_steps(earlier, values, template.steps[..at])
-  }
-
-  values
-}
-
-// A value is never replaced, or a condition that it had met might no longer hold.
-fn add_value(edit values: Values, name: Str, take value: Value) {
-  if values.put(name, value) is not none { panic("the bank's reader refuses a name that's taken") }
-}
-
-fn value_of(definition: Definition, values: Values) -> Value {
-  exact = definition.formula.evaluate(values)
-  if definition.places is some(places) { rounded(exact, places) } else { exact }
-}
-
 fn question(part: Part, values: Values, seed: u64) -> Question {
   claim if succeeds { rules.is_marked_by(result, part, values) }
 
@@ -100,60 +63,6 @@ fn response_to(part: Part, values: Values, seed: u64) -> Response {
 fn rounding_instruction(places: Places) -> Text {
   if places == 0 { return "Give your answer as a whole number." }
   "Round your answer to {places.with_noun("decimal place", "decimal places")}."
-}
-
-fn both_ways(formula: Formula, values: Values, reworked: Values?) -> Worked {
-  claim if succeeds { rules.comes_to(formula, result, values, reworked) }
-
-  value = formula.evaluate(values)
-  displayed = as_number(value)
-  long_values = reworked else return Worked { displayed, long_way: none }
-  long = attempt(() => formula.evaluate(long_values))
-    else return Worked { displayed, long_way: none }
-  precision = precision_of(value).along_with(precision_of(long))
-  Worked { displayed, long_way: Frozen.of(as_number(long)), precision }
-}
-
-fn numeric_key(part: Part, places: Places, values: Values) -> Key {
-  claim if succeeds and part.answer.places == places { rules.is_key_of(result, part, values) }
-
-  reworked = part.long_way.values(values)
-  answer = both_ways(part.answer.formula, values, reworked) catch Undefined(why) {
-    fail no_value(part.line, why)
-  }
-
-  var mistakes = List<Mistake>()
-  for mistake in part.mistakes {
-    value = both_ways(mistake.formula, values, reworked) catch Undefined(why) {
-      fail no_value(mistake.line, why)
-    }
-
-    mistakes.push(Mistake { label: mistake.label, value })
-  }
-
-  key = Key(answer, places, part.tolerance, mistakes) catch refusal {
-    fail match refusal {
-      MovedTooFar(_) => too_far_apart(part)
-      MistakeAccepted(accepted) => earns_marks(part, accepted.label)
-    }
-  }
-
-  check_unseen_numbers(part, key, values)
-  key
-}
-
-fn check_unseen_numbers(part: Part, key: Key, values: Values) {
-  claim if succeeds { rules.shuts_out_unseen(key, part, values) }
-
-  ways = part.long_way.unseen_ways(values)
-  unfair = find_unfair(part.mistakes, ways, (mistake, way) => lands_in_range(key, mistake, way))
-  if unfair is some(label) { fail earns_marks_unseen(part, label) }
-}
-
-fn lands_in_range(key: Key, formula: Formula, values: Values) -> Bool {
-  claim if succeeds and not result { rules.misses_range(key, formula, values) }
-
-  attempt(() => formula.number(values)) is some(x) and key.range.could_accept(x, key.places)
 }
 
 // All the choices have the same places, so that the right one doesn't stand out.
