@@ -1,0 +1,126 @@
+// Offers an answer in words and its mistakes as choices, if they're fair however a student works.
+import ./choices { Choice, Choices, WrongChoice }
+import ./formulas { Formula, as_numbers, precision_of }
+import ./grading { Worked, moves_too_far, no_tolerance }
+import ./long_way { Quote, Quoting, attempt }
+import ./offers { arrange, find_offered }
+import ./rejections { different_answer, earns_marks, earns_marks_unseen, no_value, too_far_apart }
+import ./templates { Part }
+import ./unseen_roundings { find_unfair }
+import ./values { Values, look }
+import ./version_rules as rules
+
+pub fn worded_choices(part: Part, values: Values, seed: u64) -> Choices {
+  claim if succeeds {
+    rules.offers_words(result, part, values) and rules.are_fair_words(result, part, values)
+  }
+
+  claim if succeeds { rules.has_steady_quotes(part, values) }
+
+  right = part.answer.formula.text(values) catch why { fail no_value(part.line, why) }
+  var wrong = List<WrongChoice>()
+  for at, mistake in part.mistakes {
+    invariant wrong.size == at
+    invariant every i in 0..at {
+      part.mistakes[i].formula.text(values) returns words
+        and wrong[i] == WrongChoice { text: words, mistake: part.mistakes[i].label }
+    }
+
+    text = mistake.formula.text(values) catch why { fail no_value(mistake.line, why) }
+    wrong.push(WrongChoice { text, mistake: mistake.label })
+  }
+
+  check_quotes(part, values)
+  offered = find_offered(part, wrong)
+  choices = arrange(part, right, offered.map(at => wrong[at]), seed)
+  prove every at in offered {
+    choices.items.has(Choice { text: wrong[at].text, mistake: wrong[at].mistake })
+  }
+
+  for at, choice in wrong {
+    if not offered.has(at) and look(choice.text) == look(right) {
+      fail earns_marks(part, choice.mistake)
+    }
+  }
+
+  for quoting in Quoting.all {
+    check_words_the_long_way(part, right, wrong, values, quoting)
+  }
+
+  for quoting in Quoting.all { check_unseen_words(part, right, values, quoting) }
+  choices
+}
+
+// Each number in the right choice has the limit of a numeric answer with no tolerance.
+fn check_quotes(part: Part, values: Values) {
+  claim if succeeds { rules.has_steady_quotes(part, values) }
+
+  if part.long_way.quotes(part.answer.formula, values).any(quote => has_moved_too_far(quote)) {
+    fail too_far_apart(part)
+  }
+}
+
+// A value that a list gains or loses the long way has nothing to be near to.
+fn has_moved_too_far(quote: Quote) -> Bool {
+  claim result == not rules.is_steady_quote(quote)
+
+  (starts, ends) = (as_numbers(quote.displayed), as_numbers(quote.long_way))
+  if starts.size != ends.size { return true }
+
+  precision = precision_of(quote.displayed).along_with(precision_of(quote.long_way))
+  for at, displayed in starts {
+    worked = Worked { displayed, long_way: Frozen.of(ends[at]), precision }
+    if moves_too_far(worked, quote.places, no_tolerance()) { return true }
+  }
+
+  false
+}
+
+// Quoting numbers as displayed finds the choice that a student's reasoning leads to, which has to
+// be the right one. Their own digits may be a little off, so long as they aren't a mistake's.
+fn check_words_the_long_way(
+  part: Part,
+  right: Text,
+  wrong: [WrongChoice],
+  values: Values,
+  quoting: Quoting,
+) {
+  proved require every choice in wrong { look(choice.text) != look(right) }
+  claim every choices: Choices {
+    if succeeds and choices.is_among(right, wrong) {
+      rules.are_fair_quoting(choices, part, values, quoting)
+    }
+  }
+
+  reworked = part.long_way.values(values, quoting) else return
+  answer = look(attempt(() => part.answer.formula.text(reworked)) else right)
+  is_misled = match quoting {
+    :as_displayed => answer != look(right)
+    :rounded_afresh => wrong.any(choice => look(choice.text) == answer)
+  }
+
+  if is_misled { fail different_answer(part) }
+
+  for at, mistake in part.mistakes {
+    invariant every earlier in part.mistakes[..at] {
+      rules.misses(earlier.formula, reworked, right)
+    }
+
+    text = look(attempt(() => mistake.formula.text(reworked)) else continue)
+    if text == look(right) or text == answer { fail earns_marks(part, mistake.label) }
+  }
+}
+
+fn check_unseen_words(part: Part, right: Text, values: Values, quoting: Quoting) {
+  claim if succeeds { rules.misses_unseen(right, part, values, quoting) }
+
+  ways = part.long_way.unseen_ways(values, quoting)
+  unfair = find_unfair(part.mistakes, ways, (mistake, way) => reads_as(right, mistake, way))
+  if unfair is some(label) { fail earns_marks_unseen(part, label) }
+}
+
+fn reads_as(text: Text, formula: Formula, values: Values) -> Bool {
+  claim if succeeds and not result { rules.misses(formula, values, text) }
+
+  attempt(() => formula.text(values)) is some(words) and look(words) == look(text)
+}
