@@ -10,6 +10,7 @@ import ./unseen_roundings { find_unfair }
 import ./values { Values, look }
 import ./version_rules as rules
 
+// A version is reported for the first check that it fails, so their order matters.
 pub fn worded_choices(part: Part, values: Values, seed: u64) -> Choices {
   claim if succeeds {
     rules.offers_words(result, part, values) and rules.are_fair_words(result, part, values)
@@ -18,19 +19,43 @@ pub fn worded_choices(part: Part, values: Values, seed: u64) -> Choices {
   claim if succeeds { rules.has_steady_quotes(part, values) }
 
   right = part.answer.formula.text(values) catch why { fail no_value(part.line, why) }
-  var wrong = List<WrongChoice>()
-  for at, mistake in part.mistakes {
-    invariant wrong.size == at
-    invariant every i in 0..at {
-      part.mistakes[i].formula.text(values) returns words
-        and wrong[i] == WrongChoice { text: words, mistake: part.mistakes[i].label }
-    }
-
-    text = mistake.formula.text(values) catch why { fail no_value(mistake.line, why) }
-    wrong.push(WrongChoice { text, mistake: mistake.label })
+  wrong = wrong_words(part, values)
+  check_quotes(part, values)
+  choices = offer(part, right, wrong, seed)
+  for quoting in Quoting.all {
+    check_words_the_long_way(part, right, wrong, values, quoting)
   }
 
-  check_quotes(part, values)
+  for quoting in Quoting.all { check_unseen_words(part, right, values, quoting) }
+  choices
+}
+
+// Returns a choice for each mistake, whether or not it will be offered.
+fn wrong_words(part: Part, values: Values) -> List<WrongChoice> {
+  claim if succeeds { rules.are_wrong_words(result, part, values) }
+
+  part.mistakes.map(mistake => {
+    text = mistake.formula.text(values) catch why { fail no_value(mistake.line, why) }
+    WrongChoice { text, mistake: mistake.label }
+  })
+}
+
+// `arrange` refuses an offered mistake that reads as the answer, so just the spare ones are left.
+fn offer(part: Part, right: Text, wrong: [WrongChoice], seed: u64) -> Choices {
+  claim if succeeds {
+    result.items.has(Choice { text: right, mistake: none }) and result.is_among(right, wrong)
+  }
+
+  claim if succeeds {
+    any offered: List<Int> {
+      rules.are_offered(offered, wrong, part) and rules.has_offered(result, offered, wrong)
+    }
+  }
+
+  claim if succeeds {
+    every choice in wrong { look(choice.text) != look(right) }
+  }
+
   offered = find_offered(part, wrong)
   choices = arrange(part, right, offered.map(at => wrong[at]), seed)
   prove every at in offered {
@@ -43,11 +68,6 @@ pub fn worded_choices(part: Part, values: Values, seed: u64) -> Choices {
     }
   }
 
-  for quoting in Quoting.all {
-    check_words_the_long_way(part, right, wrong, values, quoting)
-  }
-
-  for quoting in Quoting.all { check_unseen_words(part, right, values, quoting) }
   choices
 }
 
