@@ -171,8 +171,8 @@ fn Draft.read_part(edit self, lines: [Line]) {
   }
 
   formulas = [text.answer.formula] + part.mistakes.map(mistake => mistake.formula)
-  set = @texts.flat_map(earlier => earlier.wordings()) + text.wordings()
-  long_way = LongWay(prompt, set, formulas, @steps)
+  parts_so_far = @texts.flat_map(earlier => earlier.wordings()) + text.wordings()
+  long_way = LongWay(prompt, parts_so_far, formulas, @steps)
   @parts.push(Part {
     line: part.answer_line,
     prompt,

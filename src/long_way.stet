@@ -8,7 +8,7 @@ import ./values { Value, Values, Wording, look, names_in }
 // What's reworked can differ between versions, since a prompt's words may have branches.
 pub type LongWay {
   in_prompt: Set<Text>,
-  in_set: Set<Text>,              // the names that this part and the earlier ones show or ask for
+  in_parts_so_far: Set<Text>,     // the names that this part and the earlier ones show or ask for
   needed: Set<Text>,              // the names in the question's answer and mistakes
   rounded: Set<Text>,             // the names that stand for a rounded number or list
   definitions: List<Definition>,  // empty if no rounding could make a difference to them
@@ -16,7 +16,7 @@ pub type LongWay {
 
 pub fn LongWay.new(
   prompt: [Wording],
-  set: [Wording],
+  parts_so_far: [Wording],
   formulas: [Formula],
   steps: [Step],
 ) -> LongWay {
@@ -28,7 +28,7 @@ pub fn LongWay.new(
   rounded = definitions.filter(definition => definition.places is not none)
   LongWay {
     in_prompt: Set.of(names_in(prompt)),
-    in_set: Set.of(names_in(set)),
+    in_parts_so_far: Set.of(names_in(parts_so_far)),
     needed,
     rounded: Set.of(rounded.map(definition => copy definition.name)),
     definitions: if has_rounding { definitions } else { [] },
@@ -138,39 +138,41 @@ pub fn attempt<T>(work: fn() -> T fails Undefined) -> T? {
   }
 }
 
-// How words quote a reworked number: as the version displays it, or as the student would round it.
-pub type Quoting = as_displayed | rounded_afresh
+// Which digits stand for a reworked number among words: those that the version displays, or those
+// that the student would round it to.
+pub type Digits = as_displayed | rounded_afresh
 
 // A version's values as the long way has them, or none if they're just the displayed ones.
-pub fn LongWay.values(self, displayed: Values, quoting: Quoting = :as_displayed) -> Values? {
+pub fn LongWay.values(self, displayed: Values, digits: Digits = :as_displayed) -> Values? {
   if @definitions.is_empty() { return none }
 
   shown = @with_quoted(@in_prompt, displayed)
-  @rework_all(displayed, shown, shown, quoting)
+  @rework_all(displayed, shown, shown, digits)
 }
 
 // A mistake may read rounded values that aren't in its own prompt. A student can work those out
 // unrounded, with the shown values as displayed or the long way. That may be all of them, or just
-// the ones that the set has shown or asked for. Returns the values for each way that matters.
+// the ones that the parts so far have shown or asked for. Returns the values for each way that
+// matters.
 pub fn LongWay.unseen_ways(
   self,
   displayed: Values,
-  quoting: Quoting = :as_displayed,
+  digits: Digits = :as_displayed,
 ) -> List<Values> {
   if @definitions.is_empty() { return [] }
 
   shown = @with_quoted(@in_prompt, displayed)
   unseen = @rounded.difference(shown)
-  in_set = unseen.intersection(@with_quoted(@in_set, displayed))
-  ways = @ways_without(in_set, shown, displayed, quoting)
-  if in_set == unseen { ways } else { ways + @ways_without(unseen, shown, displayed, quoting) }
+  met_so_far = unseen.intersection(@with_quoted(@in_parts_so_far, displayed))
+  ways = @ways_without(met_so_far, shown, displayed, digits)
+  if met_so_far == unseen { ways } else { ways + @ways_without(unseen, shown, displayed, digits) }
 }
 
 // What a rounded number or list comes to each way, before it's rounded.
-pub data Quote { displayed: Value, long_way: Value, places: Places }
+pub data Move { displayed: Value, long_way: Value, places: Places }
 
-// The reworked values that these words quote, directly or through other words.
-pub fn LongWay.quotes(self, words: Formula, displayed: Values) -> List<Quote> {
+// How the long way moves each value that these words quote, directly or through other words.
+pub fn LongWay.moves(self, words: Formula, displayed: Values) -> List<Move> {
   if not words.readings(is_seen: true).any(reading => reading.is_quoted) { return [] }
 
   reworked = @values(displayed) else return []
@@ -181,17 +183,17 @@ pub fn LongWay.quotes(self, words: Formula, displayed: Values) -> List<Quote> {
     quoted.add_all(@quoted_names(words, displayed, reworked))
   }
 
-  var quotes = List<Quote>()
+  var moves = List<Move>()
   for definition in @definitions {
     Definition { name, formula, places: some(places) } = definition else continue
     long_way = reworked.get(name) else panic("every definition has a value")
     if quoted.has(name) and long_way is :reworked(_, _) | :reworked_list(_, _) {
       exact = formula.evaluate(displayed) catch _ { panic("every definition has a value") }
-      quotes.push(Quote { displayed: exact, long_way, places })
+      moves.push(Move { displayed: exact, long_way, places })
     }
   }
 
-  quotes
+  moves
 }
 
 // `way` decides the branches, but not for what the prompt shows. Words there are never reworked, so
@@ -219,10 +221,10 @@ fn LongWay.ways_without(
   unseen: Set<Text>,
   shown: Set<Text>,
   displayed: Values,
-  quoting: Quoting,
+  digits: Digits,
 ) -> List<Values> {
-  first = @rework_all(displayed, shown, unseen, quoting) else return []
-  second = @rework_all(displayed, shown, unseen.union(shown), quoting)
+  first = @rework_all(displayed, shown, unseen, digits) else return []
+  second = @rework_all(displayed, shown, unseen.union(shown), digits)
   [first, second else panic("it reworks all that the first does")]
 }
 
@@ -231,7 +233,7 @@ fn LongWay.rework_all(
   displayed: Values,
   shown: Set<Text>,
   chosen: Set<Text>,
-  quoting: Quoting,
+  digits: Digits,
 ) -> Values? {
   aliases = @aliases(shown, displayed)
   changed = changed_names(@definitions, shown, aliases, chosen)
@@ -242,7 +244,7 @@ fn LongWay.rework_all(
   for definition in reworked {
     if aliases.get(definition.name) is some(original) {
       values[definition.name] = values.get(original) else panic("every definition has a value")
-    } else if attempt(() => rework(definition, values, quoting)) is some(value) {
+    } else if attempt(() => rework(definition, values, digits)) is some(value) {
       values[definition.name] = value
     }
   }
@@ -250,15 +252,15 @@ fn LongWay.rework_all(
   values
 }
 
-fn rework(definition: Definition, values: Values, quoting: Quoting) -> Value {
+fn rework(definition: Definition, values: Values, digits: Digits) -> Value {
   exact = definition.formula.evaluate(values)
   places = definition.places else return exact
-  quoted = match quoting {
+  among_words = match digits {
     :as_displayed => values.get(definition.name) else panic("every definition has a value")
     :rounded_afresh => formulas.rounded(exact, places)
   }
 
-  match quoted {
+  match among_words {
     :decimal(shown) => :reworked(Frozen.of(exact), shown)
     :list(shown) => :reworked_list(as_items(exact), shown)
     else => panic("it hasn't been reworked yet")

@@ -8,8 +8,8 @@ import ./rejections { Rejection }
 import ./sketches { Entry, Operation, Result, Sketch, Sort, Term, rounded }
 
 // Which of the roundings that the question doesn't show a student does without: none of them, those
-// that the set has shown or asked for so far, or all of them.
-type Unseen = kept | dropped_if_in_set | dropped
+// that the parts so far have shown or asked for, or all of them.
+type Unseen = kept | dropped_if_met | dropped
 
 data Student { sketch: Sketch, prompt: Text, drops_shown: Bool = true, unseen: Unseen = :kept }
 
@@ -57,7 +57,7 @@ fn Student.leads_to_reworked(self, i: Int) -> Bool {
 
   is_dropped = match @unseen {
     :kept => false
-    :dropped_if_in_set => Student { ..self, prompt: @sketch.text }.sees(i)
+    :dropped_if_met => Student { ..self, prompt: @sketch.text }.sees(i)
     :dropped => true
   }
 
@@ -91,7 +91,7 @@ fn Student.drops_rounding(self, i: Int) -> Bool {
   @can_rework(i) and (@leads_to_reworked(i) or @follows_reworked(i))
 }
 
-fn Student.values(self, quoting: Quoting) -> List<Result> {
+fn Student.values(self, digits: Digits) -> List<Result> {
   var values = copy @sketch.displayed
   for i, entry in @sketch.entries {
     if @picked_by(i) is some(picked) { values[i] = values[picked] }
@@ -100,7 +100,7 @@ fn Student.values(self, quoting: Quoting) -> List<Result> {
     if is_reworked and entry.term is some(term) {
       var result = term.work(values) catch _ { continue }
       if entry.places is some(places) {
-        result.text = if quoting is :as_displayed {
+        result.text = if digits is :as_displayed {
           values[i].text
         } else {
           rounded(result, places).text
@@ -115,14 +115,14 @@ fn Student.values(self, quoting: Quoting) -> List<Result> {
 }
 
 // Returns none if the term has no value the long way.
-fn Student.work(self, term: Term, quoting: Quoting = :as_displayed) -> Result? {
-  term.work(@values(quoting)) catch _ { return none }
+fn Student.work(self, term: Term, digits: Digits = :as_displayed) -> Result? {
+  term.work(@values(digits)) catch _ { return none }
 }
 
 // All that a student may get by making this mistake, starting with its displayed value.
-fn Student.slips(self, mistake: Term, quoting: Quoting = :as_displayed) -> List<Result> {
+fn Student.slips(self, mistake: Term, digits: Digits = :as_displayed) -> List<Result> {
   [false, true].flat_map(drops_shown => {
-    Unseen.all.filter_map(unseen => Student { ..self, drops_shown, unseen }.work(mistake, quoting))
+    Unseen.all.filter_map(unseen => Student { ..self, drops_shown, unseen }.work(mistake, digits))
   })
 }
 
@@ -348,12 +348,12 @@ fn check_choices(sketch: Sketch, answer: Term, mistake: Term) -> Bool {
   sitter = student(sketch, ending) else return false
   (right, wrong) = (answer.work(sketch.displayed).text, mistake.work(sketch.displayed).text)
 
-  is_fair = right != wrong and not sitter.ends_far_from(answer) and Quoting.all.all(quoting => {
-    reached = sitter.work(answer, quoting)?.text else right
-    slip = sitter.work(mistake, quoting)?.text
+  is_fair = right != wrong and not sitter.ends_far_from(answer) and Digits.all.all(digits => {
+    reached = sitter.work(answer, digits)?.text else right
+    slip = sitter.work(mistake, digits)?.text
     reached != wrong
-      and (reached == right or quoting is :rounded_afresh)
-      and sitter.slips(mistake, quoting).all(each => each.text != right)
+      and (reached == right or digits is :rounded_afresh)
+      and sitter.slips(mistake, digits).all(each => each.text != right)
       and slip != reached
   })
 

@@ -217,11 +217,11 @@ fn shows(text: Str, name: Str) -> Bool { text.contains("<{name} 1>") }
 
 // Returns whether an earlier question was repeated just for its values.
 fn check_recaps(seed: u64) -> Bool {
-  set = Linked(seed)
-  missing = set.needs.filter(name => not set.own.has(name))
-  prompt = set.last_prompt() catch bank.BankError(_) {
+  linked = Linked(seed)
+  missing = linked.needs.filter(name => not linked.own.has(name))
+  prompt = linked.last_prompt() catch bank.BankError(_) {
     expect missing.any(name => {
-      not is_answer(name) and not set.parts.any(part => {
+      not is_answer(name) and not linked.parts.any(part => {
         part.given.has(name) or (part.restate else part.ask).has(name)
       })
     })

@@ -3,7 +3,7 @@
 import ./choices { Choice, Choices, WrongChoice, are_first_new }
 import ./formulas { Formula, as_number, as_numbers, precision_of }
 import ./grading { Key, Worked, is_narrowest, is_steady, no_tolerance, shuts_out }
-import ./long_way { Quote, Quoting }
+import ./long_way { Digits, Move }
 import ./numbers { Fixed, Fraction, is_rounding_of }
 import ./templates { Action, Part, Step, Template }
 import ./values { Value, Values, look }
@@ -76,7 +76,7 @@ pub spec fn is_marked_by(question: Question, part: Part, values: Values) -> Bool
     :choice(choices) => if part.answer.places is none {
       offers_words(choices, part, values)
         and are_fair_words(choices, part, values)
-        and has_steady_quotes(part, values)
+        and has_steady_moves(part, values)
     } else {
       part.has_choices and any key: Key {
         is_key_of(key, part, values) and are_numeric_choices(choices, key, part, values)
@@ -124,8 +124,8 @@ pub spec fn misses_range(key: Key, formula: Formula, values: Values) -> Bool {
 
 // Where these words are the right choice, no mistake comes to them for a student who does without a
 // rounding that the question doesn't show.
-pub spec fn misses_unseen(right: Text, part: Part, values: Values, quoting: Quoting) -> Bool {
-  part.long_way.unseen_ways(values, quoting) returns ways and every way in ways {
+pub spec fn misses_unseen(right: Text, part: Part, values: Values, digits: Digits) -> Bool {
+  part.long_way.unseen_ways(values, digits) returns ways and every way in ways {
     every mistake in part.mistakes { misses(mistake.formula, way, right) }
   }
 }
@@ -275,18 +275,18 @@ pub spec fn are_wrong_words(wrong: [WrongChoice], part: Part, values: Values) ->
 }
 
 // Whether each number that the answer quotes is within the limit of an answer with no tolerance.
-pub spec fn has_steady_quotes(part: Part, values: Values) -> Bool {
-  part.long_way.quotes(part.answer.formula, values) returns quotes
-    and every quote in quotes { is_steady_quote(quote) }
+pub spec fn has_steady_moves(part: Part, values: Values) -> Bool {
+  part.long_way.moves(part.answer.formula, values) returns moves
+    and every move in moves { is_steady_move(move) }
 }
 
-pub spec fn is_steady_quote(quote: Quote) -> Bool {
-  (displayed, long) = (as_numbers(quote.displayed), as_numbers(quote.long_way))
-  precision = precision_of(quote.displayed).along_with(precision_of(quote.long_way))
+pub spec fn is_steady_move(move: Move) -> Bool {
+  (displayed, long) = (as_numbers(move.displayed), as_numbers(move.long_way))
+  precision = precision_of(move.displayed).along_with(precision_of(move.long_way))
   displayed.size == long.size and every i, x in displayed {
     is_steady(
       Worked { displayed: x, long_way: Frozen.of(long[i]), precision },
-      quote.places,
+      move.places,
       no_tolerance(),
     )
   }
@@ -294,22 +294,23 @@ pub spec fn is_steady_quote(quote: Quote) -> Bool {
 
 // Whether the choices are fair to a student who works the long way, however numbers are quoted.
 pub spec fn are_fair_words(choices: Choices, part: Part, values: Values) -> Bool {
-  part.answer.formula.text(values) returns right and every quoting: Quoting {
-    are_fair_quoting(choices, part, values, quoting) and misses_unseen(right, part, values, quoting)
+  part.answer.formula.text(values) returns right and every digits: Digits {
+    are_fair_with_digits(choices, part, values, digits)
+      and misses_unseen(right, part, values, digits)
   }
 }
 
-pub spec fn are_fair_quoting(
+pub spec fn are_fair_with_digits(
   choices: Choices,
   part: Part,
   values: Values,
-  quoting: Quoting,
+  digits: Digits,
 ) -> Bool {
   opaque
 
-  part.long_way.values(values, quoting) returns reworked
+  part.long_way.values(values, digits) returns reworked
     and if reworked is some(long_values) {
-      every choice in choices.items { is_fair_choice(choice, part, long_values, quoting) }
+      every choice in choices.items { is_fair_choice(choice, part, long_values, digits) }
     }
 }
 
@@ -319,11 +320,11 @@ pub spec fn is_fair_choice(
   choice: Choice,
   part: Part,
   long_values: Values,
-  quoting: Quoting,
+  digits: Digits,
 ) -> Bool {
   if choice.mistake is not none { return misses(part.answer.formula, long_values, choice.text) }
 
-  if quoting is :as_displayed
+  if digits is :as_displayed
       and part.answer.formula.text(long_values) returns words
       and look(words) != look(choice.text) {
     return false

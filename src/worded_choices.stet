@@ -2,7 +2,7 @@
 import ./choices { Choice, Choices, WrongChoice }
 import ./formulas { Formula, as_numbers, precision_of }
 import ./grading { Worked, moves_too_far, no_tolerance }
-import ./long_way { Quote, Quoting, attempt }
+import ./long_way { Digits, Move, attempt }
 import ./offers { arrange, find_offered }
 import ./rejections { different_answer, earns_marks, earns_marks_unseen, no_value, too_far_apart }
 import ./templates { Part }
@@ -16,17 +16,15 @@ pub fn worded_choices(part: Part, values: Values, seed: u64) -> Choices {
     rules.offers_words(result, part, values) and rules.are_fair_words(result, part, values)
   }
 
-  claim if succeeds { rules.has_steady_quotes(part, values) }
+  claim if succeeds { rules.has_steady_moves(part, values) }
 
   right = part.answer.formula.text(values) catch why { fail no_value(part.line, why) }
   wrong = wrong_words(part, values)
-  check_quotes(part, values)
+  check_moves(part, values)
   choices = offer(part, right, wrong, seed)
-  for quoting in Quoting.all {
-    check_words_the_long_way(part, right, wrong, values, quoting)
-  }
+  for digits in Digits.all { check_words_the_long_way(part, right, wrong, values, digits) }
 
-  for quoting in Quoting.all { check_unseen_words(part, right, values, quoting) }
+  for digits in Digits.all { check_unseen_words(part, right, values, digits) }
   choices
 }
 
@@ -72,25 +70,25 @@ fn offer(part: Part, right: Text, wrong: [WrongChoice], seed: u64) -> Choices {
 }
 
 // Each number in the right choice has the limit of a numeric answer with no tolerance.
-fn check_quotes(part: Part, values: Values) {
-  claim if succeeds { rules.has_steady_quotes(part, values) }
+fn check_moves(part: Part, values: Values) {
+  claim if succeeds { rules.has_steady_moves(part, values) }
 
-  if part.long_way.quotes(part.answer.formula, values).any(quote => has_moved_too_far(quote)) {
+  if part.long_way.moves(part.answer.formula, values).any(move => has_moved_too_far(move)) {
     fail too_far_apart(part)
   }
 }
 
 // A value that a list gains or loses the long way has nothing to be near to.
-fn has_moved_too_far(quote: Quote) -> Bool {
-  claim result == not rules.is_steady_quote(quote)
+fn has_moved_too_far(move: Move) -> Bool {
+  claim result == not rules.is_steady_move(move)
 
-  (starts, ends) = (as_numbers(quote.displayed), as_numbers(quote.long_way))
+  (starts, ends) = (as_numbers(move.displayed), as_numbers(move.long_way))
   if starts.size != ends.size { return true }
 
-  precision = precision_of(quote.displayed).along_with(precision_of(quote.long_way))
+  precision = precision_of(move.displayed).along_with(precision_of(move.long_way))
   for at, displayed in starts {
     worked = Worked { displayed, long_way: Frozen.of(ends[at]), precision }
-    if moves_too_far(worked, quote.places, no_tolerance()) { return true }
+    if moves_too_far(worked, move.places, no_tolerance()) { return true }
   }
 
   false
@@ -103,18 +101,18 @@ fn check_words_the_long_way(
   right: Text,
   wrong: [WrongChoice],
   values: Values,
-  quoting: Quoting,
+  digits: Digits,
 ) {
   proved require every choice in wrong { look(choice.text) != look(right) }
   claim every choices: Choices {
     if succeeds and choices.is_among(right, wrong) {
-      rules.are_fair_quoting(choices, part, values, quoting)
+      rules.are_fair_with_digits(choices, part, values, digits)
     }
   }
 
-  reworked = part.long_way.values(values, quoting) else return
+  reworked = part.long_way.values(values, digits) else return
   answer = look(attempt(() => part.answer.formula.text(reworked)) else right)
-  is_misled = match quoting {
+  is_misled = match digits {
     :as_displayed => answer != look(right)
     :rounded_afresh => wrong.any(choice => look(choice.text) == answer)
   }
@@ -131,10 +129,10 @@ fn check_words_the_long_way(
   }
 }
 
-fn check_unseen_words(part: Part, right: Text, values: Values, quoting: Quoting) {
-  claim if succeeds { rules.misses_unseen(right, part, values, quoting) }
+fn check_unseen_words(part: Part, right: Text, values: Values, digits: Digits) {
+  claim if succeeds { rules.misses_unseen(right, part, values, digits) }
 
-  ways = part.long_way.unseen_ways(values, quoting)
+  ways = part.long_way.unseen_ways(values, digits)
   unfair = find_unfair(part.mistakes, ways, (mistake, way) => reads_as(right, mistake, way))
   if unfair is some(label) { fail earns_marks_unseen(part, label) }
 }
