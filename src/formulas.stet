@@ -55,6 +55,9 @@ pub fn Formula.readings(self, is_seen: Bool = false) -> List<Reading> {
   }
 }
 
+// The names that this formula is worked out from, in any branch.
+pub fn Formula.sources(self) -> List<Text> { @readings().map(reading => reading.name) }
+
 // The names that a student gets to see if this formula's value is shown. It has to have a value.
 pub fn Formula.shown_names(self, values: Values) -> List<Text> {
   match self {
