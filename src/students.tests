@@ -1,207 +1,167 @@
-// Draws templates, and sits their last questions as students would. A student knows how each value
-// is defined, learns which are shown from the question's text, and works either way.
-import ./helpers { number, template }
-import ./numbers { Fraction, Undefined }
-import ./rejections { Rejection }
-import ./templates { Template }
-import ./versions { Question, Version }
+// A model of a student who sits the last question of a sketch. The student follows the rules in
+// README.md and NOTES.md one value at a time, and learns what's shown from the question's text.
+// It's slow and plain on purpose, and mustn't share any working with long_way.stet or views.stet.
+import big { Integer }
+import ./bank { BankError }
+import ./helpers { number }
+import ./long_way { Digits }
+import ./numbers { Fixed }
+import ./sketches { Entry, Result, Sketch, Term, rounded }
 
-type Number = Int where 1 <= it <= 40
-type Few = Int where 0 <= it <= 2
-type Operand = Int where 0 <= it <= 5
+// Which of the roundings that the question doesn't show a student does without: none of them, those
+// that the parts so far have shown or asked for, or all of them.
+type Unseen = kept | dropped_if_met | dropped
 
-table Operator | symbol: Str {
-  plus         | "+"
-  times        | "*"
-  over         | "/"
+pub type Student { sketch: Sketch, prompt: Text, drops_shown: Bool = true, unseen: Unseen = :kept }
+
+// Returns none if the bank is refused, as it is when the answer needs a value that can't be shown.
+pub fn student(sketch: Sketch, ending: Str) -> Student? {
+  Student { sketch, prompt: sketch.prompt(ending) catch BankError(_) { return none } }
 }
 
-// An operand counts back through the values that it may use, so small ones make chains.
-data Sum { left: Operand, operator: Operator, right: Operand }
+// Whether showing the term's value shows value i.
+fn Student.sees_in(self, term: Term, i: Int) -> Bool {
+  match term {
+    :name(_) | :quote(_, _) => term.sources().has(i)
+    :branch(condition, a, b) => {
+      truth = condition.work(@sketch.displayed) catch _ {
+        panic("a shown value has been worked out")
+      }
 
-type Role = working | hidden_let | shown_let | earlier_part
-data Line { sum: Sum, role: Role, places: Few }
-type Lines = List<Line> where it.size <= 4
-
-data Sketch {
-  draws: [Number; 3],
-  is_first_draw_hidden: Bool,
-  first: Line,
-  rest: Lines,
-  answer: Sum,
-  places: Few,
-  mistake: Sum,
-}
-
-// Value i is named v{i}.
-data Calculation { left: Int, operator: Operator, right: Int }
-
-type Source = drawn(Int) | defined(Calculation, Few?)
-
-// `start` is the template as far as its last part's question.
-data Quiz { sources: List<Source>, start: Text, answer: Calculation, mistake: Calculation }
-
-fn Sum.among(self, usable: [Int]) -> Calculation {
-  left = usable[usable.size - 1 - @left % usable.size]
-  right = usable[usable.size - 1 - (@right + 1) % usable.size]
-  Calculation { left, operator: @operator, right }
-}
-
-fn Calculation.formula(self) -> Text { "v{@left} {@operator.symbol} v{@right}" }
-
-fn show(values: [Int]) -> Text { values.map(i => "<v{i}> is \{v{i}\}.").join(" ") }
-
-fn Sketch.quiz(self) -> Quiz {
-  var sources = List<Source>(), start = "part: opening\n"
-  for i, value in @draws {
-    sources.push(:drawn(value))
-    start.add("draw: v{i} from {value}\n")
-  }
-
-  start.add("ask: Ready?\nanswer: 0 to 0 places\n")
-  var shown: List<Int> = if @is_first_draw_hidden { [1, 2] } else { [0, 1, 2] }
-  var showable: List<Int> = [0, 1, 2], usable = copy shown
-  for line in [@first] + @rest {
-    i = sources.size
-    every_value = List.filled_by(i, at => at)
-    calculation = line.sum.among(if line.role is :earlier_part { showable } else { every_value })
-    formula = calculation.formula()
-    sources.push(:defined(calculation, if line.role is :working { none } else { line.places }))
-    start.add(match line.role {
-      :working => "let: v{i} = {formula}\n"
-      :hidden_let | :shown_let => "let: v{i} = {formula} to {line.places} places\n"
-      :earlier_part => """
-        part: v{i}
-        ask: {show([calculation.left, calculation.right])}
-        answer: {formula} to {line.places} places
-        restate: {show([i])}
-
-        """
-    })
-
-    if line.role is :shown_let { shown.push(i) }
-    if line.role is not :working { showable.push(i) }
-    if line.role is :shown_let | :earlier_part
-        or (line.role is :working
-          and usable.has(calculation.left)
-          and usable.has(calculation.right)) {
-      usable.push(i)
+      @sees_in(if truth.is_true { a } else { b }, i)
     }
-  }
-
-  start.add("part: last\nask: {show(shown)}\n")
-  answer = @answer.among(usable)
-  Quiz { sources, start, answer, mistake: @mistake.among(usable) }
-}
-
-// The last question, or none if it's rejected. The others are left out, so that they can't be.
-fn Quiz.question(self, ending: Str) -> Question? {
-  whole = template(@start + ending)
-  last = Template { ..whole, parts: [whole.parts[whole.parts.size - 1]] }
-  Version(last, [0, 0, 0], 0).questions[0] catch Rejection(_) { return none }
-}
-
-// The last prompt, or none if a formula has no value. The long way can't move an answer of 0.
-fn Quiz.prompt(self) -> Text? {
-  @question("answer: 0 * ({@answer.formula()}) + {@needs()} to 0 places")?.prompt
-}
-
-data Student { sources: List<Source>, prompt: Text, goes_long_way: Bool }
-
-fn Student.can_get(self, i: Int) -> Bool { @prompt.contains("<v{i}>") or @can_rework(i) }
-
-fn Student.can_rework(self, i: Int) -> Bool {
-  @sources[i] is :defined(calculation, _)
-    and @can_get(calculation.left)
-    and @can_get(calculation.right)
-}
-
-fn Student.value(self, i: Int) -> Fraction fails Undefined {
-  match @sources[i] {
-    :drawn(value) => Fraction.of_int(value)
-    :defined(calculation, places) => {
-      if @goes_long_way and @can_rework(i) { return @work(calculation) }
-      exact = Student { ..self, goes_long_way: false }.work(calculation)
-      if places is some(kept) { exact.round(kept).fraction() } else { exact }
-    }
+    :constant(_) | :apply(_, _, _) => false
   }
 }
 
-fn Student.work(self, calculation: Calculation) -> Fraction fails Undefined {
-  (left, right) = (@value(calculation.left), @value(calculation.right))
-  match calculation.operator {
-    :plus => left.add(right)
-    :times => left.mul(right)
-    :over => left.div(right)
-  }
+fn Student.is_rounded(self, i: Int) -> Bool { @sketch.entries[i].places is not none }
+
+fn Student.sources(self, i: Int) -> List<Int> { @sketch.entries[i].term?.sources() else [] }
+
+fn Student.users(self, i: Int) -> List<Int> {
+  List.filled_by(@sketch.entries.size, user => user).filter(user => @sources(user).has(i))
 }
 
-// The result from the displayed values, and then the long way. Every value is positive until it's
-// rounded, so the long way has a result if the displayed values do.
-fn Quiz.results(self, prompt: Text, calculation: Calculation) -> List<Fraction> {
-  [false, true].map(goes_long_way => {
-    Student { sources: @sources, prompt, goes_long_way }.work(calculation)
+pub fn Student.sees(self, i: Int) -> Bool {
+  @prompt.contains("<v{i}:") or @users(i).any(user => {
+    not @is_rounded(user)
+      and @sees(user)
+      and @sketch.entries[user].term is some(term)
+      and @sees_in(term, i)
   })
 }
 
-// What a student might type.
-fn responses(results: [Fraction], places: Few) -> List<Fraction> {
-  results.flat_map(x => [x] + [0, 1, 2].map(extra => x.round(places + extra).fraction()))
+fn Student.can_rework(self, i: Int) -> Bool {
+  @sketch.entries[i].term is not none
+    and @sources(i).all(source => @sees(source) or @can_rework(source))
 }
 
-fn is_above(a: Fraction, b: Fraction) -> Bool { a.compare(b) > 0 }
+// Whether it's a rounded value that the student reworks, or a hidden step on the way to one.
+fn Student.leads_to_reworked(self, i: Int) -> Bool {
+  can_drop = @is_rounded(i) and @can_rework(i)
+  if @sees(i) { return can_drop and @drops_shown }
 
-// Shows whatever the mistake reads, which a part wouldn't restate just for that.
-fn Quiz.needs(self) -> Text { "0 * ({@mistake.formula()})" }
-
-test "a number is marked fairly, whichever way a student works" (sketch: Sketch) {
-  quiz = sketch.quiz()
-  ending = "answer: {quiz.answer.formula()} + {quiz.needs()} to {sketch.places} places\n"
-  prompt = quiz.prompt() else return
-  answers = quiz.results(prompt, quiz.answer)
-  gap = answers[1].sub(answers[0]).abs()
-  is_too_far = is_above(gap, answers[0].mul(number("0.1")))
-    and is_above(gap, number("0.1").pow(Fraction.of_int(sketch.places)))
-  made = quiz.question(ending)
-  expect (made is none) == is_too_far
-
-  question = made else return
-  :number(key) = question.response else panic("it's numeric")
-  (low, high) = (key.range.low.fraction(), key.range.high.fraction())
-
-  right = responses(answers, sketch.places)
-  expect right.all(typed => not is_above(low, typed) and not is_above(typed, high))
-
-  // There's no tolerance, so each end is a right response, rounded outward.
-  expect right.any(typed => typed.round(sketch.places + 2, :floor) == key.range.low)
-  expect right.any(typed => typed.round(sketch.places + 2, :ceiling) == key.range.high)
-
-  // Besides the drawn mistake, try ones that just miss the answer.
-  for (calculation, slip) in [(quiz.mistake, "0"), (quiz.answer, "0.1"), (quiz.answer, "-1")] {
-    results = quiz.results(prompt, calculation).map(x => x.add(number(slip)))
-    earns_marks = responses(results, sketch.places)
-      .any(typed => not is_above(low, typed) and not is_above(typed, high))
-    mistake = "mistake: slip = {calculation.formula()} + {slip}"
-    expect (quiz.question(ending + mistake) is none) == earns_marks
+  is_dropped = match @unseen {
+    :kept => false
+    :dropped_if_met => Student { ..self, prompt: @sketch.text }.sees(i)
+    :dropped => true
   }
+
+  (can_drop and is_dropped) or @users(i).any(user => @leads_to_reworked(user))
 }
 
-test "an answer in words is marked fairly, whichever way a student works" (sketch: Sketch) {
-  quiz = sketch.quiz()
-  prompt = quiz.prompt() else return
-  answers = quiz.results(prompt, quiz.answer)
-  mistakes = quiz.results(prompt, quiz.mistake)
+// If value i is a data set that's shown but only picks another, returns the one that it picked.
+pub fn Student.picked_by(self, i: Int) -> Int? {
+  entry = @sketch.entries[i]
+  if entry.sort is not :data_set or @is_rounded(i) or not @sees(i) { return none }
+  term = try entry.term
+  @sources(i).first_where(source => @sees_in(term, source))
+}
 
-  // The line is drawn close to one of the results, where the way of working matters most.
-  for close in answers + mistakes {
-    line = close.round(sketch.places)
-    right = answers.map(x => is_above(x, line.fraction()))
-    wrong = mistakes.map(x => not is_above(x, line.fraction()))
-    ending = """
-      answer: if({quiz.answer.formula()} + {quiz.needs()} > {line}, "Yes", "No")
-      mistake: reversed = if({quiz.mistake.formula()} > {line}, "No", "Yes")
-      """
-    is_fair = right[0] == right[1] and not wrong.has(right[0])
-    expect (quiz.question(ending) is not none) == is_fair
+// Whether it's a hidden step or a pick that follows from a value which has lost its rounding.
+fn Student.follows_reworked(self, i: Int) -> Bool {
+  followed: List<Int> = if @picked_by(i) is some(picked) {
+    [picked]
+  } else if @sees(i) {
+    []
+  } else {
+    @sources(i)
   }
+
+  followed.any(source => {
+    if @is_rounded(source) { @drops_rounding(source) } else { @follows_reworked(source) }
+  })
+}
+
+fn Student.drops_rounding(self, i: Int) -> Bool {
+  @can_rework(i) and (@leads_to_reworked(i) or @follows_reworked(i))
+}
+
+fn Student.values(self, digits: Digits) -> List<Result> {
+  var values = copy @sketch.displayed
+  for i, entry in @sketch.entries {
+    if @picked_by(i) is some(picked) { values[i] = values[picked] }
+
+    is_reworked = if @is_rounded(i) { @drops_rounding(i) } else { not @sees(i) }
+    if is_reworked and entry.term is some(term) {
+      var result = term.work(values) catch _ { continue }
+      if entry.places is some(places) {
+        result.text = if digits is :as_displayed {
+          values[i].text
+        } else {
+          rounded(result, places).text
+        }
+      }
+
+      values[i] = result
+    }
+  }
+
+  values
+}
+
+// Returns none if the term has no value the long way.
+pub fn Student.work(self, term: Term, digits: Digits = :as_displayed) -> Result? {
+  term.work(@values(digits)) catch _ { return none }
+}
+
+// All that a student may get by making this mistake, starting with its displayed value.
+pub fn Student.slips(self, mistake: Term, digits: Digits = :as_displayed) -> List<Result> {
+  [false, true].flat_map(drops_shown => {
+    Unseen.all.filter_map(unseen => Student { ..self, drops_shown, unseen }.work(mistake, digits))
+  })
+}
+
+// Whether the long way moves any of rounded value i's numbers further than it may move an answer.
+fn Student.moves_too_far(self, i: Int) -> Bool {
+  Entry { term: some(term), places: some(places), .. } = @sketch.entries[i] else return false
+  displayed = term.work(@sketch.displayed) catch _ { panic("every value has been worked out") }
+  long = @values(:as_displayed)[i]
+  List.filled_by(long.numbers.size, at => at).any(at => {
+    gap = long.numbers[at].sub(displayed.numbers[at]).abs()
+    gap.mul(number("10")).compare(displayed.numbers[at].abs()) > 0
+      and gap.compare(Fixed { units: Integer.from_int(1), places }.fraction()) > 0
+  })
+}
+
+// Whether the term quotes such a value, in the branches that these values take.
+fn Student.quotes_far(self, term: Term, way: [Result]) -> Bool {
+  _ = term.work(way) catch _ { return false }
+  if term is :branch(condition, a, b) {
+    truth = condition.work(way) catch _ { panic("the term has a value") }
+    return @quotes_far(if truth.is_true { a } else { b }, way)
+  }
+
+  term.sources().any(i => {
+    if @is_rounded(i) { return @moves_too_far(i) }
+    if @picked_by(i) is some(picked) { return @quotes_far(:name(picked), way) }
+    not @sees(i) and @sketch.entries[i].term is some(words) and @quotes_far(words, way)
+  })
+}
+
+// Whether the right choice has a number that moves too far, whichever way leads to that choice.
+pub fn Student.ends_far_from(self, answer: Term) -> Bool {
+  right = answer.work(@sketch.displayed) catch _ { panic("the answer has a value") }
+  @quotes_far(answer, @sketch.displayed)
+    or (@work(answer)?.text == right.text and @quotes_far(answer, @values(:as_displayed)))
 }
