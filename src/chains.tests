@@ -3,11 +3,10 @@
 // students.tests has another model student, for the far richer templates of sketches.tests. This
 // one is kept because it's small enough to check by eye, and shares no working with that one. It
 // also tries the ends of each range, and a chain that fails is shrunk to a short one.
-import ./helpers { number, template }
+import ./helpers { key_of, last_question, number }
 import ./numbers { Fraction, Undefined }
 import ./rejections { Rejection }
-import ./templates { Template }
-import ./versions { Question, Version }
+import ./versions { Question }
 
 type Number = Int where 1 <= it <= 40
 type Few = Int where 0 <= it <= 2
@@ -97,11 +96,9 @@ fn Chain.quiz(self) -> Quiz {
   Quiz { sources, start, answer, mistake: @mistake.among(usable) }
 }
 
-// The last question, or none if it's rejected. The others are left out, so that they can't be.
+// The last question, or none if it's rejected.
 fn Quiz.question(self, ending: Str) -> Question? {
-  whole = template(@start + ending)
-  last = Template { ..whole, parts: [whole.parts[whole.parts.size - 1]] }
-  Version(last, [0, 0, 0], 0).questions[0] catch Rejection(_) { return none }
+  last_question(@start + ending, [0, 0, 0]) catch Rejection(_) { return none }
 }
 
 // The last prompt, or none if a formula has no value. The long way can't move an answer of 0.
@@ -169,8 +166,7 @@ test "a number is marked fairly, whichever way a student works" (chain: Chain) {
   made = quiz.question(ending)
   expect (made is none) == is_too_far
 
-  question = made else return
-  :number(key) = question.response else panic("it's numeric")
+  key = key_of(made else return)
   (low, high) = (key.range.low.fraction(), key.range.high.fraction())
 
   right = responses(answers, chain.places)

@@ -1,6 +1,6 @@
 import random { Rng }
 import ./bank
-import ./helpers { template }
+import ./helpers { count_seeds, key_of, template }
 import ./sketches { Sketch, Sort, Term, tag }
 import ./versions
 
@@ -80,7 +80,7 @@ const marks = `
 fn recap(formula: Str, body: Str = marks) -> Text {
   version = versions.Version(template("{body}answer: {formula} to 1 place"), [0, 0, 0], 0)
   question = version.questions[2]
-  :number(key) = question.response else panic("it's numeric")
+  key = key_of(question)
   lines = question.prompt.lines()
   expect lines[0] == "The mean is 60." and lines[lines.size - 2] == "Now what?"
   "{lines[1..lines.size - 2].join(" ")} = {key.answer.displayed.round(1)}"
@@ -155,9 +155,7 @@ test "a question shows all that its answer needs, or else its bank is refused" (
 
 test "the drawn banks include plenty that are accepted, and plenty that are refused" {
   sort = each(Sort.number, Sort.words)
-  expect 1000
-    < List.filled_by(5000, seed => check_prompt(u64(seed), sort)).count(is_ok => is_ok)
-    < 4500
+  expect 1000 < count_seeds(5000, seed => check_prompt(seed, sort)) < 4500
 }
 
 // The names that each line of an earlier part shows. Part i is named p{i}, and its lines start with
@@ -258,5 +256,5 @@ test "a part restates the answers that it needs, and then only what's still miss
 }
 
 test "plenty of the drawn sets repeat a question just for its values" {
-  expect List.filled_by(2000, seed => u64(seed)).count(seed => check_recaps(seed)) > 200
+  expect count_seeds(2000, seed => check_recaps(seed)) > 200
 }

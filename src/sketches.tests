@@ -2,7 +2,7 @@
 // the places that it can be, or nowhere. Formulas are worked out here, with none of the program's
 // code but its fractions.
 import random { Rng }
-import ./helpers { fixed, template }
+import ./helpers { fixed, last_question, template }
 import ./numbers { Fixed, Fraction, Undefined }
 import ./templates { Template }
 import ./versions { Question, Version }
@@ -309,9 +309,4 @@ pub fn Sketch.prompt(self, ending: Str) -> Text {
   whole.parts[whole.parts.size - 1].prompt.map(wording => wording.fill(values)).join("\n")
 }
 
-// Returns the last part's question. The others are left out, so that they can't reject the version.
-pub fn Sketch.question(self, ending: Str) -> Question {
-  whole = template(@text + ending)
-  last = Template { ..whole, parts: [whole.parts[whole.parts.size - 1]] }
-  Version(last, @picks, 0).questions[0]
-}
+pub fn Sketch.question(self, ending: Str) -> Question { last_question(@text + ending, @picks) }

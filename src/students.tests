@@ -12,7 +12,12 @@ import ./sketches { Entry, Result, Sketch, Term, rounded }
 // that the parts so far have shown or asked for, or all of them.
 type Unseen = kept | dropped_if_met | dropped
 
-pub type Student { sketch: Sketch, prompt: Text, drops_shown: Bool = true, unseen: Unseen = :kept }
+pub type Student {
+  pub readonly sketch: Sketch,
+  prompt: Text,
+  drops_shown: Bool = true,
+  unseen: Unseen = :kept,
+}
 
 // Returns none if the bank is refused, as it is when the answer needs a value that can't be shown.
 pub fn student(sketch: Sketch, ending: Str) -> Student? {
