@@ -29,7 +29,7 @@ test "a list has a pick for each value" {
   expect draw.value([4, 0, 4]) == :list([fixed("14"), fixed("10"), fixed("14")])
 }
 
-test "slips are explained" {
+test "slips in a draw are explained" {
   expect options("from 3 to 1") == "the range ends below its start"
   expect options(each("from 1 to 3 step 0", "from 1 to 3 step -1")) == "the step has to be above 0"
   expect options("from 0 to 9223372036854775807") == "the range has too many steps to count"

@@ -52,7 +52,7 @@ test "a root that's undone leaves no error to tip a rounding" {
   expect value("0.1^50 * 10^50") == :number(number("1"))
 }
 
-test "nor does a logarithm that's undone" {
+test "a logarithm that's undone leaves no error to tip a rounding" {
   expect value(each("ceil(ln(0.125) / ln(0.5))", "ceil(log10(0.008) / log10(0.2))"))
     == :number(number("3"))
   expect value("floor(ln(0.01) / ln(0.1))") == :number(number("2"))
@@ -75,7 +75,7 @@ test "a formula lists the names that it reads" {
   expect not formula.readings().any(reading => reading.is_quoted)
 }
 
-test "slips are explained" {
+test "slips in a formula are explained" {
   expect problem("y + 1") == "'y' isn't defined above this line"
   expect problem("sqr(x)") == "there's no function named 'sqr'"
   expect problem("tcdf(x)") == "tcdf takes 2 numbers"

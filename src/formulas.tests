@@ -47,7 +47,7 @@ test "what's equal on paper is a tie" (identity: Identity, draws: [Small; 3]) {
   expect signs_of_a_tie.all(sign => holds(sign, identity.left, identity.right, draws))
 }
 
-test "what differs on paper isn't, however close, small or large" (
+test "what differs on paper isn't a tie, however close, small or large" (
   identity: Identity,
   draws: [Small; 3],
 ) {
@@ -80,7 +80,10 @@ test "exp keeps its digits, however large or small it comes out" (thousandths: T
   expect holds("abs(x - y) < 0.1^12", "ln(exp({power}))", power, [1, 1, 1])
 }
 
-test "so does a root" (exponent: Exponent, draws: [Small; 3]) {
+test "a root keeps its digits, however large or small it comes out" (
+  exponent: Exponent,
+  draws: [Small; 3],
+) {
   base = "(a / b * 2^{exponent})"
   degree = 3 + draws[2] % 5
   expect holds("abs(x / y - 1) < 0.1^12", "({base}^(-2 / {degree}))^{degree}", "{base}^-2", draws)

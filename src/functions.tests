@@ -8,7 +8,7 @@ fn call(function: Function, arguments: Str, places: Size) -> Text {
   exactly(function, arguments).round(places).text()
 }
 
-test "summaries of unsorted data" {
+test "unsorted data has the right summaries" {
   data = "5 2 9 4 4 7 4 5"
   expect exactly(:count, data) == number("8") and exactly(:sum, data) == number("40")
   expect exactly(:min, data) == number("2") and exactly(:max, data) == number("9")
@@ -17,7 +17,7 @@ test "summaries of unsorted data" {
   expect call(:variance, data, 4) == "4.5714" and call(:sd, data, 4) == "2.1381"
 }
 
-test "rounding and logarithms" {
+test "rounding, abs, exp and logarithms have their known values" {
   expect exactly(:floor, "-1.2") == number("-2") and exactly(:ceil, "96.04") == number("97")
   expect exactly(:floor, "1.8") == number("1") and exactly(:ceil, "-1.8") == number("-1")
   expect exactly(:round, "2.675 2") == number("2.68") and exactly(:abs, "-3") == number("3")

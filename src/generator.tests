@@ -90,7 +90,7 @@ test "drawn values are spread out" {
   expect distinct(generate(template(body), u64(each(0..5)), 100), "a") >= 16
 }
 
-test "a set is refused if any one of its parts would be a duplicate" (seed: u64) {
+test "a linked set is refused if any one of its parts would be a duplicate" (seed: u64) {
   body = `
     draw: a from 1 to 3
     draw: b from 1 to 50

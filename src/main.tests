@@ -140,7 +140,7 @@ test "each short pool is named, wherever it is among full ones" with scenarios {
   })
 }
 
-test "a version that's unfair the long way is reported like any other" with scenarios {
+test "a version that's unfair the long way is reported with its line" with scenarios {
   text = `
     template: share
     versions: 2
@@ -206,7 +206,8 @@ test "a short pool that lost a linked set as a duplicate suggests another seed" 
   })
 }
 
-test "other short pools don't suggest another seed" with scenarios {
+test "a short pool that lost no linked set as a duplicate doesn't suggest another seed"
+    with scenarios {
   no_duplicates = sets.replace("< 4", "< 3")
   one_part = sets.cut_text("part: treble").0.replace("versions: 2", "versions: 3")
   with_bank(each(no_duplicates, one_part), () => {
@@ -353,7 +354,8 @@ test "expected counts are reworked the long way, and rejected if they're too rou
   check_gift(text, 1, gift)
 }
 
-test "paired differences, quartiles and an expected value" with scenarios {
+test "paired differences, quartiles and an expected value are worked from data sets"
+    with scenarios {
   text = `
     template: paired
     versions: 1
@@ -807,7 +809,7 @@ test "a thousands comma in a formula is refused" with scenarios {
   check_refused(text.replace("FORMULA", formula), "line 5: {comma_advice}")
 }
 
-test "other commas need no space" with scenarios {
+test "a comma that can't be a thousands comma needs no space" with scenarios {
   text = `
     template: commas
     versions: 1
@@ -891,7 +893,7 @@ test "raised, lowered and plain characters make different choices" with scenario
     `)
 }
 
-test "they make different questions too" with scenarios {
+test "raised, lowered and plain characters make different questions" with scenarios {
   text = `
     template: symbols
     versions: 3

@@ -14,7 +14,7 @@ test "what's shown reads back as the same number" (units: Int, places: u8) {
   expect Fixed.read(shown.text()) == shown
 }
 
-test "other text isn't a number" {
+test "text that isn't a plain decimal isn't read as a number" {
   expect Fixed.read(each("", "-", ".", "1.", "1.2.3", ".-5", "1e3", "1,000", " 1")) is none
 }
 
@@ -28,7 +28,7 @@ test "each operation is undone by its inverse" (a: i32, b: i32, c: i32, d: i32) 
   if c != 0 { expect x.mul(y).div(y) == x }
 }
 
-test "roots and powers" {
+test "roots and powers have their known values" {
   expect number("2").sqrt().round(25).text() == "1.4142135623730950488016887"
   expect number("-0.5").pow(number("-3")) == number("-8")
   expect number("2.25").pow(number("1.5")) == number("3.375")

@@ -157,7 +157,7 @@ test "the line is the least-squares one, and r is its slope in standard units" (
   expect version(body) succeeds
 }
 
-test "the new functions' names are free for values" {
+test "a value may be named corr, slope, intercept, sort or at" {
   name = each("corr", "slope", "intercept", "sort", "at")
   body =
     "let: {name} = 2\nrequire: {name} * at(sort(xs), {name}) = slope(xs, 4 * xs) * corr(xs, xs)"

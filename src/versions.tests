@@ -104,8 +104,8 @@ fn z_test(sd: Int, size: Int, difference: Str) -> Text {
     """
 }
 
-// The last line is line 5.
-const third = `
+// The share is shown as 0.33, along with what it's worked out from. The last line is line 5.
+const shown_share = `
   draw: yes from 1
   draw: asked from 3
   let: p = yes / asked to 2 places
@@ -119,7 +119,7 @@ test "the range stretches to an answer that's worked the long way" {
   expect marking(z_test(15, 30, "1.0") + "tolerance: 1%\nmistake: divided by the SD = d / s")
     == "0.3600, 0.3700"
   expect marking(z_test(7, 51, "-3.2")) == "-3.2700, -3.2600"
-  expect marking(third + of_300) == "99.00, 100.00"
+  expect marking(shown_share + of_300) == "99.00, 100.00"
 }
 
 test "a range that already has the long way's answer doesn't change" {
@@ -127,12 +127,13 @@ test "a range that already has the long way's answer doesn't change" {
 }
 
 test "a value is used as displayed if its sources aren't all shown" {
-  expect marking(third.replace(each(`{yes}`, `{asked}`, `{yes} of {asked}`), "Some") + of_300)
+  expect marking(shown_share.replace(each(`{yes}`, `{asked}`, `{yes} of {asked}`), "Some") + of_300)
     == "99.00, 99.00"
 }
 
 test "round still rounds the long way" {
-  expect marking(third.replace("yes / asked", "round(yes / asked, 2)") + of_300) == "99.00, 99.00"
+  expect marking(shown_share.replace("yes / asked", "round(yes / asked, 2)") + of_300)
+    == "99.00, 99.00"
 }
 
 test "the long way doesn't round the steps between" {
@@ -146,7 +147,7 @@ test "a mistake is kept out of the stretched range, whichever way it's worked" {
   expect marking(
     z_test(15, 30, "1.0") + "{style}tolerance: 1%\nmistake: used n + 1 = d / (s / sqrt(n + 1))"
   ) == "12: the mistake 'used n + 1' would earn full marks"
-  expect marking("{third}{of_300}{style}mistake: left one out = p * 300 - 1")
+  expect marking("{shown_share}{of_300}{style}mistake: left one out = p * 300 - 1")
     == "7: the mistake 'left one out' would earn full marks"
 }
 
@@ -173,19 +174,19 @@ test "a step with no value the long way stays as displayed, and the others are s
     ask: How many?
     answer: p * 300 + ways to 0 places
     `
-  expect marking(third + body) == "105.00, 106.00"
+  expect marking(shown_share + body) == "105.00, 106.00"
 
   // The share is reworked even if it comes after the step that has no value.
   later = "let: q = yes / asked to 2 places\n" + `given: The share is {q}.`
-  expect marking(third + body.replace("ask:", "{later}\nask:").replace("p * 300", "q * 300"))
+  expect marking(shown_share + body.replace("ask:", "{later}\nask:").replace("p * 300", "q * 300"))
     == "105.00, 106.00"
 }
 
 test "a mistake is worked the long way even if the answer can't be, and the other way around" {
   expect marking(
-    "{third}ask: How many?\nanswer: fact(p * 100 - 30) to 0 places\nmistake: odd = p * 300 - 94"
+    "{shown_share}ask: How many?\nanswer: fact(p * 100 - 30) to 0 places\nmistake: odd = p * 300 - 94"
   ) == "7: the mistake 'odd' would earn full marks"
-  expect marking("{third}{of_300}mistake: odd = fact(p * 100 - 30)") == "99.00, 100.00"
+  expect marking("{shown_share}{of_300}mistake: odd = fact(p * 100 - 30)") == "99.00, 100.00"
 }
 
 test "the long way goes back only as far as the question shows" {
@@ -199,7 +200,7 @@ test "the long way goes back only as far as the question shows" {
 test "a source is shown if it's quoted in words that are" {
   counts = each(`"{yes} of {asked}"`, `if(yes = 1, "{yes} in {asked}", "Several")`)
   given = "let: counts = {counts}\nlet: start = counts\ngiven: \{start\}"
-  expect marking(third.replace(`given: {yes} of {asked}`, given) + of_300) == "99.00, 100.00"
+  expect marking(shown_share.replace(`given: {yes} of {asked}`, given) + of_300) == "99.00, 100.00"
 }
 
 test "words that are shown are taken as they stand" {
@@ -208,18 +209,18 @@ test "words that are shown are taken as they stand" {
     ask: That's {size}. How many?
     answer: if(size = "large", 2, 1) to 0 places
     `
-  expect marking(third + body) == "1.00, 1.00"
+  expect marking(shown_share + body) == "1.00, 1.00"
 }
 
 test "a mistake's hidden steps are reworked if they follow from a reworked value" {
   steps =
     each("mistake: slip = answer - 1", "let: w = p * 300 - 0.8 to 0 places\nmistake: slip = w")
-  expect marking(third + of_300 + steps) == "7: the mistake 'slip' would earn full marks"
+  expect marking(shown_share + of_300 + steps) == "7: the mistake 'slip' would earn full marks"
 }
 
 test "a rounding that isn't shown makes no long way" {
-  body =
-    third.replace(`, a share of {p}`, "") + "ask: How many?\nanswer: 300 * yes / asked to 0 places"
+  body = shown_share.replace(`, a share of {p}`, "")
+    + "ask: How many?\nanswer: 300 * yes / asked to 0 places"
   expect marking("{body}\nmistake: rounded early = round(p, 2) * 300") == "100.00, 100.00"
   expect marking("{body}\nmistake: rounded early = p * 300")
     == "7: the mistake 'rounded early' {unseen}"
@@ -259,7 +260,7 @@ fn quoted_total(mistake: Str) -> Text {
     answer: "About {total}"
     mistake: slip = "About {other}"
     `
-  marking("{third}let: other = {mistake} to 0 places\n{body}")
+  marking("{shown_share}let: other = {mistake} to 0 places\n{body}")
 }
 
 test quoted_total {
@@ -275,7 +276,7 @@ test "words with no value the long way count only as displayed" {
     answer: if(fact(p * 100) > 1, "No", "Yes")
     mistake: reversed = if(fact(p * 100) > 1, "Yes", "No")
     `
-  expect marking(third + body) == "No* | Yes"
+  expect marking(shown_share + body) == "No* | Yes"
 }
 
 test "a version is rejected if the long way has a value that's too long to work out" {
@@ -337,7 +338,7 @@ test "a probability that's very nearly 1 isn't marked as a certainty" {
   expect marking(body) == "It depends | No*"
 }
 
-test "a root that's reworked the long way has its error removed too" {
+test "a root that's reworked the long way has its error removed" {
   // The long way comes to just 2.35, which rounds up.
   body = `
     draw: v from 2.35
@@ -355,10 +356,10 @@ test "a value isn't shown if it's only quoted in a branch that isn't taken" {
     ask: {hint} Score 2 if the share is over 0.33, or else 1.
     answer: if(size = "large", 2, 1) to 0 places
     `
-  expect marking(third + body) == "1.00, 2.00"
+  expect marking(shown_share + body) == "1.00, 2.00"
 
   counts = `let: counts = if(asked > 5, "{yes} of {asked}", "Several")` + "\ngiven: \{counts\}"
-  expect marking(third.replace(`given: {yes} of {asked}`, counts) + of_300) == "99.00, 99.00"
+  expect marking(shown_share.replace(`given: {yes} of {asked}`, counts) + of_300) == "99.00, 99.00"
 }
 
 const center = `
@@ -444,7 +445,7 @@ test "a mistake is checked without the rounding of a let that a later part shows
     == "10: the mistake 'gave the mean' {unseen}"
 }
 
-test "so is a mistake in words" {
+test "a mistake in words is checked without the rounding of a hidden let" {
   body = `
     ask: Is the median above 10.2?
     answer: if(median(a, b, c) > 10.2, "Yes", "No")
@@ -495,7 +496,9 @@ test "numeric choices are rejected if correct work is nearer to a wrong one" {
 // The answer is 990 as displayed, and 1000 the long way.
 fn choices_of_3000(mistakes: [Str]) -> Text {
   listed = mistakes.map(mistake => "mistake: {mistake} = {mistake}\n").join("")
-  marking("{third}ask: How many of 3000?\nanswer: p * 3000 to 0 places\nstyle: choice\n{listed}")
+  marking(
+    "{shown_share}ask: How many of 3000?\nanswer: p * 3000 to 0 places\nstyle: choice\n{listed}"
+  )
 }
 
 test "a tie between two choices could go to either" {
@@ -514,7 +517,7 @@ test "a mistake may end up nearest to another mistake's choice" {
   expect choices_of_3000(["p * 3000 - 20", "985"]) == "970 | 985 | 990*"
 }
 
-test "a mistake can't be nearest to the right choice without a hidden rounding either" {
+test "a mistake can't be nearest to the right choice without its hidden rounding" {
   // The choices are 10.0 and 10.8, and the unrounded mean is halfway between them.
   body = gave_the_mean.replace("median(a, b, c)", "c") + "style: choice"
   expect marking(parcels + body) == "10: the mistake 'gave the mean' {strays}"
@@ -527,7 +530,7 @@ test "nearness isn't checked for numbers that are quoted among words" {
     answer: "About {total}"
     mistake: slip = "About 1001"
     `
-  expect marking(third + body) == "About 1001 | About 990*"
+  expect marking(shown_share + body) == "About 1001 | About 990*"
 }
 
 const too_far =
@@ -545,7 +548,7 @@ test "a version is rejected if the long way moves its answer too far" {
     `
   expect marking(body) == "6: {too_far}"
   expect marking(body.replace("x / n to 2", "x / n to 3")) == "0.1989, 0.2031"
-  expect marking("{third}ask: How many more?\nanswer: if(p > 0.33, 500, 100) to 0 places")
+  expect marking("{shown_share}ask: How many more?\nanswer: if(p > 0.33, 500, 100) to 0 places")
     == "7: {too_far}"
 }
 
@@ -570,7 +573,7 @@ test "the long way may move an answer by a tenth, its tolerance or one in its la
   expect rough_share(1, 8, "p * 41 to 0 places") == "6: {too_far}"
 }
 
-test "the limit is the same for numeric choices" {
+test "the long way may move a numeric choice only as far as a typed answer" {
   choices = "p * 300 to 0 places\nstyle: choice\nmistake: counted the others = (1 - p) * 300"
   expect rough_share(11, 100, choices) == "270 | 30*"
   expect rough_share(12, 100, choices) == "6: {too_far}"
@@ -596,18 +599,18 @@ fn of_700(body: Str) -> Text {
   marking("{start}{body}\nmistake: vague = \"Some\"\nask: How many of 700 would?")
 }
 
-test "the limit is the same for a number that the right choice quotes" {
+test "a number that the right choice quotes may move only as far as a typed answer" {
   expect of_700(`answer: "{total} people"` + each("", "\n" + `given: That's {total}.`))
     == "7: {too_far}"
   expect of_700(`answer: "A share of {p}"`) == "A share of 0.1* | Some"
 }
 
-test "that's the reason, even if a mistake would earn full marks" {
+test "moving too far is the reason given, even if a mistake would earn full marks" {
   slip = each("70", "100")
   expect of_700(`answer: "{total}"` + "\nmistake: slip = \"{slip}\"") == "7: {too_far}"
 }
 
-test "it goes for a number that's quoted through other words, in the branch that's taken" {
+test "a number can't move too far if it's quoted through other words, in the branch that's taken" {
   lets = `
     let: crowd = if(x = 1, "{total} people", "Nobody")
     let: about = "About {crowd}"
@@ -619,7 +622,7 @@ test "it goes for a number that's quoted through other words, in the branch that
   expect of_700(lets + `answer: if(n = 8, about, "No")`) == "No* | Some"
 }
 
-test "it goes for a branch that the long way takes to the same words" {
+test "a number can't move too far in a branch that the long way takes to the same words" {
   body = `
     let: rival = 70 to 0 places
     answer: if(p > 0.1, "{total} people", "{rival} people")
@@ -628,7 +631,7 @@ test "it goes for a branch that the long way takes to the same words" {
   expect of_700(body.replace("= 70", "= 71")) == "8: the long way leads to a different answer"
 }
 
-test "it goes for each value of a quoted data set" {
+test "no value of a quoted data set can move too far" {
   body = `
     let: totals = VALUES to 0 places
     let: sizes = [1, 2] to 0 places
@@ -668,7 +671,7 @@ test "a number that's only in a wrong choice may move, and one that isn't rework
 }
 
 // The thirds are 0.3, 0.7 and 1.3. The last line is line 5.
-const thirds = `
+const shown_list = `
   draw: k from 1
   let: xs = k * [1, 2, 4] to 0 places
   let: thirds = xs / 3 to 1 place
@@ -679,15 +682,15 @@ const thirds = `
 const thirty_times = "ask: What is 30 times their sum?\nanswer: sum(30 * thirds) to 0 places\n"
 
 test "a rounded data set is worked from the digits that are shown" {
-  expect outcome(thirds.replace(` of {xs}`, "") + thirty_times, [0])
+  expect outcome(shown_list.replace(` of {xs}`, "") + thirty_times, [0])
     == "The thirds are 0.3, 0.7, 1.3.\nWhat is 30 times their sum?\nGive your answer as a whole number. [69.00, 69.00]"
 }
 
 test "a rounded data set is reworked the long way, under the rules for a number" {
-  expect marking(thirds + thirty_times) == "69.00, 70.00"
-  expect marking(thirds.replace("xs / 3", "round(xs / 3, 1)") + thirty_times) == "69.00, 69.00"
-  expect marking(thirds.replace("1 place", "0 places") + thirty_times) == "7: {too_far}"
-  expect marking("{thirds}{thirty_times}mistake: slip = 207 * at(thirds, 1) + 1")
+  expect marking(shown_list + thirty_times) == "69.00, 70.00"
+  expect marking(shown_list.replace("xs / 3", "round(xs / 3, 1)") + thirty_times) == "69.00, 69.00"
+  expect marking(shown_list.replace("1 place", "0 places") + thirty_times) == "7: {too_far}"
+  expect marking("{shown_list}{thirty_times}mistake: slip = 207 * at(thirds, 1) + 1")
     == "7: the mistake 'slip' would earn full marks"
 }
 
@@ -698,8 +701,8 @@ test "a data set is reworked whole or not at all" {
     ask: What is the second of {inverses}?
     answer: at(inverses, 2) to 1 place
     `
-  expect marking(thirds + body) == "2.700, 2.700"
-  expect marking(thirds + body.replace("1 / 3", "1 / 6").replace("2)", "1)")) == "8: {too_far}"
+  expect marking(shown_list + body) == "2.700, 2.700"
+  expect marking(shown_list + body.replace("1 / 3", "1 / 6").replace("2)", "1)")) == "8: {too_far}"
 }
 
 test "the long way may take a branch that has more values" {
@@ -708,7 +711,7 @@ test "the long way may take a branch that has more values" {
     ask: What is the sum of {picked}?
     answer: sum(picked) to 0 places
     `
-  expect marking(thirds + body) == "20.00, 21.00"
+  expect marking(shown_list + body) == "20.00, 21.00"
 }
 
 test "words quote a reworked data set as displayed, and as a student would round it" {
@@ -718,18 +721,18 @@ test "words quote a reworked data set as displayed, and as a student would round
     answer: "{scaled}"
     mistake: slip = "10, 20, 40"
     `
-  expect marking(thirds + body) == "8: the long way leads to a different answer"
-  expect marking(thirds + body.replace("40", "41")) == "10, 20, 41 | 9, 21, 39*"
+  expect marking(shown_list + body) == "8: the long way leads to a different answer"
+  expect marking(shown_list + body.replace("40", "41")) == "10, 20, 41 | 9, 21, 39*"
 }
 
 test "a mistake is checked without the rounding of a hidden data set" {
   body = "ask: Well?\nanswer: 70 to 0 places\nmistake: slip = sum(30 * thirds)"
-  expect marking(thirds.replace(` are {thirds}`, "") + body) == "7: the mistake 'slip' {unseen}"
+  expect marking(shown_list.replace(` are {thirds}`, "") + body) == "7: the mistake 'slip' {unseen}"
 }
 
 test "a rounded data set is reworked even if it's shown and used by another name" {
   pick = each("thirds", "if(k = 1, thirds, xs)", "if(at(thirds, 1) > 0.3, xs, thirds)")
-  start = thirds.replace("given:", "let: first = {pick}\nlet: it = first\ngiven:")
+  start = shown_list.replace("given:", "let: first = {pick}\nlet: it = first\ngiven:")
   body = start.replace(`{thirds}`, `{it}`) + thirty_times.replace("thirds", "it")
   expect marking(body) == "69.00, 70.00"
   expect marking(body + "mistake: slip = sum(30 * it) - 1")
@@ -737,7 +740,7 @@ test "a rounded data set is reworked even if it's shown and used by another name
 }
 
 test "pairs show their data sets for the long way, and words can quote reworked ones" {
-  paired = thirds.replace(`{xs} are {thirds}`, `each are {xs, thirds}`)
+  paired = shown_list.replace(`{xs} are {thirds}`, `each are {xs, thirds}`)
   expect marking(paired + thirty_times) == "69.00, 70.00"
 
   body = `
@@ -763,7 +766,7 @@ test "the first mistakes that read differently are offered" {
   expect offering(3, `"a"`, [`"b c"`, `"b  c"`, `"d"`, `"e"`]) == "a* | b c | d"
 }
 
-test "a version is rejected if that leaves too few" {
+test "a version is rejected if too few mistakes read differently" {
   too_few = "2: too few mistakes read differently to fill 3 choices"
   expect offering(3, "10 to 0 places", ["20", "20.4", "19.5"]) == too_few
   expect offering(3, `"a"`, [`"b"`, `" b"`]) == too_few
@@ -789,11 +792,11 @@ test "a spare mistake has to be nearer to a wrong choice that's offered" {
   expect offering(2, "10 to 0 places", ["20", "-90"]) == "4: the mistake '-90' {strays}"
 }
 
-test "so does any mistake the long way, or without a hidden rounding" {
+test "a mistake has to be nearer to an offered one the long way, and without a hidden rounding" {
   two = "choices: 2\nask: How many of 3000?\nanswer: p * 3000 to 0 places\nstyle: choice\n"
-  expect marking("{third}{two}mistake: low = p * 3000 - 20\nmistake: spare = 975")
+  expect marking("{shown_share}{two}mistake: low = p * 3000 - 20\nmistake: spare = 975")
     == "8: the mistake 'low' {strays}"
-  expect marking("{third}{two}mistake: low = 970\nmistake: skipped = p * 3000 - 20")
+  expect marking("{shown_share}{two}mistake: low = 970\nmistake: skipped = p * 3000 - 20")
     == "8: the mistake 'skipped' {strays}"
 
   body =
@@ -806,8 +809,8 @@ test "correct work may be nearer to a spare mistake, which no student can pick" 
   // The answer is 990 as displayed, and 1000 the long way.
   body = "ask: How many of 3000?\nanswer: p * 3000 to 0 places\nstyle: choice\n"
     + "mistake: far = 1011\nmistake: near = 1005\n"
-  expect marking("{third}{body}choices: 2") == "1011 | 990*"
-  expect marking("{third}{body}choices: 3") == "7: {rivals} 'near' as to the right choice"
+  expect marking("{shown_share}{body}choices: 2") == "1011 | 990*"
+  expect marking("{shown_share}{body}choices: 3") == "7: {rivals} 'near' as to the right choice"
 }
 
 test "a spare mistake in words is checked the long way, and without a hidden rounding" {
@@ -832,7 +835,7 @@ test "correct work can't end in the words of a spare mistake" {
     mistake: guessed = "None"
     mistake: added one = "About {other}"
     `
-  expect marking(third + body) == "9: the long way leads to a different answer"
+  expect marking(shown_share + body) == "9: the long way leads to a different answer"
 }
 
 type Small = Int where 0 <= it <= 9
