@@ -1,21 +1,8 @@
 import ./helpers { template }
+import ./markings { marking, outcome, rivals, strays, unseen }
 import ./rejections { Rejection }
-
-fn summary(question: Question) -> Text {
-  match question.response {
-    :number(key) => "{question.prompt} [{key.range.low}, {key.range.high}]"
-    :choice(choices) => {
-      marked =
-        choices.items.map(choice => choice.text + if choice.mistake is none { "*" } else { "" })
-      "{question.prompt} [{marked.sorted().join(" | ")}]"
-    }
-  }
-}
-
-fn outcome(body: Str, picks: [Int]) -> Text {
-  version = Version(template(body), picks, 0) catch Rejection(e) { return "{e.line}: {e.reason}" }
-  version.questions.map(question => summary(question)).join("\n\n")
-}
+import ./samples { gave_the_mean, parcels, shown_list, shown_share, thirty_times, verdict, z_test }
+import ./versions { Version }
 
 test "the answer comes from the numbers as displayed" {
   body = `
@@ -79,160 +66,6 @@ test "an answer in words makes choices" {
   expect outcome(body, [1, 1]) == "5: the answer and the mistake 'backward' read the same"
 }
 
-// The last part's range or choices, or why the version is rejected. Each draw has one option.
-fn marking(body: Str) -> Text {
-  text = outcome(body, List.filled(template(body).option_counts().size, 0))
-  text.cut_last('[').1?.trim_suffix("]") else text
-}
-
-// The last line is line 13.
-fn z_test(sd: Int, size: Int, difference: Str) -> Text {
-  """
-    draw: s from {sd}
-    draw: n from {size}
-    draw: d from {difference}
-    given: The SD is \{s\}, the sample size is \{n\}, and the difference is \{d\}.
-    part: se
-      ask: What is the standard error?
-      answer: s / sqrt(n) to 2 places
-      restate: The standard error is \{se\}.
-    part: z
-      ask: What is the z statistic?
-      answer: d / se to 2 places
-      restate: The z statistic is \{z\}.
-
-    """
-}
-
-// The share is shown as 0.33, along with what it's worked out from. The last line is line 5.
-const shown_share = `
-  draw: yes from 1
-  draw: asked from 3
-  let: p = yes / asked to 2 places
-  given: {yes} of {asked} people agree, a share of {p}.
-
-  `
-
-const of_300 = "ask: How many of 300 would agree?\nanswer: p * 300 to 0 places\n"
-
-test "the range stretches to an answer that's worked the long way" {
-  expect marking(z_test(15, 30, "1.0") + "tolerance: 1%\nmistake: divided by the SD = d / s")
-    == "0.3600, 0.3700"
-  expect marking(z_test(7, 51, "-3.2")) == "-3.2700, -3.2600"
-  expect marking(shown_share + of_300) == "99.00, 100.00"
-}
-
-test "a range that already has the long way's answer doesn't change" {
-  expect marking(z_test(15, 30, "9.0") + "tolerance: 2%") == "3.2189, 3.3504"
-}
-
-test "a value is used as displayed if its sources aren't all shown" {
-  expect marking(shown_share.replace(each(`{yes}`, `{asked}`, `{yes} of {asked}`), "Some") + of_300)
-    == "99.00, 99.00"
-}
-
-test "round still rounds the long way" {
-  expect marking(shown_share.replace("yes / asked", "round(yes / asked, 2)") + of_300)
-    == "99.00, 99.00"
-}
-
-test "the long way doesn't round the steps between" {
-  area = "part: area\nask: What's above z?\nanswer: 1 - normcdf(z) to 4 places\ntolerance: 1%"
-  expect marking(z_test(4, 75, "1.0")) == "2.1650, 2.1740"
-  expect marking(z_test(4, 75, "1.0") + area) == "0.014853, 0.015200"
-}
-
-test "a mistake is kept out of the stretched range, whichever way it's worked" {
-  style = each("", "style: choice\n")
-  expect marking(
-    z_test(15, 30, "1.0") + "{style}tolerance: 1%\nmistake: used n + 1 = d / (s / sqrt(n + 1))"
-  ) == "12: the mistake 'used n + 1' would earn full marks"
-  expect marking("{shown_share}{of_300}{style}mistake: left one out = p * 300 - 1")
-    == "7: the mistake 'left one out' would earn full marks"
-}
-
-test "a formula with no value the long way counts only as displayed" {
-  body = `
-    draw: n from 7
-    draw: p from 0.4
-    given: Each of {n} seeds sprouts with probability {p}.
-    part: k
-      ask: How many would you expect to sprout?
-      answer: n * p to 0 places
-    part: chance
-      ask: What is the probability that exactly that many do?
-      answer: binompdf(k, n, p) to 3 places
-    `
-  expect marking(body) == "0.29000, 0.29031"
-}
-
-test "a step with no value the long way stays as displayed, and the others are still reworked" {
-  body = `
-    let: k = yes * 2.8 to 0 places
-    let: ways = fact(k) to 0 places
-    given: There are {ways} ways.
-    ask: How many?
-    answer: p * 300 + ways to 0 places
-    `
-  expect marking(shown_share + body) == "105.00, 106.00"
-
-  // The share is reworked even if it comes after the step that has no value.
-  later = "let: q = yes / asked to 2 places\n" + `given: The share is {q}.`
-  expect marking(shown_share + body.replace("ask:", "{later}\nask:").replace("p * 300", "q * 300"))
-    == "105.00, 106.00"
-}
-
-test "a mistake is worked the long way even if the answer can't be, and the other way around" {
-  expect marking(
-    "{shown_share}ask: How many?\nanswer: fact(p * 100 - 30) to 0 places\nmistake: odd = p * 300 - 94"
-  ) == "7: the mistake 'odd' would earn full marks"
-  expect marking("{shown_share}{of_300}mistake: odd = fact(p * 100 - 30)") == "99.00, 100.00"
-}
-
-test "the long way goes back only as far as the question shows" {
-  // The standard error stays at 0.46, so z is 2.17391 and not 2.16506.
-  body = z_test(4, 75, "1.0").replace(`The SD is {s}`, `The error is small`)
-  twice = `part: twice` + "\nask: Given \{se\}, what is 100 z?\nanswer: 100 * z to 0 places"
-  expect marking(body.replace("the standard error?", `{s} over root n?`) + twice)
-    == "217.00, 217.40"
-}
-
-test "a source is shown if it's quoted in words that are" {
-  counts = each(`"{yes} of {asked}"`, `if(yes = 1, "{yes} in {asked}", "Several")`)
-  given = "let: counts = {counts}\nlet: start = counts\ngiven: \{start\}"
-  expect marking(shown_share.replace(`given: {yes} of {asked}`, given) + of_300) == "99.00, 100.00"
-}
-
-test "words that are shown are taken as they stand" {
-  body = `
-    let: size = if(p > 0.33, "large", "small")
-    ask: That's {size}. How many?
-    answer: if(size = "large", 2, 1) to 0 places
-    `
-  expect marking(shown_share + body) == "1.00, 1.00"
-}
-
-test "a mistake's hidden steps are reworked if they follow from a reworked value" {
-  steps =
-    each("mistake: slip = answer - 1", "let: w = p * 300 - 0.8 to 0 places\nmistake: slip = w")
-  expect marking(shown_share + of_300 + steps) == "7: the mistake 'slip' would earn full marks"
-}
-
-test "a rounding that isn't shown makes no long way" {
-  body = shown_share.replace(`, a share of {p}`, "")
-    + "ask: How many?\nanswer: 300 * yes / asked to 0 places"
-  expect marking("{body}\nmistake: rounded early = round(p, 2) * 300") == "100.00, 100.00"
-  expect marking("{body}\nmistake: rounded early = p * 300")
-    == "7: the mistake 'rounded early' {unseen}"
-}
-
-const verdict = `
-  part: verdict
-    ask: Is z at least 1.96?
-    answer: if(z >= 1.96, "Yes", "No")
-    mistake: reversed = if(z >= 1.96, "No", "Yes")
-  `
-
 test "an answer in words is rejected if the long way leads it to a wrong choice" {
   // z is shown as 1.96, and is 1.9486 the long way.
   expect marking(z_test(4, 75, "0.9") + verdict) == "16: the long way leads to a different answer"
@@ -277,24 +110,6 @@ test "words with no value the long way count only as displayed" {
     mistake: reversed = if(fact(p * 100) > 1, "Yes", "No")
     `
   expect marking(shown_share + body) == "No* | Yes"
-}
-
-test "a version is rejected if the long way has a value that's too long to work out" {
-  // The chance is 0.445 from the displayed 0.006, and about 0.412 the long way.
-  start = `
-    draw: z from 2.5
-    let: p = 1 - normcdf(z) to 3 places
-    let: chance = binomcdf(5, 1000, p)
-    ask: A share {p} lies above {z}. How likely is it that at most 5 of 1000 do?
-
-    `
-  ending = each(
-    "answer: chance to 3 places",
-    "answer: binomcdf(5, 1000, p) to 3 places",
-    "answer: p to 3 places\nmistake: other = binomcdf(5, 1000, p)",
-    `answer: if(binomcdf(5, 1000, p) > 0.43, "Often", "Seldom")` + "\nmistake: other = \"Never\"",
-  )
-  expect marking(start + ending) == "6: the long way needs a number that's too long to work with"
 }
 
 test "two standard errors that are the same are marked as the same" {
@@ -349,19 +164,6 @@ test "a root that's reworked the long way has its error removed" {
   expect marking(body) == "2.300, 2.400"
 }
 
-test "a value isn't shown if it's only quoted in a branch that isn't taken" {
-  body = `
-    let: size = if(p > 0.33, "large", "small")
-    let: hint = if(asked > 5, "That's {size}.", "There's no hint.")
-    ask: {hint} Score 2 if the share is over 0.33, or else 1.
-    answer: if(size = "large", 2, 1) to 0 places
-    `
-  expect marking(shown_share + body) == "1.00, 2.00"
-
-  counts = `let: counts = if(asked > 5, "{yes} of {asked}", "Several")` + "\ngiven: \{counts\}"
-  expect marking(shown_share.replace(`given: {yes} of {asked}`, counts) + of_300) == "99.00, 99.00"
-}
-
 const center = `
   draw: a from 10.0
   draw: b from 10.4
@@ -374,8 +176,6 @@ const center = `
     ask: What is their median?
 
   `
-
-const unseen = "would earn full marks without a rounding that its question doesn't show"
 
 test "a mistake is checked without the rounding of an earlier answer that isn't restated" {
   // The mean was asked for as 10, but here a student who gives it types 10.4.
@@ -416,25 +216,6 @@ test "a mistake is checked without a rounding that an earlier part quoted in wor
     == "13: the mistake 'gave the mean' {unseen}"
 }
 
-// The last line is line 7.
-const parcels = `
-  draw: a from 10.0
-  draw: b from 10.4
-  draw: c from 10.8
-  draw: other from 10.4
-  given: Three parcels weigh {a}, {b} and {c} kg.
-  let: m = mean(a, b, c) to 0 places
-
-  `
-
-const gave_the_mean = `
-  part: middle
-    ask: What is the median?
-    answer: median(a, b, c) to 1 place
-    mistake: gave the mean = m
-
-  `
-
 test "a mistake is checked without the rounding of a let that a later part shows, or none does" {
   load = `
     part: load
@@ -473,9 +254,6 @@ test "a mistake is checked without an earlier answer's rounding, while a let kee
     `
   expect marking(center + body) == "11: the mistake 'added the gap' {unseen}"
 }
-
-const rivals = "the long way's answer is at least as near to the mistake"
-const strays = "could end up nearest to the right choice"
 
 test "numeric choices are rejected if correct work is nearer to a wrong one" {
   // The choices are 3.83 and 3.76, and the long way gives 3.79.
@@ -533,185 +311,9 @@ test "nearness isn't checked for numbers that are quoted among words" {
   expect marking(shown_share + body) == "About 1001 | About 990*"
 }
 
-const too_far =
-  "the long way's answer is too far from the displayed values' answer, so try showing more places"
-
-test "a version is rejected if the long way moves its answer too far" {
-  // z is 0.40 from the displayed share, and 0.20 the long way.
-  body = `
-    draw: x from 182
-    draw: n from 400
-    let: p = x / n to 2 places
-    ask: {x} of {n} agree, a share of {p}. What is z, against 0.45?
-    answer: (p - 0.45) / sqrt(0.45 * 0.55 / n) to 2 places
-    tolerance: 1%
-    `
-  expect marking(body) == "6: {too_far}"
-  expect marking(body.replace("x / n to 2", "x / n to 3")) == "0.1989, 0.2031"
-  expect marking("{shown_share}ask: How many more?\nanswer: if(p > 0.33, 500, 100) to 0 places")
-    == "7: {too_far}"
-}
-
-// The share is shown to 1 place.
-fn rough_share(yes: Int, asked: Int, answer: Str) -> Text {
-  marking("""
-    draw: yes from {yes}
-    draw: asked from {asked}
-    let: p = yes / asked to 1 place
-    ask: \{yes\} of \{asked\} agree, a share of \{p\}. How many would agree?
-    answer: {answer}
-    """)
-}
-
-test "the long way may move an answer by a tenth, its tolerance or one in its last place" {
-  expect rough_share(11, 100, "p * 300 to 0 places") == "30.00, 33.00"
-  expect rough_share(9, 100, "p * -300 to 0 places") == "-30.00, -27.00"
-  expect rough_share(111, 1000, "p * 300 to 0 places") == "6: {too_far}"
-  expect rough_share(111, 1000, "p * 300 to 0 places\ntolerance: 11%") == "26.70, 33.30"
-  expect rough_share(111, 1000, "p * 300 to 0 places\ntolerance: 10.9%") == "6: {too_far}"
-  expect rough_share(1, 8, "p * 40 to 0 places") == "4.00, 5.00"
-  expect rough_share(1, 8, "p * 41 to 0 places") == "6: {too_far}"
-}
-
-test "the long way may move a numeric choice only as far as a typed answer" {
-  choices = "p * 300 to 0 places\nstyle: choice\nmistake: counted the others = (1 - p) * 300"
-  expect rough_share(11, 100, choices) == "270 | 30*"
-  expect rough_share(12, 100, choices) == "6: {too_far}"
-}
-
-test "a root's error doesn't take an answer past the limit, but any exact excess does" {
-  // The root of 0.121 is a tenth more than that of 0.1, and the root of 0.081 a tenth less.
-  expect rough_share(each(121, 81), 1000, "sqrt({each(1..30)} * p) to 3 places") != "6: {too_far}"
-  expect rough_share(122, 1000, "sqrt(p) to 3 places") == "6: {too_far}"
-  expect rough_share(11, 100, "p * 300 - 0.1^50 to 0 places") == "6: {too_far}"
-}
-
-// The total is 70 as displayed, and 100 the long way. The answer is on line 7 if it comes first.
-fn of_700(body: Str) -> Text {
-  start = `
-    draw: x from 1
-    draw: n from 7
-    let: p = x / n to 1 place
-    let: total = p * 700 to 0 places
-    given: {x} of {n} agree, a share of {p}.
-
-    `
-  marking("{start}{body}\nmistake: vague = \"Some\"\nask: How many of 700 would?")
-}
-
-test "a number that the right choice quotes may move only as far as a typed answer" {
-  expect of_700(`answer: "{total} people"` + each("", "\n" + `given: That's {total}.`))
-    == "7: {too_far}"
-  expect of_700(`answer: "A share of {p}"`) == "A share of 0.1* | Some"
-}
-
-test "moving too far is the reason given, even if a mistake would earn full marks" {
-  slip = each("70", "100")
-  expect of_700(`answer: "{total}"` + "\nmistake: slip = \"{slip}\"") == "7: {too_far}"
-}
-
-test "a number can't move too far if it's quoted through other words, in the branch that's taken" {
-  lets = `
-    let: crowd = if(x = 1, "{total} people", "Nobody")
-    let: about = "About {crowd}"
-
-    `
-  expect of_700(lets + each("answer: about", `answer: if(n = 7, "{about}", "No")`))
-    == "9: {too_far}"
-  expect of_700(lets.replace("x = 1", "x = 2") + "answer: about") == "About Nobody* | Some"
-  expect of_700(lets + `answer: if(n = 8, about, "No")`) == "No* | Some"
-}
-
-test "a number can't move too far in a branch that the long way takes to the same words" {
-  body = `
-    let: rival = 70 to 0 places
-    answer: if(p > 0.1, "{total} people", "{rival} people")
-    `
-  expect of_700(body) == "8: {too_far}"
-  expect of_700(body.replace("= 70", "= 71")) == "8: the long way leads to a different answer"
-}
-
-test "no value of a quoted data set can move too far" {
-  body = `
-    let: totals = VALUES to 0 places
-    let: sizes = [1, 2] to 0 places
-    let: picked = if(x = 1, totals, sizes)
-
-    `
-  quote = each(`answer: "{totals}"`, `answer: "{sizes, totals}"`, `answer: "{picked}"`)
-  too_rough = each("[p * 700, 9000]", "[9000, p * 700]")
-  expect of_700(body.replace("VALUES", too_rough) + quote) == "10: {too_far}"
-  expect of_700(body.replace("VALUES", "[9000, 9000 + p * 700]") + quote).contains("9070")
-}
-
-test "a quoted data set can't gain or lose a value the long way" {
-  sets = each("[1, 1], [1]", "[1], [1, 1]")
-  expect of_700("let: ones = if(p > 0.1, {sets}) to 0 places\n" + `answer: "{ones}"`)
-    == "8: {too_far}"
-}
-
-test "a number that's only in a wrong choice may move, and one that isn't reworked doesn't" {
-  expect of_700(`answer: "Few"` + "\n" + `mistake: slip = "{total}"`) == "70 | Few* | Some"
-
-  hidden_source = `
-    draw: size from 700
-    let: count = p * size to 0 places
-    given: That's {count}.
-    answer: "{count} at {p}"
-    `
-  expect of_700(hidden_source) == "70 at 0.1* | Some"
-
-  shown_words = `
-    let: crowd = "{total} people"
-    given: Ann says {crowd}.
-    answer: "Yes, {crowd}"
-    mistake: slip = "No, {total}"
-    `
-  expect of_700(shown_words) == "No, 70 | Some | Yes, 70 people*"
-}
-
-// The thirds are 0.3, 0.7 and 1.3. The last line is line 5.
-const shown_list = `
-  draw: k from 1
-  let: xs = k * [1, 2, 4] to 0 places
-  let: thirds = xs / 3 to 1 place
-  given: The thirds of {xs} are {thirds}.
-
-  `
-
-const thirty_times = "ask: What is 30 times their sum?\nanswer: sum(30 * thirds) to 0 places\n"
-
 test "a rounded data set is worked from the digits that are shown" {
   expect outcome(shown_list.replace(` of {xs}`, "") + thirty_times, [0])
     == "The thirds are 0.3, 0.7, 1.3.\nWhat is 30 times their sum?\nGive your answer as a whole number. [69.00, 69.00]"
-}
-
-test "a rounded data set is reworked the long way, under the rules for a number" {
-  expect marking(shown_list + thirty_times) == "69.00, 70.00"
-  expect marking(shown_list.replace("xs / 3", "round(xs / 3, 1)") + thirty_times) == "69.00, 69.00"
-  expect marking(shown_list.replace("1 place", "0 places") + thirty_times) == "7: {too_far}"
-  expect marking("{shown_list}{thirty_times}mistake: slip = 207 * at(thirds, 1) + 1")
-    == "7: the mistake 'slip' would earn full marks"
-}
-
-test "a data set is reworked whole or not at all" {
-  // The long way, the first value divides by zero, and the second is 3 and not 2.7.
-  body = `
-    let: inverses = 1 / (thirds - 1 / 3) to 1 place
-    ask: What is the second of {inverses}?
-    answer: at(inverses, 2) to 1 place
-    `
-  expect marking(shown_list + body) == "2.700, 2.700"
-  expect marking(shown_list + body.replace("1 / 3", "1 / 6").replace("2)", "1)")) == "8: {too_far}"
-}
-
-test "the long way may take a branch that has more values" {
-  body = `
-    let: picked = if(at(thirds, 1) > 0.3, [10, 10, 1], [10, 10]) to 0 places
-    ask: What is the sum of {picked}?
-    answer: sum(picked) to 0 places
-    `
-  expect marking(shown_list + body) == "20.00, 21.00"
 }
 
 test "words quote a reworked data set as displayed, and as a student would round it" {
@@ -728,30 +330,6 @@ test "words quote a reworked data set as displayed, and as a student would round
 test "a mistake is checked without the rounding of a hidden data set" {
   body = "ask: Well?\nanswer: 70 to 0 places\nmistake: slip = sum(30 * thirds)"
   expect marking(shown_list.replace(` are {thirds}`, "") + body) == "7: the mistake 'slip' {unseen}"
-}
-
-test "a rounded data set is reworked even if it's shown and used by another name" {
-  pick = each("thirds", "if(k = 1, thirds, xs)", "if(at(thirds, 1) > 0.3, xs, thirds)")
-  start = shown_list.replace("given:", "let: first = {pick}\nlet: it = first\ngiven:")
-  body = start.replace(`{thirds}`, `{it}`) + thirty_times.replace("thirds", "it")
-  expect marking(body) == "69.00, 70.00"
-  expect marking(body + "mistake: slip = sum(30 * it) - 1")
-    == "9: the mistake 'slip' would earn full marks"
-}
-
-test "pairs show their data sets for the long way, and words can quote reworked ones" {
-  paired = shown_list.replace(`{xs} are {thirds}`, `each are {xs, thirds}`)
-  expect marking(paired + thirty_times) == "69.00, 70.00"
-
-  body = `
-    let: scaled = 30 * thirds to 0 places
-    ask: Which has 30 times each third?
-    answer: "{xs, scaled}"
-    mistake: slip = "(1, 10), (2, 20), (4, 40)"
-    `
-  expect marking(paired + body) == "8: the long way leads to a different answer"
-  expect marking(paired + body.replace("(1, 10), (2, 20), ", ""))
-    == "(1, 9), (2, 21), (4, 39)* | (4, 40)"
 }
 
 // Each mistake is labeled by its formula. The count is on line 2, and the answer on line 4.
