@@ -1,4 +1,6 @@
+import server/scenarios
 import ./helpers { fixed, template }
+import ./main { check_refused }
 import ./versions
 
 const doubling = `
@@ -164,6 +166,24 @@ test "'choices:' is refused at its own line if its question can't have that many
   expect problem(doubling.replace("ask:", "choices: 2\npart: twice\nask:"))
     == "4: 'choices:' belongs in a part"
   expect problem("template: a\nchoices: 2\nask: Why?") == "1: this has no 'answer:' line"
+}
+
+test "a count of choices that can't be met is refused" with scenarios {
+  (lines, message) = each(
+    ("choices: 3", "line 5: 'choices:' needs an answer in words, or 'style: choice'"),
+    ("choices: 4\nstyle: choice", "line 5: 4 choices need at least 3 mistakes"),
+    ("style: choice\nchoices: 1", "line 6: ask for at least 2 choices"),
+  )
+  text = `
+    template: square
+    draw: s from 3 to 30
+    ask: The standard deviation is {s}. What is the variance?
+    answer: s^2 to 0 places
+    LINES
+    mistake: doubled it = 2 * s
+    mistake: left it alone = s
+    `
+  check_refused(text.replace("LINES", lines), message)
 }
 
 type Thousands = Int where 1000 <= it <= 9_999_999

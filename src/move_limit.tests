@@ -1,4 +1,6 @@
 // How far the long way may move an answer, or a number that a right choice quotes.
+import server/scenarios { CommandResult, run_command }
+import ./main { with_bank }
 import ./markings { marking, too_far }
 import ./samples { shown_share }
 
@@ -69,6 +71,44 @@ test "a number that the right choice quotes may move only as far as a typed answ
   expect of_700(`answer: "{total} people"` + each("", "\n" + `given: That's {total}.`))
     == "7: {too_far}"
   expect of_700(`answer: "A share of {p}"`) == "A share of 0.1* | Some"
+}
+
+test "an answer in words is rejected if the long way moves its number too far" with scenarios {
+  far = `
+    template: far
+    versions: 1
+    draw: x from 1
+    draw: n from 7
+    let: p = x / n to 1 place
+    let: total = p * 700 to 0 places
+    ask: {x} of {n} agree, a share of {p}. How many of 700 would?
+    answer: "{total} people"
+    mistake: all = "700 people"
+
+    `
+  with_bank(far + far.replace("far", "near").replace("1 place", "2 places"), () => {
+    expect run_command("bank --format gift") == CommandResult {
+      exit_code: 1,
+      stdout: `
+        // Made by quizpool with seed 1.
+
+        $CATEGORY: near
+
+        ::near/1/1::[plain]1 of 7 agree, a share of 0.14. How many of 700 would? {
+          ~[plain]700 people
+          =[plain]98 people
+        }
+
+        `,
+      stderr: """
+        far: only 0 of 1 version from 1 draw, which is every combination
+          1 rejected at line 8: the long way's answer is too far from the displayed values' answer, so try showing more places
+        near: 1 version (0 of 1 draw rejected)
+        Too few versions: far
+
+        """,
+    }
+  })
 }
 
 test "moving too far is the reason given, even if a mistake would earn full marks" {

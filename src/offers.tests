@@ -1,5 +1,8 @@
 // Which mistakes a 'choices:' line offers, and what's still checked of the spare ones.
+import json
+import server/scenarios { CommandResult, run_command }
 import ./helpers { template }
+import ./main { check_gift, with_bank }
 import ./markings { marking, rivals, strays, unseen }
 import ./rejections { Rejection }
 import ./samples { gave_the_mean, parcels, shown_share, verdict, z_test }
@@ -17,10 +20,179 @@ test "the first mistakes that read differently are offered" {
   expect offering(3, `"a"`, [`"b c"`, `"b  c"`, `"d"`, `"e"`]) == "a* | b c | d"
 }
 
+test "the first mistakes fill the choices, and the spare ones aren't written" with scenarios {
+  text = `
+    template: spread
+    versions: 1
+    let: times = [8, 12, 15, 19, 26] to 0 places
+    ask: A sample of times is {times}. What is its standard deviation?
+    answer: sd(times) to 2 places
+    style: choice
+    choices: 4
+    mistake: divided by n = popsd(times)
+    mistake: gave the variance = variance(times)
+    mistake: gave the range = max(times) - min(times)
+    mistake: gave the population variance = popsd(times)^2
+    mistake: gave the mean = mean(times)
+    `
+  gift = `
+    // Made by quizpool with seed 1.
+
+    $CATEGORY: spread
+
+    ::spread/1/1::[plain]A sample of times is 8, 12, 15, 19, 26. What is its standard deviation? {
+      =[plain]6.89
+      ~[plain]18.00
+      ~[plain]6.16
+      ~[plain]47.50
+    }
+
+    `
+  check_gift(text, 0, gift)
+}
+
+test "a number that reads the same as an earlier mistake's is skipped" with scenarios {
+  text = `
+    template: seeds
+    versions: 1
+    draw: n from 5
+    draw: k from 1
+    draw: p from 0.3
+    ask: Each of {n} seeds sprouts with probability {p}. What is the probability that exactly {k} will?
+    answer: binompdf(k, n, p) to 3 places
+    style: choice
+    mistake: left out the failures = p^k
+    mistake: gave p = p
+    mistake: left out the coefficient = p^k * (1 - p)^(n - k)
+    mistake: found at most k = binomcdf(k, n, p)
+    mistake: found at least k = 1 - binomcdf(k - 1, n, p)
+    choices: 4
+    `
+  expected = `
+    {"seed":1,"pools":[{"template":"seeds","wanted":1,"versions":[{"id":"seeds/1","questions":[
+    {"type":"choice","id":"seeds/1/1","prompt":
+    "Each of 5 seeds sprouts with probability 0.3. What is the probability that exactly 1 will?",
+    "choices":[{"text":"0.300","correct":false,"mistake":"left out the failures"},
+    {"text":"0.072","correct":false,"mistake":"left out the coefficient"},
+    {"text":"0.360","correct":true},
+    {"text":"0.528","correct":false,"mistake":"found at most k"}]}]}]}]}
+    `
+  with_bank(text, () => {
+    result = run_command("bank")
+    expect result.exit_code == 0 and result.stdout == json.pretty(expected.replace("\n", "")) + "\n"
+  })
+}
+
+test "words that read the same as an earlier mistake's are skipped" with scenarios {
+  text = `
+    template: verdict
+    versions: 2
+    draw: p from 0.012, 0.270
+    choices: 3
+    ask: The p-value is {p}. What do you conclude at the 0.05 level?
+    answer: if(p < 0.05, "Reject the claim", "Don't reject the claim")
+    mistake: reversed the rule = if(p < 0.05, "Don't reject the claim", "Reject the claim")
+    mistake: compared 1 - p = if(1 - p > 0.95, "Don't  reject the claim", "Reject  the claim")
+    mistake: accepted the null = "The claim is proved true"
+    mistake: misread the p-value = "The claim has probability {p}"
+    `
+  gift = `
+    // Made by quizpool with seed 1.
+
+    $CATEGORY: verdict
+
+    ::verdict/1/1::[plain]The p-value is 0.012. What do you conclude at the 0.05 level? {
+      ~[plain]The claim is proved true
+      =[plain]Reject the claim
+      ~[plain]Don't reject the claim
+    }
+
+    ::verdict/2/1::[plain]The p-value is 0.270. What do you conclude at the 0.05 level? {
+      ~[plain]The claim is proved true
+      ~[plain]Reject the claim
+      =[plain]Don't reject the claim
+    }
+
+    `
+  check_gift(text, 0, gift)
+}
+
+test "a count of choices is for its own part alone" with scenarios {
+  text = `
+    template: error
+    versions: 1
+    draw: sigma from 12
+    draw: n from 16
+    draw: xbar from 106
+    given: A sample of {n} is taken from a population with mean 100 and SD {sigma}.
+    part: se
+    choices: 2
+    ask: What is the standard error of the mean?
+    answer: sigma / sqrt(n) to 2 places
+    style: choice
+    mistake: forgot the square root = sigma / n
+    mistake: took the root of the SD = sqrt(sigma) / n
+    restate: The standard error is {se}.
+    part: z
+    ask: What is the z score of a sample mean of {xbar}?
+    answer: (xbar - 100) / se to 2 places
+    style: choice
+    mistake: divided by sigma = (xbar - 100) / sigma
+    mistake: subtracted backward = (100 - xbar) / se
+    mistake: did not subtract = xbar / se
+    `
+  gift = `
+    // Made by quizpool with seed 1.
+
+    $CATEGORY: error/1
+
+    ::error/1/1::[plain]A sample of 16 is taken from a population with mean 100 and SD 12.\nWhat is the standard error of the mean? {
+      =[plain]3.00
+      ~[plain]0.75
+    }
+
+    ::error/1/2::[plain]A sample of 16 is taken from a population with mean 100 and SD 12.\nThe standard error is 3.00.\nWhat is the z score of a sample mean of 106? {
+      ~[plain]35.33
+      ~[plain]0.50
+      ~[plain]-2.00
+      =[plain]2.00
+    }
+
+    `
+  check_gift(text, 0, gift)
+}
+
 test "a version is rejected if too few mistakes read differently" {
   too_few = "2: too few mistakes read differently to fill 3 choices"
   expect offering(3, "10 to 0 places", ["20", "20.4", "19.5"]) == too_few
   expect offering(3, `"a"`, [`"b"`, `" b"`]) == too_few
+}
+
+test "the report says if too few mistakes read differently" with scenarios {
+  text = `
+    template: square
+    versions: 1
+    draw: s from 3
+    ask: The standard deviation is {s}. What is the variance?
+    answer: s^2 to 0 places
+    style: choice
+    choices: 4
+    mistake: doubled it = 2 * s
+    mistake: added it to itself = s + s
+    mistake: left it alone = s
+    `
+  with_bank(text, () => {
+    expect run_command("bank --format gift") == CommandResult {
+      exit_code: 1,
+      stdout: "// Made by quizpool with seed 1.\n",
+      stderr: """
+        square: only 0 of 1 version from 1 draw, which is every combination
+          1 rejected at line 7: too few mistakes read differently to fill 4 choices
+        Too few versions: square
+
+        """,
+    }
+  })
 }
 
 type Small = Int where 0 <= it <= 9
