@@ -1,6 +1,6 @@
 import server/scenarios
 import ./helpers { fixed, template }
-import ./main { check_refused }
+import ./main { check_gift, check_refused }
 import ./versions
 
 const doubling = `
@@ -186,6 +186,21 @@ test "a count of choices that can't be met is refused" with scenarios {
   check_refused(text.replace("LINES", lines), message)
 }
 
+const comma_advice = "write a number with no commas, as in 1000, and put a space after a comma"
+  + " between numbers, as in max(3, 100)"
+
+test "a thousands comma in a formula is refused" with scenarios {
+  text = `
+    template: cap
+    versions: 3
+    draw: loss from 1200 to 1900 step 100
+    ask: A policy pays up to 1,000. What does it pay on a loss of {loss}?
+    answer: FORMULA to 0 places
+    `
+  formula = each("min(loss, 1,000)", "sum([1,200, 1,500])", "max(3,100)")
+  check_refused(text.replace("FORMULA", formula), "line 5: {comma_advice}")
+}
+
 type Thousands = Int where 1000 <= it <= 9_999_999
 
 test "wherever a number is written with commas, its line is refused" (whole: Thousands) {
@@ -224,6 +239,26 @@ test "a comma is refused just if it's directly between a number and exactly thre
   } else {
     message == "none"
   }
+}
+
+test "a comma that can't be a thousands comma needs no space" with scenarios {
+  text = `
+    template: commas
+    versions: 1
+    draw: loss from 1200
+    draw: x1 from 7
+    let: cap = "1,000"
+    ask: With a cap of {cap}, a loss of {loss} and {x1} claims, what is the total?
+    answer: min(loss, 1000) + choose(5,2) + max(2,1000) + max(3, 100) + min(x1,100) to 0 places
+    `
+  check_gift(text, 0, `
+    // Made by quizpool with seed 1.
+
+    $CATEGORY: commas
+
+    ::commas/1/1::[plain]With a cap of 1,000, a loss of 1200 and 7 claims, what is the total?\nGive your answer as a whole number. {#2117.00..2117.00}
+
+    `)
 }
 
 test "a thousands comma is fine in words and in a mistake's label" {

@@ -1,8 +1,10 @@
 // Tries data sets through whole templates, as a teacher writes them.
+import server/scenarios
 import ./bank { BankError }
 import ./formulas { as_numbers }
 import ./functions { Function }
 import ./helpers { template }
+import ./main { check_refused }
 import ./rejections { Rejection }
 import ./values { Value }
 import ./versions { Version }
@@ -73,6 +75,18 @@ test "data sets that are worked together need equal sizes" {
   expect outcome(each("xs + longer", "choose(2 * ys, -longer)", "binompdf(xs, 9, longer)"))
     == "a list of 3 can't be paired with a list of 4"
   expect outcome("if(n = 2, xs, 2 * ys) + ys") == "13 41 22"
+}
+
+test "data sets of unequal sizes can't be worked together" with scenarios {
+  text = `
+    template: uneven
+    draw: xs 5 values from 1 to 9
+    draw: ys 4 values from 1 to 9
+    let: both = mean(xs, ys)
+    ask: What is the correlation for {xs} and {ys}?
+    answer: corr(2 * xs, ys) to 2 places
+    `
+  check_refused(text, "line 6: a list of 5 can't be paired with a list of 4")
 }
 
 test "an if between different sizes is worked with single numbers, and never with a data set" {
@@ -222,6 +236,17 @@ test "a data set that's worked out can't be shown, though one that's only picked
   expect prompt("let: it = {each("xs", "(xs)", "uneven")}\nask: \{it\}") == "3, 1, 2"
 }
 
+test "an unrounded data set can't be shown" with scenarios {
+  text = `
+    template: unrounded
+    draw: xs 3 values from 1 to 9
+    let: ys = 2 * xs
+    ask: What is the mean of {ys}?
+    answer: mean(ys) to 1 place
+    `
+  check_refused(text, "line 4: 'ys' is shown, so end its definition with 'to 2 places' or the like")
+}
+
 test "data sets are shown as pairs, each value with its own places" {
   expect prompt(`ask: {xs, ys}.`) == "(3, 10), (1, 40), (2, 20)."
   expect prompt("let: half = xs / 2 to 1 place\n" + `ask: {{{ ys , half,ys }}}`)
@@ -238,6 +263,23 @@ test "pairs are made of data sets that can be shown, and have equal sizes" {
   expect prompt("let: it = -xs\n" + `ask: {xs, it}`).starts_with("'it' is shown, so end its")
   expect prompt(`ask: {xs, zs}`) == "'zs' isn't defined above this line"
   expect prompt(each(`ask: {xs,}`, `ask: {, xs}`, `ask: {xs, ys`)).starts_with("write ")
+}
+
+test "an if between different sizes can't be shown in pairs" with scenarios {
+  text = `
+    template: either
+    draw: k from 1
+    draw: xs 3 values from 1 to 9
+    draw: ys 4 values from 1 to 9
+    let: chosen = if(k = 1, xs, ys)
+    given: One sample is {chosen}.
+    ask: What is the first x of {xs, chosen}?
+    answer: at(xs, 1) to 0 places
+    `
+  check_refused(
+    text,
+    "line 7: an 'if' between lists of different sizes can't be paired with a list",
+  )
 }
 
 test "pairs show each data set, also for what a later part restates" {

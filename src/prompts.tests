@@ -1,6 +1,8 @@
 import random { Rng }
+import server/scenarios
 import ./bank
 import ./helpers { count_seeds, key_of, template }
+import ./main { check_gift, check_refused }
 import ./sketches { Sketch, Sort, Term, tag }
 import ./versions
 
@@ -36,6 +38,17 @@ test "a rounding has to be seen, in the question or in a choice" {
   expect problem(`{a} over {b}?`, "rounded * 2 to 1 place")
     == "the answer depends on 'rounded', which is rounded but isn't shown"
   expect problem(`{a} over {b}?`, `"about {rounded}"` + "\nmistake: vague = \"a lot\"") == "none"
+}
+
+test "an answer can't use a rounded data set that isn't shown" with scenarios {
+  text = `
+    template: hidden
+    draw: xs 3 values from 1 to 9
+    let: thirds = xs / 3 to 1 place
+    ask: What is the sum of a third of each of {xs}?
+    answer: sum(thirds) to 1 place
+    `
+  check_refused(text, "line 5: the answer depends on 'thirds', which is rounded but isn't shown")
 }
 
 test "a rounding isn't seen in words that are only compared" {
@@ -98,6 +111,79 @@ test "an earlier answer is restated, and used as it's displayed" {
   expect recap("3 * third") == "{restated} = 9.9"
   expect recap(each("x + third", "third + x")) == "{restated} = 73.3"
   expect recap("working", "{marks}let: working = 3 * third\n") == "{restated} = 9.9"
+}
+
+test "an earlier question that's repeated for its values has no answer" with scenarios {
+  text = `
+    template: margin
+    versions: 1
+    draw: sigma from 2
+    draw: n from 67
+    part: se
+      ask: With SD {sigma} and a sample of {n}, what is the standard error?
+      answer: sigma / sqrt(n) to 2 places
+    part: margin
+      ask: What is the margin of error, at z = 1.96?
+      answer: 1.96 * sigma / sqrt(n) to 2 places
+      tolerance: 1%
+      mistake: used 2 = 2 * sigma / sqrt(n)
+    `
+  check_gift(text, 0, `
+    // Made by quizpool with seed 1.
+
+    $CATEGORY: margin/1
+
+    ::margin/1/1::[plain]With SD 2 and a sample of 67, what is the standard error?\nRound your answer to 2 decimal places. {#0.2400..0.2444}
+
+    ::margin/1/2::[plain]Earlier question\: With SD 2 and a sample of 67, what is the standard error?\nWhat is the margin of error, at z \= 1.96?\nRound your answer to 2 decimal places. {#0.4741..0.4837}
+
+    `)
+}
+
+test "needed answers are restated first, and a 'restate:' line is used whole" with scenarios {
+  text = `
+    template: leak
+    versions: 1
+    draw: n from 40
+    part: mean
+      ask: In {n} coin tosses, what is the mean count of heads?
+      answer: n / 2 to 1 place
+    part: s
+      ask: In {n} coin tosses, what is the SD of the count of heads?
+      answer: sqrt(n) / 2 to 2 places
+    part: share
+      ask: What is the SD of the share of heads?
+      answer: s / n to 3 places
+
+    template: told
+    versions: 1
+    draw: n from 36
+    part: mean
+      ask: In {n} coin tosses, what is the mean count of heads?
+      answer: n / 2 to 0 places
+      restate: In {n} coin tosses, the mean count of heads is {mean}.
+    part: s
+      ask: What is the SD of that count?
+      answer: sqrt(n) / 2 to 1 place
+    `
+  check_gift(text.replace("s / n", each("s / n", "1 / n * s")), 0, `
+    // Made by quizpool with seed 1.
+
+    $CATEGORY: leak/1
+
+    ::leak/1/1::[plain]In 40 coin tosses, what is the mean count of heads?\nRound your answer to 1 decimal place. {#20.000..20.000}
+
+    ::leak/1/2::[plain]In 40 coin tosses, what is the SD of the count of heads?\nRound your answer to 2 decimal places. {#3.1600..3.1623}
+
+    ::leak/1/3::[plain]Earlier question\: In 40 coin tosses, what is the SD of the count of heads? Answer\: 3.16\nWhat is the SD of the share of heads?\nRound your answer to 3 decimal places. {#0.07900..0.07910}
+
+    $CATEGORY: told/1
+
+    ::told/1/1::[plain]In 36 coin tosses, what is the mean count of heads?\nGive your answer as a whole number. {#18.00..18.00}
+
+    ::told/1/2::[plain]In 36 coin tosses, the mean count of heads is 18.\nWhat is the SD of that count?\nRound your answer to 1 decimal place. {#3.000..3.000}
+
+    `)
 }
 
 test "a value that no earlier sentence shows can't be restated" {
