@@ -46,6 +46,18 @@ test "a slip in a line is reported with its number" {
   expect problem(doubling.replace(" to 0 places", "")).starts_with("5: an answer is words, or")
 }
 
+test "a line can't go on past its end" with scenarios {
+  text = `
+    template: twice
+    versions: 1
+    draw: x from 3
+    ask: What is twice {x}?
+    answer: 2 * x to 0 places
+    tolerance: 2% or so
+    `
+  check_refused(text, "line 6: expected the end of the line at 'or so'")
+}
+
 test "a slip in a whole template is reported at its heading" {
   expect problem("# nothing") == "1: the bank has no templates"
   expect problem("draw: x from 1 to 2") == "1: expected 'template:' first"

@@ -1,4 +1,6 @@
+import server/scenarios
 import ./helpers { number }
+import ./main { check_gift }
 
 fn exactly(function: Function, arguments: Str) -> Fraction {
   function.apply(arguments.words().map(word => number(word)))
@@ -55,6 +57,64 @@ test "the distributions match a reference" {
   expect call(:chi2cdf, "1100 1000", 8) == "0.98538559"
   expect call(:binomcdf, "340 1000 0.35", 8) == "0.26506407"
   expect exactly(:invnorm, "0.5") == number("0") and exactly(:tcdf, "0 7") == number("0.5")
+}
+
+test "a bank's answers can come from the distributions and logarithms" with scenarios {
+  text = `
+    template: interval
+    versions: 1
+    draw: s from 2 to 3 step 0.25
+    draw: n from 8 to 20 step 4
+    require: 2 < s < 2.5 and not (n < 12 or n > 12)
+    ask: A sample of {n} has SD {s}. What is the 95% margin of error?
+    answer: invt(0.975, n - 1) * s / sqrt(n) to 2 places
+    tolerance: 0.5%
+    mistake: used z = invnorm(0.975) * s / sqrt(n)
+
+    template: tails
+    versions: 1
+    draw: x from 2.1
+    draw: df from 14
+    given: The statistic is {x}, with {df} degrees of freedom.
+    part: t
+      ask: What is its two-sided p-value, if it's t?
+      answer: 2 * tcdf(-abs(x), df) to 4 places
+    part: chi
+      ask: What is the area above ten times it, if that's chi-square?
+      answer: 1 - chi2cdf(10 * x, df) to 3 places
+
+    template: poisson
+    versions: 1
+    draw: rate from 2.5
+    given: Calls average {rate} an hour.
+    part: chance
+      ask: What is the probability of the likeliest count?
+      answer: exp(-rate) * rate^floor(rate) / fact(floor(rate)) to 3 places
+    part: score
+      ask: What is its natural logarithm, plus its logarithm to base 10?
+      answer: ln(chance) + log10(chance) to 2 places
+    `
+  gift = `
+    // Made by quizpool with seed 1.
+
+    $CATEGORY: interval
+
+    ::interval/1/1::[plain]A sample of 12 has SD 2.25. What is the 95% margin of error?\nRound your answer to 2 decimal places. {#1.4224..1.4368}
+
+    $CATEGORY: tails/1
+
+    ::tails/1/1::[plain]The statistic is 2.1, with 14 degrees of freedom.\nWhat is its two-sided p-value, if it's t?\nRound your answer to 4 decimal places. {#0.054300..0.054334}
+
+    ::tails/1/2::[plain]The statistic is 2.1, with 14 degrees of freedom.\nWhat is the area above ten times it, if that's chi-square?\nRound your answer to 3 decimal places. {#0.10160..0.10200}
+
+    $CATEGORY: poisson/1
+
+    ::poisson/1/1::[plain]Calls average 2.5 an hour.\nWhat is the probability of the likeliest count?\nRound your answer to 3 decimal places. {#0.25650..0.25700}
+
+    ::poisson/1/2::[plain]Calls average 2.5 an hour.\nEarlier question\: What is the probability of the likeliest count? Answer\: 0.257\nWhat is its natural logarithm, plus its logarithm to base 10?\nRound your answer to 2 decimal places. {#-1.9515..-1.9487}
+
+    `
+  check_gift(text, 0, gift)
 }
 
 test "arguments outside a function's domain fail" {

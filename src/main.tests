@@ -68,6 +68,48 @@ test "the pools are printed as JSON" with scenarios {
   })
 }
 
+test "in JSON, a linked set is one version with a question for each part" with scenarios {
+  text = `
+    template: z test
+    versions: 1
+    draw: sigma from 12
+    draw: n from 50
+    draw: xbar from 96.5
+    given: A sample of {n} is taken from a population with mean 100 and SD {sigma}.
+    part: se
+      ask: What is the standard error?
+      answer: sigma / sqrt(n) to 2 places
+      tolerance: 1%
+      mistake: forgot the square root = sigma / n
+      restate: The standard error is {se}.
+    part: z
+      ask: What is the z score of a sample mean of {xbar}?
+      answer: (xbar - 100) / se to 2 places
+      mistake: divided by sigma = (xbar - 100) / sigma
+      mistake: subtracted backward = (100 - xbar) / se
+    `
+  expected = `
+    {"seed":7,"pools":[{"template":"z test","wanted":1,"versions":[{"id":"z test/1","questions":[
+    {"type":"number","id":"z test/1/1",
+    "prompt":"A sample of 50 is taken from a population with mean 100 and SD 12.\n
+    What is the standard error?\n
+    Round your answer to 2 decimal places.",
+    "answer":"1.70","low":"1.6800","high":"1.7141",
+    "mistakes":[{"mistake":"forgot the square root","value":"0.24"}]},
+    {"type":"number","id":"z test/1/2",
+    "prompt":"A sample of 50 is taken from a population with mean 100 and SD 12.\nThe standard error is 1.70.\n
+    What is the z score of a sample mean of 96.5?\n
+    Round your answer to 2 decimal places.",
+    "answer":"-2.06","low":"-2.0624","high":"-2.0588",
+    "mistakes":[{"mistake":"divided by sigma","value":"-0.29"},
+    {"mistake":"subtracted backward","value":"2.06"}]}]}]}]}
+    `
+  with_bank(text, () => {
+    result = run_command("bank --seed 7")
+    expect result.exit_code == 0 and result.stdout == json.pretty(expected.replace("\n", "")) + "\n"
+  })
+}
+
 test "in GIFT, each linked set has its own category" with scenarios {
   text = `
     template: pair
@@ -122,6 +164,35 @@ test "in GIFT, each linked set has its own category" with scenarios {
   })
 }
 
+test "in GIFT, a prompt's markup is escaped, and a duplicate is left out" with scenarios {
+  text = `
+    template: markup
+    versions: 2
+    draw: n from 4
+    draw: unused from 1 to 3
+    ask: Toss #{n}: S = {{H, T}}, X ~ B({n}, 0.5), and A \ B is empty. How many outcomes have {n} tosses?
+    answer: 2^n to 0 places
+    `
+  gift = `
+    // Made by quizpool with seed 1.
+
+    $CATEGORY: markup
+
+    ::markup/1/1::[plain]Toss \#4\: S \= \{H, T\}, X \~ B(4, 0.5), and A \\ B is empty. How many outcomes have 4 tosses?\nGive your answer as a whole number. {#16.00..16.00}
+
+    `
+  report = `
+    markup: only 1 of 2 versions from 3 draws, which is every combination
+      2 rejected at line 6: the question would be a duplicate
+    Too few versions: markup
+
+    `
+  with_bank(text, () => {
+    expect run_command("bank --format gift")
+      == CommandResult { exit_code: 1, stdout: gift, stderr: report }
+  })
+}
+
 test "a pool depends on the seed, and not on the other templates" with scenarios {
   wide = squares.replace("to 4", "to 4000")
   with_bank(wide, () => {
@@ -153,7 +224,11 @@ test "bad input leaves the files alone" with scenarios {
 }
 
 test "output that can't be written is reported" with scenarios {
-  with_bank(squares, () => { expect run_command("bank -o missing/pools").exit_code == 3 })
+  with_bank(squares, () => {
+    result = run_command(each("bank -o missing/pools", "bank --out missing/pools.json"))
+    expect result.exit_code == 3 and result.stdout == ""
+    expect result.stderr.starts_with("quizpool: the pools weren't written")
+  })
 }
 
 test "whatever fails, the output is the old pools or the new ones" with scenarios {

@@ -1,4 +1,6 @@
 // Answers that a root's error, or a float's, could get wrong.
+import server/scenarios
+import ./main { check_gift }
 import ./markings { marking }
 
 test "two standard errors that are the same are marked as the same" {
@@ -30,6 +32,47 @@ test "a probability that's very nearly 1 isn't marked as a certainty" {
     mistake: hedged = "It depends"
     `
   expect marking(body) == "It depends | No*"
+}
+
+test "a bank's answers tell a tie on paper from a near miss" with scenarios {
+  text = `
+    template: ties
+    versions: 1
+    draw: v from 2.35
+    given: Take {v}.
+    part: errors
+      ask: Score 1 if 2 over root 8 equals 3 over root 18.
+      answer: if(2 / sqrt(8) = 3 / sqrt(18), 1, 0) to 0 places
+    part: undone
+      ask: Square its root.
+      answer: sqrt(v)^2 to 1 place
+    part: halvings
+      ask: How many halvings take 1 down to 0.125?
+      answer: ceil(ln(0.125) / ln(0.5)) to 0 places
+    part: nearly
+      ask: Score 1 if 200 tosses might give no head.
+      answer: if(1 - 0.5^200 < 1, 1, 0) to 0 places
+    part: spread
+      ask: Score 1 if those two standard errors have no spread.
+      answer: if(sd(2 / sqrt(8), 3 / sqrt(18)) = 0, 1, 0) to 0 places
+    `
+  gift = `
+    // Made by quizpool with seed 1.
+
+    $CATEGORY: ties/1
+
+    ::ties/1/1::[plain]Take 2.35.\nScore 1 if 2 over root 8 equals 3 over root 18.\nGive your answer as a whole number. {#1.00..1.00}
+
+    ::ties/1/2::[plain]Take 2.35.\nSquare its root.\nRound your answer to 1 decimal place. {#2.350..2.400}
+
+    ::ties/1/3::[plain]Take 2.35.\nHow many halvings take 1 down to 0.125?\nGive your answer as a whole number. {#3.00..3.00}
+
+    ::ties/1/4::[plain]Take 2.35.\nScore 1 if 200 tosses might give no head.\nGive your answer as a whole number. {#1.00..1.00}
+
+    ::ties/1/5::[plain]Take 2.35.\nScore 1 if those two standard errors have no spread.\nGive your answer as a whole number. {#1.00..1.00}
+
+    `
+  check_gift(text, 0, gift)
 }
 
 test "two tails that mirror each other are marked as equally likely" {

@@ -1,4 +1,6 @@
 // How the long way reworks numbers and data sets, in cases that are worked by hand.
+import server/scenarios { CommandResult, run_command }
+import ./main { with_bank }
 import ./markings { marking, too_far }
 import ./samples { of_300, shown_list, shown_share, thirty_times, z_test }
 
@@ -93,6 +95,52 @@ test "a version is rejected if the long way has a value that's too long to work 
     `answer: if(binomcdf(5, 1000, p) > 0.43, "Often", "Seldom")` + "\nmistake: other = \"Never\"",
   )
   expect marking(start + ending) == "6: the long way needs a number that's too long to work with"
+}
+
+test "a number that's too long the long way is reported for every kind of answer" with scenarios {
+  text = `
+    template: typed
+    versions: 1
+    draw: z from 2.5
+    let: p = 1 - normcdf(z) to 3 places
+    ask: A share {p} lies above {z}. How likely is it that at most 5 of 1000 do?
+    answer: binomcdf(5, 1000, p) to 3 places
+
+    template: numbers
+    versions: 1
+    draw: z from 2.5
+    let: p = 1 - normcdf(z) to 3 places
+    ask: A share {p} lies above {z}. How likely is it that at most 5 of 1000 do?
+    answer: binomcdf(5, 1000, p) to 3 places
+    style: choice
+    mistake: gave the share = p
+
+    template: words
+    versions: 1
+    draw: z from 2.5
+    let: p = 1 - normcdf(z) to 3 places
+    ask: A share {p} lies above {z}. How likely is it that at most 5 of 1000 do?
+    answer: if(binomcdf(5, 1000, p) > 0.2, "Often", "Seldom")
+    mistake: guessed = "Never"
+    `
+  gift = `
+    // Made by quizpool with seed 1.
+
+    `
+  report = `
+    typed: only 0 of 1 version from 1 draw, which is every combination
+      1 rejected at line 6: the long way needs a number that's too long to work with
+    numbers: only 0 of 1 version from 1 draw, which is every combination
+      1 rejected at line 13: the long way needs a number that's too long to work with
+    words: only 0 of 1 version from 1 draw, which is every combination
+      1 rejected at line 22: the long way needs a number that's too long to work with
+    Too few versions: typed, numbers, words
+
+    `
+  with_bank(text, () => {
+    expect run_command("bank --format gift")
+      == CommandResult { exit_code: 1, stdout: gift, stderr: report }
+  })
 }
 
 test "a rounded data set is reworked the long way, under the rules for a number" {

@@ -1,4 +1,6 @@
 // What counts as shown, and so what a student can rework.
+import server/scenarios
+import ./main { check_gift }
 import ./markings { marking, unseen }
 import ./samples { of_300, shown_list, shown_share, thirty_times, z_test }
 
@@ -40,6 +42,54 @@ test "a value isn't shown if it's only quoted in a branch that isn't taken" {
 
   counts = `let: counts = if(asked > 5, "{yes} of {asked}", "Several")` + "\ngiven: \{counts\}"
   expect marking(shown_share.replace(`given: {yes} of {asked}`, counts) + of_300) == "99.00, 99.00"
+}
+
+test "a prompt shows what its words quote, and the data set that it picks" with scenarios {
+  text = `
+    template: quoted
+    versions: 1
+    draw: yes from 1
+    draw: asked from 3
+    let: p = yes / asked to 2 places
+    let: counts = if(asked < 5, "{yes} of {asked}", "Several")
+    ask: {counts} agree, a share of {p}. How many of 300 would?
+    answer: p * 300 to 0 places
+
+    template: not-taken
+    versions: 1
+    draw: yes from 1
+    draw: asked from 3
+    let: p = yes / asked to 2 places
+    let: counts = if(asked > 5, "{yes} of {asked}", "Several")
+    ask: {counts} agree, a share of {p}. How many of 300 would?
+    answer: p * 300 to 0 places
+
+    template: picked
+    versions: 1
+    draw: k from 1
+    let: xs = k * [1, 2, 4] to 0 places
+    let: thirds = xs / 3 to 1 place
+    let: picked = if(k = 1, thirds, xs)
+    ask: The thirds of {xs} are {picked}. What is 30 times their sum?
+    answer: sum(30 * picked) to 0 places
+    `
+  gift = `
+    // Made by quizpool with seed 1.
+
+    $CATEGORY: quoted
+
+    ::quoted/1/1::[plain]1 of 3 agree, a share of 0.33. How many of 300 would?\nGive your answer as a whole number. {#99.00..100.00}
+
+    $CATEGORY: not-taken
+
+    ::not-taken/1/1::[plain]Several agree, a share of 0.33. How many of 300 would?\nGive your answer as a whole number. {#99.00..99.00}
+
+    $CATEGORY: picked
+
+    ::picked/1/1::[plain]The thirds of 1, 2, 4 are 0.3, 0.7, 1.3. What is 30 times their sum?\nGive your answer as a whole number. {#69.00..70.00}
+
+    `
+  check_gift(text, 0, gift)
 }
 
 test "words that are shown are taken as they stand" {
