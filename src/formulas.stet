@@ -1,8 +1,9 @@
 // Formulas and how they're worked out. The parser has checked their names and kinds, so the only
 // way for one to fail is to have no value, as when it divides by zero.
 import ./functions { Fit, Function, Sample }
-import ./numbers { Fraction, Precision, Undefined, can_be_added, max_bits }
+import ./numbers { Fraction, Undefined, can_be_added, max_bits }
 import ./pairing { pair_up }
+import ./precision { Precision, without_root_error }
 import ./values { Value, Values, Wording, look }
 import ./version_rules { is_rounded }
 
@@ -240,19 +241,19 @@ pub fn precision_of(value: Value) -> Precision {
     :rooted(_) => :rooted
     :reworked(unrounded, _) => precision_of(unrounded)
     :unrounded_list(items) | :reworked_list(items, _) => shared_precision(items)
-    else => :exact
+    else => :unrooted
   }
 }
 
 fn shared_precision(values: [Value]) -> Precision {
-  if values.any(value => precision_of(value) is :rooted) { :rooted } else { :exact }
+  if values.any(value => precision_of(value) is :rooted) { :rooted } else { :unrooted }
 }
 
 fn computed(take number: Fraction, precision: Precision) -> Value {
   if number.bits() > max_bits { fail Undefined.too_large }
   match precision {
-    :exact => :number(number)
-    :rooted => :rooted(number.without_root_error())
+    :unrooted => :number(number)
+    :rooted => :rooted(without_root_error(number))
   }
 }
 

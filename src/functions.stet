@@ -4,23 +4,24 @@ import ./distributions {
   Tail, chi_square_tail, invert_tail, max_degrees, normal_tail, outer_tail, t_tail,
 }
 import ./logarithms
-import ./numbers { Fraction, Places, Precision, Undefined, max_bits }
+import ./numbers { Fraction, Places, Undefined, max_bits }
+import ./precision { Precision }
 import ./terms { Terms }
 
 // One with no arity takes one or more numbers or lists, as a single data set. One with no precision
-// has that of its arguments. A float's 15 digits are too few to settle, so they count as exact.
+// has that of its arguments.
 pub table Function | arity: Int? | precision: Precision? {
   abs              | 1           | none
   sqrt             | 1           | :rooted
-  exp              | 1           | :exact
+  exp              | 1           | :unrooted
   ln               | 1           | :rooted
   log10            | 1           | :rooted
-  floor            | 1           | :exact
-  ceil             | 1           | :exact
-  round            | 2           | :exact
-  fact             | 1           | :exact
-  choose           | 2           | :exact
-  count            | none        | :exact
+  floor            | 1           | :unrooted
+  ceil             | 1           | :unrooted
+  round            | 2           | :unrooted
+  fact             | 1           | :unrooted
+  choose           | 2           | :unrooted
+  count            | none        | :unrooted
   sum              | none        | none
   min              | none        | none
   max              | none        | none
@@ -29,17 +30,17 @@ pub table Function | arity: Int? | precision: Precision? {
   variance         | none        | none
   sd               | none        | :rooted
   popsd            | none        | :rooted
-  normcdf          | 1           | :exact
-  invnorm          | 1           | :exact
-  tcdf             | 2           | :exact
-  invt             | 2           | :exact
-  chi2cdf          | 2           | :exact
+  normcdf          | 1           | :unrooted
+  invnorm          | 1           | :unrooted
+  tcdf             | 2           | :unrooted
+  invt             | 2           | :unrooted
+  chi2cdf          | 2           | :unrooted
   binompdf         | 3           | none
   binomcdf         | 3           | none
 }
 
 // `precision` is that of the arguments.
-pub fn Function.apply(self, xs: [Fraction], precision: Precision = :exact) -> Fraction {
+pub fn Function.apply(self, xs: [Fraction], precision: Precision = :unrooted) -> Fraction {
   require xs.size > 0, xs.size == (@arity else xs.size)
 
   x = xs[0]

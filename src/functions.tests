@@ -169,7 +169,7 @@ fn quotient(top: Top, bottom: Bottom, scale: Scale) -> Fraction {
 }
 
 test "a summary is just what it comes to one step at a time" (pairs: Pairs, scale: Scale) {
-  precision = each(Precision.exact, Precision.rooted)
+  precision = each(Precision.unrooted, Precision.rooted)
   plain = Plain { is_rooted: precision is :rooted }
   xs = pairs.map(pair => quotient(pair[0].0, pair[0].1, scale))
   ys = pairs.map(pair => quotient(pair[1].0, pair[1].1, 0))

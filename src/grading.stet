@@ -2,7 +2,8 @@
 part proofs/grading
 
 import big { Integer }
-import ./numbers { Fixed, Fraction, Places, Precision, ten_to }
+import ./numbers { Fixed, Fraction, Places, ten_to }
+import ./precision { Precision, is_at_most }
 
 pub type Percent = Fixed where not it.units.negative
 
@@ -149,7 +150,7 @@ fn accepted_range(answer: Fraction, places: Places, tolerance: Percent) -> Range
 pub data Worked {
   displayed: Fraction,
   long_way: Frozen<Fraction>?,
-  precision: Precision = :exact,  // of the gap between the two
+  precision: Precision = :unrooted,  // of the gap between the two
 }
 
 spec fn Worked.is_result(self, x: Fraction) -> Bool {
@@ -234,11 +235,6 @@ pub spec fn is_steady(answer: Worked, places: Int, tolerance: Percent) -> Bool {
     or is_at_most(gap * 10.power(places), one, answer.precision)
 }
 
-// Numbers that come from roots count as equal if they agree to 40 digits.
-spec fn is_at_most(a: Int, b: Int, precision: Precision) -> Bool {
-  a <= b or (precision is :rooted and (a - b) * 10.power(40) <= a)
-}
-
 pub fn moves_too_far(answer: Worked, places: Places, tolerance: Percent) -> Bool {
   claim result == not is_steady(answer, places, tolerance)
 
@@ -247,15 +243,9 @@ pub fn moves_too_far(answer: Worked, places: Places, tolerance: Percent) -> Bool
   gap = long.numerator.mul(d).sub(n.mul(long.denominator)).abs()
   size = n.abs().mul(long.denominator)
   hundred = ten_to(tolerance.places).mul_int(100)
-  exceeds(gap.mul_int(10), size, answer.precision)
-    and exceeds(gap.mul(hundred), size.mul(tolerance.units), answer.precision)
-    and exceeds(gap.mul(ten_to(places)), d.mul(long.denominator), answer.precision)
-}
-
-fn exceeds(a: Integer, b: Integer, precision: Precision) -> Bool {
-  claim result == not is_at_most(a.value(), b.value(), precision)
-
-  a.compare(b) > 0 and (precision is :exact or a.sub(b).mul(ten_to(40)).compare(a) > 0)
+  answer.precision.exceeds(gap.mul_int(10), size)
+    and answer.precision.exceeds(gap.mul(hundred), size.mul(tolerance.units))
+    and answer.precision.exceeds(gap.mul(ten_to(places)), d.mul(long.denominator))
 }
 
 // What a student gets by making one of the listed mistakes.

@@ -1,13 +1,12 @@
-// Logarithms to 60 places, and exp to undo them. With only a float's digits, ln(0.125) / ln(0.5)
-// would be just over 3, and its ceiling would be 4. At 60, `Fraction.without_root_error` brings it
-// back to 3.
+// Logarithms to as many places as a root has digits, and exp to undo them. With only a float's
+// digits, ln(0.125) / ln(0.5) would be just over 3, and its ceiling would be 4. With these,
+// `without_root_error` brings it back to 3.
 import big { Integer }
 import ./numbers { Fixed, Fraction, Undefined, ten_to }
-
-const places = 60
+import ./precision { root_digits }
 
 // The working is in units of 2^-working_bits, which leaves about 12 digits to spare.
-const working_bits = 240
+const working_bits = 4 * root_digits
 
 const one: Integer = Integer.from_int(1).shl(working_bits)
 const ln_2: Integer = ln_near_one(Integer.from_int(2), Integer.from_int(1))
@@ -27,7 +26,8 @@ pub fn exp(x: Fraction) -> Fraction {
 
 fn logarithm(x: Fraction, ln_of_base: Integer) -> Fraction {
   if x.sign() <= 0 { fail Undefined.outside_domain }
-  Fixed { units: divide(ln_in_units(x).mul(ten_to(places)), ln_of_base), places }.fraction()
+  units = divide(ln_in_units(x).mul(ten_to(root_digits)), ln_of_base)
+  Fixed { units, places: root_digits }.fraction()
 }
 
 // Halves or doubles x until it's between 1/2 and 2.

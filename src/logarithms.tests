@@ -1,4 +1,5 @@
 import ./helpers { number }
+import ./precision { without_root_error }
 
 // The expected values are from Python's decimal module.
 test "logarithms are right to 60 places" {
@@ -26,6 +27,6 @@ test "a quotient of logarithms finds an exact power" (n: Positive, d: Positive, 
   if n == d or power == 0 { return }
   base = Fraction.of_int(n).div(Fraction.of_int(d))
   exponent = Fraction.of_int(power)
-  expect ln(base.pow(exponent)).div(ln(base)).without_root_error() == exponent
-  expect log10(base.pow(exponent)).div(log10(base)).without_root_error() == exponent
+  expect without_root_error(ln(base.pow(exponent)).div(ln(base))) == exponent
+  expect without_root_error(log10(base.pow(exponent)).div(log10(base))) == exponent
 }

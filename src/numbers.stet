@@ -2,6 +2,7 @@
 // 1.01, as they do on paper. What a student sees is a Fixed, which has no hidden digits.
 import big { Integer }
 import ./logarithms { exp, ln }
+import ./precision { root_digits }
 
 // Why a formula has no value.
 pub table Undefined | message: Str {
@@ -162,55 +163,14 @@ pub fn can_be_added(xs: [Fraction], bits: Int = max_bits) -> Bool {
   true
 }
 
-// A root that is a fraction is exact. Any other is cut off after at least 60 significant digits.
+// A root that is a fraction is exact. Any other is cut off, as precision.stet says.
 pub fn Fraction.sqrt(self) -> Fraction {
   if @sign() < 0 { fail Undefined.outside_domain }
 
   // The root of a/b is the root of ab, over b.
-  root = @numerator.mul(@denominator).mul(ten_to(120)).magnitude.sqrt().to_integer()
-  Fraction(root, @denominator.mul(ten_to(60)))
+  root = @numerator.mul(@denominator).mul(ten_to(2 * root_digits)).magnitude.sqrt().to_integer()
+  Fraction(root, @denominator.mul(ten_to(root_digits)))
 }
-
-// A number within 10^-40 of a short decimal other than zero is taken to be that decimal. Without
-// this, sqrt(2.35)^2 would fall just short of 2.35, and round the wrong way.
-pub fn Fraction.without_root_error(take self) -> Fraction {
-  // A fraction with a small denominator can't come that close without being equal.
-  if @denominator.magnitude.bit_length() <= 64 { return self }
-
-  short = @round(20)
-  is_close = not short.units.is_zero() and @round(40).units == short.units.mul(ten_to(20))
-  if is_close { short.fraction() } else { self }
-}
-
-// A rooted number comes from a root or a logarithm, so it may be off in about its 60th digit.
-pub type Precision = exact | rooted
-
-pub fn Precision.along_with(self, other: Precision) -> Precision {
-  if self is :rooted { self } else { other }
-}
-
-// If rooted numbers cancel to 40 places and to 40 digits, what's left is their error, and the sum
-// is 0. Without this, 2 / sqrt(8) would exceed 3 / sqrt(18). a, b and the sum are numerators.
-pub fn Precision.add_over(self, a: Integer, b: Integer, denominator: Integer) -> Integer {
-  sum = a.add(b)
-  if self is :exact { return sum }
-
-  magnified = sum.abs().mul(ten_to(40))
-  is_error = magnified.compare(denominator) < 0 and magnified.compare(a.abs()) < 0
-  if is_error { Integer.from_int(0) } else { sum }
-}
-
-pub fn Precision.add(self, a: Fraction, b: Fraction) -> Fraction {
-  if self is :exact { return a.add(b) }
-
-  common = a.denominator.mul(b.denominator)
-  Fraction(
-    @add_over(a.numerator.mul(b.denominator), b.numerator.mul(a.denominator), common),
-    common,
-  )
-}
-
-pub fn Precision.sub(self, a: Fraction, b: Fraction) -> Fraction { @add(a, b.neg()) }
 
 pub fn Fraction.pow(self, exponent: Fraction) -> Fraction {
   if exponent.sign() < 0 { return Fraction.of_int(1).div(@pow(exponent.neg())) }

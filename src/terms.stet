@@ -2,10 +2,9 @@
 // denominator of its own, so a total has thousands of digits. Putting that in lowest terms is slow,
 // so it's done once at the end, and not after each step.
 import big { Integer }
-import ./numbers {
-  Fraction, Precision, Undefined, can_be_added, divide_evenly, shared_denominator, ten_to,
-}
+import ./numbers { Fraction, Undefined, can_be_added, divide_evenly, shared_denominator, ten_to }
 import ./pairing { pair_up }
+import ./precision { Precision, digits_to_subtract }
 
 pub type Terms { numerators: List<Integer>, denominator: Integer, precision: Precision }
   where denominator.sign() > 0
@@ -20,13 +19,16 @@ pub fn Terms.new(xs: [Fraction], precision: Precision) -> Terms {
 // Up to this, which is about ten different roots, keeping every digit is quick.
 const short_bits = 2000
 
-// A standard deviation is a root, so it only has 60 digits. Rooted values that agree to 40 count as
-// equal, so it needs at most 100 digits and 100 places of each, and not thousands.
+// A standard deviation is a root, so it has no use for thousands of digits of each rooted value.
+// This keeps enough digits of each, and as many places.
 pub fn Terms.for_sd(xs: [Fraction], precision: Precision) -> Terms {
-  if precision is :exact or can_be_added(xs, short_bits) { return Terms(xs, precision) }
+  if precision is :unrooted or can_be_added(xs, short_bits) { return Terms(xs, precision) }
 
-  var places: Size = 100
-  for x in xs { places = max(places, 100 + most_leading_zeros(x)) }
+  var places: Size = digits_to_subtract
+  for x in xs {
+    places = max(places, digits_to_subtract + most_leading_zeros(x))
+  }
+
   Terms { numerators: xs.map(x => x.round(places).units), denominator: ten_to(places), precision }
 }
 

@@ -137,7 +137,7 @@ pub spec fn comes_to(formula: Formula, worked: Worked, values: Values, reworked:
     some(long_values) => match worked.long_way {
       some(long) => formula.number(long_values) returns exact
         and long == exact
-        and (worked.precision is :exact
+        and (worked.precision is :unrooted
           or is_rooted(formula, values)
           or is_rooted(formula, long_values))
       none => formula.number(long_values) fails why and why != :too_large
