@@ -1,9 +1,10 @@
 // Formulas and how they're worked out. The parser has checked their names and kinds, so the only
 // way for one to fail is to have no value, as when it divides by zero.
 import ./functions { Fit, Function, Sample }
-import ./numbers { Fraction, Undefined, can_be_added, max_bits }
+import ./numbers { Fraction, Undefined, max_bits, order_of }
 import ./pairing { pair_up }
 import ./precision { Precision, without_root_error }
+import ./terms { can_be_added }
 import ./values { Value, Values, Wording, look }
 import ./version_rules { is_rounded }
 
@@ -97,7 +98,10 @@ pub fn Formula.evaluate(self, values: Values) -> Value fails Undefined {
     }
     :fit(fit, xs, ys) => fitted(fit, as_sample(xs.evaluate(values)), as_sample(ys.evaluate(values)))
     :list(items) => :unrounded_list(items.map(item => item.evaluate(values)))
-    :sorted(list) => :unrounded_list(in_order(as_items(list.evaluate(values))))
+    :sorted(list) => {
+      items = as_items(list.evaluate(values))
+      :unrounded_list(order_of(items.map(item => as_number(item))).map(at => copy items[at]))
+    }
     :item(list, position) =>
       item_at(as_items(list.evaluate(values)), as_number(position.evaluate(values)))
   }
@@ -178,12 +182,6 @@ pub fn as_items(value: Value) -> List<Value> {
   items_of(value) else panic("the parser checked for a list")
 }
 
-fn in_order(items: [Value]) -> List<Value> {
-  var keyed = items.map(item => (as_number(item), item))
-  keyed.sort_with((a, b) => a.0.compare(b.0) < 0)
-  keyed.map(((_, item)) => item)
-}
-
 // Counts from 1. However far out of range a position is, it has no value and isn't just too long.
 fn item_at(items: [Value], position: Fraction) -> Value {
   whole = position.to_int() catch _ { fail Undefined.outside_domain }
@@ -260,7 +258,7 @@ fn computed(take number: Fraction, precision: Precision) -> Value {
 fn negated(value: Value) -> Value { computed(as_number(value).neg(), precision_of(value)) }
 
 fn call(function: Function, arguments: [Value]) -> Value {
-  if function is :sum | :mean | :variance | :sd | :popsd {
+  if function.adds_up {
     for argument in arguments { check_can_add(argument) }
   }
 

@@ -4,39 +4,39 @@ import ./distributions {
   Tail, chi_square_tail, invert_tail, max_degrees, normal_tail, outer_tail, t_tail,
 }
 import ./logarithms
-import ./numbers { Fraction, Places, Undefined, max_bits }
+import ./numbers { Fraction, Places, Undefined, max_bits, order_of }
 import ./precision { Precision }
 import ./terms { Terms }
 
-// One with no arity takes one or more numbers or lists, as a single data set. One with no precision
-// has that of its arguments.
-pub table Function | arity: Int? | precision: Precision? {
-  abs              | 1           | none
-  sqrt             | 1           | :rooted
-  exp              | 1           | :unrooted
-  ln               | 1           | :rooted
-  log10            | 1           | :rooted
-  floor            | 1           | :unrooted
-  ceil             | 1           | :unrooted
-  round            | 2           | :unrooted
-  fact             | 1           | :unrooted
-  choose           | 2           | :unrooted
-  count            | none        | :unrooted
-  sum              | none        | none
-  min              | none        | none
-  max              | none        | none
-  mean             | none        | none
-  median           | none        | none
-  variance         | none        | none
-  sd               | none        | :rooted
-  popsd            | none        | :rooted
-  normcdf          | 1           | :unrooted
-  invnorm          | 1           | :unrooted
-  tcdf             | 2           | :unrooted
-  invt             | 2           | :unrooted
-  chi2cdf          | 2           | :unrooted
-  binompdf         | 3           | none
-  binomcdf         | 3           | none
+// One with no arity takes one or more numbers or lists, as a single data set. One that `adds_up`
+// puts all of that over a common denominator. One with no precision has that of its arguments.
+pub table Function | arity: Int? | adds_up: Bool | precision: Precision? {
+  abs              | 1           | false         | none
+  sqrt             | 1           | false         | :rooted
+  exp              | 1           | false         | :unrooted
+  ln               | 1           | false         | :rooted
+  log10            | 1           | false         | :rooted
+  floor            | 1           | false         | :unrooted
+  ceil             | 1           | false         | :unrooted
+  round            | 2           | false         | :unrooted
+  fact             | 1           | false         | :unrooted
+  choose           | 2           | false         | :unrooted
+  count            | none        | false         | :unrooted
+  sum              | none        | true          | none
+  min              | none        | false         | none
+  max              | none        | false         | none
+  mean             | none        | true          | none
+  median           | none        | false         | none
+  variance         | none        | true          | none
+  sd               | none        | true          | :rooted
+  popsd            | none        | true          | :rooted
+  normcdf          | 1           | false         | :unrooted
+  invnorm          | 1           | false         | :unrooted
+  tcdf             | 2           | false         | :unrooted
+  invt             | 2           | false         | :unrooted
+  chi2cdf          | 2           | false         | :unrooted
+  binompdf         | 3           | false         | none
+  binomcdf         | 3           | false         | none
 }
 
 // `precision` is that of the arguments.
@@ -57,10 +57,13 @@ pub fn Function.apply(self, xs: [Fraction], precision: Precision = :unrooted) ->
     :choose => Fraction.of_integer(choose(natural(x), natural(xs[1])))
     :count => Fraction.of_int(xs.size)
     :sum => Terms(xs, precision).sum()
-    :min => in_order(xs)[0]
-    :max => in_order(xs)[xs.size - 1]
+    :min => xs[order_of(xs)[0]]
+    :max => xs[order_of(xs)[xs.size - 1]]
     :mean => Terms(xs, precision).mean()
-    :median => Terms(in_order(xs)[(xs.size - 1) / 2..xs.size / 2 + 1], precision).mean()
+    :median => {
+      middle = order_of(xs)[(xs.size - 1) / 2..xs.size / 2 + 1].map(at => copy xs[at])
+      Terms(middle, precision).mean()
+    }
     :variance => Terms(xs, precision).deviations().squares().sum_over(xs.size - 1)
     :sd => Terms.for_sd(xs, precision).deviations().squares().sum_over(xs.size - 1).sqrt()
     :popsd => Terms.for_sd(xs, precision).deviations().squares().sum_over(xs.size).sqrt()
@@ -118,12 +121,6 @@ fn degrees_of_freedom(x: Fraction) -> F64 {
   degrees = x.to_float()
   if not (1.0 <= degrees <= F64(max_degrees)) { fail Undefined.outside_domain }
   degrees
-}
-
-fn in_order(xs: [Fraction]) -> List<Fraction> {
-  var sorted = copy xs
-  sorted.sort_with((a, b) => a.compare(b) < 0)
-  sorted
 }
 
 fn factorial(n: Int) -> Integer {

@@ -110,6 +110,13 @@ pub fn Fraction.compare(self, other: Fraction) -> Int {
   @numerator.mul(other.denominator).compare(other.numerator.mul(@denominator))
 }
 
+// The positions of these numbers, from that of the least to that of the greatest.
+pub fn order_of(xs: [Fraction]) -> List<Int> {
+  var order = List.filled_by(xs.size, at => at)
+  order.sort_with((a, b) => xs[a].compare(xs[b]) < 0)
+  order
+}
+
 pub fn Fraction.neg(self) -> Fraction {
   Fraction { numerator: @numerator.neg(), denominator: @denominator }
 }
@@ -145,22 +152,6 @@ pub fn Fraction.div(self, other: Fraction) -> Fraction {
 
   if other.sign() == 0 { fail Undefined.division_by_zero }
   Fraction(@numerator.mul(other.denominator), @denominator.mul(other.numerator))
-}
-
-// The least multiple of `common` that can be a denominator for x too.
-pub fn shared_denominator(common: Integer, x: Fraction) -> Integer {
-  common.mul(Fraction(common, x.denominator).denominator)
-}
-
-// Whether these fractions have a common denominator of at most that many bits.
-pub fn can_be_added(xs: [Fraction], bits: Int = max_bits) -> Bool {
-  var common = Integer.from_int(1)
-  for x in xs {
-    common = shared_denominator(common, x)
-    if common.magnitude.bit_length() > bits { return false }
-  }
-
-  true
 }
 
 // A root that is a fraction is exact. Any other is cut off, as precision.stet says.

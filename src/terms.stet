@@ -2,7 +2,7 @@
 // denominator of its own, so a total has thousands of digits. Putting that in lowest terms is slow,
 // so it's done once at the end, and not after each step.
 import big { Integer }
-import ./numbers { Fraction, Undefined, can_be_added, divide_evenly, shared_denominator, ten_to }
+import ./numbers { Fraction, Undefined, divide_evenly, max_bits, ten_to }
 import ./pairing { pair_up }
 import ./precision { Precision, digits_to_subtract }
 
@@ -16,13 +16,33 @@ pub fn Terms.new(xs: [Fraction], precision: Precision) -> Terms {
   Terms { numerators, denominator, precision }
 }
 
+// The least multiple of `common` that can be a denominator for x too.
+fn shared_denominator(common: Integer, x: Fraction) -> Integer {
+  common.mul(Fraction(common, x.denominator).denominator)
+}
+
+// Stops as soon as the common denominator is too long, since working out all of it may take hours.
+fn common_denominator_fits(xs: [Fraction], bits: Int) -> Bool {
+  var common = Integer.from_int(1)
+  for x in xs {
+    common = shared_denominator(common, x)
+    if common.magnitude.bit_length() > bits { return false }
+  }
+
+  true
+}
+
+pub fn can_be_added(xs: [Fraction]) -> Bool { common_denominator_fits(xs, max_bits) }
+
 // Up to this, which is about ten different roots, keeping every digit is quick.
 const short_bits = 2000
+
+fn are_short(xs: [Fraction]) -> Bool { common_denominator_fits(xs, short_bits) }
 
 // A standard deviation is a root, so it has no use for thousands of digits of each rooted value.
 // This keeps enough digits of each, and as many places.
 pub fn Terms.for_sd(xs: [Fraction], precision: Precision) -> Terms {
-  if precision is :unrooted or can_be_added(xs, short_bits) { return Terms(xs, precision) }
+  if precision is :unrooted or are_short(xs) { return Terms(xs, precision) }
 
   var places: Size = digits_to_subtract
   for x in xs {
