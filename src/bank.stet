@@ -10,7 +10,8 @@ import ./long_way { LongWay }
 import ./numbers { Places }
 import ./prompts { PartText, build_prompt }
 import ./templates { ChoiceCount, Count, Definition, MistakeFormula, Part, Step, Template }
-import ./values { Invalid, Kind, ListKind, Scope, Wording, eat_name, invalid, kind_of }
+import ./values { Invalid, Kind, ListKind, Scope, eat_name, invalid, kind_of }
+import ./wordings { Wording }
 
 pub data BankError { line: Int, message: Text }
 

@@ -1,6 +1,6 @@
 // The choices of a multiple-choice question.
 import random
-import ./values { look }
+import ./looks { look }
 
 // `mistake` is the label of the mistake that leads to this choice. The right choice has none.
 pub data Choice { text: Text, mistake: Text? }

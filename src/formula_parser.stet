@@ -5,7 +5,8 @@ import ./formulas { Arithmetic, Comparison, Formula }
 import ./functions { Fit, Function }
 import ./numbers { Fixed }
 import ./pairing { common_size }
-import ./values { Invalid, Kind, ListKind, Scope, Wording, eat_name, invalid, kind_of }
+import ./values { Invalid, Kind, ListKind, Scope, eat_name, invalid, kind_of }
+import ./wordings { Wording }
 
 // A formula's kind is never :decimal, since only a definition can say how a number is shown.
 pub data Parsed { formula: Formula, kind: Kind }

@@ -1,12 +1,14 @@
 // Formulas and how they're worked out. The parser has checked their names and kinds, so the only
 // way for one to fail is to have no value, as when it divides by zero.
 import ./functions { Fit, Function, Sample }
+import ./looks { look }
 import ./numbers { Fraction, Undefined, max_bits, order_of }
 import ./pairing { pair_up }
 import ./precision { Precision, without_root_error }
 import ./terms { can_be_added }
-import ./values { Value, Values, Wording, look }
+import ./values { Value, Values }
 import ./version_rules { is_rounded }
+import ./wordings { Wording }
 
 pub type Formula =
   | constant(Fraction)

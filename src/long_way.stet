@@ -1,10 +1,12 @@
 // A question may show a rounded value, and also all that it's worked out from. A student who takes
 // the long way reworks every such value unrounded, including the steps between.
 import ./formulas { Formula, as_items }
+import ./looks { look }
 import ./numbers { Places, Undefined }
 import ./templates { Definition, Step }
-import ./values { Value, Values, Wording, look, names_in }
+import ./values { Value, Values }
 import ./views { View, shown_by }
+import ./wordings { Wording, names_in }
 
 // What's the same for every version of a question. What's reworked can differ between them, since a
 // prompt's words may have branches, so each has its own View.

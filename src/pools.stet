@@ -1,5 +1,5 @@
 // A template's finished versions.
-import ./values { look }
+import ./looks { look }
 import ./versions { Version }
 
 // A prompt shows all that its answer depends on, so two questions are the same if their prompts

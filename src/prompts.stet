@@ -1,7 +1,8 @@
 // Builds each part's prompt, so that it shows everything that its answer is worked out from.
 import ./formulas { Reading }
 import ./templates { Definition, Step }
-import ./values { Wording, invalid, names_in }
+import ./values { invalid }
+import ./wordings { Wording, names_in }
 
 // What the teacher wrote for one part. `restatement` is their own way to repeat it in later parts.
 pub data PartText { givens: List<Wording>, ask: Wording, answer: Definition, restatement: Wording? }

@@ -4,7 +4,7 @@ import ./formulas { Formula }
 import ./grading { Percent }
 import ./long_way { LongWay }
 import ./numbers { Places }
-import ./values { Wording }
+import ./wordings { Wording }
 
 pub type Count = Int where it >= 1
 

@@ -4,9 +4,10 @@ import ./choices { Choice, Choices, WrongChoice, are_first_new }
 import ./formulas { Formula, as_number, as_numbers, precision_of }
 import ./grading { Key, Worked, is_narrowest, is_steady, no_tolerance, shuts_out }
 import ./long_way { Digits, Move }
+import ./looks { look }
 import ./numbers { Fixed, Fraction, is_rounding_of }
 import ./templates { Action, Part, Step, Template }
-import ./values { Value, Values, look }
+import ./values { Value, Values }
 import ./versions { Question, Version }
 
 // Every part is made from the same values.

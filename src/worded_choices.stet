@@ -3,11 +3,12 @@ import ./choices { Choice, Choices, WrongChoice }
 import ./formulas { Formula, as_numbers, precision_of }
 import ./grading { Worked, moves_too_far, no_tolerance }
 import ./long_way { Digits, Move, attempt }
+import ./looks { look }
 import ./offers { arrange, find_offered }
 import ./rejections { different_answer, earns_marks, earns_marks_unseen, no_value, too_far_apart }
 import ./templates { Part }
 import ./unseen_roundings { find_unfair }
-import ./values { Values, look }
+import ./values { Values }
 import ./version_rules as rules
 
 // A version is reported for the first check that it fails, so their order matters.

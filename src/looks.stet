@@ -1,6 +1,36 @@
+// Decides when two texts read the same.
+import unicode
+
+// Two texts read the same if their looks are equal. A look ignores spacing, invisible characters
+// and the different ways to encode one symbol. It keeps case and height, since n and N aren't the
+// same thing, and nor are s² and s₂.
+pub fn look(text: Str) -> Text {
+  var visible = ""
+  for c in text.chars {
+    if not unicode.is_default_ignorable(c) {
+      push_with_height(edit visible, if c == '−' { '-' } else { c })
+    }
+  }
+
+  unicode.nfkc(visible).words().list().join(" ")
+}
+
 // Unicode's compatibility forms turn s², s₂ and s2 into the same text, though they mean different
 // things. This puts a mark before each raised or lowered character, which those forms leave alone.
-import unicode
+fn push_with_height(edit text: Text, c: Char) {
+  kind = height(c)
+  if kind is :plain { return text.push_char(c) }
+
+  for part in unicode.nfkc("{c}").chars {
+    if kind is :lowered {
+      text.push_char(lowered_mark)
+    } else if kind is :raised or part.is_digit() {
+      text.push_char(raised_mark)
+    }
+
+    text.push_char(part)
+  }
+}
 
 // The marks are invisible characters, so a text that's had those removed has none of its own.
 const raised_mark = '\u{2063}'
@@ -21,20 +51,5 @@ fn height(c: Char) -> Height {
     0x1d62..=0x1d6a | 0x2080..=0x208e | 0x2090..=0x209c | 0x2c7c | 0x1e051..=0x1e06a => :lowered
     0x3378..=0x3379 | 0x339f..=0x33a6 | 0x33a8 | 0x33af => :unit_with_power
     else => :plain
-  }
-}
-
-pub fn push_with_height(edit text: Text, c: Char) {
-  kind = height(c)
-  if kind is :plain { return text.push_char(c) }
-
-  for part in unicode.nfkc("{c}").chars {
-    if kind is :lowered {
-      text.push_char(lowered_mark)
-    } else if kind is :raised or part.is_digit() {
-      text.push_char(raised_mark)
-    }
-
-    text.push_char(part)
   }
 }
