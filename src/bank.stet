@@ -1,19 +1,17 @@
 // Reads a question bank. Each line is a keyword, a colon and the rest, as README.md describes.
 import scan { Scanner }
 import unicode
+import ./bank_errors { BankError, Invalid, invalid }
 import ./draws { Draw }
-import ./formula_parser {
-  eat_keyword, keywords, parse_formula, parse_number, parse_whole, unexpected, wrong_kind,
-}
+import ./formula_parser { parse_formula }
 import ./grading { Percent, no_tolerance }
+import ./kinds { Kind, ListKind, Scope, kind_of, wrong_kind }
 import ./long_way { LongWay }
 import ./numbers { Places }
 import ./prompts { PartText, build_prompt }
 import ./templates { ChoiceCount, Count, Definition, MistakeFormula, Part, Step, Template }
-import ./values { Invalid, Kind, ListKind, Scope, eat_name, invalid, kind_of }
+import ./tokens { eat_keyword, expect_end, parse_name, parse_number, parse_whole, unexpected }
 import ./wordings { Wording }
-
-pub data BankError { line: Int, message: Text }
 
 const default_versions = 10
 
@@ -265,17 +263,6 @@ fn Draft.read_line(edit self, edit part: PartDraft, line: Line) {
   }
 
   expect_end(edit input)
-}
-
-fn expect_end(edit input: Scanner) {
-  if input.skip_to_token() is not none { fail unexpected(input, "the end of the line") }
-}
-
-fn parse_name(edit input: Scanner) -> Text {
-  start = input
-  name = eat_name(edit input)
-  if name.is_empty() or keywords.has(name) { fail unexpected(start, "a name") }
-  name
 }
 
 fn parse_percent(edit input: Scanner) -> Percent {

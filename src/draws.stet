@@ -2,9 +2,11 @@
 // of its options, so that a pool can count the combinations and go through them all.
 import big { Integer }
 import scan { Scanner }
-import ./formula_parser { eat_keyword, parse_number, parse_quoted, parse_whole, unexpected }
+import ./bank_errors { invalid }
+import ./kinds { Kind, ListKind }
 import ./numbers { Fixed, ten_to }
-import ./values { Kind, ListKind, Value, invalid }
+import ./tokens { eat_keyword, parse_number, parse_quoted, parse_whole, unexpected }
+import ./values { Value }
 
 // `length` is set if the draw is a list of numbers.
 pub type Draw { options: Options, length: Length? }

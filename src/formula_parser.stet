@@ -1,19 +1,18 @@
 // Reads a formula, and checks its names and kinds, so that a slip is reported once with its line
 // and not as thousands of rejected versions.
 import scan { Scanner }
+import ./bank_errors { Invalid, invalid }
 import ./formulas { Arithmetic, Comparison, Formula }
 import ./functions { Fit, Function }
-import ./numbers { Fixed }
+import ./kinds { Kind, ListKind, Scope, kind_of, wrong_kind }
 import ./pairing { common_size }
-import ./values { Invalid, Kind, ListKind, Scope, eat_name, invalid, kind_of }
+import ./tokens {
+  eat_keyword, eat_name, keywords, number_characters, parse_number, parse_quoted, unexpected,
+}
 import ./wordings { Wording }
 
 // A formula's kind is never :decimal, since only a definition can say how a number is shown.
 pub data Parsed { formula: Formula, kind: Kind }
-
-pub const keywords: List<Text> = ["and", "or", "not", "to"]
-
-const number_characters = ascii_set("0123456789.")
 
 // A chain such as 1 + 1 + … is worked out by recursion, so a far longer one would run out of stack.
 const max_formula_bytes = 10_000
@@ -27,10 +26,6 @@ pub fn parse_formula(edit input: Scanner, scope: Scope) -> Parsed {
 pub fn Parsed.of_kind(take self, kind: Kind) -> Formula {
   if @kind != kind { fail wrong_kind(kind, @kind) }
   @formula
-}
-
-pub fn wrong_kind(wanted: Kind, found: Kind) -> Invalid {
-  invalid("expected {wanted.description()}, but found {found.description()}")
 }
 
 fn unrounded_list(size: Int?) -> Kind { :list(ListKind { size, can_be_shown: false }) }
@@ -53,39 +48,6 @@ fn list_sizes(operands: [Kind]) -> List<Int?> {
 fn worked_kind(operands: [Kind]) -> Kind {
   sizes = list_sizes(operands)
   if sizes.is_empty() { :number } else { unrounded_list(common_size(sizes)) }
-}
-
-pub fn unexpected(input: Scanner, wanted: Str) -> Invalid {
-  rest = input.rest.trim()
-  invalid(
-    if rest.is_empty() { "expected {wanted} at the end" } else { "expected {wanted} at '{rest}'" }
-  )
-}
-
-pub fn eat_keyword(edit input: Scanner, keyword: Str) -> Bool {
-  var ahead = input
-  if eat_name(edit ahead) != keyword { return false }
-  input = ahead
-  true
-}
-
-// Reads a number such as 12 or -0.50.
-pub fn parse_number(edit input: Scanner) -> Fixed {
-  start = input
-  sign = if input.eat_token("-") { "-" } else { "" }
-  Fixed.read("{sign}{input.eat_word(number_characters)}") else fail unexpected(start, "a number")
-}
-
-pub fn parse_whole(edit input: Scanner) -> Int {
-  start = input
-  input.eat_word(number_characters).to_int() else fail unexpected(start, "a whole number")
-}
-
-// Reads the rest of some words in quotes, after the opening quote.
-pub fn parse_quoted(edit input: Scanner) -> Text {
-  text: Text = input.eat_until('"')
-  if not input.eat("\"") { fail unexpected(input, "a closing quote") }
-  text
 }
 
 fn parse_or(edit input: Scanner, scope: Scope) -> Parsed fails Invalid | TooDeep {

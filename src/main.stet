@@ -2,7 +2,8 @@
 import cli
 import io
 import system
-import ./bank { BankError }
+import ./bank
+import ./bank_errors { BankError }
 import ./generator { Outcome }
 import ./gift_output
 import ./gift_rules

@@ -1,5 +1,5 @@
 // Puts data sets side by side, first with first and second with second.
-import ./values { invalid }
+import ./bank_errors { invalid }
 
 // The size of data sets that go together. A size is none if it depends on the branch of an `if`.
 pub fn common_size(sizes: [Int?]) -> Int? {

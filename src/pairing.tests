@@ -1,6 +1,6 @@
 // Tries data sets through whole templates, as a teacher writes them.
 import server/scenarios
-import ./bank { BankError }
+import ./bank_errors { BankError }
 import ./formulas { as_numbers }
 import ./functions { Function }
 import ./helpers { template }

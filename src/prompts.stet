@@ -1,7 +1,7 @@
 // Builds each part's prompt, so that it shows everything that its answer is worked out from.
+import ./bank_errors { invalid }
 import ./formulas { Reading }
 import ./templates { Definition, Step }
-import ./values { invalid }
 import ./wordings { Wording, names_in }
 
 // What the teacher wrote for one part. `restatement` is their own way to repeat it in later parts.

@@ -1,6 +1,6 @@
 import random { Rng }
 import server/scenarios
-import ./bank
+import ./bank_errors { BankError }
 import ./helpers { count_seeds, key_of, template }
 import ./main { check_gift, check_refused }
 import ./sketches { Sketch, Sort, Term, tag }
@@ -56,7 +56,7 @@ test "a rounding isn't seen in words that are only compared" {
   words = each(`"{rounded}"`, "quoted")
   answer = each(`"Yes", "No")` + "\nmistake: other = \"Maybe\"", "1, 0) to 0 places")
   body = `let: quoted = "{rounded}"` + "\n" + `ask: Is {a} over {b} equal to 0.3?`
-  expect template("{start}{body}\nanswer: if({words} = \"0.3\", {answer}") fails bank.BankError {
+  expect template("{start}{body}\nanswer: if({words} = \"0.3\", {answer}") fails BankError {
     line: 8,
     message: "the answer depends on 'rounded', which is rounded but isn't shown",
   }
@@ -65,7 +65,7 @@ test "a rounding isn't seen in words that are only compared" {
 test "a question can't show its answer" {
   expect problem("Why?", "1 to 0 places\n" + `given: It's {answer}.`)
     == "the question shows its own answer"
-  expect template("answer: 1 to 0 places\n" + `ask: Is it {answer}?`) fails bank.BankError {
+  expect template("answer: 1 to 0 places\n" + `ask: Is it {answer}?`) fails BankError {
     line: 2,
     message: "the question shows its own answer",
   }
@@ -187,7 +187,7 @@ test "needed answers are restated first, and a 'restate:' line is used whole" wi
 }
 
 test "a value that no earlier sentence shows can't be restated" {
-  expect recap("y", marks.replace(`A mark of {y}`, "That")) fails bank.BankError {
+  expect recap("y", marks.replace(`A mark of {y}`, "That")) fails BankError {
     line: 16,
     message: "the answer depends on 'y', which the question doesn't show",
   }
@@ -220,7 +220,7 @@ fn check_prompt(seed: u64, sort: Sort) -> Bool {
   is_fair = can_work_out(sketch, sketch.on_offer, answer, sort is :words)
   rest = if sort is :words { "\nmistake: other = \"Other\"" } else { " to 2 places" }
   ending = "answer: {answer.formula()}{rest}"
-  prompt = sketch.prompt(ending) catch bank.BankError(e) {
+  prompt = sketch.prompt(ending) catch BankError(e) {
     expect not is_fair and e.message.starts_with("the answer depends on")
     return false
   }
@@ -303,7 +303,7 @@ fn shows(text: Str, name: Str) -> Bool { text.contains("<{name} 1>") }
 fn check_recaps(seed: u64) -> Bool {
   linked = Linked(seed)
   missing = linked.needs.filter(name => not linked.own.has(name))
-  prompt = linked.last_prompt() catch bank.BankError(_) {
+  prompt = linked.last_prompt() catch BankError(_) {
     expect missing.any(name => {
       not is_answer(name) and not linked.parts.any(part => {
         part.given.has(name) or (part.restate else part.ask).has(name)

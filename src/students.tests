@@ -2,7 +2,7 @@
 // README.md and NOTES.md one value at a time, and learns what's shown from the question's text.
 // It's slow and plain on purpose, and mustn't share any working with long_way.stet or views.stet.
 import big { Integer }
-import ./bank { BankError }
+import ./bank_errors { BankError }
 import ./helpers { number }
 import ./long_way { Digits }
 import ./numbers { Fixed }

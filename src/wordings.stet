@@ -1,8 +1,11 @@
 // The sentences that show a version's values.
 import scan
+import ./bank_errors { invalid }
+import ./kinds { Kind, ListKind, Scope, kind_of }
 import ./numbers { Fixed }
 import ./pairing { common_size, pair_up }
-import ./values { Kind, ListKind, Scope, Value, Values, eat_name, invalid, kind_of }
+import ./tokens { eat_name }
+import ./values { Value, Values }
 
 // Text with places for values, such as "The mean is {mu}."
 pub type Wording { pieces: List<Piece> }
