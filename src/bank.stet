@@ -10,7 +10,9 @@ import ./long_way { LongWay }
 import ./numbers { Places }
 import ./prompts { PartText, build_prompt }
 import ./templates { ChoiceCount, Count, Definition, MistakeFormula, Part, Step, Template }
-import ./tokens { eat_keyword, expect_end, parse_name, parse_number, parse_whole, unexpected }
+import ./tokens {
+  eat_keyword, eat_rest, expect_end, parse_name, parse_number, parse_whole, unexpected,
+}
 import ./wordings { Wording }
 
 const default_versions = 10
@@ -199,70 +201,90 @@ fn Draft.read_section(edit self, lines: [Line]) -> PartDraft {
   part
 }
 
+// Each kind of line reads what it can, and anything that's left over is an error.
 fn Draft.read_line(edit self, edit part: PartDraft, line: Line) {
   var input = scan.new(line.rest)
   match line.keyword {
-    :template => return
-    :given => return part.givens.push(Wording.parse(line.rest, @scope))
-    :ask => {
-      part.ask = Wording.parse(line.rest, @scope)
-      return
-    }
-    :restate => {
-      restatement = Wording.parse(line.rest, @scope)
-      if not restatement.names().has(part.name) { fail invalid("this has to show \{{part.name}\}") }
-      part.restatement = restatement
-      return
-    }
+    :template => _ = eat_rest(edit input)  // `parse_template` has read its name.
+    :versions => @versions = parse_versions(edit input)
+    :draw => @read_draw(edit input, line.number)
+    :let => @read_let(edit input, line.number)
+    :require => @read_condition(edit input, line.number)
+    :given => part.givens.push(parse_wording(edit input, @scope))
     :part => part.name = parse_name(edit input)
-    :versions =>
-      @versions = Count.of(parse_whole(edit input)) else fail invalid("ask for at least 1")
-    :draw => {
-      name = parse_name(edit input)
-      draw = Draw.parse(edit input)
-      @declare(name, draw.kind())
-      @steps.push(Step { line: line.number, action: :draw(name, draw) })
-    }
-    :let => {
-      name = parse_name(edit input)
-      if not input.eat_token("=") { fail unexpected(input, "'='") }
-      _ = @define(name, edit input, line.number)
-    }
-    :require => {
-      condition = parse_formula(edit input, @scope).of_kind(:truth)
-      @steps.push(Step { line: line.number, action: :condition(condition) })
-    }
-    :answer => {
-      part.answer = @define(part.name, edit input, line.number)
-      part.answer_line = line.number
-      kind = kind_of(part.name, @scope)
-      if kind is :words { part.has_choices = true }
-      if kind is :list(_) and part.answer?.places is not none { fail wrong_kind(:number, kind) }
-      if kind is not :decimal | :words {
-        fail invalid("an answer is words, or a number followed by 'to 2 places' or the like")
-      }
-    }
+    :ask => part.ask = parse_wording(edit input, @scope)
+    :answer => @read_answer(edit part, edit input, line.number)
     :tolerance => part.tolerance = parse_percent(edit input)
-    :style => {
-      if not eat_keyword(edit input, "choice") { fail unexpected(input, "'choice'") }
-      part.has_choices = true
-    }
-    :choices => {
-      total = parse_whole(edit input)
-      if total < 2 { fail invalid("ask for at least 2 choices") }
-      part.choice_count = ChoiceCount { line: line.number, total }
-    }
-    :mistake => {
-      answer = part.answer else fail invalid("a mistake comes after its 'answer:'")
-      label: Text = input.eat_until('=').trim()
-      if label.is_empty() or not input.eat("=") { fail invalid("write 'mistake: LABEL = FORMULA'") }
-      kind: Kind = if answer.places is none { :words } else { :number }
-      formula = parse_formula(edit input, @scope).of_kind(kind)
-      part.mistakes.push(MistakeFormula { line: line.number, label, formula })
-    }
+    :style => part.read_style(edit input)
+    :choices => part.choice_count = parse_choice_count(edit input, line.number)
+    :mistake => part.read_mistake(edit input, @scope, line.number)
+    :restate => part.read_restatement(edit input, @scope)
   }
 
   expect_end(edit input)
+}
+
+fn Draft.read_draw(edit self, edit input: Scanner, line: Int) {
+  name = parse_name(edit input)
+  draw = Draw.parse(edit input)
+  @declare(name, draw.kind())
+  @steps.push(Step { line, action: :draw(name, draw) })
+}
+
+fn Draft.read_let(edit self, edit input: Scanner, line: Int) {
+  name = parse_name(edit input)
+  if not input.eat_token("=") { fail unexpected(input, "'='") }
+  _ = @define(name, edit input, line)
+}
+
+fn Draft.read_condition(edit self, edit input: Scanner, line: Int) {
+  condition = parse_formula(edit input, @scope).of_kind(:truth)
+  @steps.push(Step { line, action: :condition(condition) })
+}
+
+fn Draft.read_answer(edit self, edit part: PartDraft, edit input: Scanner, line: Int) {
+  part.answer = @define(part.name, edit input, line)
+  part.answer_line = line
+  kind = kind_of(part.name, @scope)
+  if kind is :words { part.has_choices = true }
+  if kind is :list(_) and part.answer?.places is not none { fail wrong_kind(:number, kind) }
+  if kind is not :decimal | :words {
+    fail invalid("an answer is words, or a number followed by 'to 2 places' or the like")
+  }
+}
+
+fn PartDraft.read_style(edit self, edit input: Scanner) {
+  if not eat_keyword(edit input, "choice") { fail unexpected(input, "'choice'") }
+  @has_choices = true
+}
+
+fn PartDraft.read_mistake(edit self, edit input: Scanner, scope: Scope, line: Int) {
+  answer = @answer else fail invalid("a mistake comes after its 'answer:'")
+  label: Text = input.eat_until('=').trim()
+  if label.is_empty() or not input.eat("=") { fail invalid("write 'mistake: LABEL = FORMULA'") }
+  kind: Kind = if answer.places is none { :words } else { :number }
+  formula = parse_formula(edit input, scope).of_kind(kind)
+  @mistakes.push(MistakeFormula { line, label, formula })
+}
+
+fn PartDraft.read_restatement(edit self, edit input: Scanner, scope: Scope) {
+  restatement = parse_wording(edit input, scope)
+  if not restatement.names().has(@name) { fail invalid("this has to show \{{@name}\}") }
+  @restatement = restatement
+}
+
+fn parse_wording(edit input: Scanner, scope: Scope) -> Wording {
+  Wording.parse(eat_rest(edit input), scope)
+}
+
+fn parse_versions(edit input: Scanner) -> Count {
+  Count.of(parse_whole(edit input)) else fail invalid("ask for at least 1")
+}
+
+fn parse_choice_count(edit input: Scanner, line: Int) -> ChoiceCount {
+  total = parse_whole(edit input)
+  if total < 2 { fail invalid("ask for at least 2 choices") }
+  ChoiceCount { line, total }
 }
 
 fn parse_percent(edit input: Scanner) -> Percent {

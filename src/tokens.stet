@@ -19,6 +19,8 @@ pub fn expect_end(edit input: Scanner) {
   if input.skip_to_token() is not none { fail unexpected(input, "the end of the line") }
 }
 
+pub fn eat_rest(edit input: Scanner) -> Text { input.eat_chars_while(_ => true) }
+
 // Returns "" if no name comes next.
 pub fn eat_name(edit input: Scanner) -> Text {
   _ = input.skip_to_token()
