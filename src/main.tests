@@ -33,6 +33,21 @@ pub const squares = `
 
   `
 
+const readme: Str = embed "../README.md"
+const first_bank: Str = embed "../examples/variance.bank"
+
+test "README.md shows its first bank, and the output and report that it really gives"
+    with scenarios {
+  with_bank(first_bank, () => {
+    result = run_command("bank --format gift")
+    expect result.exit_code == 1
+    for text in [first_bank, result.stdout, result.stderr] {
+      indented = text.lines().map(line => if line.is_empty() { "\n" } else { "    {line}\n" })
+      expect readme.contains("\n\n{indented.join("")}\n")
+    }
+  })
+}
+
 test "the pools are printed as JSON" with scenarios {
   text = `
     template: half
