@@ -12,6 +12,7 @@ pub fn write(outcomes: [Outcome], seed: u64) -> Text {
   var output = "// Made by quizpool with seed {seed}.\n"
   for o, outcome in outcomes {
     for v, version in outcome.pool.versions {
+      // Writing a version keeps the earlier pools.
       invariant rules.lists(output, outcomes[..o])
       invariant every w in 0..v {
         every p, question in outcome.pool.versions[w].questions {
@@ -26,6 +27,7 @@ pub fn write(outcomes: [Outcome], seed: u64) -> Text {
       }
 
       for p, question in version.questions {
+        // Writing a question keeps them too.
         invariant rules.lists(output, outcomes[..o])
         invariant every w in 0..v {
           every q, earlier in outcome.pool.versions[w].questions {

@@ -202,6 +202,7 @@ fn range_for_both(answer: Worked, places: Places, tolerance: Percent) -> Range {
     prove every other: Range {
       covers_tolerance(other, long, no_tolerance()) == covers_exactly(other, long)
     } by {
+      // Both edges of a tolerance of 0 are the answer itself.
       zero_tolerance_adds_nothing(other, long, no_tolerance())
     }
   }
