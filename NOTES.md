@@ -26,8 +26,12 @@ README.md explains the terms that are used here.
 
 ### Reading a bank
 - The first error in a bank stops the run. Template names have to differ by more than case.
+- A formula is refused for a comma that's directly between a number and exactly three digits.
 - An answer needs each draw or rounded `let` to be shown by its own `{name}`. A bank is refused if
   the prompt has it only inside other words, such as `let: counts = "{yes} of {asked}"`.
+- A part restates each earlier answer that it needs, with that part's `given:` lines and question.
+  For a value that's still missing, it repeats an earlier part's `given:` lines, and if need be its
+  question, with no answer. A `restate:` line stands for the question and answer, and is used whole.
 - A value that several earlier parts show is repeated from the first whose `given:` lines have it,
   or else from the first whose question or `restate:` line does. A needed answer isn't restated if
   lines that are already repeated show it, or if a later part's `given:` lines can.
@@ -35,8 +39,9 @@ README.md explains the terms that are used here.
 ### Data sets
 - A `let` that only names a data set, or picks one by `if`, can be shown if all of its branches can.
   Showing it shows the one that it picked. The long way keeps that pick, and reworks its values.
-- A data set of one value isn't a single number, so it only pairs with another of one value. What's
-  worked out from an `if` between different sizes can't be paired at all, even with itself.
+- A data set of one value isn't a single number, so it only pairs with another of one value.
+- An `if` between different sizes can be summarized, shown or worked with single numbers. Neither it
+  nor what's worked out from it can be paired, even with itself.
 - `corr`, `slope`, `intercept`, `sort` and `at` refuse a single number in place of a data set, and
   `at` refuses a data set of positions. Neither `[…]` nor pairs can mix numbers with data sets.
 
@@ -47,14 +52,15 @@ README.md explains the terms that are used here.
 - A rounded value that the prompt doesn't show loses its rounding only if it's a step to or from one
   that's reworked. A mistake that has such roundings is also checked without all of them, and
   without just those that this part or an earlier one shows or asks for. No other mix is tried.
-- A step with no value the long way stays as displayed, and the other steps are still reworked. A
-  data set is one step.
+- A formula with no value the long way, such as `fact(k)` once k is 2.8, stays as displayed, and the
+  other steps are still reworked. A data set is reworked whole or not at all.
 - Words that a prompt shows, such as an earlier verdict, are never reworked. So a number that a
   choice only quotes through them doesn't move.
 - An answer in words is rejected if the long way ends in words that aren't on offer, unless they
   only differ in the numbers that they quote. It's also rejected if it ends in the words of any
   mistake, even a spare one, whether that's worked from the displayed values or the long way.
-- A quoted number's move is measured before rounding, also in a branch that the long way takes to
+- A quoted number's move is measured before rounding. That covers each value of a data set, and
+  numbers quoted through other words, in the branch that's taken or one that the long way takes to
   the same words. A quoted data set that gains or loses a value has moved too far.
 - If the long way moves an answer too far, that's the reason in the report, even if a mistake would
   also earn full marks.
@@ -62,10 +68,13 @@ README.md explains the terms that are used here.
 ### Choices
 - Texts read the same if they differ only in the amount of space between and around their words, in
   invisible characters or in Unicode compatibility forms. Case counts, and so does being raised or
-  lowered, as Unicode has it: ™ isn't TM, and ㎡ is m² but not m2.
+  lowered, as Unicode has it: s², s₂ and s2 differ, ™ isn't TM, and ㎡ is m² but not m2. That goes
+  for choices, for questions and for words that a formula compares.
 - Numeric choices all have the answer's places, and a wrong one has to be outside the tolerance too.
 - A version is rejected if any of its formulas has no value from the displayed values, or if a
   choice is blank. A spare mistake may be blank.
+- `choices:` can stand anywhere among its own question's lines, once. The bank is refused unless it
+  has a whole number of at least 2, enough mistakes, and an answer in words or `style: choice`.
 - `choices:` never replaces an unfair mistake with a spare one, but rejects the version. Mistakes
   that always come to the same don't get the bank refused. Their versions are rejected, and reported
   at the `choices:` line.
@@ -76,7 +85,8 @@ README.md explains the terms that are used here.
 - Each place in a pool goes to the best of five usable versions: the one whose answers, and then
   whose drawn values, the pool has used least. So values aren't uniformly distributed.
 - If the tries allow it, every combination of draws is tried before a pool is called short. A linked
-  set that's taken may use up the parts of several others, and is never given back.
+  set that's taken may use up the parts of several others, and is never given back. So the report
+  suggests another seed for any short pool that lost a linked set as a duplicate.
 - A pool doesn't change when other templates are edited or moved. It does if its own is renamed.
 - `--out` can't be the bank, and is replaced whole or not at all.
 

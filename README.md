@@ -110,8 +110,7 @@ in quotes, and can quote values, as in `"({low}, {high})"`. These are the functi
 - `sort(xs)` is a new data set, from least to greatest. `at(xs, k)` is the kth value, counting from
   1, and has no value unless k is whole and in range.
 
-Write numbers with no thousands commas. A bank is refused if a formula has a comma directly between
-a number and exactly three digits, so write `1000` for `1,000`, and `max(3, 100)` for `max(3,100)`.
+Write `1000` for `1,000`, and `max(3, 100)` for `max(3,100)`, or the bank is refused.
 
 ### Questions in several parts
 
@@ -136,13 +135,9 @@ they all use the same values.
       mistake: divided by sigma = (xbar - 100) / sigma
 
 Each question stands alone. It starts with the `given:` lines from above the first part, so put the
-story there. It restates each earlier answer that its formula needs, with that part's `given:` lines
-and question. For a value that's still missing, it repeats the `given:` lines of an earlier part
-that shows it, and if need be that part's question, with no answer. A `restate:` line stands for
-both the question and the answer, and is always used whole. Restating gives an answer away, so set
-the quiz system to stop students from going back.
-
-If a short pool lost a linked set as a duplicate, the report says that another seed may give more.
+story there. It then repeats whatever its formula needs from earlier parts, by their `restate:` lines
+if they have them. That can give an answer away, so set the quiz system to stop students from going
+back.
 
 ### How many choices
 
@@ -150,9 +145,6 @@ If a short pool lost a linked set as a duplicate, the report says that another s
 an earlier one is skipped, and the version is rejected if that leaves too few. The mistakes that
 aren't offered are *spare*. They aren't in the output and don't affect the shuffle, but they're
 still checked, since a student can still make them.
-
-The line can stand anywhere among its own question's lines, once. It needs a whole number of at
-least 2, enough mistakes, and an answer in words or `style: choice`, or else the bank is refused.
 
 ### Data sets
 
@@ -169,8 +161,7 @@ least 2, enough mistakes, and an answer in words or `style: choice`, or else the
 - `[1 / 2, p, n - 3]` writes a data set out. One that's written out, worked out or sorted has to be
   rounded by a `let` before it's shown, and then follows the rules for a rounded number.
 - `{xs, ys}` shows both data sets, in pairs such as `(7, 76), (1, 51)`. Three or more work likewise.
-- Data sets that are paired, in a formula or in text, need equal sizes. An `if` between different
-  sizes can be summarized, shown or worked with single numbers, but never paired.
+- Data sets that are paired, in a formula or in text, need equal sizes.
 - A data set can't be compared, or be an answer or a mistake.
 - For bell-shaped data, draw `areas 12 values from 0.001 to 0.999`, and use a formula such as
   `170 + 8 * invnorm(areas)`.
@@ -205,11 +196,7 @@ all shown, including the steps between. `round` still rounds.
 - With an answer in words, a version is rejected if the long way leads the answer to a wrong choice,
   or a mistake to the right one.
 - Each rounded number that the right choice quotes may move only as far as an answer with no
-  tolerance. That includes each value of a data set, and numbers quoted through other words, in the
-  branch that's taken. So if the long way gives 100, "98 people" is kept and "70 people" is
-  rejected.
-- A formula with no value the long way, such as `fact(k)` once k is 2.8, counts only as displayed. A
-  data set is reworked whole or not at all.
+  tolerance. So if the long way gives 100, "98 people" is kept and "70 people" is rejected.
 
 **A rounded value that's shown only counts if the formula uses it.** Say that a question shows
 `sigma`, `n` and the rounded `se`. With `1.96 * sigma / sqrt(n)`, a student who works from `se` may
@@ -228,9 +215,6 @@ That includes spare mistakes, so if one mistake is too high and another too low,
 **Arithmetic is exact,** and halves round away from zero. Square roots have 60 digits and logarithms
 60 places, and results that come from them count as equal if they agree to 40. Other roots, `exp`
 and the continuous distributions are approximate, to about 9 digits or better.
-
-**Raised, lowered and plain characters are all different,** in formulas, among choices and between
-questions. So s², s₂ and s2 can be three choices. Two ways to type one symbol, such as µ, are equal.
 
 ## Known limits
 
@@ -257,7 +241,7 @@ questions. So s², s₂ and s2 can be three choices. Two ways to type one symbol
   `exp(n * ln(1 - p))`.
 - A mistake's label can't have `=`, since the formula starts there. Write "z of 2" for "z = 2".
 
-[NOTES.md](NOTES.md) has the limits on size, and the rules for rarer cases.
+[NOTES.md](NOTES.md) has the limits on size, what a part repeats, and the rules for rarer cases.
 
 ## What's proved, and what's only tested
 
